@@ -1,0 +1,113 @@
+// A string of bits of any length, since a cut needn't fall between two bytes.
+
+// The first bit is the highest bit of the first word. Whatever follows the last bit is kept zero,
+// which `==` and `word_at` rely on.
+pub type Bits { words: List<u64> = [], pub readonly size: Size = 0 }
+  where words.size == (size + 63) / 64
+
+Bits is Equal
+
+Bits is Shown {
+  fn text(self) -> Text {
+    var digits = ""
+    for at in 0..@size {
+      digits.push(if @bit(at) { '1' } else { '0' })
+    }
+
+    digits
+  }
+}
+
+pub fn Bits.zeros(size: Size) -> Bits {
+  Bits { words: List.filled((size + 63) / 64, u64(0)), size }
+}
+
+// Takes each byte's highest bit first.
+pub fn Bits.from_bytes(bytes: [u8]) -> Bits {
+  words = List.filled_by(bytes.size.ceil_div(8), i => {
+    bytes.be64(8 * i) else bytes[8 * i..].load_le64_padded().swap_bytes()
+  })
+
+  Bits { words, size: 8 * bytes.size }
+}
+
+pub fn Bits.from_bools(values: [Bool]) -> Bits {
+  var bits = Bits.zeros(values.size)
+  for at, value in values {
+    if value { bits.set(at) }
+  }
+
+  bits
+}
+
+// Reads text such as "0110". Returns none if it has any other character.
+pub fn Bits.parse(digits: Str) -> Bits? {
+  if not digits.bytes.all(digit => digit is '0' | '1') { return none }
+  Bits.from_bools(digits.bytes.map(digit => digit == '1'))
+}
+
+// Fills up the last byte with zeros. To get the same bits back, keep `size` as well, and `slice`
+// what `from_bytes` returns.
+pub fn Bits.to_bytes(self) -> List<u8> {
+  var bytes = List.filled(8 * @words.size, u8(0))
+  for i, word in @words { bytes.store_be64(8 * i, word) }
+  bytes.truncate(@size.ceil_div(8))
+  bytes
+}
+
+pub fn Bits.bit(self, at: Int) -> Bool {
+  require 0 <= at < @size
+
+  (@words[at / 64] >> (63 - at % 64)) & 1 == 1
+}
+
+// Returns the bits from `start` up to, but not including, `end`.
+pub fn Bits.slice(self, start: Int, end: Int) -> Bits {
+  require 0 <= start <= end <= @size
+
+  size = end - start
+  words = List.filled_by((size + 63) / 64, i => {
+    @word_at(start + 64 * i) & leading_ones(size - 64 * i)
+  })
+
+  Bits { words, size }
+}
+
+internal fn Bits.set(edit self, at: Int) {
+  require 0 <= at < @size
+
+  @words[at / 64] |= u64(1) << (63 - at % 64)
+}
+
+// Returns the 64 bits that begin at `at`, with zeros for any that are past the end.
+internal fn Bits.word_at(self, at: Int) -> u64 {
+  require 0 <= at < @size
+
+  head = @words[at / 64] <<% (at % 64)
+  next = @words.get(at / 64 + 1) else return head
+  head | (next >> 1 >> (63 - at % 64))
+}
+
+// Sets each bit from `at` on that is set in `word`, which mustn't have a one past the end.
+internal fn Bits.set_word(edit self, at: Int, word: u64) {
+  require 0 <= at < @size
+
+  @words[at / 64] |= word >> (at % 64)
+  if at / 64 + 1 < @words.size { @words[at / 64 + 1] |= word <<% 1 <<% (63 - at % 64) }
+}
+
+// Sets each of `size` bits from `at` on that is set in `source`, from `from` on.
+internal fn Bits.set_from(edit self, at: Int, source: Bits, from: Int, size: Int) {
+  require at + size <= @size, from + size <= source.size
+
+  for done in 0..size by 64 {
+    @set_word(at + done, source.word_at(from + done) & leading_ones(size - done))
+  }
+}
+
+// A mask for a word's first `count` bits, which is all of them if `count` is 64 or more.
+internal fn leading_ones(count: Int) -> u64 {
+  require count >= 0
+
+  if count >= 64 { u64.max_value() } else { ~(u64.max_value() >> count) }
+}
