@@ -4,6 +4,11 @@
 pub module
 
 import ./src/bits
+import ./src/layout as layouts
 
 // A string of bits of any length: a whole stream, or a piece of one.
 pub type Bits = bits.Bits
+
+// What a sender and a receiver agree on. Make one with `Layout(message_size, shortest_piece)`.
+pub type Layout = layouts.Layout
+pub type LayoutError = layouts.LayoutError

@@ -1,0 +1,104 @@
+// Where everything goes in a stream.
+//
+// A stream is a series of equal blocks, none longer than the shortest promised piece. A block is
+// easiest to picture folded into rows. This one has 40 bits:
+//
+//     0 0 0 0 0 0    The first row is the marker.
+//     1 n n n p p    Every other row starts with a fence, which is always a one, so no other run
+//     1 p p p p p    of zeros before a one is as long as the marker.
+//     1 p p p p p
+//     1 p p p p p    The remaining bits are slots. The first few hold the block's number (n), with
+//     1 p p p p p    its lowest bit first, and the rest hold the payload (p).
+//     1 p p p
+//
+// The payload is the message followed by its checksum. Slots that are left over in the last block
+// hold zeros. All the bits that aren't payload are the marks, which both ends know in advance.
+
+// 32 TiB. Up to here, even the least efficient layout's bit positions fit in a Size.
+pub const max_message_size = 1 << 45
+
+internal const checksum_size = 32
+
+// Every size is in bits, except for the message's, which is in bytes.
+pub type Layout {
+  pub readonly message_size: Size,
+  internal readonly block_size: Size,
+  internal readonly block_count: Size,
+  internal readonly row_size: Size,
+  internal readonly number_size: Size,
+}
+  where 2 <= row_size < block_size
+    and block_size % 8 == 0
+    and number_size <= 56
+    and number_size + number_size / (row_size - 1) + row_size + 1 < block_size
+    and 1 <= block_count <= 1 << number_size
+
+Layout is Equal
+
+pub type LayoutError =
+  | bad_message_size(Int)
+  // Holds the shortest piece that would do for a message of this size.
+  | piece_too_short(Int)
+
+LayoutError is Shown {
+  fn text(self) -> Text {
+    match self {
+      :bad_message_size(size) => "a message has 0 to {max_message_size} bytes, not {size}"
+      :piece_too_short(needed) => "a message of this size needs pieces of at least {needed} bits"
+    }
+  }
+}
+
+// Plans the stream for a message of `message_size` bytes, so that any `shortest_piece` bits in a
+// row show where they belong. The sender and the receiver have to pass the same two numbers.
+pub fn Layout.new(message_size: Int, shortest_piece: Int) -> Layout fails LayoutError {
+  claim if succeeds {
+    result.block_size <= shortest_piece and result.message_size == message_size
+  }
+
+  if not (0 <= message_size <= max_message_size) { fail :bad_message_size(message_size) }
+
+  // Wider numbers allow more blocks, and so shorter ones, but they take slots from the payload.
+  payload_size = 8 * message_size + checksum_size
+  shortest_blocks = List.filled_by(payload_size.bit_width() + 1, width => {
+    block_size_for(width + payload_size.ceil_div(1 << width))
+  })
+
+  number_size = shortest_blocks.find_where(size => size <= shortest_piece)
+    else fail :piece_too_short(shortest_blocks.min() else panic("there's always a width to try"))
+
+  // Use as few blocks as will do, and then shrink them until the last one is nearly full too.
+  longest_block = min(shortest_piece, shortest_blocks[0]).round_down(8)
+  block_count = payload_size.ceil_div(slot_count(longest_block) - number_size)
+  block_size = block_size_for(number_size + payload_size.ceil_div(block_count))
+  Layout { message_size, block_size, block_count, row_size: row_size_for(block_size), number_size }
+}
+
+// A square block spends the fewest bits on its marker and fences together.
+fn row_size_for(block_size: Int) -> Int { block_size.isqrt() }
+
+fn slot_count(block_size: Int) -> Int {
+  row_size = row_size_for(block_size)
+  fence_count = (block_size - 1) / row_size
+  block_size - row_size - fence_count
+}
+
+// The shortest block that has this many slots. A block is a whole number of bytes, so that a
+// stream can be stored or looped as bytes with nothing added.
+fn block_size_for(slots: Int) -> Int {
+  var size = (slots + 2 * slots.isqrt()).round_up(8)
+  while slot_count(size) < slots { size += 8 }
+  size
+}
+
+// The number of bits in the encoded stream, which is a multiple of 8.
+pub fn Layout.stream_size(self) -> Int { @block_count * @block_size }
+
+internal fn Layout.payload_size(self) -> Int { 8 * @message_size + checksum_size }
+
+internal fn Layout.payload_per_block(self) -> Int { slot_count(@block_size) - @number_size }
+
+// How far a slot is from the start of its block.
+internal fn Layout.slot_offset(self, slot: Int) -> Int {
+  slot + slot / (@row_size - 1) + @row_size + 1
+}
