@@ -5,6 +5,7 @@ pub module
 
 import ./src/bits
 import ./src/layout as layouts
+import ./src/weave
 
 // A string of bits of any length: a whole stream, or a piece of one.
 pub type Bits = bits.Bits
@@ -12,3 +13,10 @@ pub type Bits = bits.Bits
 // What a sender and a receiver agree on. Make one with `Layout(message_size, shortest_piece)`.
 pub type Layout = layouts.Layout
 pub type LayoutError = layouts.LayoutError
+pub type WrongSize = weave.WrongSize
+
+// Returns the message with the marks woven through it. The stream is a whole number of bytes, so
+// what `to_bytes` makes of it can be stored as it is, or sent over and over with no pause.
+pub fn encode(layout: Layout, message: [u8]) -> Bits fails WrongSize {
+  weave.encode(layout, message)
+}

@@ -1,9 +1,6 @@
-type MessageSize = Int where 0 <= it <= max_message_size
+import ./samples { least_piece }
 
-fn least_piece(message_size: Int) -> Int {
-  _ = Layout(message_size, 0) catch :piece_too_short(needed) { return needed }
-  panic("an empty piece was accepted")
-}
+type MessageSize = Int where 0 <= it <= max_message_size
 
 expect Layout(-1, 100) fails :bad_message_size(-1)
 expect Layout(max_message_size + 1, 100) fails :bad_message_size(_)

@@ -1,0 +1,37 @@
+// Messages and layouts for the other tests to draw from.
+
+import random
+import ./bits { Bits }
+import ./layout { Layout }
+import ./weave
+
+// Anything but noise repeats itself, which makes pieces look alike. Zeros look like a marker, and
+// an echo is an encoded stream, marks and all.
+pub type Texture = noise | zeros | ones | sparse | echo
+pub type SmallSize = Int where 0 <= it <= 120
+pub type Slack = Int where 0 <= it <= 150
+
+// `slack` is how much longer the promised piece is than the shortest that's allowed.
+pub data Recipe { texture: Texture, size: SmallSize, slack: Slack, seed: u32 }
+pub data Sample { layout: Layout, shortest_piece: Int, message: List<u8>, stream: Bits }
+
+pub fn Recipe.sample(self) -> Sample { Sample(@texture, @size, least_piece(@size) + @slack, @seed) }
+
+pub fn Sample.new(texture: Texture, size: Size, shortest_piece: Int, seed: u32 = 0) -> Sample {
+  layout = Layout(size, shortest_piece)
+  noise = random.new(seed).bytes(size)
+  message = match texture {
+    :noise => noise
+    :zeros => List.filled(size, u8(0))
+    :ones => List.filled(size, u8(255))
+    :sparse => noise.map(byte => if byte.count_ones() <= 2 { byte } else { 0 })
+    :echo => copy weave.encode(layout, noise).to_bytes()[..size]
+  }
+
+  Sample { layout, shortest_piece, message, stream: weave.encode(layout, message) }
+}
+
+pub fn least_piece(message_size: Int) -> Int {
+  _ = Layout(message_size, 0) catch :piece_too_short(needed) { return needed }
+  panic("an empty piece was accepted")
+}
