@@ -73,6 +73,31 @@ pub fn Bits.slice(self, start: Int, end: Int) -> Bits {
   Bits { words, size }
 }
 
+// Returns `size` bits from `start` on, going round to the beginning whenever it reaches the end.
+// That's what a listener catches of a looping broadcast.
+pub fn Bits.snatch(self, start: Int, size: Size) -> Bits {
+  require 0 <= start < @size
+
+  var caught = Bits.zeros(size)
+  each_lap(@size, start, size, lap => caught.set_from(lap.in_piece, self, lap.in_loop, lap.size))
+  caught
+}
+
+// A part of a piece that doesn't cross a loop's seam, and where it starts in each of the two.
+internal data Lap { in_loop: Int, in_piece: Int, size: Int }
+
+internal fn each_lap(loop_size: Int, start: Int, piece_size: Int, visit: fn(Lap)) {
+  require 0 <= start < loop_size
+
+  var in_loop = start, in_piece = 0
+  while in_piece < piece_size {
+    size = min(piece_size - in_piece, loop_size - in_loop)
+    visit(Lap { in_loop, in_piece, size })
+    in_piece += size
+    in_loop = 0
+  }
+}
+
 internal fn Bits.set(edit self, at: Int) {
   require 0 <= at < @size
 

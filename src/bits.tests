@@ -33,3 +33,9 @@ test "set_from touches only its own stretch" (seed: u32, at: Count, from: Count,
   expected = List.filled_by(target.size, i => at <= i < at + size and source[from + i - at])
   expect target == Bits.from_bools(expected)
 }
+
+test "a snatch goes round as often as it has to" (seed: u32, start: Count, rest: Count, size: u8) {
+  values = random_bools(seed, start + 1 + rest)
+  expected = List.filled_by(size, i => values[(start + i) % values.size])
+  expect Bits.from_bools(values).snatch(start, size) == Bits.from_bools(expected)
+}

@@ -1,0 +1,73 @@
+// Reads from a piece's marks where it was cut.
+//
+// Any block's worth of the stream is the end of one block followed by the start of the next. Bent
+// into a ring, those bits have every part of a block just once, including a whole marker.
+
+import ./bits { Bits }
+import ./layout { Layout }
+
+// Returns where the piece starts in the stream, provided that it's undamaged. This reads only a few
+// of its marks, so the caller has to check the rest. Returns none if it has no marker.
+internal fn locate(layout: Layout, piece: Bits) -> Int? {
+  require piece.size >= layout.block_size
+
+  marker = try find_marker(layout, piece)
+
+  // Where the next block begins in the piece. If the piece begins with a marker, that's past the
+  // end of the ring.
+  seam = if marker == 0 { layout.block_size } else { marker }
+  (first_block(layout, piece, seam) + 1) * layout.block_size - seam
+}
+
+fn ring_bit(layout: Layout, piece: Bits, at: Int) -> Bool {
+  piece.bit(if at < layout.block_size { at } else { at - layout.block_size })
+}
+
+// Returns where the marker begins in the ring.
+fn find_marker(layout: Layout, piece: Bits) -> Int? {
+  // The block before the marker may end with zeros too, so the marker is the end of the run.
+  var marker = try find_zero_row(layout, piece)
+  while marker < layout.block_size {
+    if ring_bit(layout, piece, marker + layout.row_size) { return marker }
+    marker += 1
+  }
+
+  none
+}
+
+// Returns the first place in the ring that has a row's worth of zeros.
+fn find_zero_row(layout: Layout, piece: Bits) -> Int? {
+  var start = 0
+  while start < layout.block_size {
+    // Reading backward, the first one that's met rules out nearly a row of starts.
+    var zeros_from = start + layout.row_size
+    while zeros_from > start and not ring_bit(layout, piece, zeros_from - 1) { zeros_from -= 1 }
+    if zeros_from == start { return start }
+    start = zeros_from
+  }
+
+  none
+}
+
+// Returns the number of the block that the piece starts in.
+//
+// A cut can fall inside that number. The ring then has its high bits, and the low bits of the next
+// block's number. Those are enough, since the low bits count up by one whatever the high bits do.
+fn first_block(layout: Layout, piece: Bits, seam: Int) -> Int {
+  var high = 0, next_low = 0, low_limit = 1
+  for slot in 0..layout.number_size {
+    at = seam + layout.slot_offset(slot)
+    value = if ring_bit(layout, piece, at) { 1 << slot } else { 0 }
+    if at < layout.block_size {
+      next_low += value
+      low_limit *= 2
+    } else {
+      high += value
+    }
+  }
+
+  low = if next_low == 0 { low_limit - 1 } else { next_low - 1 }
+
+  // In a loop, block 0 follows the last block, and counting back from 0 can overshoot that one.
+  min(high + low, layout.block_count - 1)
+}
