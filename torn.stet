@@ -5,6 +5,8 @@ pub module
 
 import ./src/bits
 import ./src/layout as layouts
+import ./src/outcome
+import ./src/reassemble
 import ./src/weave
 
 // A string of bits of any length: a whole stream, or a piece of one.
@@ -20,3 +22,14 @@ pub type WrongSize = weave.WrongSize
 pub fn encode(layout: Layout, message: [u8]) -> Bits fails WrongSize {
   weave.encode(layout, message)
 }
+
+pub type Report = reassemble.Report
+pub type Placement = reassemble.Placement
+pub type Outcome = outcome.Outcome
+pub type Partial = outcome.Partial
+pub type Gap = outcome.Gap
+pub type Span = outcome.Span
+
+// Puts the pieces together. They may be in any order and of any length, and may overlap, repeat or
+// run from the stream's end round to its start. If more arrive, call this again with all of them.
+pub fn decode(layout: Layout, pieces: [Bits]) -> Report { reassemble.decode(layout, pieces) }

@@ -130,6 +130,34 @@ internal fn Bits.set_from(edit self, at: Int, source: Bits, from: Int, size: Int
   }
 }
 
+internal fn Bits.inverted(self) -> Bits {
+  words = List.filled_by(@words.size, i => ~@words[i] & leading_ones(@size - 64 * i))
+  Bits { words, size: @size }
+}
+
+internal fn Bits.masked(self, mask: Bits) -> Bits {
+  require mask.size == @size
+
+  Bits { words: List.filled_by(@words.size, i => @words[i] & mask.words[i]), size: @size }
+}
+
+internal fn Bits.xor(self, other: Bits) -> Bits {
+  require other.size == @size
+
+  Bits { words: List.filled_by(@words.size, i => @words[i] ^ other.words[i]), size: @size }
+}
+
+// Returns the first position from `from` on whose bit is `value`, or the size if there's none.
+internal fn Bits.find_or_end(self, value: Bool, from: Int) -> Int {
+  for at in from..@size by 64 {
+    word = @word_at(at)
+    found = if value { word } else { ~word & leading_ones(@size - at) }
+    if found != 0 { return at + found.leading_zeros() }
+  }
+
+  @size
+}
+
 // A mask for a word's first `count` bits, which is all of them if `count` is 64 or more.
 internal fn leading_ones(count: Int) -> u64 {
   require count >= 0

@@ -39,3 +39,9 @@ test "a snatch goes round as often as it has to" (seed: u32, start: Count, rest:
   expected = List.filled_by(size, i => values[(start + i) % values.size])
   expect Bits.from_bools(values).snatch(start, size) == Bits.from_bools(expected)
 }
+
+test "a search finds the one odd bit, or else the end" (from: Count, odd: Count, size: Count) {
+  value = each(true, false)
+  bits = Bits.from_bools(List.filled_by(size, at => (at == odd) == value))
+  expect bits.find_or_end(value, from) == if from <= odd < size { odd } else { size }
+}

@@ -102,3 +102,9 @@ internal fn Layout.payload_per_block(self) -> Int { slot_count(@block_size) - @n
 internal fn Layout.slot_offset(self, slot: Int) -> Int {
   slot + slot / (@row_size - 1) + @row_size + 1
 }
+
+// Where a bit of the payload is in the stream.
+internal fn Layout.position_of(self, payload_bit: Int) -> Int {
+  per_block = @payload_per_block()
+  payload_bit / per_block * @block_size + @slot_offset(@number_size + payload_bit % per_block)
+}

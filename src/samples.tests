@@ -35,3 +35,25 @@ pub fn least_piece(message_size: Int) -> Int {
   _ = Layout(message_size, 0) catch :piece_too_short(needed) { return needed }
   panic("an empty piece was accepted")
 }
+
+// Pieces, and where each was really cut from.
+pub data Pile { pieces: List<Bits> = [], starts: List<Int> = [] }
+
+// Cuts one copy of the stream into pieces of `least` to `most` bits, apart from the last, which
+// takes what's left over as well.
+pub fn Sample.tear(self, least: Int, most: Int, seed: u32) -> Pile {
+  var rng = random.new(seed), pile = Pile {}, start = 0
+  while start < @stream.size {
+    cut = start + least + rng.below(most - least + 1)
+    end = if cut + least > @stream.size { @stream.size } else { cut }
+    pile.pieces.push(@stream.slice(start, end))
+    pile.starts.push(start)
+    start = end
+  }
+
+  pile
+}
+
+pub fn flipped(bits: Bits, at: Int) -> Bits {
+  Bits.from_bools(List.filled_by(bits.size, i => bits.bit(i) != (i == at)))
+}

@@ -1,0 +1,37 @@
+// Decides where each piece goes.
+
+import ./bits { Bits }
+import ./board { Board }
+import ./layout { Layout }
+import ./locate { locate }
+import ./outcome { Outcome, read_outcome }
+
+// `placements` has an item for each piece, in the order that the pieces were given.
+pub data Report { outcome: Outcome, placements: List<Placement> }
+
+pub type Placement =
+  // Its marks show that it starts at this position in the stream.
+  | placed(Int)
+  // It's a scrap that could go in several places, so it wasn't used.
+  | ambiguous
+  // It can't go anywhere, so it wasn't used.
+  | misfit
+
+pub fn decode(layout: Layout, pieces: [Bits]) -> Report {
+  var board = Board(layout)
+
+  // Every piece is judged before any is laid, so that none has an advantage from coming first.
+  placements = pieces.map(piece => place_by_marks(layout, board, piece))
+  for id, placement in placements {
+    if placement is :placed(start) { board.lay(pieces[id], start) }
+  }
+
+  Report { outcome: read_outcome(layout, board), placements }
+}
+
+// `marks` is a board with no pieces on it.
+fn place_by_marks(layout: Layout, marks: Board, piece: Bits) -> Placement {
+  if piece.size < layout.block_size { return :ambiguous }
+  start = locate(layout, piece) else return :misfit
+  if marks.fits(piece, start) { :placed(start) } else { :misfit }
+}
