@@ -4,6 +4,7 @@
 pub module
 
 import ./src/bits
+import ./src/conflicts
 import ./src/layout as layouts
 import ./src/outcome
 import ./src/reassemble
@@ -28,6 +29,7 @@ pub type Placement = reassemble.Placement
 pub type Outcome = outcome.Outcome
 pub type Partial = outcome.Partial
 pub type Gap = outcome.Gap
+pub type Conflict = conflicts.Conflict
 pub type Span = outcome.Span
 
 // Puts the pieces together. They may be in any order and of any length, and may overlap, repeat or

@@ -17,6 +17,8 @@ internal fn Board.new(layout: Layout) -> Board {
 
 internal fn Board.known(self) -> Bits { @zeros.xor(@ones) }
 
+internal fn Board.disputed(self) -> Bits { @zeros.masked(@ones) }
+
 // Whether the piece would agree with every known bit, if it were laid at `start`.
 internal fn Board.fits(self, piece: Bits, start: Int) -> Bool {
   var at = start, done = 0

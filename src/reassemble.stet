@@ -2,12 +2,13 @@
 
 import ./bits { Bits }
 import ./board { Board }
+import ./conflicts { Conflict, find_conflicts }
 import ./layout { Layout }
 import ./locate { locate }
 import ./outcome { Outcome, read_outcome }
 
 // `placements` has an item for each piece, in the order that the pieces were given.
-pub data Report { outcome: Outcome, placements: List<Placement> }
+pub data Report { outcome: Outcome, placements: List<Placement>, conflicts: List<Conflict> }
 
 pub type Placement =
   // Its marks show that it starts at this position in the stream.
@@ -16,6 +17,14 @@ pub type Placement =
   | ambiguous
   // It can't go anywhere, so it wasn't used.
   | misfit
+
+// Where the piece starts in the stream, if it was used.
+pub fn Placement.start(self) -> Int? {
+  match self {
+    :placed(start) => start
+    :ambiguous | :misfit => none
+  }
+}
 
 pub fn decode(layout: Layout, pieces: [Bits]) -> Report {
   var board = Board(layout)
@@ -26,7 +35,9 @@ pub fn decode(layout: Layout, pieces: [Bits]) -> Report {
     if placement is :placed(start) { board.lay(pieces[id], start) }
   }
 
-  Report { outcome: read_outcome(layout, board), placements }
+  starts = placements.map(placement => placement.start())
+  conflicts = find_conflicts(board.disputed(), pieces, starts)
+  Report { outcome: read_outcome(layout, board), placements, conflicts }
 }
 
 // `marks` is a board with no pieces on it.
