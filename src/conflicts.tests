@@ -36,3 +36,10 @@ test "a snatch of several loops can contradict itself" {
   snatch = flipped(stream.snatch(50, 3 * stream.size), stream.size + 50)
   expect decode(layout, [snatch]).conflicts == [conflict_at(100, ([0], [0]))]
 }
+
+test "a scrap that its marks place is held to its overlaps too" {
+  Sample { layout, stream, .. } = sample()
+  report = decode(layout, [flipped(stream, 100).slice(80, 110), stream])
+  expect report.placements == [:placed(80), :placed(0)]
+  expect report.conflicts == [conflict_at(100, ([0], [1]))]
+}

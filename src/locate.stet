@@ -16,7 +16,8 @@ internal fn locate(layout: Layout, piece: Bits) -> Int? {
   // Where the next block begins in the piece. If the piece begins with a marker, that's past the
   // end of the ring.
   seam = if marker == 0 { layout.block_size } else { marker }
-  (first_block(layout, piece, seam) + 1) * layout.block_size - seam
+  block = min(read_number(layout, piece, seam).value, layout.block_count - 1)
+  (block + 1) * layout.block_size - seam
 }
 
 fn ring_bit(layout: Layout, piece: Bits, at: Int) -> Bool {
@@ -49,16 +50,26 @@ fn find_zero_row(layout: Layout, piece: Bits) -> Int? {
   none
 }
 
-// Returns the number of the block that the piece starts in.
+// What a piece shows of the number of the block that it starts in: the bits in `mask` are as in
+// `value`. For a piece that runs from the last block round to block 0, `value` can be too high,
+// since it's found by counting back from 0.
+internal data NumberClue { mask: Int, value: Int }
+
+// Reads the clue, given that the next block begins `seam` bits into the piece.
 //
-// A cut can fall inside that number. The ring then has its high bits, and the low bits of the next
-// block's number. Those are enough, since the low bits count up by one whatever the high bits do.
-fn first_block(layout: Layout, piece: Bits, seam: Int) -> Int {
-  var high = 0, next_low = 0, low_limit = 1
+// A cut can fall inside a number. The ring then has that number's high bits, and the low bits of
+// the next one. Those are enough, since the low bits count up by one whatever the high bits do.
+internal fn read_number(layout: Layout, piece: Bits, seam: Int) -> NumberClue {
+  var mask = 0, high = 0, next_low = 0, low_limit = 1
   for slot in 0..layout.number_size {
     at = seam + layout.slot_offset(slot)
-    value = if ring_bit(layout, piece, at) { 1 << slot } else { 0 }
-    if at < layout.block_size {
+    is_of_next_block = at < layout.block_size
+    in_piece = if is_of_next_block { at } else { at - layout.block_size }
+    if in_piece >= piece.size { continue }
+
+    mask += 1 << slot
+    value = if piece.bit(in_piece) { 1 << slot } else { 0 }
+    if is_of_next_block {
       next_low += value
       low_limit *= 2
     } else {
@@ -67,7 +78,5 @@ fn first_block(layout: Layout, piece: Bits, seam: Int) -> Int {
   }
 
   low = if next_low == 0 { low_limit - 1 } else { next_low - 1 }
-
-  // In a loop, block 0 follows the last block, and counting back from 0 can overshoot that one.
-  min(high + low, layout.block_count - 1)
+  NumberClue { mask, value: high + low }
 }

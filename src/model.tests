@@ -1,7 +1,8 @@
 // A slow, plain version of the package, for tests to compare it with. It takes a layout's
-// dimensions as given, and calls none of the package's code.
+// dimensions as given, and calls none of the package's code, except to read a piece's bits.
 
 import crc
+import ./bits { Bits }
 import ./layout { Layout }
 
 // What one position of a stream holds.
@@ -37,5 +38,17 @@ pub fn encode(layout: Layout, message: [u8]) -> List<Bool> {
   cells(layout).map(cell => match cell {
     :mark(value) => value
     :payload(at) => (payload[at / 8] >> (7 - at % 8)) & 1 == 1
+  })
+}
+
+// What's known of each position before any piece has arrived.
+pub fn marks(layout: Layout) -> List<Bool?> {
+  cells(layout).map(cell => if cell is :mark(value) { some(value) } else { none })
+}
+
+// Tries every start in the loop.
+pub fn places(known: [Bool?], piece: Bits) -> List<Int> {
+  List.filled_by(known.size, start => start).filter(start => {
+    piece.size.all_below(i => known[(start + i) % known.size] != some(not piece.bit(i)))
   })
 }

@@ -6,6 +6,7 @@ import ./conflicts { Conflict, find_conflicts }
 import ./layout { Layout }
 import ./locate { locate }
 import ./outcome { Outcome, read_outcome }
+import ./scraps { find_places }
 
 // `placements` has an item for each piece, in the order that the pieces were given.
 pub data Report { outcome: Outcome, placements: List<Placement>, conflicts: List<Conflict> }
@@ -42,7 +43,14 @@ pub fn decode(layout: Layout, pieces: [Bits]) -> Report {
 
 // `marks` is a board with no pieces on it.
 fn place_by_marks(layout: Layout, marks: Board, piece: Bits) -> Placement {
-  if piece.size < layout.block_size { return :ambiguous }
+  if piece.size < layout.block_size {
+    return match find_places(layout, marks, piece) {
+      :nowhere => :misfit
+      :only(start) => :placed(start)
+      :several(_, _) => :ambiguous
+    }
+  }
+
   start = locate(layout, piece) else return :misfit
   if marks.fits(piece, start) { :placed(start) } else { :misfit }
 }

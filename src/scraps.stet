@@ -1,0 +1,65 @@
+// Finds the places where a scrap could go. A scrap is a piece that's shorter than a block.
+
+import ./bits { Bits }
+import ./board { Board }
+import ./layout { Layout }
+import ./locate { NumberClue, read_number }
+
+// A search stops at the second place that it finds.
+internal type Places = nowhere | only(Int) | several(Int, Int)
+
+fn Places.add(edit self, start: Int) {
+  self = match self {
+    :nowhere => :only(start)
+    :only(first) | :several(first, _) => :several(first, start)
+  }
+}
+
+// Returns the starts at which the scrap agrees with all that the board knows.
+internal fn find_places(layout: Layout, board: Board, scrap: Bits) -> Places {
+  var places = Places.nowhere
+  for offset in 0..layout.block_size {
+    seam = layout.block_size - offset
+    if not (suits_block(layout, scrap, seam) and suits_block(layout, scrap, -offset)) { continue }
+
+    is_ambiguous = any_numbered_block(layout, read_number(layout, scrap, seam), block => {
+      start = block * layout.block_size + offset
+      if board.fits(scrap, start) { places.add(start) }
+      places is :several(_, _)
+    })
+
+    if is_ambiguous { break }
+  }
+
+  places
+}
+
+// Whether the scrap has the right marker and fences for a block that begins at `block_start`. That
+// counts from the scrap's first bit, so it can be negative.
+fn suits_block(layout: Layout, scrap: Bits, block_start: Int) -> Bool {
+  for at in max(block_start, 0)..min(block_start + layout.row_size, scrap.size) {
+    if scrap.bit(at) { return false }
+  }
+
+  first_fence = block_start + max(-block_start, 1).round_up(layout.row_size)
+  for at in first_fence..min(block_start + layout.block_size, scrap.size) by layout.row_size {
+    if not scrap.bit(at) { return false }
+  }
+
+  true
+}
+
+// Tries each block whose number suits the clue, until one passes. The last block is always tried,
+// since a clue can be wrong about that one.
+fn any_numbered_block(layout: Layout, clue: NumberClue, passes: fn(Int) -> Bool) -> Bool {
+  last_block = layout.block_count - 1
+  var block = clue.value
+  while block < last_block {
+    if passes(block) { return true }
+
+    // With the known bits set, adding one carries across them, and counts in just the other bits.
+    block = (((block | clue.mask) + 1) & ~clue.mask) | clue.value
+  }
+
+  passes(last_block)
+}
