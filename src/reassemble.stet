@@ -6,7 +6,7 @@ import ./conflicts { Conflict, find_conflicts }
 import ./layout { Layout }
 import ./locate { locate }
 import ./outcome { Outcome, read_outcome }
-import ./scraps { find_places }
+import ./scraps { Places, find_places }
 
 // `placements` has an item for each piece, in the order that the pieces were given.
 pub data Report { outcome: Outcome, placements: List<Placement>, conflicts: List<Conflict> }
@@ -14,6 +14,8 @@ pub data Report { outcome: Outcome, placements: List<Placement>, conflicts: List
 pub type Placement =
   // Its marks show that it starts at this position in the stream.
   | placed(Int)
+  // It's a scrap, and this is the only start where it agrees with the marks and the other pieces.
+  | fitted(Int)
   // It's a scrap that could go in several places, so it wasn't used.
   | ambiguous
   // It can't go anywhere, so it wasn't used.
@@ -22,18 +24,39 @@ pub type Placement =
 // Where the piece starts in the stream, if it was used.
 pub fn Placement.start(self) -> Int? {
   match self {
-    :placed(start) => start
+    :placed(start) | :fitted(start) => start
     :ambiguous | :misfit => none
   }
 }
 
 pub fn decode(layout: Layout, pieces: [Bits]) -> Report {
-  var board = Board(layout)
+  var board = Board(layout), placements = List.filled(pieces.size, Placement.ambiguous)
+  var loose = List.filled_by(pieces.size, id => {
+    Loose { id, places: places_by_marks(layout, board, pieces[id]) }
+  })
 
-  // Every piece is judged before any is laid, so that none has an advantage from coming first.
-  placements = pieces.map(piece => place_by_marks(layout, board, piece))
-  for id, placement in placements {
-    if placement is :placed(start) { board.lay(pieces[id], start) }
+  // Each piece that's laid can rule out places for the rest, so this goes in rounds. A round judges
+  // all of its pieces before it lays any, so that none has an advantage from coming first.
+  var is_first_round = true
+  while loose.any(piece => piece.places is not :several(_, _)) {
+    for Loose { id, places } in loose {
+      match places {
+        :nowhere => placements[id] = :misfit
+        :only(start) => {
+          board.lay(pieces[id], start)
+          placements[id] = if is_first_round { :placed(start) } else { :fitted(start) }
+        }
+        :several(_, _) => {}
+      }
+    }
+
+    is_first_round = false
+    loose.retain(piece => piece.places is :several(_, _))
+    for edit piece in loose {
+      if not is_still_ambiguous(board, pieces[piece.id], piece.places) {
+        piece.places = find_places(layout, board, pieces[piece.id])
+      }
+    }
   }
 
   starts = placements.map(placement => placement.start())
@@ -41,16 +64,17 @@ pub fn decode(layout: Layout, pieces: [Bits]) -> Report {
   Report { outcome: read_outcome(layout, board), placements, conflicts }
 }
 
-// `marks` is a board with no pieces on it.
-fn place_by_marks(layout: Layout, marks: Board, piece: Bits) -> Placement {
-  if piece.size < layout.block_size {
-    return match find_places(layout, marks, piece) {
-      :nowhere => :misfit
-      :only(start) => :placed(start)
-      :several(_, _) => :ambiguous
-    }
-  }
+// A piece that hasn't been laid or ruled out yet.
+data Loose { id: Int, places: Places }
 
-  start = locate(layout, piece) else return :misfit
-  if marks.fits(piece, start) { :placed(start) } else { :misfit }
+// `marks` is a board with no pieces on it.
+fn places_by_marks(layout: Layout, marks: Board, piece: Bits) -> Places {
+  if piece.size < layout.block_size { return find_places(layout, marks, piece) }
+  start = locate(layout, piece) else return :nowhere
+  if marks.fits(piece, start) { :only(start) } else { :nowhere }
+}
+
+// While the two places that were found last are still open, there's no need to search again.
+fn is_still_ambiguous(board: Board, scrap: Bits, places: Places) -> Bool {
+  places is :several(first, second) and board.fits(scrap, first) and board.fits(scrap, second)
 }

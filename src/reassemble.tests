@@ -57,3 +57,78 @@ test "a flipped bit that nothing overlaps is still noticed" {
     }
   }
 }
+
+// In these two, blocks have 256 bits and rows 16, and the scraps come from the middles of blocks.
+test "a scrap with no marker fills the only hole that it fits" {
+  Sample { layout, message, stream, .. } = Sample(:noise, 215, 256)
+  report = decode(layout, [stream.slice(340, 460), all_but(stream, 340, 460)])
+  expect report.placements == [:fitted(340), :placed(460)]
+  expect report.outcome == :complete(message)
+}
+
+test "a scrap that fits two holes waits until another scrap has filled one" {
+  Sample { layout, message, stream, .. } = Sample(:noise, 215, 256)
+  var pieces: List<Bits> = [
+    stream.slice(340, 460),
+    stream.slice(460, 596),
+    all_but(stream, 340, 716),
+  ]
+  expect decode(layout, pieces).placements[0] == :ambiguous
+
+  pieces.push(stream.slice(580, 730))
+  report = decode(layout, pieces)
+  expect report.placements == [:fitted(340), :placed(460), :placed(716), :fitted(580)]
+  expect report.outcome == :complete(message)
+}
+
+test "undamaged pieces of any length are never misplaced or blamed" (recipe: Recipe) {
+  sample = recipe.sample()
+  pile = sample.listen(2 * sample.layout.block_size, each(1, 4) * sample.stream.size, recipe.seed)
+  report = decode(sample.layout, pile.pieces)
+  for id, placement in report.placements {
+    is_scrap = pile.pieces[id].size < sample.shortest_piece
+    expect placement.start() == pile.starts[id] or (is_scrap and placement is :ambiguous)
+  }
+
+  expect report.conflicts.is_empty()
+  expect report.outcome == :complete(sample.message) or report.outcome is :incomplete(_)
+}
+
+// Mostly scraps, with a bit flipped in about one piece of every five.
+fn damaged_pieces(sample: Sample, loops: Int, seed: u32) -> List<Bits> {
+  var rng = random.new(seed)
+  pile = sample.listen(sample.layout.block_size * 5 / 4, loops * sample.stream.size, seed)
+  pile.pieces.map(piece => flipped(piece, rng.below(5 * piece.size + 1)))
+}
+
+test "the whole report is the model's" (recipe: Recipe) {
+  sample = recipe.sample()
+  pieces = damaged_pieces(sample, each(1, 4), recipe.seed)
+  expect decode(sample.layout, pieces) == model.decode(sample.layout, pieces)
+}
+
+test "the order of arrival changes nothing, even with damage" (recipe: Recipe, shuffle: u32) {
+  sample = recipe.sample()
+  pieces = damaged_pieces(sample, 3, recipe.seed)
+  var order = List.filled_by(pieces.size, id => id)
+  random.new(shuffle).shuffle(edit order)
+
+  first = decode(sample.layout, pieces)
+  var second = decode(sample.layout, order.map(id => pieces[id]))
+  expect second.outcome == first.outcome
+  expect second.placements == order.map(id => first.placements[id])
+
+  for edit conflict in second.conflicts {
+    one = conflict.sides.0.map(id => order[id]).sorted()
+    other = conflict.sides.1.map(id => order[id]).sorted()
+    conflict.sides = if one < other { (one, other) } else { (other, one) }
+  }
+
+  expect second.conflicts == first.conflicts
+}
+
+test "pieces of no stream at all get the model's report too" (junk: List<List<Bool>>) {
+  layout = Layout(each(0, 3), 16)
+  pieces = junk.map(values => Bits.from_bools(values))
+  expect decode(layout, pieces) == model.decode(layout, pieces)
+}

@@ -57,3 +57,17 @@ pub fn Sample.tear(self, least: Int, most: Int, seed: u32) -> Pile {
 pub fn flipped(bits: Bits, at: Int) -> Bits {
   Bits.from_bools(List.filled_by(bits.size, i => bits.bit(i) != (i == at)))
 }
+
+// Catches snatches of up to `most` bits at random, until there are `total` bits in all.
+pub fn Sample.listen(self, most: Int, total: Int, seed: u32) -> Pile {
+  var rng = random.new(seed), pile = Pile {}, heard = 0
+  while heard < total {
+    start = rng.below(@stream.size)
+    size = rng.below(most + 1)
+    pile.pieces.push(@stream.snatch(start, size))
+    pile.starts.push(start)
+    heard += size
+  }
+
+  pile
+}
