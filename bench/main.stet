@@ -11,6 +11,7 @@ table Scenario   | least: Int | most: Int | is_torn: Bool | loops: Int {
   torn_short     | 0          | 100       | true          | 1
   snatched       | 0          | 400       | false         | 5
   snatched_short | 0          | 100       | false         | 5
+  snatched_often | 0          | 400       | false         | 15
 }
 
 // Returns each piece's start and size, in a random order.

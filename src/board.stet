@@ -19,6 +19,13 @@ internal fn Board.known(self) -> Bits { @zeros.xor(@ones) }
 
 internal fn Board.disputed(self) -> Bits { @zeros.masked(@ones) }
 
+// Returns the 32 bits that begin at `at`, if they're all known and all before the stream's end.
+internal fn Board.known_u32_at(self, at: Int) -> u32? {
+  ones = @ones.word_at(at)
+  unknown = ~(@zeros.word_at(at) ^ ones)
+  if unknown >> 32 == 0 { u32(ones >> 32) } else { none }
+}
+
 // Whether the piece would agree with every known bit, if it were laid at `start`.
 internal fn Board.fits(self, piece: Bits, start: Int) -> Bool {
   var at = start, done = 0

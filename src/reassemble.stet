@@ -6,7 +6,8 @@ import ./conflicts { Conflict, find_conflicts }
 import ./layout { Layout }
 import ./locate { locate }
 import ./outcome { Outcome, read_outcome }
-import ./scraps { Places, find_places }
+import ./scraps { Places, find_places, find_places_by_marks }
+import ./seeds { SeedIndex }
 
 // `placements` has an item for each piece, in the order that the pieces were given.
 pub data Report { outcome: Outcome, placements: List<Placement>, conflicts: List<Conflict> }
@@ -35,6 +36,10 @@ pub fn decode(layout: Layout, pieces: [Bits]) -> Report {
     Loose { id, places: places_by_marks(layout, board, pieces[id]) }
   })
 
+  // The index isn't used until the first round has been laid. From then on a known bit stays known,
+  // as the index needs, since a scrap is only laid where it agrees with every one.
+  var index = some(SeedIndex())
+
   // Each piece that's laid can rule out places for the rest, so this goes in rounds. A round judges
   // all of its pieces before it lays any, so that none has an advantage from coming first.
   var is_first_round = true
@@ -54,7 +59,7 @@ pub fn decode(layout: Layout, pieces: [Bits]) -> Report {
     loose.retain(piece => piece.places is :several(_, _))
     for edit piece in loose {
       if not is_still_ambiguous(board, pieces[piece.id], piece.places) {
-        piece.places = find_places(layout, board, pieces[piece.id])
+        piece.places = find_places(layout, board, pieces[piece.id], edit index)
       }
     }
   }
@@ -69,7 +74,7 @@ data Loose { id: Int, places: Places }
 
 // `marks` is a board with no pieces on it.
 fn places_by_marks(layout: Layout, marks: Board, piece: Bits) -> Places {
-  if piece.size < layout.block_size { return find_places(layout, marks, piece) }
+  if piece.size < layout.block_size { return find_places_by_marks(layout, marks, piece) }
   start = locate(layout, piece) else return :nowhere
   if marks.fits(piece, start) { :only(start) } else { :nowhere }
 }

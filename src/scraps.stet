@@ -4,6 +4,7 @@ import ./bits { Bits }
 import ./board { Board }
 import ./layout { Layout }
 import ./locate { NumberClue, read_number }
+import ./seeds { SeedIndex }
 
 // A search stops at the second place that it finds.
 internal type Places = nowhere | only(Int) | several(Int, Int)
@@ -15,14 +16,26 @@ fn Places.add(edit self, start: Int) {
   }
 }
 
-// Returns the starts at which the scrap agrees with all that the board knows.
-internal fn find_places(layout: Layout, board: Board, scrap: Bits) -> Places {
+// `marks` is a board with no pieces on it, so it has nothing that's worth an index.
+internal fn find_places_by_marks(layout: Layout, marks: Board, scrap: Bits) -> Places {
+  var no_index: SeedIndex? = none
+  find_places(layout, marks, scrap, edit no_index)
+}
+
+// Returns the starts at which the scrap agrees with all that the board knows. An index only makes
+// the search faster.
+internal fn find_places(
+  layout: Layout,
+  board: Board,
+  scrap: Bits,
+  edit index: SeedIndex?,
+) -> Places {
   var places = Places.nowhere
   for offset in 0..layout.block_size {
     seam = layout.block_size - offset
     if not (suits_block(layout, scrap, seam) and suits_block(layout, scrap, -offset)) { continue }
 
-    is_ambiguous = any_numbered_block(layout, read_number(layout, scrap, seam), block => {
+    is_ambiguous = any_likely_block(layout, board, scrap, offset, edit index, block => {
       start = block * layout.block_size + offset
       if board.fits(scrap, start) { places.add(start) }
       places is :several(_, _)
@@ -47,6 +60,27 @@ fn suits_block(layout: Layout, scrap: Bits, block_start: Int) -> Bool {
   }
 
   true
+}
+
+// Tries each block where the scrap might fit at `offset`, until one passes. It goes by the scrap's
+// part of a block number or by the index, whichever leaves fewer to try.
+fn any_likely_block(
+  layout: Layout,
+  board: Board,
+  scrap: Bits,
+  offset: Int,
+  edit index: SeedIndex?,
+  passes: fn(Int) -> Bool,
+) -> Bool {
+  clue = read_number(layout, scrap, layout.block_size - offset)
+  numbered_count = layout.block_count >> clue.mask.count_ones()
+  if edit index is some(seeds) {
+    if seeds.shortlist(layout, board, scrap, offset, numbered_count) is some(shortlist) {
+      return seeds.any_block(shortlist, passes)
+    }
+  }
+
+  any_numbered_block(layout, clue, passes)
 }
 
 // Tries each block whose number suits the clue, until one passes. The last block is always tried,
