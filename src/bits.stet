@@ -58,7 +58,14 @@ pub fn Bits.to_bytes(self) -> List<u8> {
 pub fn Bits.bit(self, at: Int) -> Bool {
   require 0 <= at < @size
 
+  claim result == @is_one(at)
+
   (@words[at / 64] >> (63 - at % 64)) & 1 == 1
+}
+
+// `bit`, for claims, which need an answer at every position.
+pub spec fn Bits.is_one(self, at: Int) -> Bool {
+  0 <= at < @size and (@words[at / 64] >> (63 - at % 64)) & 1 == 1
 }
 
 // Returns the bits from `start` up to, but not including, `end`.

@@ -32,6 +32,7 @@ pub type Layout {
     and number_size <= 56
     and number_size + number_size / (row_size - 1) + row_size + 1 < block_size
     and 1 <= block_count <= 1 << number_size
+    and block_count * block_size <= 1 << 56
 
 Layout is Equal
 
@@ -70,6 +71,7 @@ pub fn Layout.new(message_size: Int, shortest_piece: Int) -> Layout fails Layout
   // Use as few blocks as will do, and then shrink them until the last one is nearly full too.
   longest_block = min(shortest_piece, shortest_blocks[0]).round_down(8)
   block_count = payload_size.ceil_div(slot_count(longest_block) - number_size)
+  prove payload_size.ceil_div(block_count) <= slot_count(longest_block) - number_size
   block_size = block_size_for(number_size + payload_size.ceil_div(block_count))
   Layout { message_size, block_size, block_count, row_size: row_size_for(block_size), number_size }
 }
@@ -78,6 +80,8 @@ pub fn Layout.new(message_size: Int, shortest_piece: Int) -> Layout fails Layout
 fn row_size_for(block_size: Int) -> Int { block_size.isqrt() }
 
 fn slot_count(block_size: Int) -> Int {
+  require block_size > 0
+
   row_size = row_size_for(block_size)
   fence_count = (block_size - 1) / row_size
   block_size - row_size - fence_count
@@ -86,9 +90,39 @@ fn slot_count(block_size: Int) -> Int {
 // The shortest block that has this many slots. A block is a whole number of bytes, so that a
 // stream can be stored or looped as bytes with nothing added.
 fn block_size_for(slots: Int) -> Int {
-  var size = (slots + 2 * slots.isqrt()).round_up(8)
-  while slot_count(size) < slots { size += 8 }
+  require slots > 0
+
+  claim every shorter in 8..result {
+    if shorter % 8 == 0 { slot_count(shorter) < slots }
+  }
+
+  least = slots + 2 * slots.isqrt()
+  prove every shorter in 8..least { slot_count(shorter) < slots } by {
+    marks_take_two_roots(shorter, slots)
+  }
+
+  var size = least.round_up(8)
+  while slot_count(size) < slots {
+    invariant size % 8 == 0
+    invariant every shorter in 8..size {
+      if shorter % 8 == 0 { slot_count(shorter) < slots }
+    }
+
+    size += 8
+  }
+
   size
+}
+
+proof fn marks_take_two_roots(block_size: Int, slots: Int) {
+  require 0 < block_size <= Int.max_value(), 0 < slots <= Int.max_value()
+
+  claim if slots <= slot_count(block_size) { slots + 2 * slots.isqrt() <= block_size }
+
+  row = block_size.isqrt()
+  prove row >= 1 and (block_size - 1) / row >= row - 1
+  prove if block_size > row * row { (block_size - 1) / row >= row }
+  prove if slots <= block_size { slots.isqrt() <= row }
 }
 
 // The number of bits in the encoded stream, which is a multiple of 8.

@@ -3,13 +3,34 @@
 // Any block's worth of the stream is the end of one block followed by the start of the next. Bent
 // into a ring, those bits have every part of a block just once, including a whole marker.
 
+part proofs/locate
+
 import ./bits { Bits }
 import ./layout { Layout }
+import ./weave { has_bit, is_block_marked, is_marked }
 
 // Returns where the piece starts in the stream, provided that it's undamaged. This reads only a few
 // of its marks, so the caller has to check the rest. Returns none if it has no marker.
 internal fn locate(layout: Layout, piece: Bits) -> Int? {
   require piece.size >= layout.block_size
+
+  claim never panics
+  claim terminates
+  claim every block in 0..layout.block_count {
+    every offset in 0..layout.block_size {
+      if has_marks_of(layout, piece, block, offset) {
+        result is some(start) and start == block * layout.block_size + offset
+      }
+    }
+  }
+
+  prove every start in 0..layout.block_size {
+    every other in 0..layout.block_size {
+      if is_framed(layout, piece, start) { has_marker(layout, piece, other) == (other == start) }
+    }
+  } by {
+    marker_is_not_imitated(layout, piece, start, other)
+  }
 
   marker = try find_marker(layout, piece)
 
@@ -21,14 +42,29 @@ internal fn locate(layout: Layout, piece: Bits) -> Int? {
 }
 
 fn ring_bit(layout: Layout, piece: Bits, at: Int) -> Bool {
+  claim result == is_one_in_ring(layout, piece, at)
+
   piece.bit(if at < layout.block_size { at } else { at - layout.block_size })
 }
 
 // Returns where the marker begins in the ring.
 fn find_marker(layout: Layout, piece: Bits) -> Int? {
+  require piece.size >= layout.block_size
+
+  claim if result is some(at) {
+    0 <= at < layout.block_size and has_marker(layout, piece, at)
+  }
+
+  claim if result is none {
+    every at in 0..layout.block_size { not has_marker(layout, piece, at) }
+  }
+
   // The block before the marker may end with zeros too, so the marker is the end of the run.
   var marker = try find_zero_row(layout, piece)
   while marker < layout.block_size {
+    invariant 0 <= marker and has_zero_row(layout, piece, marker)
+    invariant every at in 0..marker { not has_marker(layout, piece, at) }
+
     if ring_bit(layout, piece, marker + layout.row_size) { return marker }
     marker += 1
   }
@@ -38,11 +74,29 @@ fn find_marker(layout: Layout, piece: Bits) -> Int? {
 
 // Returns the first place in the ring that has a row's worth of zeros.
 fn find_zero_row(layout: Layout, piece: Bits) -> Int? {
+  require piece.size >= layout.block_size
+
+  claim if result is some(at) {
+    0 <= at < layout.block_size and has_zero_row(layout, piece, at)
+  }
+
+  claim every at in 0..(result else layout.block_size) { not has_zero_row(layout, piece, at) }
+
   var start = 0
   while start < layout.block_size {
+    invariant every at in 0..start { not has_zero_row(layout, piece, at) }
+
     // Reading backward, the first one that's met rules out nearly a row of starts.
     var zeros_from = start + layout.row_size
-    while zeros_from > start and not ring_bit(layout, piece, zeros_from - 1) { zeros_from -= 1 }
+    while zeros_from > start and not ring_bit(layout, piece, zeros_from - 1) {
+      invariant start <= zeros_from <= start + layout.row_size
+      invariant every at in zeros_from..start + layout.row_size {
+        not is_one_in_ring(layout, piece, at)
+      }
+
+      zeros_from -= 1
+    }
+
     if zeros_from == start { return start }
     start = zeros_from
   }
@@ -60,8 +114,29 @@ internal data NumberClue { mask: Int, value: Int }
 // A cut can fall inside a number. The ring then has that number's high bits, and the low bits of
 // the next one. Those are enough, since the low bits count up by one whatever the high bits do.
 internal fn read_number(layout: Layout, piece: Bits, seam: Int) -> NumberClue {
-  var mask = 0, high = 0, next_low = 0, low_limit = 1
+  require 0 < seam <= layout.block_size
+
+  claim every block in 0..layout.block_count {
+    if is_numbered(layout, piece, seam, block) {
+      min(result.value, layout.block_count - 1) == block
+    }
+  }
+
+  var mask = 0, high = 0, next_low = 0, low_size = 0
   for slot in 0..layout.number_size {
+    invariant 0 <= low_size <= slot
+    invariant 0 <= high and 0 <= next_low and high + next_low <= mask < 1 << slot
+    invariant low_size == slot
+      or piece.size < layout.block_size
+      or seam + layout.slot_offset(slot) >= layout.block_size
+    invariant every block in 0..layout.block_count {
+      if is_numbered(layout, piece, seam, block) {
+        next_low == low_bits(next_block(layout, block), low_size)
+          and high == low_bits(block, slot) - low_bits(block, low_size)
+      }
+    }
+
+    prove layout.slot_offset(slot) <= layout.slot_offset(slot + 1)
     at = seam + layout.slot_offset(slot)
     is_of_next_block = at < layout.block_size
     in_piece = if is_of_next_block { at } else { at - layout.block_size }
@@ -71,12 +146,19 @@ internal fn read_number(layout: Layout, piece: Bits, seam: Int) -> NumberClue {
     value = if piece.bit(in_piece) { 1 << slot } else { 0 }
     if is_of_next_block {
       next_low += value
-      low_limit *= 2
+      low_size += 1
     } else {
       high += value
     }
   }
 
-  low = if next_low == 0 { low_limit - 1 } else { next_low - 1 }
+  prove every block in 0..layout.block_count {
+    low_bits(block, layout.number_size) == block and counts_up(block, low_size)
+  } by {
+    low_bits_are_remainder(block, layout.number_size)
+    low_bits_count_up(block, low_size)
+  }
+
+  low = if next_low == 0 { (1 << low_size) - 1 } else { next_low - 1 }
   NumberClue { mask, value: high + low }
 }

@@ -33,6 +33,7 @@ test "so does a damaged scrap" (recipe: Recipe, start: u16, size: u8, damage: u8
 
 // The sample has some 350 blocks, since the index isn't used for just a few.
 test "the index hides no place, even after gaps have been filled" (texture: Texture, seed: u32) {
+  set_time_limit(120s)
   sample = Sample(texture, 1400, 56, seed)
   Sample { layout, stream, .. } = sample
   var board = Board(layout), known = model.marks(layout), index = some(SeedIndex())

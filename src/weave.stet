@@ -26,6 +26,8 @@ internal fn checksum(message: [u8]) -> [u8; 4] { crc.crc32(0, message).be_bytes(
 internal fn weave(layout: Layout, payload: Bits) -> Bits {
   require payload.size == layout.payload_size()
 
+  tested claim is_marked(layout, result)
+
   var stream = Bits.zeros(layout.stream_size())
   block_fences = fences(layout)
   for block in 0..layout.block_count {
@@ -40,6 +42,30 @@ internal fn weave(layout: Layout, payload: Bits) -> Bits {
   stream
 }
 
+// Every block has its marker, its fences and its number. The payload may be anything.
+internal spec fn is_marked(layout: Layout, stream: Bits) -> Bool {
+  stream.size == layout.block_count * layout.block_size
+    and every block in 0..layout.block_count { is_block_marked(layout, stream, block) }
+}
+
+internal spec fn is_block_marked(layout: Layout, stream: Bits, block: Int) -> Bool {
+  start = block * layout.block_size
+  has_marker = every offset in 0..layout.row_size { not stream.is_one(start + offset) }
+  has_fences = every offset in layout.row_size..layout.block_size {
+    if offset % layout.row_size == 0 { stream.is_one(start + offset) }
+  }
+
+  has_number = every slot in 0..layout.number_size {
+    stream.is_one(start + layout.slot_offset(slot)) == has_bit(block, slot)
+  }
+
+  has_marker and has_fences and has_number
+}
+
+internal spec fn has_bit(number: Int, place: Int) -> Bool {
+  place >= 0 and (number >> place) % 2 == 1
+}
+
 internal fn unweave(layout: Layout, stream: Bits) -> Bits {
   require stream.size == layout.stream_size()
 
@@ -49,7 +75,7 @@ internal fn unweave(layout: Layout, stream: Bits) -> Bits {
 }
 
 // One block, with a one at each fence.
-internal fn fences(layout: Layout) -> Bits {
+fn fences(layout: Layout) -> Bits {
   var block = Bits.zeros(layout.block_size)
   for offset in layout.row_size..layout.block_size by layout.row_size { block.set(offset) }
   block

@@ -1,0 +1,147 @@
+// Why a piece's marks show where it was cut, whatever the payload holds.
+
+part of locate
+
+// A piece that's at least a block long is traced to the very bit of the loop where it was cut.
+pub proof fn piece_is_located(layout: Layout, stream: Bits, start: Int, piece: Bits) {
+  require is_marked(layout, stream), 0 <= start < stream.size, piece.size >= layout.block_size
+  require every i in 0..piece.size { piece.is_one(i) == stream.is_one((start + i) % stream.size) }
+
+  claim locate(layout, piece) is some(found) and found == start
+
+  size = layout.block_size
+  block = start / size
+  offset = start % size
+  next = next_block(layout, block)
+  prove 0 <= block < layout.block_count and start == block * size + offset
+  prove block * size + size <= stream.size and next * size + size <= stream.size
+  prove next * size == if block * size + size == stream.size { 0 } else { block * size + size }
+  prove every i in 0..size {
+    (start + i) % stream.size
+      == if offset + i < size { start + i } else { next * size + offset + i - size }
+  }
+
+  cut_keeps_marks(layout, stream, piece, block, offset)
+}
+
+proof fn cut_keeps_marks(layout: Layout, stream: Bits, piece: Bits, block: Int, offset: Int) {
+  spec seam = layout.block_size - offset
+  spec first_start = block * layout.block_size
+  spec next_start = next_block(layout, block) * layout.block_size
+
+  require 0 <= offset < layout.block_size <= piece.size
+  require is_block_marked(layout, stream, block),
+    is_block_marked(layout, stream, next_block(layout, block))
+  require every i in 0..layout.block_size {
+    piece.is_one(i)
+      == stream.is_one(if i < seam { first_start + offset + i } else { next_start + i - seam })
+  }
+
+  claim has_marks_of(layout, piece, block, offset)
+
+  marker = if offset == 0 { 0 } else { seam }
+  prove every i in 0..layout.block_size {
+    source = if i < offset { next_start } else { first_start }
+    is_one_in_ring(layout, piece, marker + i) == stream.is_one(source + i)
+      and is_one_in_ring(layout, piece, seam + i) == stream.is_one(source + i)
+  }
+
+  prove has_zero_row(layout, piece, marker)
+  prove is_framed(layout, piece, marker)
+  prove is_numbered(layout, piece, seam, block)
+}
+
+spec fn is_one_in_ring(layout: Layout, piece: Bits, at: Int) -> Bool {
+  piece.is_one(if at < layout.block_size { at } else { at - layout.block_size })
+}
+
+spec fn has_zero_row(layout: Layout, piece: Bits, start: Int) -> Bool {
+  every at in start..start + layout.row_size { not is_one_in_ring(layout, piece, at) }
+}
+
+spec fn has_marker(layout: Layout, piece: Bits, start: Int) -> Bool {
+  has_zero_row(layout, piece, start) and is_one_in_ring(layout, piece, start + layout.row_size)
+}
+
+// The ring has a block's marker at `start`, and its fences after that. The slots may hold anything.
+spec fn is_framed(layout: Layout, piece: Bits, start: Int) -> Bool {
+  has_zero_row(layout, piece, start) and every offset in layout.row_size..layout.block_size {
+    if offset % layout.row_size == 0 { is_one_in_ring(layout, piece, start + offset) }
+  }
+}
+
+proof fn marker_is_not_imitated(layout: Layout, piece: Bits, start: Int, other: Int) {
+  require 0 <= start < layout.block_size, 0 <= other < layout.block_size
+
+  claim if is_framed(layout, piece, start) { has_marker(layout, piece, other) == (other == start) }
+
+  if not is_framed(layout, piece, start) { return }
+  offset = if other >= start { other - start } else { other - start + layout.block_size }
+  fence = offset.round_up(layout.row_size)
+  if other == start {
+    prove layout.row_size % layout.row_size == 0
+    prove is_one_in_ring(layout, piece, start + layout.row_size)
+  } else if fence < layout.block_size {
+    // A fence interrupts the zeros.
+    prove fence % layout.row_size == 0 and fence >= layout.row_size
+    prove is_one_in_ring(layout, piece, start + fence)
+    prove is_one_in_ring(layout, piece, other + fence - offset)
+  } else {
+    // The real marker has a zero where the imitation's closing one would be.
+    prove not is_one_in_ring(layout, piece, start + offset + layout.row_size - layout.block_size)
+  }
+}
+
+// The piece has the marker, fences and number that a stream has from `offset` in `block` on.
+spec fn has_marks_of(layout: Layout, piece: Bits, block: Int, offset: Int) -> Bool {
+  seam = layout.block_size - offset
+  is_framed(layout, piece, if offset == 0 { 0 } else { seam })
+    and is_numbered(layout, piece, seam, block)
+}
+
+// The ring has bits of `block`'s number before the seam, and of the next block's after it.
+spec fn is_numbered(layout: Layout, piece: Bits, seam: Int, block: Int) -> Bool {
+  piece.size >= layout.block_size and every slot in 0..layout.number_size {
+    at = seam + layout.slot_offset(slot)
+    number = if at < layout.block_size { next_block(layout, block) } else { block }
+    is_one_in_ring(layout, piece, at) == has_bit(number, slot)
+  }
+}
+
+spec fn next_block(layout: Layout, block: Int) -> Int {
+  if block + 1 == layout.block_count { 0 } else { block + 1 }
+}
+
+spec fn low_bits(number: Int, count: Int) -> Int {
+  claim if count >= 0 { 0 <= result < 1 << count }
+  claim if number == 0 { result == 0 }
+
+  if count <= 0 { return 0 }
+  low_bits(number, count - 1) + if has_bit(number, count - 1) { 1 << (count - 1) } else { 0 }
+}
+
+spec fn counts_up(number: Int, count: Int) -> Bool {
+  next = low_bits(number + 1, count)
+  count >= 0 and low_bits(number, count) == if next == 0 { (1 << count) - 1 } else { next - 1 }
+}
+
+proof fn low_bits_are_remainder(number: Int, count: Int) {
+  require number >= 0, 0 <= count <= 56
+
+  claim low_bits(number, count) == number % (1 << count)
+
+  if count > 0 {
+    low_bits_are_remainder(number, count - 1)
+    prove number % (1 << count)
+      == number % (1 << (count - 1)) + (number >> (count - 1)) % 2 * (1 << (count - 1))
+  }
+}
+
+proof fn low_bits_count_up(number: Int, count: Int) {
+  require number >= 0, 0 <= count <= 56
+
+  claim counts_up(number, count)
+
+  low_bits_are_remainder(number, count)
+  low_bits_are_remainder(number + 1, count)
+}
