@@ -97,32 +97,16 @@ fn block_size_for(slots: Int) -> Int {
   }
 
   least = slots + 2 * slots.isqrt()
-  prove every shorter in 8..least { slot_count(shorter) < slots } by {
-    marks_take_two_roots(shorter, slots)
-  }
+  prove every shorter in 8..least { slot_count(shorter) < slots }
 
   var size = least.round_up(8)
   while slot_count(size) < slots {
     invariant size % 8 == 0
-    invariant every shorter in 8..size {
-      if shorter % 8 == 0 { slot_count(shorter) < slots }
-    }
 
     size += 8
   }
 
   size
-}
-
-proof fn marks_take_two_roots(block_size: Int, slots: Int) {
-  require 0 < block_size <= Int.max_value(), 0 < slots <= Int.max_value()
-
-  claim if slots <= slot_count(block_size) { slots + 2 * slots.isqrt() <= block_size }
-
-  row = block_size.isqrt()
-  prove row >= 1 and (block_size - 1) / row >= row - 1
-  prove if block_size > row * row { (block_size - 1) / row >= row }
-  prove if slots <= block_size { slots.isqrt() <= row }
 }
 
 // The number of bits in the encoded stream, which is a multiple of 8.

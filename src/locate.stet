@@ -24,6 +24,7 @@ internal fn locate(layout: Layout, piece: Bits) -> Int? {
     }
   }
 
+  // So the marker that's found is the real one.
   prove every start in 0..layout.block_size {
     every other in 0..layout.block_size {
       if is_framed(layout, piece, start) { has_marker(layout, piece, other) == (other == start) }
@@ -62,9 +63,6 @@ fn find_marker(layout: Layout, piece: Bits) -> Int? {
   // The block before the marker may end with zeros too, so the marker is the end of the run.
   var marker = try find_zero_row(layout, piece)
   while marker < layout.block_size {
-    invariant 0 <= marker and has_zero_row(layout, piece, marker)
-    invariant every at in 0..marker { not has_marker(layout, piece, at) }
-
     if ring_bit(layout, piece, marker + layout.row_size) { return marker }
     marker += 1
   }
@@ -84,18 +82,9 @@ fn find_zero_row(layout: Layout, piece: Bits) -> Int? {
 
   var start = 0
   while start < layout.block_size {
-    invariant every at in 0..start { not has_zero_row(layout, piece, at) }
-
     // Reading backward, the first one that's met rules out nearly a row of starts.
     var zeros_from = start + layout.row_size
-    while zeros_from > start and not ring_bit(layout, piece, zeros_from - 1) {
-      invariant start <= zeros_from <= start + layout.row_size
-      invariant every at in zeros_from..start + layout.row_size {
-        not is_one_in_ring(layout, piece, at)
-      }
-
-      zeros_from -= 1
-    }
+    while zeros_from > start and not ring_bit(layout, piece, zeros_from - 1) { zeros_from -= 1 }
 
     if zeros_from == start { return start }
     start = zeros_from
@@ -156,7 +145,6 @@ internal fn read_number(layout: Layout, piece: Bits, seam: Int) -> NumberClue {
     low_bits(block, layout.number_size) == block and counts_up(block, low_size)
   } by {
     low_bits_are_remainder(block, layout.number_size)
-    low_bits_count_up(block, low_size)
   }
 
   low = if next_low == 0 { (1 << low_size) - 1 } else { next_low - 1 }

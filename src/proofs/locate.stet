@@ -9,19 +9,7 @@ pub proof fn piece_is_located(layout: Layout, stream: Bits, start: Int, piece: B
 
   claim locate(layout, piece) is some(found) and found == start
 
-  size = layout.block_size
-  block = start / size
-  offset = start % size
-  next = next_block(layout, block)
-  prove 0 <= block < layout.block_count and start == block * size + offset
-  prove block * size + size <= stream.size and next * size + size <= stream.size
-  prove next * size == if block * size + size == stream.size { 0 } else { block * size + size }
-  prove every i in 0..size {
-    (start + i) % stream.size
-      == if offset + i < size { start + i } else { next * size + offset + i - size }
-  }
-
-  cut_keeps_marks(layout, stream, piece, block, offset)
+  cut_keeps_marks(layout, stream, piece, start / layout.block_size, start % layout.block_size)
 }
 
 proof fn cut_keeps_marks(layout: Layout, stream: Bits, piece: Bits, block: Int, offset: Int) {
@@ -39,15 +27,6 @@ proof fn cut_keeps_marks(layout: Layout, stream: Bits, piece: Bits, block: Int, 
 
   claim has_marks_of(layout, piece, block, offset)
 
-  marker = if offset == 0 { 0 } else { seam }
-  prove every i in 0..layout.block_size {
-    source = if i < offset { next_start } else { first_start }
-    is_one_in_ring(layout, piece, marker + i) == stream.is_one(source + i)
-      and is_one_in_ring(layout, piece, seam + i) == stream.is_one(source + i)
-  }
-
-  prove has_zero_row(layout, piece, marker)
-  prove is_framed(layout, piece, marker)
   prove is_numbered(layout, piece, seam, block)
 }
 
@@ -75,13 +54,10 @@ proof fn marker_is_not_imitated(layout: Layout, piece: Bits, start: Int, other: 
 
   claim if is_framed(layout, piece, start) { has_marker(layout, piece, other) == (other == start) }
 
-  if not is_framed(layout, piece, start) { return }
+  if other == start or not is_framed(layout, piece, start) { return }
   offset = if other >= start { other - start } else { other - start + layout.block_size }
   fence = offset.round_up(layout.row_size)
-  if other == start {
-    prove layout.row_size % layout.row_size == 0
-    prove is_one_in_ring(layout, piece, start + layout.row_size)
-  } else if fence < layout.block_size {
+  if fence < layout.block_size {
     // A fence interrupts the zeros.
     prove fence % layout.row_size == 0 and fence >= layout.row_size
     prove is_one_in_ring(layout, piece, start + fence)
@@ -130,18 +106,5 @@ proof fn low_bits_are_remainder(number: Int, count: Int) {
 
   claim low_bits(number, count) == number % (1 << count)
 
-  if count > 0 {
-    low_bits_are_remainder(number, count - 1)
-    prove number % (1 << count)
-      == number % (1 << (count - 1)) + (number >> (count - 1)) % 2 * (1 << (count - 1))
-  }
-}
-
-proof fn low_bits_count_up(number: Int, count: Int) {
-  require number >= 0, 0 <= count <= 56
-
-  claim counts_up(number, count)
-
-  low_bits_are_remainder(number, count)
-  low_bits_are_remainder(number + 1, count)
+  if count > 0 { low_bits_are_remainder(number, count - 1) }
 }
