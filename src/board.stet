@@ -19,11 +19,17 @@ internal fn Board.known(self) -> Bits { @zeros.xor(@ones) }
 
 internal fn Board.disputed(self) -> Bits { @zeros.masked(@ones) }
 
-// Returns the 32 bits that begin at `at`, if they're all known and all before the stream's end.
-internal fn Board.known_u32_at(self, at: Int) -> u32? {
+// 64 bits of a board. Any that are past the stream's end count as unknown.
+internal data Window { known: u64, ones: u64 }
+
+internal fn Board.window_at(self, at: Int) -> Window {
   ones = @ones.word_at(at)
-  unknown = ~(@zeros.word_at(at) ^ ones)
-  if unknown >> 32 == 0 { u32(ones >> 32) } else { none }
+  Window { known: @zeros.word_at(at) ^ ones, ones }
+}
+
+// Whether the bits of `word` that are in `mask` agree with the known ones.
+internal fn Window.allows(self, word: u64, mask: u64) -> Bool {
+  (word ^ @ones) & @known & mask == 0
 }
 
 // Whether the piece would agree with every known bit, if it were laid at `start`.
@@ -31,9 +37,7 @@ internal fn Board.fits(self, piece: Bits, start: Int) -> Bool {
   var at = start, done = 0
   while done < piece.size {
     size = min(64, min(piece.size - done, @ones.size - at))
-    ones = @ones.word_at(at)
-    known = (@zeros.word_at(at) ^ ones) & leading_ones(size)
-    if (piece.word_at(done) ^ ones) & known != 0 { return false }
+    if not @window_at(at).allows(piece.word_at(done), leading_ones(size)) { return false }
     done += size
     at = if at + size == @ones.size { 0 } else { at + size }
   }

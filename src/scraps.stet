@@ -50,8 +50,10 @@ internal fn find_places(
 // Whether the scrap has the right marker and fences for a block that begins at `block_start`. That
 // counts from the scrap's first bit, so it can be negative.
 fn suits_block(layout: Layout, scrap: Bits, block_start: Int) -> Bool {
-  for at in max(block_start, 0)..min(block_start + layout.row_size, scrap.size) {
-    if scrap.bit(at) { return false }
+  // Starting from the fence that closes the marker rules out a long run of zeros at once.
+  marker_end = block_start + layout.row_size
+  for at in reverse max(block_start, 0)..min(marker_end + 1, scrap.size) {
+    if scrap.bit(at) != (at == marker_end) { return false }
   }
 
   first_fence = block_start + max(-block_start, 1).round_up(layout.row_size)

@@ -5,7 +5,7 @@
 // scrap, its seed, are looked up among what all the blocks have at that offset, which is a column.
 
 import ./bits { Bits, leading_ones }
-import ./board { Board }
+import ./board { Board, Window }
 import ./layout { Layout }
 
 const column_spacing = 16
@@ -17,12 +17,20 @@ const few_blocks = 8
 // the board becomes disputed, since a block that's left out for that bit would be possible again.
 internal type SeedIndex { columns: Map<Int, Column> = Map() }
 
-// `known` is sorted by seed. `open` has the blocks that were missing some bit of theirs.
-data Column { known: List<Entry> = [], open: List<Int> = [] }
-data Entry { seed: u32, block: Int }
+// `known` is sorted by seed. `open` has the blocks that were missing some bit of theirs, which have
+// to be tried one by one. Each keeps a copy of its window, so that doing so reads memory in order.
+data Column { known: List<KnownEntry> = [], open: List<OpenEntry> = [] }
+data KnownEntry { seed: u32, block: Int }
+data OpenEntry { window: Window, block: Int }
 
-// The blocks that a seed leaves possible: `known[first..end]` and `open` in the column at `offset`.
-internal type Shortlist { offset: Int, first: Int, end: Int, size: Int }
+// Up to 64 bits of a scrap, which begin with its seed. `mask` leaves out what's past its end.
+data Probe { word: u64, mask: u64 }
+
+fn seed_of(word: u64) -> u32 { u32(word >> 32) }
+
+// The blocks that a probe leaves possible in the column at `offset`. They're `known[first..end]`
+// and some of `open`, which makes at most `size`.
+internal type Shortlist { offset: Int, probe: Probe, first: Int, end: Int, size: Int }
 
 internal fn SeedIndex.new() -> SeedIndex { SeedIndex {} }
 
@@ -42,9 +50,14 @@ internal fn SeedIndex.shortlist(
   var best: Shortlist? = none
   for seed_offset in offset.round_up(column_spacing)..offset + scrap.size by column_spacing {
     column = @columns.get_or_insert_by(seed_offset, () => Column(layout, board, seed_offset))
-    (first, end) = column.matches(scrap, seed_offset - offset)
+    at = seed_offset - offset
+    probe = Probe { word: scrap.word_at(at), mask: leading_ones(scrap.size - at) }
+    (first, end) = column.matches(probe)
     size = end - first + column.open.size
-    if size < (best?.size else limit) { best = Shortlist { offset: seed_offset, first, end, size } }
+    if size < (best?.size else limit) {
+      best = Shortlist { offset: seed_offset, probe, first, end, size }
+    }
+
     if end - first <= few_blocks { break }
   }
 
@@ -54,16 +67,19 @@ internal fn SeedIndex.shortlist(
 // Tries each block of the shortlist, until one passes.
 internal fn SeedIndex.any_block(self, shortlist: Shortlist, passes: fn(Int) -> Bool) -> Bool {
   column = @columns[shortlist.offset]
+  Probe { word, mask } = shortlist.probe
   column.known[shortlist.first..shortlist.end].any(entry => passes(entry.block))
-    or column.open.any(passes)
+    or column.open.any(entry => entry.window.allows(word, mask) and passes(entry.block))
 }
 
 fn Column.new(layout: Layout, board: Board, offset: Int) -> Column {
   var column = Column {}
   for block in 0..layout.block_count {
-    match board.known_u32_at((block * layout.block_size + offset) % layout.stream_size()) {
-      some(seed) => column.known.push(Entry { seed, block })
-      none => column.open.push(block)
+    window = board.window_at((block * layout.block_size + offset) % layout.stream_size())
+    if seed_of(window.known) == u32.max_value() {
+      column.known.push(KnownEntry { seed: seed_of(window.ones), block })
+    } else {
+      column.open.push(OpenEntry { window, block })
     }
   }
 
@@ -71,12 +87,9 @@ fn Column.new(layout: Layout, board: Board, offset: Int) -> Column {
   column
 }
 
-// Returns the range of `known` that agrees with the scrap's bits from `at` on. If too few of those
-// are left for a whole seed, that's every seed that begins with them.
-fn Column.matches(self, scrap: Bits, at: Int) -> (Int, Int) {
-  word = scrap.word_at(at)
-  least = word >> 32
-  greatest = (word | ~leading_ones(scrap.size - at)) >> 32
-  first = @known.partition_point(entry => entry.seed < least)
-  (first, @known.partition_point(entry => entry.seed <= greatest))
+// Returns the range of `known` that agrees with the probe. If that's too short for a whole seed,
+// it's every seed that begins with the probe.
+fn Column.matches(self, probe: Probe) -> (Int, Int) {
+  first = @known.partition_point(entry => entry.seed < seed_of(probe.word))
+  (first, @known.partition_point(entry => entry.seed <= seed_of(probe.word | ~probe.mask)))
 }
