@@ -17,3 +17,15 @@
 5. A scrap is never placed by a guess. It's placed when just one place is possible, and not before.
 6. A message is called complete only when every payload bit is covered. Otherwise the gaps name
    exactly the bits that are still needed.
+
+## Other rules
+- A piece with a damaged mark is usually a misfit. None of it is used, and it's in no conflict.
+- Damage can put a piece in the wrong place, as when it hits a block number, and a damaged piece can
+  push a good scrap out of its place. Conflicts and the checksum are what catch that.
+- Scraps are fitted in rounds, each against what earlier rounds laid. A disputed bit rules out no
+  place, and two scraps that claim the same hole in one round are both laid and may conflict.
+- The stream is always taken to be a loop, so a place across the seam counts as possible for a scrap.
+- The stream is a whole number of bytes, and for a short message can be shorter than the promised
+  piece. A loop has to repeat it with nothing in between.
+- A message has 0 to 2^45 bytes. A promised length that's too short for it is refused, and the
+  refusal names the shortest that would do.
