@@ -1,30 +1,73 @@
-// A slow, plain version of the package, for tests to compare it with. It takes a layout's
-// dimensions as given, and calls none of the package's code, except to read a piece's bits.
+// A slow, plain version of the package, for tests to compare it with. It calls none of the
+// package's code, except to read a piece's bits.
 
 import crc
 import ./bits { Bits }
 import ./conflicts { Conflict }
-import ./layout { Layout }
 import ./outcome { Gap, Outcome, Partial, Span }
 import ./reassemble { Placement, Report }
+
+// A stream's dimensions, which the package calls a layout.
+pub data Plan {
+  message_size: Int,
+  block_size: Int,
+  block_count: Int,
+  row_size: Int,
+  number_size: Int,
+}
+
+// The narrowest numbers that will do, then the fewest blocks, and then the shortest blocks.
+pub fn Plan.new(message_size: Int, shortest_piece: Int) -> Plan {
+  payload_size = 8 * (message_size + 4)
+  longest = min(shortest_piece, 1 << 50) / 8 * 8
+  for number_size in 0..=50 {
+    block_count = least(count => count * i128(slots(longest) - number_size) >= payload_size)
+    if slots(longest) <= number_size or block_count > 1 << number_size { continue }
+    needed = number_size + payload_size.ceil_div(block_count)
+    block_size = 8 * least(bytes => slots(8 * bytes) >= needed)
+    return Plan { message_size, block_size, block_count, row_size: side(block_size), number_size }
+  }
+
+  panic("the promised piece is too short")
+}
+
+// The side of the largest square that a block can fill.
+fn side(block_size: Int) -> Int { least(n => i128(n) * n > block_size) - 1 }
+
+// Every row but the first has a slot for each bit after its fence.
+fn slots(block_size: Int) -> Int {
+  row_size = side(block_size)
+  (block_size / row_size - 1) * (row_size - 1) + max(block_size % row_size - 1, 0)
+}
+
+// Bisects for the least positive number that's enough.
+fn least(is_enough: fn(Int) -> Bool) -> Int {
+  var too_few = 0, enough = 1 << 52
+  while enough - too_few > 1 {
+    middle = (too_few + enough) / 2
+    if is_enough(middle) { enough = middle } else { too_few = middle }
+  }
+
+  enough
+}
 
 // What one position of a stream holds.
 pub type Cell = mark(Bool) | payload(Int)
 
-pub fn cells(layout: Layout) -> List<Cell> {
+pub fn cells(plan: Plan) -> List<Cell> {
   var all = List<Cell>(), payload_done = 0
-  for block in 0..layout.block_count {
+  for block in 0..plan.block_count {
     var number = block, number_done = 0
-    for offset in 0..layout.block_size {
-      if offset < layout.row_size {
+    for offset in 0..plan.block_size {
+      if offset < plan.row_size {
         all.push(:mark(false))
-      } else if offset % layout.row_size == 0 {
+      } else if offset % plan.row_size == 0 {
         all.push(:mark(true))
-      } else if number_done < layout.number_size {
+      } else if number_done < plan.number_size {
         all.push(:mark(number % 2 == 1))
         number /= 2
         number_done += 1
-      } else if payload_done < 8 * (layout.message_size + 4) {
+      } else if payload_done < 8 * (plan.message_size + 4) {
         all.push(:payload(payload_done))
         payload_done += 1
       } else {
@@ -36,17 +79,17 @@ pub fn cells(layout: Layout) -> List<Cell> {
   all
 }
 
-pub fn encode(layout: Layout, message: [u8]) -> List<Bool> {
+pub fn encode(plan: Plan, message: [u8]) -> List<Bool> {
   payload = concat([message, crc.crc32(0, message).be_bytes()])
-  cells(layout).map(cell => match cell {
+  cells(plan).map(cell => match cell {
     :mark(value) => value
     :payload(at) => (payload[at / 8] >> (7 - at % 8)) & 1 == 1
   })
 }
 
 // What's known of each position before any piece has arrived.
-pub fn marks(layout: Layout) -> List<Bool?> {
-  cells(layout).map(cell => if cell is :mark(value) { some(value) } else { none })
+pub fn marks(plan: Plan) -> List<Bool?> {
+  cells(plan).map(cell => if cell is :mark(value) { some(value) } else { none })
 }
 
 // Tries every start in the loop.
@@ -63,8 +106,8 @@ fn Votes.value(self) -> Bool? {
   if @zero.is_empty() == @one.is_empty() { none } else { @zero.is_empty() }
 }
 
-pub fn decode(layout: Layout, pieces: [Bits]) -> Report {
-  fixed = marks(layout)
+pub fn decode(plan: Plan, pieces: [Bits]) -> Report {
+  fixed = marks(plan)
   var votes = fixed.map(_ => Votes {}), placements = pieces.map(_ => Placement.ambiguous)
   for round in 0..pieces.size {
     known = List.filled_by(votes.size, at => fixed[at] else votes[at].value())
@@ -84,7 +127,7 @@ pub fn decode(layout: Layout, pieces: [Bits]) -> Report {
     if placements == before { break }
   }
 
-  Report { outcome: outcome(layout, votes), placements, conflicts: conflicts(votes) }
+  Report { outcome: outcome(plan, votes), placements, conflicts: conflicts(votes) }
 }
 
 fn conflicts(votes: [Votes]) -> List<Conflict> {
@@ -104,10 +147,10 @@ fn conflicts(votes: [Votes]) -> List<Conflict> {
   all
 }
 
-fn outcome(layout: Layout, votes: [Votes]) -> Outcome {
-  size = layout.message_size
+fn outcome(plan: Plan, votes: [Votes]) -> Outcome {
+  size = plan.message_size
   var payload = List.filled(size + 4, u8(0)), gaps = List<Gap>(), is_in_gap = false
-  for at, cell in cells(layout) {
+  for at, cell in cells(plan) {
     :payload(bit) = cell else continue
     value = votes[at].value()
     if value == true { payload[bit / 8] += u8(128) >> (bit % 8) }

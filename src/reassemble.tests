@@ -34,8 +34,8 @@ test "with no pieces, the whole message is one gap" {
 }
 
 test "one missing payload bit is a gap, even a zero, and one missing mark isn't" {
-  Sample { layout, message, stream, .. } = Sample(each(:zeros, :noise), 20, 48)
-  for at, cell in model.cells(layout) {
+  Sample { layout, plan, message, stream, .. } = Sample(each(:zeros, :noise), 20, 48)
+  for at, cell in model.cells(plan) {
     report = decode(layout, [all_but(stream, at, at + 1)])
     match cell {
       :mark(_) => expect report.outcome == :complete(message)
@@ -48,8 +48,8 @@ test "one missing payload bit is a gap, even a zero, and one missing mark isn't"
 }
 
 test "a flipped bit that nothing overlaps is still noticed" {
-  Sample { layout, stream, .. } = Sample(:noise, 20, 48)
-  for at, cell in model.cells(layout) {
+  Sample { layout, plan, stream, .. } = Sample(:noise, 20, 48)
+  for at, cell in model.cells(plan) {
     report = decode(layout, [flipped(stream, at)])
     match cell {
       :mark(_) => expect report.placements == [:misfit] and report.outcome is :incomplete(_)
@@ -104,7 +104,7 @@ fn damaged_pieces(sample: Sample, loops: Int, seed: u32) -> List<Bits> {
 test "the whole report is the model's" (recipe: Recipe) {
   sample = recipe.sample()
   pieces = damaged_pieces(sample, each(1, 4), recipe.seed)
-  expect decode(sample.layout, pieces) == model.decode(sample.layout, pieces)
+  expect decode(sample.layout, pieces) == model.decode(sample.plan, pieces)
 }
 
 test "the order of arrival changes nothing, even with damage" (recipe: Recipe, shuffle: u32) {
@@ -128,7 +128,7 @@ test "the order of arrival changes nothing, even with damage" (recipe: Recipe, s
 }
 
 test "pieces of no stream at all get the model's report too" (junk: List<List<Bool>>) {
-  layout = Layout(each(0, 3), 16)
+  Sample { layout, plan, .. } = Sample(:zeros, each(0, 3), 16)
   pieces = junk.map(values => Bits.from_bools(values))
-  expect decode(layout, pieces) == model.decode(layout, pieces)
+  expect decode(layout, pieces) == model.decode(plan, pieces)
 }

@@ -3,6 +3,7 @@
 import random
 import ./bits { Bits }
 import ./layout { Layout }
+import ./model { Plan }
 import ./weave
 
 // Anything but noise repeats itself, which makes pieces look alike. Zeros look like a marker, and
@@ -13,7 +14,7 @@ pub type Slack = Int where 0 <= it <= 150
 
 // `slack` is how much longer the promised piece is than the shortest that's allowed.
 pub data Recipe { texture: Texture, size: SmallSize, slack: Slack, seed: u32 }
-pub data Sample { layout: Layout, shortest_piece: Int, message: List<u8>, stream: Bits }
+pub data Sample { layout: Layout, plan: Plan, shortest_piece: Int, message: List<u8>, stream: Bits }
 
 pub fn Recipe.sample(self) -> Sample { Sample(@texture, @size, least_piece(@size) + @slack, @seed) }
 
@@ -28,7 +29,8 @@ pub fn Sample.new(texture: Texture, size: Size, shortest_piece: Int, seed: u32 =
     :echo => copy weave.encode(layout, noise).to_bytes()[..size]
   }
 
-  Sample { layout, shortest_piece, message, stream: weave.encode(layout, message) }
+  plan = Plan(size, shortest_piece)
+  Sample { layout, plan, shortest_piece, message, stream: weave.encode(layout, message) }
 }
 
 pub fn least_piece(message_size: Int) -> Int {

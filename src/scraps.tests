@@ -10,9 +10,9 @@ fn agrees(places: Places, expected: [Int]) -> Bool {
 }
 
 test "every scrap of a small stream has the places that the model finds by its marks" {
-  Sample { layout, stream, .. } = Sample(each(:noise, :zeros, :ones), 4, 24)
+  Sample { layout, plan, stream, .. } = Sample(each(:noise, :zeros, :ones), 4, 24)
   board = Board(layout)
-  marks = model.marks(layout)
+  marks = model.marks(plan)
   for start in 0..stream.size {
     for size in 0..layout.block_size {
       scrap = stream.snatch(start, size)
@@ -22,12 +22,12 @@ test "every scrap of a small stream has the places that the model finds by its m
 }
 
 test "so does a damaged scrap" (recipe: Recipe, start: u16, size: u8, damage: u8) {
-  Sample { layout, stream, .. } = recipe.sample()
+  Sample { layout, plan, stream, .. } = recipe.sample()
   whole = stream.snatch(start % stream.size, 1 + size % (layout.block_size - 1))
   scrap = flipped(whole, damage % whole.size)
   expect agrees(
     find_places_by_marks(layout, Board(layout), scrap),
-    model.places(model.marks(layout), scrap),
+    model.places(model.marks(plan), scrap),
   )
 }
 
@@ -35,8 +35,8 @@ test "so does a damaged scrap" (recipe: Recipe, start: u16, size: u8, damage: u8
 test "the index hides no place, even after gaps have been filled" (texture: Texture, seed: u32) {
   set_time_limit(120s)
   sample = Sample(texture, 1400, 56, seed)
-  Sample { layout, stream, .. } = sample
-  var board = Board(layout), known = model.marks(layout), index = some(SeedIndex())
+  Sample { layout, plan, stream, .. } = sample
+  var board = Board(layout), known = model.marks(plan), index = some(SeedIndex())
   for round in 0..2 {
     pile = sample.listen(300, (1 + seed % 6) * stream.size, seed ^ u32(round))
     for id, piece in pile.pieces {

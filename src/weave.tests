@@ -1,18 +1,20 @@
+import codec
+import sha256
 import ./model
 import ./samples { Recipe, Sample }
 
 expect encode(Layout(3, 64), "ab") fails WrongSize { expected: 3, actual: 2 }
 
 test "the stream is the one that the model writes" (recipe: Recipe) {
-  Sample { layout, message, stream, .. } = recipe.sample()
-  expect stream == Bits.from_bools(model.encode(layout, message))
+  Sample { layout, plan, message, stream, .. } = recipe.sample()
+  expect stream == Bits.from_bools(model.encode(plan, message))
   expect unweave(layout, stream).to_bytes() == concat([message, checksum(message)])
 }
 
 test "a row may be longer than a word" {
-  Sample { layout, message, stream, .. } = Sample(:noise, 2000, each(4200, 6000, 20_000))
+  Sample { layout, plan, message, stream, .. } = Sample(:noise, 2000, each(4200, 6000, 20_000))
   expect layout.row_size >= 64
-  expect stream == Bits.from_bools(model.encode(layout, message))
+  expect stream == Bits.from_bools(model.encode(plan, message))
   expect unweave(layout, stream).to_bytes().starts_with(message)
 }
 
@@ -35,4 +37,23 @@ test "the format is fixed" {
   ]
 
   expect "{encode(Layout(2, 24), "hi")}" == blocks.join("").replace(" ", "")
+}
+
+// The start of the SHA-256 of a stream, whose message is made by a fixed rule.
+fn fingerprint(message_size: Size, shortest_piece: Int) -> Text {
+  message = List.filled_by(message_size, i => u8.wrap(i * i + i / 251))
+  codec.hex(sha256.sha256(encode(Layout(message_size, shortest_piece), message).to_bytes())[..8])
+}
+
+// Nor may these. They came from a separate encoder, and agree with the first version of this one.
+test fingerprint {
+  0, 16              => "41db43546ed43c7a"
+  100, 64            => "e3d79d486d2c4f78"
+  1_000, 24          => "df5efc3f566c2aa4"
+  10_000, 256        => "506caa9db0bf7f27"
+  10_000, 4_096      => "a6572cc0dd42a982"
+  10_000, 5_200      => "e2194bc03d25ecec"
+  100_000, 48        => "a6df3c57079cd1ae"
+  100_000, 65_536    => "1f90902b5fa3c733"
+  100_000, 1_000_000 => "855574380cfba51f"
 }
