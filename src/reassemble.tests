@@ -1,7 +1,7 @@
 import random
 import ./model
 import ./outcome { Gap, Span }
-import ./samples { Recipe, Sample, flipped }
+import ./samples { Recipe, Sample, Texture, flipped }
 
 fn gaps_of(report: Report) -> List<Gap> {
   if report.outcome is :incomplete(partial) { partial.gaps } else { [] }
@@ -131,4 +131,49 @@ test "pieces of no stream at all get the model's report too" (junk: List<List<Bo
   Sample { layout, plan, .. } = Sample(:zeros, each(0, 3), 16)
   pieces = junk.map(values => Bits.from_bools(values))
   expect decode(layout, pieces) == model.decode(plan, pieces)
+}
+
+// Blocks and rows run to many words here, and scraps to thousands of bits.
+test "the whole report is the model's when blocks are long" {
+  set_time_limit(120s)
+  texture = each(Texture.all)
+  seed = u32(each(0..6) * Texture.all.size + Int(texture))
+  var rng = random.new(seed)
+  promised = rng.between(300, 6000)
+  sample = Sample(texture, promised * rng.between(2, 4) / 8, promised, seed)
+  pieces = damaged_pieces(sample, 1 + rng.below(3), seed)
+  expect decode(sample.layout, pieces) == model.decode(sample.plan, pieces)
+}
+
+// The index is only used where there are more than a few blocks.
+test "the whole report is the model's when blocks are many" {
+  set_time_limit(120s)
+  texture = each(Texture.all)
+  seed = u32(each(0..6) * Texture.all.size + Int(texture))
+  var rng = random.new(seed)
+  sample = Sample(texture, rng.between(300, 600), rng.between(64, 160), seed)
+  pieces = damaged_pieces(sample, 1 + rng.below(3), seed)
+  expect decode(sample.layout, pieces) == model.decode(sample.plan, pieces)
+}
+
+test "a damaged mark makes a misfit, however far into the piece it is" {
+  Sample { layout, stream, .. } = Sample(:noise, 20_000, 9000)
+  block = each(1, 2, 8, layout.block_count - 1)
+  fence = block * layout.block_size + each(1, 90) * layout.row_size
+  expect decode(layout, [flipped(stream, fence)]).placements == [:misfit]
+}
+
+test "a long scrap is fitted when only its last bit tells its places apart" {
+  Sample { layout, stream, .. } = Sample(:zeros, 2900, 12_000)
+  expect layout.block_count == 2
+
+  // Both blocks' payloads begin with a one, and so does the scrap, which makes those the first two
+  // places that a search finds. It ends with a one that just one of the blocks has.
+  offset = layout.slot_offset(layout.number_size)
+  size = each(2, 4, 50, 100) * layout.row_size
+  start = each(0, layout.block_size) + offset
+  whole = flipped(flipped(flipped(stream, offset), layout.block_size + offset), start + size - 1)
+  scrap = whole.slice(start, start + size)
+  expect decode(layout, [scrap]).placements == [:ambiguous]
+  expect decode(layout, [scrap, whole]).placements == [:fitted(start), :placed(0)]
 }
