@@ -1,0 +1,80 @@
+// What each operation on a word does to each of its bits.
+
+part of bits
+
+proof fn bit_of_and(a: u64, b: u64, place: Int) {
+  about is_set(a & b, place)
+  claim is_set(a & b, place) == (is_set(a, place) and is_set(b, place))
+}
+
+proof fn bit_of_or(a: u64, b: u64, place: Int) {
+  about is_set(a | b, place)
+  claim is_set(a | b, place) == (is_set(a, place) or is_set(b, place))
+}
+
+proof fn bit_of_xor(a: u64, b: u64, place: Int) {
+  about is_set(a ^ b, place)
+  claim is_set(a ^ b, place) == (is_set(a, place) != is_set(b, place))
+}
+
+proof fn bit_of_not(word: u64, place: Int) {
+  about is_set(~word, place)
+  claim is_set(~word, place) == (0 <= place < 64 and not is_set(word, place))
+}
+
+proof fn bit_of_left_shift(word: u64, count: Int, place: Int) {
+  require 0 <= count < 64
+
+  about is_set(word <<% count, place)
+  claim is_set(word <<% count, place) == (place >= 0 and is_set(word, place + count))
+}
+
+proof fn bit_of_right_shift(word: u64, count: Int, place: Int) {
+  require 0 <= count < 64
+
+  about is_set(word >> count, place)
+  claim is_set(word >> count, place) == (place < 64 and is_set(word, place - count))
+}
+
+proof fn bit_of_constant(word: u64, place: Int) {
+  about is_set(word, place)
+  claim if is_set(word, place) { 0 <= place < 64 and word != 0 }
+  claim if word == 1 { is_set(word, place) == (place == 63) }
+}
+
+internal proof fn first_one(word: u64) {
+  claim if word != 0 { is_set(word, word.leading_zeros()) }
+  claim every place in 0..64 {
+    if place < word.leading_zeros() { not is_set(word, place) }
+  }
+}
+
+spec fn byte_of(word: u64, index: Int) -> u8 {
+  if 0 <= index < 8 { u8.wrap(word >> (56 - 8 * index)) } else { 0 }
+}
+
+spec fn is_word_at(word: u64, bytes: [u8], at: Int) -> Bool {
+  every index in 0..8 { byte_of(word, index) == (bytes.get(at + index) else 0) }
+}
+
+proof fn bit_of_byte(word: u64, index: Int, place: Int) {
+  require 0 <= index < 8, 0 <= place < 8
+  claim is_set(word, 8 * index + place) == ((byte_of(word, index) >> (7 - place)) & 1 == 1)
+}
+
+proof fn bit_of_bytes(word: u64, bytes: [u8], at: Int) {
+  require at >= 0, byte_of(word, at / 8 % 8) == (bytes.get(at / 8) else 0)
+  claim is_set(word, at % 64) == is_one_in(bytes, at)
+
+  bit_of_byte(word, at / 8 % 8, at % 8)
+}
+
+// Positions in a loop count up by one as far as its seam, and then start again.
+internal proof fn goes_round(loop_size: Int, start: Int, done: Int, size: Int) {
+  spec at = around(loop_size, start + done)
+
+  require loop_size > 0, start >= 0, done >= 0, size >= 0, at + size <= loop_size
+
+  claim every i in done..done + size { around(loop_size, start + i) == at + i - done }
+  claim around(loop_size, start + done + size) == if at + size == loop_size { 0 } else { at + size }
+}
