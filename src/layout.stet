@@ -14,6 +14,8 @@
 // The payload is the message followed by its checksum. Slots that are left over in the last block
 // hold zeros. All the bits that aren't payload are the marks, which both ends know in advance.
 
+part proofs/layout
+
 // 32 TiB. Up to here, even the least efficient layout's bit positions fit in a Size.
 pub const max_message_size = 1 << 45
 
@@ -33,6 +35,12 @@ pub type Layout {
     and number_size + number_size / (row_size - 1) + row_size + 1 < block_size
     and 1 <= block_count <= 1 << number_size
     and block_count * block_size <= 1 << 56
+  // A row is as long as the side of the largest square that a block can fill.
+  claim @row_size * @row_size <= @block_size < (@row_size + 1) * (@row_size + 1)
+
+  // The blocks have room for the whole payload.
+  claim 8 * @message_size + checksum_size
+    <= @block_count * (@block_size - @row_size - (@block_size - 1) / @row_size - @number_size)
 
 Layout is Equal
 
@@ -73,6 +81,8 @@ pub fn Layout.new(message_size: Int, shortest_piece: Int) -> Layout fails Layout
   block_count = payload_size.ceil_div(slot_count(longest_block) - number_size)
   prove payload_size.ceil_div(block_count) <= slot_count(longest_block) - number_size
   block_size = block_size_for(number_size + payload_size.ceil_div(block_count))
+  prove payload_size <= block_count * payload_size.ceil_div(block_count)
+  prove payload_size <= block_count * (slot_count(block_size) - number_size)
   Layout { message_size, block_size, block_count, row_size: row_size_for(block_size), number_size }
 }
 
@@ -92,6 +102,7 @@ fn slot_count(block_size: Int) -> Int {
 fn block_size_for(slots: Int) -> Int {
   require slots > 0
 
+  claim slot_count(result) >= slots
   claim every shorter in 8..result {
     if shorter % 8 == 0 { slot_count(shorter) < slots }
   }
@@ -114,7 +125,11 @@ pub fn Layout.stream_size(self) -> Int { @block_count * @block_size }
 
 internal fn Layout.payload_size(self) -> Int { 8 * @message_size + checksum_size }
 
-internal fn Layout.payload_per_block(self) -> Int { slot_count(@block_size) - @number_size }
+internal fn Layout.payload_per_block(self) -> Int {
+  claim result == @share()
+
+  slot_count(@block_size) - @number_size
+}
 
 // How far a slot is from the start of its block.
 internal fn Layout.slot_offset(self, slot: Int) -> Int {
@@ -123,6 +138,66 @@ internal fn Layout.slot_offset(self, slot: Int) -> Int {
 
 // Where a bit of the payload is in the stream.
 internal fn Layout.position_of(self, payload_bit: Int) -> Int {
+  claim result == @home_of(payload_bit)
+
   per_block = @payload_per_block()
   payload_bit / per_block * @block_size + @slot_offset(@number_size + payload_bit % per_block)
+}
+
+// The rest is the module's picture, in the terms that claims use.
+
+// How many payload bits a block has room for.
+internal spec fn Layout.share(self) -> Int {
+  opaque
+
+  claim result > 0 and @payload_size() <= @block_count * result
+
+  @block_size - @row_size - (@block_size - 1) / @row_size - @number_size
+}
+
+// Whether this far into a block is a slot, and not the marker or a fence.
+internal spec fn Layout.is_slot(self, offset: Int) -> Bool {
+  offset > @row_size and offset % @row_size != 0
+}
+
+// Which slot that is.
+internal spec fn Layout.slot_at(self, offset: Int) -> Int {
+  offset - @row_size - offset / @row_size
+}
+
+// Whether this position of the stream has a payload bit, and not a mark.
+pub spec fn Layout.holds_payload(self, at: Int) -> Bool {
+  opaque
+  0 <= at < @stream_size()
+    and @is_slot(at % @block_size)
+    and @slot_at(at % @block_size) >= @number_size
+    and @payload_bit_at(at) < @payload_size()
+}
+
+// Which payload bit that is.
+pub spec fn Layout.payload_bit_at(self, at: Int) -> Int {
+  opaque
+  at / @block_size * @share() + @slot_at(at % @block_size) - @number_size
+}
+
+// The position that holds this payload bit.
+pub spec fn Layout.home_of(self, payload_bit: Int) -> Int {
+  opaque
+  slot = @number_size + payload_bit % @share()
+  payload_bit / @share() * @block_size + slot + slot / (@row_size - 1) + @row_size + 1
+}
+
+// Whether this position of the stream has a mark that's a one.
+internal spec fn Layout.mark_at(self, at: Int) -> Bool {
+  opaque
+  @mark_in(at / @block_size, at % @block_size)
+}
+
+internal spec fn Layout.mark_in(self, block: Int, offset: Int) -> Bool {
+  if not @is_slot(offset) { return offset >= @row_size }
+  @slot_at(offset) < @number_size and has_bit(block, @slot_at(offset))
+}
+
+internal spec fn has_bit(number: Int, place: Int) -> Bool {
+  place >= 0 and (number >> place) % 2 == 1
 }

@@ -6,8 +6,8 @@
 part proofs/locate
 
 import ./bits { Bits }
-import ./layout { Layout }
-import ./weave { has_bit, is_block_marked, is_marked }
+import ./layout { Layout, has_bit }
+import ./weave { is_block_marked, is_marked }
 
 // Returns where the piece starts in the stream, provided that it's undamaged. This reads only a few
 // of its marks, so the caller has to check the rest. Returns none if it has no marker.

@@ -2,7 +2,7 @@
 
 import crc
 import ./bits { Bits }
-import ./layout { Layout }
+import ./layout { Layout, has_bit }
 
 // The message isn't of the size that the layout was made for. Both sizes are in bytes.
 pub data WrongSize { expected: Int, actual: Int }
@@ -60,10 +60,6 @@ internal spec fn is_block_marked(layout: Layout, stream: Bits, block: Int) -> Bo
   }
 
   has_marker and has_fences and has_number
-}
-
-internal spec fn has_bit(number: Int, place: Int) -> Bool {
-  place >= 0 and (number >> place) % 2 == 1
 }
 
 internal fn unweave(layout: Layout, stream: Bits) -> Bits {
