@@ -1,8 +1,10 @@
 // Threads the marks through a payload, and pulls the payload out again.
 
+part proofs/weave
+
 import crc
-import ./bits { Bits }
-import ./layout { Layout, has_bit }
+import ./bits { Bits, is_one_in }
+import ./layout { Layout, has_bit, offset_is_found, position_in_block, slot_is_found, splits }
 
 // The message isn't of the size that the layout was made for. Both sizes are in bytes.
 pub data WrongSize { expected: Int, actual: Int }
@@ -14,6 +16,9 @@ WrongSize is Shown {
 }
 
 pub fn encode(layout: Layout, message: [u8]) -> Bits fails WrongSize {
+  claim fails == (message.size != layout.message_size)
+  claim if succeeds { is_stream_of(layout, message, result) }
+
   if message.size != layout.message_size {
     fail WrongSize { expected: layout.message_size, actual: message.size }
   }
@@ -26,20 +31,100 @@ internal fn checksum(message: [u8]) -> [u8; 4] { crc.crc32(0, message).be_bytes(
 internal fn weave(layout: Layout, payload: Bits) -> Bits {
   require payload.size == layout.payload_size()
 
-  tested claim is_marked(layout, result)
+  claim is_marked(layout, result)
+  claim result.size == layout.stream_size()
+  claim every at in 0..result.size {
+    result.is_one(at)
+      == if layout.holds_payload(at) {
+        payload.is_one(layout.payload_bit_at(at))
+      } else {
+        layout.mark_at(at)
+      }
+  }
+
+  var stream = marks(layout)
+  spec var done = 0
+  each_payload_run(layout, run => {
+    invariant stream.size == layout.stream_size()
+    invariant every at in 0..stream.size {
+      stream.is_one(at)
+        == if layout.holds_payload(at) {
+          layout.payload_bit_at(at) < done and payload.is_one(layout.payload_bit_at(at))
+        } else {
+          layout.mark_at(at)
+        }
+    }
+
+    prove run.in_payload == done
+    stream.set_from(run.in_stream, payload, run.in_payload, run.size)
+    spec done += run.size
+  })
+
+  proof marks_are_complete(layout, stream)
+  stream
+}
+
+// A stream with its marks, and zeros for a payload.
+fn marks(layout: Layout) -> Bits {
+  claim result.size == layout.stream_size()
+  claim every at in 0..result.size { result.is_one(at) == layout.mark_at(at) }
 
   var stream = Bits.zeros(layout.stream_size())
   block_fences = fences(layout)
   for block in 0..layout.block_count {
+    spec next_start = block * layout.block_size
+
+    invariant stream.size == layout.stream_size()
+    invariant every at in 0..stream.size {
+      stream.is_one(at) == (at < next_start and layout.mark_at(at))
+    }
+
     start = block * layout.block_size
+    spec before = stream
     stream.set_from(start, block_fences, 0, layout.block_size)
+    proof no_slots_yet(layout, block)
     for slot in 0..layout.number_size {
+      invariant stream.size == layout.stream_size()
+      invariant every at in 0..stream.size {
+        stream.is_one(at)
+          == if start <= at < start + layout.block_size {
+            mark_so_far(layout, block, at - start, slot)
+          } else {
+            before.is_one(at)
+          }
+      }
+
+      proof next_slot(layout, block, slot)
+      prove has_bit(block, slot) == ((block >> slot) & 1 == 1)
       if (block >> slot) & 1 == 1 { stream.set(start + layout.slot_offset(slot)) }
+    }
+
+    prove every at in start..start + layout.block_size {
+      layout.mark_at(at) == mark_so_far(layout, block, at - start, layout.number_size)
+    } by {
+      position_in_block(layout, block, at - start)
     }
   }
 
-  each_payload_run(layout, run => stream.set_from(run.in_stream, payload, run.in_payload, run.size))
   stream
+}
+
+// The stream has all of its marks, and between them the message and then its checksum.
+pub spec fn is_stream_of(layout: Layout, message: [u8], stream: Bits) -> Bool {
+  message.size == layout.message_size
+    and has_marks(layout, stream)
+    and every bit in 0..layout.payload_size() {
+      stream.is_one(layout.home_of(bit)) == is_one_in(payload_of(message), bit)
+    }
+}
+
+internal spec fn payload_of(message: [u8]) -> [u8] { message + checksum(message) }
+
+// Every bit that isn't payload is as the layout says.
+internal spec fn has_marks(layout: Layout, stream: Bits) -> Bool {
+  stream.size == layout.stream_size() and every at in 0..stream.size {
+    layout.holds_payload(at) or stream.is_one(at) == layout.mark_at(at)
+  }
 }
 
 // Every block has its marker, its fences and its number. The payload may be anything.
@@ -65,15 +150,43 @@ internal spec fn is_block_marked(layout: Layout, stream: Bits, block: Int) -> Bo
 internal fn unweave(layout: Layout, stream: Bits) -> Bits {
   require stream.size == layout.stream_size()
 
+  claim result.size == layout.payload_size()
+  claim every bit in 0..result.size { result.is_one(bit) == stream.is_one(layout.home_of(bit)) }
+
   var payload = Bits.zeros(layout.payload_size())
-  each_payload_run(layout, run => payload.set_from(run.in_payload, stream, run.in_stream, run.size))
+  spec var done = 0
+  each_payload_run(layout, run => {
+    invariant payload.size == layout.payload_size()
+    invariant every bit in 0..payload.size {
+      payload.is_one(bit) == (bit < done and stream.is_one(layout.home_of(bit)))
+    }
+
+    prove run.in_payload == done
+    payload.set_from(run.in_payload, stream, run.in_stream, run.size)
+    spec done += run.size
+  })
+
   payload
 }
 
 // One block, with a one at each fence.
 fn fences(layout: Layout) -> Bits {
+  claim result.size == layout.block_size
+  claim every at in 0..result.size {
+    result.is_one(at) == (at >= layout.row_size and at % layout.row_size == 0)
+  }
+
   var block = Bits.zeros(layout.block_size)
-  for offset in layout.row_size..layout.block_size by layout.row_size { block.set(offset) }
+  for offset in layout.row_size..layout.block_size by layout.row_size {
+    invariant block.size == layout.block_size and offset % layout.row_size == 0
+    invariant every at in 0..block.size {
+      block.is_one(at) == (layout.row_size <= at < offset and at % layout.row_size == 0)
+    }
+
+    proof row_has_one_fence(layout, offset)
+    block.set(offset)
+  }
+
   block
 }
 
@@ -84,11 +197,21 @@ fn each_payload_run(layout: Layout, visit: fn(Run)) {
   payload_size = layout.payload_size()
   first_offset = layout.slot_offset(layout.number_size)
   first_fence = first_offset.round_up(layout.row_size)
+  proof first_row(layout, first_offset, first_fence)
   var in_payload = 0
   for block in 0..layout.block_count {
+    invariant in_payload == min(block * layout.share(), payload_size)
+
     var offset = first_offset, fence = first_fence
     while offset < layout.block_size and in_payload < payload_size {
+      invariant first_offset <= offset and is_in_row(layout, offset, fence)
+      invariant in_payload
+        == min(block * layout.share() + payload_before(layout, offset), payload_size)
+      invariant payload_before(layout, offset) >= 0
+
       size = min(min(fence, layout.block_size) - offset, payload_size - in_payload)
+      proof row_is_a_run(layout, block, offset, fence, in_payload, size)
+      proof next_row(layout, offset, fence)
       visit(Run { in_stream: block * layout.block_size + offset, in_payload, size })
       in_payload += size
       offset = fence + 1

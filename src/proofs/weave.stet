@@ -1,0 +1,139 @@
+// Why the runs of a payload go where the layout says, and leave the marks alone.
+
+part of weave
+
+// `offset` is a slot in the row that ends at `fence`.
+spec fn is_in_row(layout: Layout, offset: Int, fence: Int) -> Bool {
+  fence % layout.row_size == 0 and layout.row_size <= fence - layout.row_size < offset < fence
+}
+
+// How many of a block's payload slots come before this one.
+spec fn payload_before(layout: Layout, offset: Int) -> Int {
+  opaque
+  if offset < layout.block_size {
+    layout.slot_at(offset) - layout.number_size
+  } else {
+    layout.share()
+  }
+}
+
+proof fn row_has_one_fence(layout: Layout, fence: Int) {
+  require fence >= 0, fence % layout.row_size == 0
+  claim every at in fence + 1..fence + layout.row_size {
+    at % layout.row_size != 0 and at / layout.row_size == fence / layout.row_size
+  } by {
+    splits(layout.row_size, fence / layout.row_size, at - fence)
+  }
+
+  claim (fence + layout.row_size) % layout.row_size == 0
+    and (fence + layout.row_size) / layout.row_size == fence / layout.row_size + 1
+}
+
+// A block's marks, when just the first `slots` bits of its number have been written.
+spec fn mark_so_far(layout: Layout, block: Int, offset: Int, slots: Int) -> Bool {
+  opaque
+  layout.mark_in(block, offset) and not (layout.is_slot(offset) and layout.slot_at(offset) >= slots)
+}
+
+proof fn no_slots_yet(layout: Layout, block: Int) {
+  claim every offset in 0..layout.block_size {
+    mark_so_far(layout, block, offset, 0)
+      == (offset >= layout.row_size and offset % layout.row_size == 0)
+  } by {
+    if layout.is_slot(offset) { offset_is_found(layout, offset) }
+  }
+}
+
+proof fn next_slot(layout: Layout, block: Int, slot: Int) {
+  require 0 <= slot < layout.number_size, block >= 0
+  claim 0 <= layout.slot_offset(slot) < layout.block_size
+  claim every offset in 0..layout.block_size {
+    mark_so_far(layout, block, offset, slot + 1)
+      == (mark_so_far(layout, block, offset, slot)
+        or (offset == layout.slot_offset(slot) and has_bit(block, slot)))
+  } by {
+    if layout.is_slot(offset) { offset_is_found(layout, offset) }
+  }
+
+  slot_is_found(layout, slot)
+}
+
+proof fn first_row(layout: Layout, offset: Int, fence: Int) {
+  require offset == layout.slot_offset(layout.number_size),
+    fence == offset.round_up(layout.row_size)
+  claim is_in_row(layout, offset, fence) and payload_before(layout, offset) == 0
+
+  slot_is_found(layout, layout.number_size)
+}
+
+proof fn next_row(layout: Layout, offset: Int, fence: Int) {
+  require is_in_row(layout, offset, fence), offset < layout.block_size
+
+  claim is_in_row(layout, fence + 1, fence + layout.row_size)
+  claim payload_before(layout, fence + 1)
+    == payload_before(layout, offset) + min(fence, layout.block_size) - offset
+
+  row_has_one_fence(layout, fence - layout.row_size)
+  row_has_one_fence(layout, fence)
+  unfold layout.share()
+}
+
+proof fn row_is_a_run(
+  layout: Layout,
+  block: Int,
+  offset: Int,
+  fence: Int,
+  in_payload: Int,
+  size: Int,
+) {
+  spec in_stream = block * layout.block_size + offset
+
+  require 0 <= block < layout.block_count, is_in_row(layout, offset, fence)
+  require size > 0,
+    offset + size <= min(fence, layout.block_size),
+    in_payload + size <= layout.payload_size()
+  require payload_before(layout, offset) >= 0,
+    in_payload == block * layout.share() + payload_before(layout, offset)
+
+  claim every at in in_stream..in_stream + size {
+    layout.holds_payload(at) and layout.payload_bit_at(at) == in_payload + at - in_stream
+  } by {
+    row_has_one_fence(layout, fence - layout.row_size)
+    position_in_block(layout, block, offset + at - in_stream)
+  }
+
+  claim every bit in in_payload..in_payload + size {
+    layout.home_of(bit) == in_stream + bit - in_payload
+  } by {
+    prove layout.holds_payload(in_stream + bit - in_payload)
+  }
+}
+
+// The marks that `locate` reads are among those that a stream has.
+internal proof fn marks_are_complete(layout: Layout, stream: Bits) {
+  require has_marks(layout, stream)
+  claim every block in 0..layout.block_count { is_block_marked(layout, stream, block) } by {
+    block_is_marked(layout, stream, block)
+  }
+}
+
+proof fn block_is_marked(layout: Layout, stream: Bits, block: Int) {
+  spec start = block * layout.block_size
+
+  require has_marks(layout, stream), 0 <= block < layout.block_count
+
+  claim is_block_marked(layout, stream, block)
+
+  prove every offset in 0..layout.block_size {
+    layout.is_slot(offset) or stream.is_one(start + offset) == (offset >= layout.row_size)
+  } by {
+    position_in_block(layout, block, offset)
+  }
+
+  prove every slot in 0..layout.number_size {
+    stream.is_one(start + layout.slot_offset(slot)) == has_bit(block, slot)
+  } by {
+    slot_is_found(layout, slot)
+    position_in_block(layout, block, layout.slot_offset(slot))
+  }
+}
