@@ -1,42 +1,89 @@
 // What the marks and the pieces that have been laid down say about each bit of the stream.
 
-import ./bits { Bits, each_lap, leading_ones }
+part proofs/board
+
+import ./bits { Bits, around, each_lap, goes_round, is_set, leading_ones }
 import ./layout { Layout }
+import ./rules { Cell, is_place, marks_alone, puts }
 import ./weave { weave }
 
 // `zeros` is set wherever something says that the stream has a zero, and `ones` likewise. A bit is
 // known if just one of the two is set, and disputed if both are. Laying a piece only ever sets
 // bits, so the order of the pieces can't matter.
 internal type Board { zeros: Bits, internal readonly ones: Bits }
+  claim @zeros.size == @ones.size
+
+internal spec fn Board.cells(self) -> [Cell] {
+  opaque
+
+  claim result.size == @ones.size
+  claim every at in 0..result.size {
+    result[at].zero == @zeros.is_one(at) and result[at].one == @ones.is_one(at)
+  }
+
+  range_list(0, @ones.size).map(at => Cell { zero: @zeros.is_one(at), one: @ones.is_one(at) })
+}
 
 // A board that knows only the marks.
 internal fn Board.new(layout: Layout) -> Board {
+  claim result.cells() == marks_alone(layout)
+
   blank = Bits.zeros(layout.payload_size())
   Board { zeros: weave(layout, blank.inverted()).inverted(), ones: weave(layout, blank) }
 }
 
-internal fn Board.known(self) -> Bits { @zeros.xor(@ones) }
+internal fn Board.known(self) -> Bits {
+  claim result.size == @cells().size
+  claim every at in 0..result.size { result.is_one(at) == @cells()[at].is_known() }
 
-internal fn Board.disputed(self) -> Bits { @zeros.masked(@ones) }
+  @zeros.xor(@ones)
+}
+
+internal fn Board.disputed(self) -> Bits {
+  claim result.size == @cells().size
+  claim every at in 0..result.size {
+    result.is_one(at) == (@cells()[at].zero and @cells()[at].one)
+  }
+
+  @zeros.masked(@ones)
+}
 
 // 64 bits of a board. Any that are past the stream's end count as unknown.
 internal data Window { known: u64, ones: u64 }
 
 internal fn Board.window_at(self, at: Int) -> Window {
+  claim every place in 0..64 {
+    is_set(result.known, place) == (@zeros.is_one(at + place) != @ones.is_one(at + place))
+      and is_set(result.ones, place) == @ones.is_one(at + place)
+  }
+
   ones = @ones.word_at(at)
   Window { known: @zeros.word_at(at) ^ ones, ones }
 }
 
 // Whether the bits of `word` that are in `mask` agree with the known ones.
 internal fn Window.allows(self, word: u64, mask: u64) -> Bool {
+  claim result == every place in 0..64 {
+    if is_set(mask, place) and is_set(@known, place) { is_set(word, place) == is_set(@ones, place) }
+  }
+
+  proof bits.first_one((word ^ @ones) & @known & mask)
   (word ^ @ones) & @known & mask == 0
 }
 
 // Whether the piece would agree with every known bit, if it were laid at `start`.
 internal fn Board.fits(self, piece: Bits, start: Int) -> Bool {
+  claim if 0 <= start < @ones.size { result == is_place(@cells(), piece, start) }
+
   var at = start, done = 0
   while done < piece.size {
+    invariant 0 <= done <= piece.size
+    invariant if 0 <= start < @ones.size {
+      at == around(@ones.size, start + done) and agrees_up_to(self, piece, start, done)
+    }
+
     size = min(64, min(piece.size - done, @ones.size - at))
+    proof if 0 <= start < @ones.size { next_window(self, piece, start, done, size) }
     if not @window_at(at).allows(piece.word_at(done), leading_ones(size)) { return false }
     done += size
     at = if at + size == @ones.size { 0 } else { at + size }
@@ -46,8 +93,30 @@ internal fn Board.fits(self, piece: Bits, start: Int) -> Bool {
 }
 
 internal fn Board.lay(edit self, piece: Bits, start: Int) {
+  spec before = (old self).cells()
+  claim @cells().size == before.size
+  claim every at in 0..before.size {
+    @cells()[at].zero == (before[at].zero or puts(before.size, piece, start, at, false))
+      and @cells()[at].one == (before[at].one or puts(before.size, piece, start, at, true))
+  }
+
   inverted = piece.inverted()
+  spec var done = 0
   each_lap(@ones.size, start, piece.size, lap => {
+    invariant @zeros.size == before.size and @ones.size == before.size
+    invariant every at in 0..before.size {
+      @zeros.is_one(at)
+        == (before[at].zero or puts_early(before.size, piece, start, done, at, false))
+    }
+
+    invariant every at in 0..before.size {
+      @ones.is_one(at) == (before[at].one or puts_early(before.size, piece, start, done, at, true))
+    }
+
+    prove lap.in_piece == done
+    proof next_lap(before.size, piece, start, done, lap.size, false)
+    proof next_lap(before.size, piece, start, done, lap.size, true)
+    spec done += lap.size
     @zeros.set_from(lap.in_loop, inverted, lap.in_piece, lap.size)
     @ones.set_from(lap.in_loop, piece, lap.in_piece, lap.size)
   })

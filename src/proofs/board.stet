@@ -1,0 +1,67 @@
+// Why working a word or a lap at a time is the same as working a bit at a time.
+
+part of board
+
+spec fn agrees_up_to(board: Board, piece: Bits, start: Int, done: Int) -> Bool {
+  board.ones.size > 0 and every i in 0..done {
+    board.cells()[around(board.ones.size, start + i)].allows(piece.is_one(i))
+  }
+}
+
+proof fn next_window(board: Board, piece: Bits, start: Int, done: Int, size: Int) {
+  spec at = around(board.ones.size, start + done)
+
+  require 0 <= start < board.ones.size,
+    0 <= done,
+    0 < size <= 64,
+    done + size <= piece.size,
+    at + size <= board.ones.size
+  require agrees_up_to(board, piece, start, done)
+
+  claim around(board.ones.size, start + done + size)
+    == if at + size == board.ones.size { 0 } else { at + size }
+  claim board.window_at(at).allows(piece.word_at(done), leading_ones(size))
+    == agrees_up_to(board, piece, start, done + size)
+
+  goes_round(board.ones.size, start, done, size)
+  window = board.window_at(at)
+  word = piece.word_at(done)
+  prove every i in done..done + size {
+    board.cells()[around(board.ones.size, start + i)].allows(piece.is_one(i))
+      == (not is_set(window.known, i - done)
+        or is_set(word, i - done) == is_set(window.ones, i - done))
+  }
+
+  prove every place in 0..size {
+    board.cells()[around(board.ones.size, start + (done + place))]
+        .allows(piece.is_one(done + place))
+      == (not is_set(window.known, place) or is_set(word, place) == is_set(window.ones, place))
+  }
+}
+
+// `puts`, for just the piece's first `done` bits.
+spec fn puts_early(size: Int, piece: Bits, start: Int, done: Int, at: Int, value: Bool) -> Bool {
+  opaque
+
+  claim if done == 0 { not result }
+  claim if done == piece.size { result == puts(size, piece, start, at, value) }
+
+  any i in 0..done { around(size, start + i) == at and piece.is_one(i) == value }
+}
+
+proof fn next_lap(size: Int, piece: Bits, start: Int, done: Int, lap_size: Int, value: Bool) {
+  spec from = around(size, start + done)
+
+  require size > 0, start >= 0, done >= 0, lap_size >= 0, from + lap_size <= size
+
+  claim every at in 0..size {
+    puts_early(size, piece, start, done + lap_size, at, value)
+      == (puts_early(size, piece, start, done, at, value)
+        or (from <= at < from + lap_size and piece.is_one(done + at - from) == value))
+  } by {
+    goes_round(size, start, done, lap_size)
+    prove if from <= at < from + lap_size { around(size, start + (done + at - from)) == at }
+    unfold puts_early(size, piece, start, done + lap_size, at, value)
+    unfold puts_early(size, piece, start, done, at, value)
+  }
+}
