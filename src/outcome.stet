@@ -1,9 +1,10 @@
 // Reads the message, or a map of its gaps, off the board.
 
-import ./bits { Bits }
+import ./bits { Bits, is_one_in, same_bits_same_bytes }
 import ./board { Board }
-import ./layout { Layout }
-import ./weave { checksum, unweave }
+import ./layout { Layout, homes_are_in_order }
+import ./rules { Cell }
+import ./weave { checksum, payload_of, unweave }
 
 pub type Outcome =
   // Every payload bit is covered, none is disputed, and the checksum matches.
@@ -27,11 +28,70 @@ Span is Shown {
   fn text(self) -> Text { "{@start}..{@end}" }
 }
 
+internal spec fn Span.has(self, at: Int) -> Bool { @start <= at < @end }
+
+// The outcome is what the cells say of the payload.
+internal spec fn Outcome.is_read_from(self, layout: Layout, cells: [Cell]) -> Bool {
+  is_covered = every bit in 0..layout.payload_size() { is_known(layout, cells, bit) }
+  match self {
+    :complete(bytes) =>
+      is_covered and spells(layout, cells, bytes) and is_checked(layout, cells, bytes)
+    :corrupt(bytes) =>
+      is_covered and spells(layout, cells, bytes) and not is_checked(layout, cells, bytes)
+    :incomplete(partial) => not is_covered
+      and spells(layout, cells, partial.bytes)
+      and are_gaps(layout, cells, partial.gaps)
+  }
+}
+
+// These two take a position in the payload.
+internal spec fn is_known(layout: Layout, cells: [Cell], bit: Int) -> Bool {
+  0 <= layout.home_of(bit) < cells.size and cells[layout.home_of(bit)].is_known()
+}
+
+internal spec fn is_known_one(layout: Layout, cells: [Cell], bit: Int) -> Bool {
+  is_known(layout, cells, bit) and cells[layout.home_of(bit)].one
+}
+
+internal spec fn spells(layout: Layout, cells: [Cell], message: [u8]) -> Bool {
+  message.size == layout.message_size and every bit in 0..8 * message.size {
+    is_one_in(message, bit) == is_known_one(layout, cells, bit)
+  }
+}
+
+internal spec fn is_checked(layout: Layout, cells: [Cell], message: [u8]) -> Bool {
+  every bit in 0..layout.payload_size() {
+    is_one_in(payload_of(message), bit) == is_known_one(layout, cells, bit)
+  }
+}
+
+// A payload bit is in a gap if it isn't known, and not otherwise, by both kinds of span.
+internal spec fn are_gaps(layout: Layout, cells: [Cell], gaps: [Gap]) -> Bool {
+  in_stream = every bit in 0..layout.payload_size() {
+    is_known(layout, cells, bit) != any gap in gaps { gap.in_stream.has(layout.home_of(bit)) }
+  }
+
+  in_stream and every bit in 0..8 * layout.message_size {
+    is_known(layout, cells, bit) != any gap in gaps { gap.in_message.has(bit) }
+  }
+}
+
 internal fn read_outcome(layout: Layout, board: Board) -> Outcome {
+  claim result.is_read_from(layout, board.cells())
+
   known = board.known()
   payload = unweave(layout, board.ones.masked(known)).to_bytes()
   message = payload[..layout.message_size]
   gaps = find_gaps(layout, unweave(layout, known))
+  prove every bit in 0..layout.payload_size() {
+    is_one_in(payload, bit) == is_known_one(layout, board.cells(), bit)
+  }
+
+  prove spells(layout, board.cells(), message)
+  proof same_bits_same_bytes(payload, payload_of(message))
+  prove payload == message + payload[layout.message_size..]
+  prove is_checked(layout, board.cells(), message)
+    == (payload[layout.message_size..] == checksum(message))
   if not gaps.is_empty() { return :incomplete(Partial { bytes: message, gaps }) }
   if payload[layout.message_size..] != checksum(message) { return :corrupt(message) }
   :complete(message)
@@ -39,8 +99,29 @@ internal fn read_outcome(layout: Layout, board: Board) -> Outcome {
 
 // `known` has a bit for each bit of the payload.
 fn find_gaps(layout: Layout, known: Bits) -> List<Gap> {
+  proved require known.size == layout.payload_size()
+  claim result.is_empty() == every bit in 0..known.size { known.is_one(bit) }
+  claim every bit in 0..known.size {
+    known.is_one(bit) != any gap in result { gap.in_stream.has(layout.home_of(bit)) }
+  }
+
+  claim every bit in 0..8 * layout.message_size {
+    known.is_one(bit) != any gap in result { gap.in_message.has(bit) }
+  }
+
   var gaps = List<Gap>(), start = known.find_or_end(false, 0)
   while start < known.size {
+    invariant 0 <= start <= known.size and not known.is_one(start)
+    invariant gaps.is_empty() == every bit in 0..start { known.is_one(bit) }
+    invariant every bit in 0..known.size {
+      (bit < start and not known.is_one(bit))
+        == any gap in gaps { gap.in_stream.has(layout.home_of(bit)) }
+    }
+
+    invariant every bit in 0..8 * layout.message_size {
+      (bit < start and not known.is_one(bit)) == any gap in gaps { gap.in_message.has(bit) }
+    }
+
     end = known.find_or_end(true, start)
     gaps.push(gap_at(layout, start, end))
     start = known.find_or_end(false, end)
@@ -51,6 +132,20 @@ fn find_gaps(layout: Layout, known: Bits) -> List<Gap> {
 
 // `start` and `end` are positions in the payload.
 fn gap_at(layout: Layout, start: Int, end: Int) -> Gap {
+  proved require 0 <= start < end <= layout.payload_size()
+  claim every bit in 0..8 * layout.message_size {
+    result.in_message.has(bit) == (start <= bit < end)
+  }
+
+  claim every bit in 0..layout.payload_size() {
+    result.in_stream.has(layout.home_of(bit)) == (start <= bit < end)
+  } by {
+    if bit < start { homes_are_in_order(layout, bit, start) }
+    if bit > start { homes_are_in_order(layout, start, bit) }
+    if bit < end - 1 { homes_are_in_order(layout, bit, end - 1) }
+    if bit >= end { homes_are_in_order(layout, end - 1, bit) }
+  }
+
   message_end = 8 * layout.message_size
   Gap {
     in_message: Span { start: min(start, message_end), end: min(end, message_end) },

@@ -5,18 +5,18 @@ import ./bits { Bits, around }
 import ./layout { Layout }
 
 // Whether anything says that a position of the stream has a zero, and likewise a one.
-pub spec data Cell { zero: Bool, one: Bool }
+internal spec data Cell { zero: Bool, one: Bool }
 
-pub spec fn Cell.says(self, value: Bool) -> Bool {
+internal spec fn Cell.says(self, value: Bool) -> Bool {
   if value { @one } else { @zero }
 }
 
-pub spec fn Cell.is_known(self) -> Bool { @zero != @one }
+internal spec fn Cell.is_known(self) -> Bool { @zero != @one }
 
-pub spec fn Cell.allows(self, value: Bool) -> Bool { not @is_known() or @says(value) }
+internal spec fn Cell.allows(self, value: Bool) -> Bool { not @is_known() or @says(value) }
 
 // What's known before any piece has arrived.
-pub spec fn marks_alone(layout: Layout) -> [Cell] {
+internal spec fn marks_alone(layout: Layout) -> [Cell] {
   opaque
 
   claim result.size == layout.stream_size()
@@ -32,7 +32,7 @@ pub spec fn marks_alone(layout: Layout) -> [Cell] {
 }
 
 // Laid at `start`, the piece would agree with every known bit.
-pub spec fn is_place(cells: [Cell], piece: Bits, start: Int) -> Bool {
+internal spec fn is_place(cells: [Cell], piece: Bits, start: Int) -> Bool {
   opaque
 
   claim if result { 0 <= start < cells.size }
@@ -42,7 +42,7 @@ pub spec fn is_place(cells: [Cell], piece: Bits, start: Int) -> Bool {
 }
 
 // Laid at `start` in a loop of `size` bits, the piece has `value` at position `at`.
-pub spec fn puts(size: Int, piece: Bits, start: Int, at: Int, value: Bool) -> Bool {
+internal spec fn puts(size: Int, piece: Bits, start: Int, at: Int, value: Bool) -> Bool {
   opaque
   any i in 0..piece.size { around(size, start + i) == at and piece.is_one(i) == value }
 }

@@ -78,3 +78,23 @@ internal proof fn goes_round(loop_size: Int, start: Int, done: Int, size: Int) {
   claim every i in done..done + size { around(loop_size, start + i) == at + i - done }
   claim around(loop_size, start + done + size) == if at + size == loop_size { 0 } else { at + size }
 }
+
+internal proof fn same_bits_same_bytes(a: [u8], b: [u8]) {
+  require a.size == b.size
+  claim (a == b) == every at in 0..8 * a.size { is_one_in(a, at) == is_one_in(b, at) }
+
+  if every at in 0..8 * a.size { is_one_in(a, at) == is_one_in(b, at) } {
+    prove every i in 0..a.size { a[i] == b[i] } by {
+      prove every place in 0..8 { (a[i] >> (7 - place)) & 1 == (b[i] >> (7 - place)) & 1 } by {
+        prove is_one_in(a, 8 * i + place) == is_one_in(b, 8 * i + place)
+      }
+
+      same_bits_same_byte(a[i], b[i])
+    }
+  }
+}
+
+proof fn same_bits_same_byte(a: u8, b: u8) {
+  require every place in 0..8 { (a >> (7 - place)) & 1 == (b >> (7 - place)) & 1 }
+  claim a == b by bits
+}

@@ -80,3 +80,19 @@ pub proof fn payload_position_is_a_home(layout: Layout, at: Int) {
   slot_is_found(layout, layout.slot_at(offset))
   splits(layout.share(), at / layout.block_size, layout.slot_at(offset) - layout.number_size)
 }
+
+internal proof fn homes_are_in_order(layout: Layout, bit: Int, later: Int) {
+  require 0 <= bit < later < layout.payload_size()
+  claim layout.home_of(bit) < layout.home_of(later)
+
+  slot_is_found(layout, layout.number_size + bit % layout.share())
+  slot = layout.number_size + bit % layout.share()
+  other = layout.number_size + later % layout.share()
+  unfold layout.home_of(bit)
+  unfold layout.home_of(later)
+  prove bit / layout.share() <= later / layout.share()
+  if bit / layout.share() == later / layout.share() {
+    prove slot < other
+    prove slot / (layout.row_size - 1) <= other / (layout.row_size - 1)
+  }
+}
