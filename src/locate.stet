@@ -3,10 +3,11 @@
 // Any block's worth of the stream is the end of one block followed by the start of the next. Bent
 // into a ring, those bits have every part of a block just once, including a whole marker.
 
-part proofs/locate
+part proofs/locate, proofs/clue
 
-import ./bits { Bits }
-import ./layout { Layout, has_bit }
+import ./bits { Bits, around, goes_round }
+import ./layout { Layout, has_bit, position_in_block, slot_is_found }
+import ./rules { Cell, is_place, keeps, marks_alone }
 import ./weave { is_block_marked, is_marked }
 
 // Returns where the piece starts in the stream, provided that it's undamaged. This reads only a few
@@ -98,6 +99,24 @@ fn find_zero_row(layout: Layout, piece: Bits) -> Int? {
 // since it's found by counting back from 0.
 internal data NumberClue { mask: Int, value: Int }
 
+internal spec fn NumberClue.is_valid(self) -> Bool {
+  0 <= @value <= @mask < 1 << 56 and @value & @mask == @value
+}
+
+// Whatever the piece has of two numbers is right: of `block`'s before the seam, and of the next
+// block's after it.
+internal spec fn shows_number(layout: Layout, piece: Bits, seam: Int, block: Int) -> Bool {
+  every slot in 0..layout.number_size {
+    at = seam + layout.slot_offset(slot)
+    if at < layout.block_size {
+      at >= piece.size or piece.is_one(at) == has_bit(next_block(layout, block), slot)
+    } else {
+      at - layout.block_size >= piece.size
+        or piece.is_one(at - layout.block_size) == has_bit(block, slot)
+    }
+  }
+}
+
 // Reads the clue, given that the next block begins `seam` bits into the piece.
 //
 // A cut can fall inside a number. The ring then has that number's high bits, and the low bits of
@@ -111,13 +130,25 @@ internal fn read_number(layout: Layout, piece: Bits, seam: Int) -> NumberClue {
     }
   }
 
+  // A scrap's clue never rules out its real block, unless that's the last.
+  claim result.is_valid()
+  claim every block in 0..layout.block_count - 1 {
+    if shows_number(layout, piece, seam, block) { block & result.mask == result.value }
+  }
+
   var mask = 0, high = 0, next_low = 0, low_size = 0
   for slot in 0..layout.number_size {
     invariant 0 <= low_size <= slot
     invariant 0 <= high and 0 <= next_low and high + next_low <= mask < 1 << slot
     invariant low_size == slot
-      or piece.size < layout.block_size
-      or seam + layout.slot_offset(slot) >= layout.block_size
+      or seam + layout.slot_offset(slot) >= min(layout.block_size, piece.size)
+    invariant is_partial_clue(slot, mask, high, next_low, low_size)
+    invariant every block in 0..layout.block_count - 1 {
+      if shows_number(layout, piece, seam, block) {
+        is_partial_clue_of(block, mask, high, next_low, low_size)
+      }
+    }
+
     invariant every block in 0..layout.block_count {
       if is_numbered(layout, piece, seam, block) {
         next_low == low_bits(next_block(layout, block), low_size)
@@ -129,7 +160,14 @@ internal fn read_number(layout: Layout, piece: Bits, seam: Int) -> NumberClue {
     at = seam + layout.slot_offset(slot)
     is_of_next_block = at < layout.block_size
     in_piece = if is_of_next_block { at } else { at - layout.block_size }
+    proof slot_is_added(slot, mask, high, next_low, low_size)
     if in_piece >= piece.size { continue }
+
+    prove every block in 0..layout.block_count - 1 {
+      if shows_number(layout, piece, seam, block) {
+        piece.is_one(in_piece) == has_bit(if is_of_next_block { block + 1 } else { block }, slot)
+      }
+    }
 
     mask += 1 << slot
     value = if piece.bit(in_piece) { 1 << slot } else { 0 }
@@ -147,6 +185,7 @@ internal fn read_number(layout: Layout, piece: Bits, seam: Int) -> NumberClue {
     low_bits_are_remainder(block, layout.number_size)
   }
 
+  proof clue_is_finished(layout.number_size, mask, high, next_low, low_size)
   low = if next_low == 0 { (1 << low_size) - 1 } else { next_low - 1 }
   NumberClue { mask, value: high + low }
 }

@@ -31,6 +31,17 @@ internal spec fn marks_alone(layout: Layout) -> [Cell] {
   })
 }
 
+// Every bit that was known in `earlier` is still known, and hasn't changed.
+internal spec fn keeps(earlier: [Cell], later: [Cell]) -> Bool {
+  opaque
+
+  claim if result { later.size == earlier.size }
+
+  later.size == earlier.size and every at in 0..earlier.size {
+    if earlier[at].is_known() { later[at] == earlier[at] }
+  }
+}
+
 // Laid at `start`, the piece would agree with every known bit.
 internal spec fn is_place(cells: [Cell], piece: Bits, start: Int) -> Bool {
   opaque

@@ -108,3 +108,120 @@ proof fn low_bits_are_remainder(number: Int, count: Int) {
 
   if count > 0 { low_bits_are_remainder(number, count - 1) }
 }
+
+// As far as the piece goes in one block's length, it has the marks that a stream has from `offset`
+// in `block` on.
+internal spec fn shows_marks(layout: Layout, piece: Bits, block: Int, offset: Int) -> Bool {
+  shows_block(layout, piece, block, -offset)
+    and shows_block(layout, piece, next_block(layout, block), layout.block_size - offset)
+}
+
+// The same for one block, which begins at `block_start` in the piece.
+internal spec fn shows_block(layout: Layout, piece: Bits, block: Int, block_start: Int) -> Bool {
+  opaque
+  every at in max(block_start, 0)..min(block_start + layout.block_size, piece.size) {
+    if not layout.is_slot(at - block_start)
+        or layout.slot_at(at - block_start) < layout.number_size {
+      piece.is_one(at) == layout.mark_in(block, at - block_start)
+    }
+  }
+}
+
+internal proof fn place_shows_marks(
+  layout: Layout,
+  cells: [Cell],
+  piece: Bits,
+  block: Int,
+  offset: Int,
+) {
+  spec start = block * layout.block_size + offset
+  spec seam = layout.block_size - offset
+
+  require 0 <= block < layout.block_count, 0 <= offset < layout.block_size
+  require keeps(marks_alone(layout), cells), is_place(cells, piece, start)
+
+  claim shows_marks(layout, piece, block, offset)
+  claim shows_number(layout, piece, seam, block)
+
+  position_in_block(layout, block, layout.block_size - 1)
+  goes_round(cells.size, start, 0, seam)
+  place_shows_block(layout, cells, piece, start, block, -offset)
+
+  position_in_block(layout, next_block(layout, block), layout.block_size - 1)
+  prove around(cells.size, start + seam) == next_block(layout, block) * layout.block_size
+  goes_round(cells.size, start, seam, layout.block_size)
+  place_shows_block(layout, cells, piece, start, next_block(layout, block), seam)
+
+  prove every slot in 0..layout.number_size {
+    at = seam + layout.slot_offset(slot)
+    (at >= piece.size or piece.is_one(at) == has_bit(next_block(layout, block), slot))
+      and (not (0 <= at - layout.block_size < piece.size)
+        or piece.is_one(at - layout.block_size) == has_bit(block, slot))
+  } by {
+    slot_is_found(layout, slot)
+    unfold shows_block(layout, piece, block, -offset)
+    unfold shows_block(layout, piece, next_block(layout, block), seam)
+  }
+}
+
+proof fn place_shows_block(
+  layout: Layout,
+  cells: [Cell],
+  piece: Bits,
+  start: Int,
+  block: Int,
+  block_start: Int,
+) {
+  require 0 <= block < layout.block_count
+  require keeps(marks_alone(layout), cells), is_place(cells, piece, start)
+  require every at in max(block_start, 0)..block_start + layout.block_size {
+    around(cells.size, start + at) == block * layout.block_size + at - block_start
+  }
+
+  claim shows_block(layout, piece, block, block_start)
+
+  prove every at in max(block_start, 0)..min(block_start + layout.block_size, piece.size) {
+    if not layout.is_slot(at - block_start)
+        or layout.slot_at(at - block_start) < layout.number_size {
+      piece.is_one(at) == layout.mark_in(block, at - block_start)
+    }
+  } by {
+    position_in_block(layout, block, at - block_start)
+    position = around(cells.size, start + at)
+    prove marks_alone(layout)[position].is_known()
+    prove cells[position] == marks_alone(layout)[position]
+    prove cells[position].allows(piece.is_one(at))
+  }
+}
+
+// Wherever a piece of a block or more agrees with the marks, that's where it's located. So it has
+// at most one such place, whatever it holds.
+internal proof fn place_is_located(layout: Layout, cells: [Cell], piece: Bits, start: Int) {
+  require keeps(marks_alone(layout), cells),
+    is_place(cells, piece, start),
+    piece.size >= layout.block_size
+
+  claim locate(layout, piece) is some(found) and found == start
+
+  block = start / layout.block_size
+  offset = start % layout.block_size
+  place_shows_marks(layout, cells, piece, block, offset)
+  shown_marks_are_a_frame(layout, piece, block, offset)
+  prove has_marks_of(layout, piece, block, offset)
+}
+
+proof fn shown_marks_are_a_frame(layout: Layout, piece: Bits, block: Int, offset: Int) {
+  spec marker = if offset == 0 { 0 } else { layout.block_size - offset }
+
+  require 0 <= offset < layout.block_size <= piece.size, shows_marks(layout, piece, block, offset)
+
+  claim is_framed(layout, piece, marker)
+
+  prove every at in marker..marker + layout.block_size {
+    layout.is_slot(at - marker)
+      or is_one_in_ring(layout, piece, at) == (at - marker >= layout.row_size)
+  } by {
+    unfold shows_block(layout, piece, block, -offset)
+    unfold shows_block(layout, piece, next_block(layout, block), layout.block_size - offset)
+  }
+}
