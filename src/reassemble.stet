@@ -6,7 +6,8 @@ import ./conflicts { Conflict, find_conflicts }
 import ./layout { Layout }
 import ./locate { locate }
 import ./outcome { Outcome, read_outcome }
-import ./scraps { Places, find_places, find_places_by_marks }
+import ./places { Places }
+import ./scraps { find_places, find_places_by_marks }
 import ./seeds { SeedIndex }
 
 // `placements` has an item for each piece, in the order that the pieces were given.

@@ -4,17 +4,8 @@ import ./bits { Bits }
 import ./board { Board }
 import ./layout { Layout }
 import ./locate { NumberClue, read_number }
+import ./places { Places, Trial }
 import ./seeds { SeedIndex }
-
-// A search stops at the second place that it finds.
-internal type Places = nowhere | only(Int) | several(Int, Int)
-
-fn Places.add(edit self, start: Int) {
-  self = match self {
-    :nowhere => :only(start)
-    :only(first) | :several(first, _) => :several(first, start)
-  }
-}
 
 // `marks` is a board with no pieces on it, so it has nothing that's worth an index.
 internal fn find_places_by_marks(layout: Layout, marks: Board, scrap: Bits) -> Places {
@@ -35,13 +26,8 @@ internal fn find_places(
     seam = layout.block_size - offset
     if not (suits_block(layout, scrap, seam) and suits_block(layout, scrap, -offset)) { continue }
 
-    is_ambiguous = any_likely_block(layout, board, scrap, offset, edit index, block => {
-      start = block * layout.block_size + offset
-      if board.fits(scrap, start) { places.add(start) }
-      places is :several(_, _)
-    })
-
-    if is_ambiguous { break }
+    try_likely_blocks(Trial { layout, board, scrap, offset }, edit index, edit places)
+    if places is :several(_, _) { break }
   }
 
   places
@@ -64,38 +50,33 @@ fn suits_block(layout: Layout, scrap: Bits, block_start: Int) -> Bool {
   true
 }
 
-// Tries each block where the scrap might fit at `offset`, until one passes. It goes by the scrap's
-// part of a block number or by the index, whichever leaves fewer to try.
-fn any_likely_block(
-  layout: Layout,
-  board: Board,
-  scrap: Bits,
-  offset: Int,
-  edit index: SeedIndex?,
-  passes: fn(Int) -> Bool,
-) -> Bool {
-  clue = read_number(layout, scrap, layout.block_size - offset)
+// Tries each block where the scrap might fit. It goes by the scrap's part of a block number or by
+// the index, whichever leaves fewer to try.
+fn try_likely_blocks(trial: Trial, edit index: SeedIndex?, edit places: Places) {
+  layout = trial.layout
+  clue = read_number(layout, trial.scrap, layout.block_size - trial.offset)
   numbered_count = layout.block_count >> clue.mask.count_ones()
   if edit index is some(seeds) {
-    if seeds.shortlist(layout, board, scrap, offset, numbered_count) is some(shortlist) {
-      return seeds.any_block(shortlist, passes)
+    if seeds.shortlist(trial, numbered_count) is some(shortlist) {
+      seeds.try_blocks(trial, shortlist, edit places)
+      return
     }
   }
 
-  any_numbered_block(layout, clue, passes)
+  try_numbered_blocks(trial, clue, edit places)
 }
 
-// Tries each block whose number suits the clue, until one passes. The last block is always tried,
-// since a clue can be wrong about that one.
-fn any_numbered_block(layout: Layout, clue: NumberClue, passes: fn(Int) -> Bool) -> Bool {
-  last_block = layout.block_count - 1
+// Tries each block whose number suits the clue. The last block is always tried, since a clue can be
+// wrong about that one.
+fn try_numbered_blocks(trial: Trial, clue: NumberClue, edit places: Places) {
+  last_block = trial.layout.block_count - 1
   var block = clue.value
   while block < last_block {
-    if passes(block) { return true }
+    if places.try_block(trial, block) { return }
 
     // With the known bits set, adding one carries across them, and counts in just the other bits.
     block = (((block | clue.mask) + 1) & ~clue.mask) | clue.value
   }
 
-  passes(last_block)
+  _ = places.try_block(trial, last_block)
 }

@@ -7,6 +7,7 @@
 import ./bits { Bits, leading_ones }
 import ./board { Board, Window }
 import ./layout { Layout }
+import ./places { Places, Trial }
 
 const column_spacing = 16
 
@@ -34,17 +35,12 @@ internal type Shortlist { offset: Int, probe: Probe, first: Int, end: Int, size:
 
 internal fn SeedIndex.new() -> SeedIndex { SeedIndex {} }
 
-// Returns a list that has every block where the scrap fits at `offset`, if it can find one with
+// Returns a list that has every block where the scrap fits, if it can find one with
 // fewer than `limit` blocks.
-internal fn SeedIndex.shortlist(
-  edit self,
-  layout: Layout,
-  board: Board,
-  scrap: Bits,
-  offset: Int,
-  limit: Int,
-) -> Shortlist? {
+internal fn SeedIndex.shortlist(edit self, trial: Trial, limit: Int) -> Shortlist? {
   if limit <= few_blocks { return none }
+
+  Trial { layout, board, scrap, offset } = trial
 
   // In a repetitive message the first seed may be a common one, so this looks on for a rare one.
   var best: Shortlist? = none
@@ -64,12 +60,16 @@ internal fn SeedIndex.shortlist(
   best
 }
 
-// Tries each block of the shortlist, until one passes.
-internal fn SeedIndex.any_block(self, shortlist: Shortlist, passes: fn(Int) -> Bool) -> Bool {
+internal fn SeedIndex.try_blocks(self, trial: Trial, shortlist: Shortlist, edit places: Places) {
   column = @columns[shortlist.offset]
   Probe { word, mask } = shortlist.probe
-  column.known[shortlist.first..shortlist.end].any(entry => passes(entry.block))
-    or column.open.any(entry => entry.window.allows(word, mask) and passes(entry.block))
+  for i in shortlist.first..shortlist.end {
+    if places.try_block(trial, column.known[i].block) { return }
+  }
+
+  for entry in column.open {
+    if entry.window.allows(word, mask) and places.try_block(trial, entry.block) { return }
+  }
 }
 
 fn Column.new(layout: Layout, board: Board, offset: Int) -> Column {
