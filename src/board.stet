@@ -4,7 +4,7 @@ part proofs/board
 
 import ./bits { Bits, around, each_lap, goes_round, is_set, leading_ones }
 import ./layout { Layout }
-import ./rules { Cell, is_place, marks_alone, puts }
+import ./rules { Cell, is_place, keeps, marks_alone, puts }
 import ./weave { weave }
 
 // `zeros` is set wherever something says that the stream has a zero, and `ones` likewise. A bit is
@@ -51,7 +51,20 @@ internal fn Board.disputed(self) -> Bits {
 // 64 bits of a board. Any that are past the stream's end count as unknown.
 internal data Window { known: u64, ones: u64 }
 
+// What the window knows is still so of the cells from `at` on, though they may know more.
+internal spec fn Window.is_true_of(self, cells: [Cell], at: Int) -> Bool {
+  opaque
+  every place in 0..64 {
+    if is_set(@known, place) {
+      0 <= at + place < cells.size
+        and cells[at + place].is_known()
+        and cells[at + place].one == is_set(@ones, place)
+    }
+  }
+}
+
 internal fn Board.window_at(self, at: Int) -> Window {
+  claim result.is_true_of(@cells(), at)
   claim every place in 0..64 {
     is_set(result.known, place) == (@zeros.is_one(at + place) != @ones.is_one(at + place))
       and is_set(result.ones, place) == @ones.is_one(at + place)

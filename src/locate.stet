@@ -17,6 +17,7 @@ internal fn locate(layout: Layout, piece: Bits) -> Int? {
 
   claim never panics
   claim terminates
+  claim if result is some(start) { 0 <= start < layout.stream_size() }
   claim every block in 0..layout.block_count {
     every offset in 0..layout.block_size {
       if has_marks_of(layout, piece, block, offset) {

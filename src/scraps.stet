@@ -1,14 +1,22 @@
 // Finds the places where a scrap could go. A scrap is a piece that's shorter than a block.
 
+part proofs/scraps
+
 import ./bits { Bits }
 import ./board { Board }
 import ./layout { Layout }
-import ./locate { NumberClue, read_number }
+import ./locate {
+  NumberClue, next_block, place_shows_marks, read_number, shows_block, shows_number,
+}
 import ./places { Places, Trial }
+import ./rules { Cell, is_place, keeps, marks_alone }
 import ./seeds { SeedIndex }
 
 // `marks` is a board with no pieces on it, so it has nothing that's worth an index.
 internal fn find_places_by_marks(layout: Layout, marks: Board, scrap: Bits) -> Places {
+  proved require keeps(marks_alone(layout), marks.cells())
+  claim result.are_exact(marks.cells(), scrap)
+
   var no_index: SeedIndex? = none
   find_places(layout, marks, scrap, edit no_index)
 }
@@ -21,21 +29,47 @@ internal fn find_places(
   scrap: Bits,
   edit index: SeedIndex?,
 ) -> Places {
+  proved require keeps(marks_alone(layout), board.cells()), is_usable(index, layout, board.cells())
+  claim result.are_exact(board.cells(), scrap)
+  claim is_usable(index, layout, board.cells())
+
   var places = Places.nowhere
   for offset in 0..layout.block_size {
+    invariant places.are_real(board.cells(), scrap) and is_usable(index, layout, board.cells())
+    invariant every start in 0..layout.stream_size() {
+      if start % layout.block_size < offset and is_place(board.cells(), scrap, start) {
+        places.cover(start)
+      }
+    }
+
     seam = layout.block_size - offset
+    proof place_suits_blocks(layout, board, scrap, offset)
     if not (suits_block(layout, scrap, seam) and suits_block(layout, scrap, -offset)) { continue }
 
     try_likely_blocks(Trial { layout, board, scrap, offset }, edit index, edit places)
+    prove every start in 0..layout.stream_size() {
+      if start % layout.block_size == offset and is_place(board.cells(), scrap, start) {
+        places.cover(start)
+      }
+    } by {
+      prove places.account_for(Trial { layout, board, scrap, offset }, start / layout.block_size)
+    }
+
     if places is :several(_, _) { break }
   }
 
   places
 }
 
+internal spec fn is_usable(index: SeedIndex?, layout: Layout, cells: [Cell]) -> Bool {
+  if index is some(seeds) { seeds.is_true_of(layout, cells) } else { true }
+}
+
 // Whether the scrap has the right marker and fences for a block that begins at `block_start`. That
 // counts from the scrap's first bit, so it can be negative.
 fn suits_block(layout: Layout, scrap: Bits, block_start: Int) -> Bool {
+  claim if has_frame(layout, scrap, block_start) { result }
+
   // Starting from the fence that closes the marker rules out a long run of zeros at once.
   marker_end = block_start + layout.row_size
   for at in reverse max(block_start, 0)..min(marker_end + 1, scrap.size) {
@@ -44,6 +78,10 @@ fn suits_block(layout: Layout, scrap: Bits, block_start: Int) -> Bool {
 
   first_fence = block_start + max(-block_start, 1).round_up(layout.row_size)
   for at in first_fence..min(block_start + layout.block_size, scrap.size) by layout.row_size {
+    invariant (at - block_start) % layout.row_size == 0
+      and at >= block_start + layout.row_size
+      and at >= 0
+
     if not scrap.bit(at) { return false }
   }
 
@@ -53,6 +91,12 @@ fn suits_block(layout: Layout, scrap: Bits, block_start: Int) -> Bool {
 // Tries each block where the scrap might fit. It goes by the scrap's part of a block number or by
 // the index, whichever leaves fewer to try.
 fn try_likely_blocks(trial: Trial, edit index: SeedIndex?, edit places: Places) {
+  proved require trial.is_valid(), keeps(marks_alone(trial.layout), trial.board.cells())
+  proved require is_usable(index, trial.layout, trial.board.cells()),
+    places.are_real(trial.board.cells(), trial.scrap)
+  claim is_usable(index, trial.layout, trial.board.cells()) and places.extend(old places, trial)
+  claim every block in 0..trial.layout.block_count { places.account_for(trial, block) }
+
   layout = trial.layout
   clue = read_number(layout, trial.scrap, layout.block_size - trial.offset)
   numbered_count = layout.block_count >> clue.mask.count_ones()
@@ -63,15 +107,36 @@ fn try_likely_blocks(trial: Trial, edit index: SeedIndex?, edit places: Places) 
     }
   }
 
+  prove every block in 0..layout.block_count - 1 {
+    if trial.fits(block) { block & clue.mask == clue.value }
+  } by {
+    place_shows_marks(layout, trial.board.cells(), trial.scrap, block, trial.offset)
+  }
+
   try_numbered_blocks(trial, clue, edit places)
 }
 
 // Tries each block whose number suits the clue. The last block is always tried, since a clue can be
 // wrong about that one.
 fn try_numbered_blocks(trial: Trial, clue: NumberClue, edit places: Places) {
+  proved require trial.is_valid(),
+    clue.is_valid(),
+    places.are_real(trial.board.cells(), trial.scrap)
+  proved require every block in 0..trial.layout.block_count - 1 {
+    if trial.fits(block) { block & clue.mask == clue.value }
+  }
+
+  claim places.extend(old places, trial)
+  claim every block in 0..trial.layout.block_count { places.account_for(trial, block) }
+
   last_block = trial.layout.block_count - 1
   var block = clue.value
+  proof counting_starts_first(clue.mask, clue.value)
   while block < last_block {
+    invariant block >= 0 and block & clue.mask == clue.value and places.extend(old places, trial)
+    invariant every done in 0..min(block, last_block) { places.account_for(trial, done) }
+
+    proof counting_skips_nothing(block, clue.mask, clue.value)
     if places.try_block(trial, block) { return }
 
     // With the known bits set, adding one carries across them, and counts in just the other bits.

@@ -65,3 +65,36 @@ proof fn next_lap(size: Int, piece: Bits, start: Int, done: Int, lap_size: Int, 
     unfold puts_early(size, piece, start, done, at, value)
   }
 }
+
+internal proof fn window_stays_true(window: Window, earlier: [Cell], later: [Cell], at: Int) {
+  require keeps(earlier, later), window.is_true_of(earlier, at)
+
+  about keeps(earlier, later), window.is_true_of(earlier, at)
+  claim window.is_true_of(later, at)
+}
+
+// Even a window that's out of date allows the bits of a piece that fits.
+internal proof fn window_allows_place(
+  window: Window,
+  cells: [Cell],
+  piece: Bits,
+  start: Int,
+  from: Int,
+) {
+  spec at = around(cells.size, start + from)
+
+  require is_place(cells, piece, start), 0 <= from < piece.size, window.is_true_of(cells, at)
+
+  claim window.allows(piece.word_at(from), leading_ones(piece.size - from))
+
+  goes_round(cells.size, start, from, cells.size - at)
+  prove every place in 0..64 {
+    if from + place < piece.size and is_set(window.known, place) {
+      piece.is_one(from + place) == is_set(window.ones, place)
+    }
+  } by {
+    prove at + place < cells.size
+    prove around(cells.size, start + (from + place)) == at + place
+    prove cells[at + place].allows(piece.is_one(from + place))
+  }
+}

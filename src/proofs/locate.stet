@@ -84,7 +84,7 @@ spec fn is_numbered(layout: Layout, piece: Bits, seam: Int, block: Int) -> Bool 
   }
 }
 
-spec fn next_block(layout: Layout, block: Int) -> Int {
+internal spec fn next_block(layout: Layout, block: Int) -> Int {
   if block + 1 == layout.block_count { 0 } else { block + 1 }
 }
 
