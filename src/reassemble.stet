@@ -2,14 +2,17 @@
 
 part proofs/reassemble
 
-import ./bits { Bits }
+import ./bits { Bits, around }
 import ./board { Board }
 import ./conflicts { Conflict, find_conflicts }
 import ./layout { Layout }
 import ./locate { locate, place_is_located }
 import ./outcome { Outcome, read_outcome }
 import ./places { Places }
-import ./rules { Cell, is_place, keeps, marks_alone, puts }
+import ./rules {
+  Cell, after_rounds, is_laid, is_only_place, is_place, keeps, marks_alone, next_round,
+  place_agrees, puts, settled, stays_settled,
+}
 import ./scraps { find_places, find_places_by_marks, is_usable }
 import ./seeds { SeedIndex, index_stays_true }
 
@@ -34,7 +37,75 @@ pub fn Placement.start(self) -> Int? {
   }
 }
 
+// The placement says how many places the cells leave the piece, and whether its marks were enough.
+internal spec fn Placement.is_right(self, layout: Layout, cells: [Cell], piece: Bits) -> Bool {
+  opaque
+  match self {
+    :placed(start) =>
+      is_only_place(cells, piece, start) and is_only_place(marks_alone(layout), piece, start)
+    :fitted(start) =>
+      is_only_place(cells, piece, start) and not is_only_place(marks_alone(layout), piece, start)
+    :ambiguous => any start in 0..cells.size {
+      is_place(cells, piece, start) and not is_only_place(cells, piece, start)
+    }
+    :misfit => every start in 0..cells.size { not is_place(cells, piece, start) }
+  }
+}
+
+// Some piece that was used has `value` at position `at`.
+internal spec fn is_heard(
+  layout: Layout,
+  pieces: [Bits],
+  placements: [Placement],
+  at: Int,
+  value: Bool,
+) -> Bool {
+  opaque
+  any id in 0..min(pieces.size, placements.size) {
+    placements[id].puts(layout, pieces[id], at, value)
+  }
+}
+
+internal spec fn Placement.puts(self, layout: Layout, piece: Bits, at: Int, value: Bool) -> Bool {
+  match self {
+    :placed(start) | :fitted(start) => puts(layout.stream_size(), piece, start, at, value)
+    :ambiguous | :misfit => false
+  }
+}
+
+// The cells have the marks and the pieces that were used, and nothing else.
+internal spec fn is_all_heard(
+  layout: Layout,
+  pieces: [Bits],
+  placements: [Placement],
+  cells: [Cell],
+) -> Bool {
+  opaque
+
+  claim if result { cells.size == layout.stream_size() }
+
+  cells.size == layout.stream_size() and every at in 0..cells.size {
+    cells[at].zero
+        == (marks_alone(layout)[at].zero or is_heard(layout, pieces, placements, at, false))
+      and cells[at].one
+        == (marks_alone(layout)[at].one or is_heard(layout, pieces, placements, at, true))
+  }
+}
+
 pub fn decode(layout: Layout, pieces: [Bits]) -> Report {
+  (board, placements) = settle(layout, pieces)
+  starts = placements.map(placement => placement.start())
+  conflicts = find_conflicts(board.disputed(), pieces, starts)
+  Report { outcome: read_outcome(layout, board), placements, conflicts }
+}
+
+// Lays every piece that has just one place.
+fn settle(layout: Layout, pieces: [Bits]) -> (Board, List<Placement>) {
+  spec cells = settled(layout, pieces)
+  claim result.0.cells() == cells and result.1.size == pieces.size
+  claim every id, piece in pieces { result.1[id].is_right(layout, cells, piece) }
+  claim is_all_heard(layout, pieces, result.1, cells) and keeps(marks_alone(layout), cells)
+
   var board = Board(layout), placements = List.filled(pieces.size, Placement.ambiguous)
   var loose = List.filled_by(pieces.size, id => {
     Loose { id, places: places_by_marks(layout, board, pieces[id]) }
@@ -47,14 +118,46 @@ pub fn decode(layout: Layout, pieces: [Bits]) -> Report {
   // Each piece that's laid can rule out places for the rest, so this goes in rounds. A round judges
   // all of its pieces before it lays any, so that none has an advantage from coming first.
   var is_first_round = true
+  spec var round = 0
+  proof nothing_is_heard(layout, pieces, placements)
   while loose.any(piece => piece.places is not :several(_, _)) {
     invariant keeps(marks_alone(layout), board.cells()) and is_usable(index, layout, board.cells())
     invariant every piece in loose { piece.is_current(board.cells(), pieces) }
+    invariant 0 <= round <= pieces.size - loose.size and is_first_round == (round == 0)
+    invariant board.cells() == after_rounds(layout, pieces, round)
+    invariant placements.size == pieces.size
+      and is_all_heard(layout, pieces, placements, board.cells())
+    invariant are_waiting(loose, placements)
+    invariant every id, piece in pieces {
+      placements[id] is :ambiguous or placements[id].is_right(layout, board.cells(), piece)
+    }
+
+    invariant every id, piece in pieces {
+      if placements[id] is :ambiguous and round > 0 {
+        Placement.ambiguous.is_right(layout, marks_alone(layout), piece)
+      }
+    }
 
     spec before = board.cells()
-    for Loose { id, places } in loose {
+    spec earlier = placements
+    for at, Loose { id, places } in loose {
       invariant keeps(before, board.cells())
+      invariant placements.size == pieces.size
+        and is_all_heard(layout, pieces, placements, board.cells())
+      invariant every i, other in loose {
+        (placements[other.id] is :ambiguous) == (i >= at or other.places is :several(_, _))
+      }
 
+      invariant every i in 0..pieces.size {
+        earlier[i] is :ambiguous or placements[i] == earlier[i]
+      }
+
+      invariant every i, piece in pieces {
+        placements[i] is :ambiguous or placements[i].is_right(layout, before, piece)
+      }
+
+      spec cells_so_far = board.cells()
+      spec so_far = placements
       match places {
         :nowhere => placements[id] = :misfit
         :only(start) => {
@@ -64,15 +167,27 @@ pub fn decode(layout: Layout, pieces: [Bits]) -> Report {
         }
         :several(_, _) => {}
       }
+
+      prove placements[id].is_right(layout, before, pieces[id])
+      proof one_more_is_heard(layout, pieces, so_far, placements, id, cells_so_far, board.cells())
     }
 
+    prove every id, piece in pieces { placements[id].is_right(layout, before, piece) }
+    proof round_is_laid(layout, pieces, placements, before, board.cells())
+    proof placements_stay_right(layout, pieces, placements, before, board.cells())
+    spec round += 1
     is_first_round = false
+    spec judged = loose
     loose.retain(piece => piece.places is :several(_, _))
+    prove loose.size < judged.size
+    prove are_waiting(loose, placements)
+    spec waiting = loose
     proof if index is some(seeds) { index_stays_true(seeds, layout, before, board.cells()) }
     prove keeps(marks_alone(layout), board.cells())
     for at, edit piece in loose {
       invariant is_usable(index, layout, board.cells())
-      invariant every other in loose { 0 <= other.id < pieces.size }
+      invariant loose.size == waiting.size
+        and every i in 0..loose.size { loose[i].id == waiting[i].id }
       invariant every i in 0..at { loose[i].is_current(board.cells(), pieces) }
       invariant every i in at..loose.size { loose[i].places.are_real(before, pieces[loose[i].id]) }
 
@@ -82,9 +197,10 @@ pub fn decode(layout: Layout, pieces: [Bits]) -> Report {
     }
   }
 
-  starts = placements.map(placement => placement.start())
-  conflicts = find_conflicts(board.disputed(), pieces, starts)
-  Report { outcome: read_outcome(layout, board), placements, conflicts }
+  prove every id, piece in pieces { placements[id].is_right(layout, board.cells(), piece) }
+  proof round_is_laid(layout, pieces, placements, board.cells(), board.cells())
+  proof stays_settled(layout, pieces, round, pieces.size)
+  (board, placements)
 }
 
 // A piece that hasn't been laid or ruled out yet.

@@ -1,6 +1,8 @@
 // What decoding means, in the terms that claims use. None of this is built, so it can be slow and
 // plain. It mustn't share code with the decoder that it judges.
 
+part proofs/rules
+
 import ./bits { Bits, around }
 import ./layout { Layout }
 
@@ -52,8 +54,52 @@ internal spec fn is_place(cells: [Cell], piece: Bits, start: Int) -> Bool {
     and every i in 0..piece.size { cells[around(cells.size, start + i)].allows(piece.is_one(i)) }
 }
 
+internal spec fn is_only_place(cells: [Cell], piece: Bits, start: Int) -> Bool {
+  is_place(cells, piece, start) and every other in 0..cells.size {
+    if is_place(cells, piece, other) { other == start }
+  }
+}
+
 // Laid at `start` in a loop of `size` bits, the piece has `value` at position `at`.
 internal spec fn puts(size: Int, piece: Bits, start: Int, at: Int, value: Bool) -> Bool {
   opaque
   any i in 0..piece.size { around(size, start + i) == at and piece.is_one(i) == value }
+}
+
+// Some piece has just one place, and puts `value` at `at` from there.
+internal spec fn is_laid(cells: [Cell], pieces: [Bits], at: Int, value: Bool) -> Bool {
+  opaque
+  any piece in pieces {
+    any start in 0..cells.size {
+      is_only_place(cells, piece, start) and puts(cells.size, piece, start, at, value)
+    }
+  }
+}
+
+// The marks, and every piece that `cells` leave just one place.
+internal spec fn next_round(layout: Layout, cells: [Cell], pieces: [Bits]) -> [Cell] {
+  opaque
+
+  claim result.size == layout.stream_size()
+  claim every at in 0..result.size {
+    result[at].zero == (marks_alone(layout)[at].zero or is_laid(cells, pieces, at, false))
+      and result[at].one == (marks_alone(layout)[at].one or is_laid(cells, pieces, at, true))
+  }
+
+  range_list(0, layout.stream_size()).map(at => Cell {
+    zero: marks_alone(layout)[at].zero or is_laid(cells, pieces, at, false),
+    one: marks_alone(layout)[at].one or is_laid(cells, pieces, at, true),
+  })
+}
+
+internal spec fn after_rounds(layout: Layout, pieces: [Bits], rounds: Int) -> [Cell] {
+  claim result.size == layout.stream_size()
+
+  if rounds <= 0 { return marks_alone(layout) }
+  next_round(layout, after_rounds(layout, pieces, rounds - 1), pieces)
+}
+
+// What's known in the end. A round that lays no new piece changes nothing, so this is enough.
+internal spec fn settled(layout: Layout, pieces: [Bits]) -> [Cell] {
+  after_rounds(layout, pieces, pieces.size)
 }

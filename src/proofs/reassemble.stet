@@ -6,10 +6,127 @@ spec fn Loose.is_current(self, cells: [Cell], pieces: [Bits]) -> Bool {
   0 <= @id < pieces.size and @places.are_exact(cells, pieces[@id])
 }
 
-proof fn place_agrees(cells: [Cell], piece: Bits, start: Int) {
-  require is_place(cells, piece, start)
-  claim every at in 0..cells.size {
-    (not puts(cells.size, piece, start, at, false) or cells[at].allows(false))
-      and (not puts(cells.size, piece, start, at, true) or cells[at].allows(true))
+// The loose pieces are those that are still ambiguous, once each.
+spec fn are_waiting(loose: [Loose], placements: [Placement]) -> Bool {
+  (every j in 0..loose.size {
+    every i in 0..j { loose[i].id != loose[j].id }
+  })
+    and (every piece in loose {
+      0 <= piece.id < placements.size and placements[piece.id] is :ambiguous
+    })
+    and every id, placement in placements {
+      if placement is :ambiguous {
+        any piece in loose { piece.id == id }
+      }
+    }
+}
+
+proof fn nothing_is_heard(layout: Layout, pieces: [Bits], placements: [Placement]) {
+  require every placement in placements { placement is :ambiguous }
+  claim is_all_heard(layout, pieces, placements, marks_alone(layout))
+}
+
+proof fn one_more_is_heard(
+  layout: Layout,
+  pieces: [Bits],
+  earlier: [Placement],
+  placements: [Placement],
+  id: Int,
+  before: [Cell],
+  cells: [Cell],
+) {
+  require 0 <= id < pieces.size, earlier.size == pieces.size, placements.size == pieces.size
+  require earlier[id] is :ambiguous,
+    every i in 0..pieces.size { i == id or placements[i] == earlier[i] }
+  require is_all_heard(layout, pieces, earlier, before), cells.size == before.size
+  require every at in 0..cells.size {
+    cells[at].zero == (before[at].zero or placements[id].puts(layout, pieces[id], at, false))
+      and cells[at].one == (before[at].one or placements[id].puts(layout, pieces[id], at, true))
+  }
+
+  claim is_all_heard(layout, pieces, placements, cells)
+
+  prove every at in 0..cells.size {
+    every value: Bool {
+      is_heard(layout, pieces, placements, at, value)
+        == (is_heard(layout, pieces, earlier, at, value)
+          or placements[id].puts(layout, pieces[id], at, value))
+    }
+  }
+}
+
+// Laying the pieces as their placements say is one round of the rules.
+proof fn round_is_laid(
+  layout: Layout,
+  pieces: [Bits],
+  placements: [Placement],
+  before: [Cell],
+  cells: [Cell],
+) {
+  require placements.size == pieces.size,
+    before.size == layout.stream_size(),
+    is_all_heard(layout, pieces, placements, cells)
+  require every id, piece in pieces { placements[id].is_right(layout, before, piece) }
+
+  claim cells == next_round(layout, before, pieces)
+
+  prove every id, piece in pieces {
+    every start in 0..before.size {
+      is_only_place(before, piece, start) == (placements[id].start() == start)
+    }
+  }
+
+  prove every id in 0..pieces.size {
+    if placements[id].start() is some(start) { 0 <= start < before.size }
+  }
+
+  prove every at in 0..cells.size {
+    every value: Bool {
+      is_heard(layout, pieces, placements, at, value) == is_laid(before, pieces, at, value)
+    }
+  }
+}
+
+// A piece that has been laid goes on fitting, since each of its bits is then known or disputed.
+proof fn laid_piece_fits(
+  layout: Layout,
+  pieces: [Bits],
+  placements: [Placement],
+  cells: [Cell],
+  id: Int,
+  start: Int,
+) {
+  require placements.size == pieces.size, is_all_heard(layout, pieces, placements, cells)
+  require 0 <= id < pieces.size, placements[id].start() == start, 0 <= start < cells.size
+
+  claim is_place(cells, pieces[id], start)
+
+  piece = pieces[id]
+  prove every i in 0..piece.size { cells[around(cells.size, start + i)].says(piece.is_one(i)) } by {
+    at = around(cells.size, start + i)
+    prove puts(cells.size, piece, start, at, piece.is_one(i))
+    prove is_heard(layout, pieces, placements, at, piece.is_one(i))
+  }
+}
+
+proof fn placements_stay_right(
+  layout: Layout,
+  pieces: [Bits],
+  placements: [Placement],
+  before: [Cell],
+  cells: [Cell],
+) {
+  require placements.size == pieces.size,
+    is_all_heard(layout, pieces, placements, cells),
+    keeps(before, cells)
+  require every id, piece in pieces { placements[id].is_right(layout, before, piece) }
+
+  claim every id, piece in pieces {
+    placements[id] is :ambiguous or placements[id].is_right(layout, cells, piece)
+  } by {
+    prove placements[id].is_right(layout, before, piece)
+    if placements[id].start() is some(start) {
+      laid_piece_fits(layout, pieces, placements, cells, id, start)
+    }
   }
 }
