@@ -4,7 +4,7 @@ part proofs/board
 
 import ./bits { Bits, around, each_lap, goes_round, is_set, leading_ones }
 import ./layout { Layout }
-import ./rules { Cell, is_place, keeps, marks_alone, puts }
+import ./rules { Cell, is_place, keeps, marks_alone, next_lap, puts, puts_early }
 import ./weave { weave }
 
 // `zeros` is set wherever something says that the stream has a zero, and `ones` likewise. A bit is

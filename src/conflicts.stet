@@ -1,7 +1,10 @@
 // Works out which pieces are behind each disputed bit.
 
+part proofs/conflicts
+
 import ./bits { Bits, Lap, each_lap }
 import ./outcome { Span }
+import ./rules { next_lap, puts, puts_early }
 
 // Each piece on one side disagrees with each piece on the other, in `bit_count` bits. `in_stream`
 // runs from the first of those bits to the last.
@@ -11,19 +14,73 @@ pub data Conflict { sides: Sides, in_stream: Span, bit_count: Int }
 // comes first. A piece that's longer than the loop is on both sides if it contradicts itself.
 pub type Sides = (List<Int>, List<Int>)
 
+// A loop's size, some pieces, and where each was laid, if it was.
+internal spec data Laid { size: Int, pieces: List<Bits>, starts: List<Int?> }
+
+internal spec fn Laid.says(self, id: Int, at: Int, value: Bool) -> Bool {
+  opaque
+  0 <= id < min(@pieces.size, @starts.size)
+    and @starts[id] is some(start)
+    and puts(@size, @pieces[id], start, at, value)
+}
+
+// One side is all the pieces that have a zero at `at`, and the other is all that have a one.
+internal spec fn Laid.divides(self, at: Int, sides: Sides) -> Bool {
+  opaque
+  (@is_side(at, false, sides.0) and @is_side(at, true, sides.1))
+    or (@is_side(at, true, sides.0) and @is_side(at, false, sides.1))
+}
+
+internal spec fn Laid.is_side(self, at: Int, value: Bool, side: [Int]) -> Bool {
+  every id: Int { side.has(id) == @says(id, at, value) }
+}
+
 data Stretch { piece_id: Int, lap: Lap }
 
 // Returns one conflict for each way that the disputed bits divide the pieces, in the stream's
 // order. Listing pairs of pieces instead would take quadratic space where many overlap.
 // `starts` says where each piece was laid, if it was.
 internal fn find_conflicts(disputed: Bits, pieces: [Bits], starts: [Int?]) -> List<Conflict> {
+  spec laid = Laid { size: disputed.size, pieces, starts }
+  claim every at in 0..disputed.size {
+    if disputed.is_one(at) {
+      any conflict in result {
+        conflict.in_stream.has(at) and laid.divides(at, conflict.sides)
+      }
+    }
+  }
+
+  claim every conflict in result {
+    disputed.is_one(conflict.in_stream.start)
+      and laid.divides(conflict.in_stream.start, conflict.sides)
+  }
+
   var at = disputed.find_or_end(true, 0)
   if at == disputed.size { return [] }
 
   var sweep = Sweep(disputed.size, pieces, starts)
   var conflicts = List<Conflict>(), indexes = Map<Sides, Int>(), current = 0
   while at < disputed.size {
-    sweep.move_to(at, pieces)
+    invariant 0 <= at <= disputed.size and (at == disputed.size or disputed.is_one(at))
+    invariant sweep.is_ready(laid, at)
+    invariant conflicts.is_empty() or 0 <= current < conflicts.size
+    invariant every sides, index in indexes {
+      0 <= index < conflicts.size and conflicts[index].sides == sides
+    }
+
+    invariant every done in 0..at {
+      if disputed.is_one(done) { is_reported(laid, conflicts, done) }
+    }
+
+    invariant every conflict in conflicts {
+      conflict.in_stream.start < at
+        and conflict.in_stream.end <= at
+        and disputed.is_one(conflict.in_stream.start)
+        and laid.divides(conflict.in_stream.start, conflict.sides)
+    }
+
+    spec earlier = conflicts
+    sweep.move_to(at, pieces, proof_only(laid))
 
     // Neighboring bits mostly divide the pieces in the same way, which saves the lookup.
     if conflicts.is_empty() or conflicts[current].sides != sweep.sides {
@@ -37,6 +94,8 @@ internal fn find_conflicts(disputed: Bits, pieces: [Bits], starts: [Int?]) -> Li
 
     conflicts[current].in_stream.end = at + 1
     conflicts[current].bit_count += 1
+    prove conflicts[current].in_stream.has(at) and laid.divides(at, conflicts[current].sides)
+    proof stays_reported(laid, earlier, conflicts, at)
     at = disputed.find_or_end(true, at + 1)
   }
 
@@ -48,29 +107,85 @@ internal fn find_conflicts(disputed: Bits, pieces: [Bits], starts: [Int?]) -> Li
 type Sweep { ahead: List<Stretch>, covering: List<Stretch> = [], sides: Sides = ([], []) }
 
 fn Sweep.new(stream_size: Int, pieces: [Bits], starts: [Int?]) -> Sweep {
+  spec laid = Laid { size: stream_size, pieces, starts }
+  claim result.is_ready(laid, 0)
+
   var ahead = List<Stretch>()
   for piece_id, piece in pieces {
+    invariant every stretch in ahead { stretch.lap.in_loop >= 0 }
+    invariant every id: Int {
+      every at in 0..stream_size {
+        every value: Bool {
+          any_says(ahead, pieces, id, at, value) == (id < piece_id and laid.says(id, at, value))
+        }
+      }
+    }
+
     start = starts[piece_id] else continue
-    each_lap(stream_size, start, piece.size, lap => ahead.push(Stretch { piece_id, lap }))
+    spec var done = 0
+    each_lap(stream_size, start, piece.size, lap => {
+      invariant every stretch in ahead { stretch.lap.in_loop >= 0 }
+      invariant every id: Int {
+        every at in 0..stream_size {
+          every value: Bool {
+            any_says(ahead, pieces, id, at, value)
+              == if id == piece_id {
+                puts_early(stream_size, piece, start, done, at, value)
+              } else {
+                id < piece_id and laid.says(id, at, value)
+              }
+          }
+        }
+      }
+
+      prove lap.in_piece == done
+      proof next_lap(stream_size, piece, start, done, lap.size, false)
+      proof next_lap(stream_size, piece, start, done, lap.size, true)
+      proof one_more_stretch(ahead, Stretch { piece_id, lap }, pieces)
+      ahead.push(Stretch { piece_id, lap })
+      spec done += lap.size
+    })
   }
 
+  spec unsorted = ahead
   ahead.sort_by_int(stretch => -stretch.lap.in_loop)
+  proof order_is_ignored(unsorted, ahead, pieces)
   Sweep { ahead }
 }
 
-fn Sweep.move_to(edit self, at: Int, pieces: [Bits]) {
+fn Sweep.move_to(edit self, at: Int, pieces: [Bits], laid: ProofOnly<Laid>) {
+  proved require laid.pieces == pieces, 0 <= at < laid.size, @is_ready(laid, at)
+  claim @is_ready(laid, at)
+  claim laid.divides(at, @sides)
+
   covering_before = @covering.size
   while @ahead.last() is some(next) and next.lap.in_loop <= at {
+    invariant @is_ready(laid, at)
+
+    proof stretch_moves_over(laid, @ahead, @covering, at)
     @covering.push(next)
     _ = @ahead.pop()
   }
 
+  spec reached = @covering
   if @covering.size > covering_before { @covering.sort_by(stretch => stretch.piece_id) }
+  spec sorted = @covering
   @covering.retain(stretch => at < stretch.lap.in_loop + stretch.lap.size)
+  proof covering_is_all(laid, @ahead, reached, sorted, @covering, at)
 
   @sides.0.clear()
   @sides.1.clear()
-  for Stretch { piece_id, lap } in @covering {
+  for i, Stretch { piece_id, lap } in @covering {
+    invariant every id: Int {
+      @sides.0.has(id) == any_says(@covering[..i], pieces, id, at, false)
+    }
+
+    invariant every id: Int {
+      @sides.1.has(id) == any_says(@covering[..i], pieces, id, at, true)
+    }
+
+    proof one_more_stretch(@covering[..i], @covering[i], pieces)
+    prove @covering[..i + 1] == @covering[..i] + [@covering[i]]
     says_one = pieces[piece_id].bit(lap.in_piece + at - lap.in_loop)
     edit side = if says_one { @sides.1 } else { @sides.0 }
     if side.last() != piece_id { side.push(piece_id) }

@@ -39,33 +39,6 @@ proof fn next_window(board: Board, piece: Bits, start: Int, done: Int, size: Int
   }
 }
 
-// `puts`, for just the piece's first `done` bits.
-spec fn puts_early(size: Int, piece: Bits, start: Int, done: Int, at: Int, value: Bool) -> Bool {
-  opaque
-
-  claim if done == 0 { not result }
-  claim if done == piece.size { result == puts(size, piece, start, at, value) }
-
-  any i in 0..done { around(size, start + i) == at and piece.is_one(i) == value }
-}
-
-proof fn next_lap(size: Int, piece: Bits, start: Int, done: Int, lap_size: Int, value: Bool) {
-  spec from = around(size, start + done)
-
-  require size > 0, start >= 0, done >= 0, lap_size >= 0, from + lap_size <= size
-
-  claim every at in 0..size {
-    puts_early(size, piece, start, done + lap_size, at, value)
-      == (puts_early(size, piece, start, done, at, value)
-        or (from <= at < from + lap_size and piece.is_one(done + at - from) == value))
-  } by {
-    goes_round(size, start, done, lap_size)
-    prove if from <= at < from + lap_size { around(size, start + (done + at - from)) == at }
-    unfold puts_early(size, piece, start, done + lap_size, at, value)
-    unfold puts_early(size, piece, start, done, at, value)
-  }
-}
-
 internal proof fn window_stays_true(window: Window, earlier: [Cell], later: [Cell], at: Int) {
   require keeps(earlier, later), window.is_true_of(earlier, at)
 
