@@ -2,7 +2,7 @@
 
 part proofs/board
 
-import ./bits { Bits, around, each_lap, goes_round, is_set, leading_ones }
+import ./bits { Bits, around, each_lap, goes_round, is_set, leading_ones, same_ones_same_bits }
 import ./layout { Layout }
 import ./rules { Cell, is_place, keeps, marks_alone, next_lap, puts, puts_early }
 import ./weave { weave }
@@ -41,9 +41,7 @@ internal fn Board.known(self) -> Bits {
 
 internal fn Board.disputed(self) -> Bits {
   claim result.size == @cells().size
-  claim every at in 0..result.size {
-    result.is_one(at) == (@cells()[at].zero and @cells()[at].one)
-  }
+  claim every at in 0..result.size { result.is_one(at) == @cells()[at].is_disputed() }
 
   @zeros.masked(@ones)
 }

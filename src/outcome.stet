@@ -1,7 +1,7 @@
 // Reads the message, or a map of its gaps, off the board.
 
 import ./bits { Bits, is_one_in, same_bits_same_bytes }
-import ./board { Board }
+import ./board { Board, same_cells_same_board }
 import ./layout { Layout, homes_are_in_order }
 import ./rules { Cell }
 import ./weave { checksum, payload_of, unweave }
@@ -73,6 +73,28 @@ internal spec fn are_gaps(layout: Layout, cells: [Cell], gaps: [Gap]) -> Bool {
 
   in_stream and every bit in 0..8 * layout.message_size {
     is_known(layout, cells, bit) != any gap in gaps { gap.in_message.has(bit) }
+  }
+}
+
+// It's what `read_outcome` makes of these cells, down to how it splits and orders the gaps.
+internal spec fn Outcome.is_made_from(self, layout: Layout, cells: [Cell]) -> Bool {
+  any board: Board {
+    board.cells() == cells
+      and read_outcome(layout, board) returns _
+      and identical(read_outcome(layout, board), self)
+  }
+}
+
+internal proof fn cells_decide_outcome(layout: Layout, cells: [Cell], a: Outcome, b: Outcome) {
+  require a.is_made_from(layout, cells), b.is_made_from(layout, cells)
+  claim a == b
+
+  prove every one: Board {
+    every other: Board {
+      if one.cells() == other.cells() { identical(one, other) }
+    }
+  } by {
+    same_cells_same_board(one, other)
   }
 }
 

@@ -4,7 +4,7 @@ part proofs/reassemble
 
 import ./bits { Bits, around }
 import ./board { Board }
-import ./conflicts { Conflict, find_conflicts }
+import ./conflicts { Conflict, Laid, Sides, find_conflicts }
 import ./layout { Layout }
 import ./locate { locate, place_is_located }
 import ./outcome { Outcome, read_outcome }
@@ -48,7 +48,9 @@ internal spec fn Placement.is_right(self, layout: Layout, cells: [Cell], piece: 
     :ambiguous => any start in 0..cells.size {
       is_place(cells, piece, start) and not is_only_place(cells, piece, start)
     }
-    :misfit => every start in 0..cells.size { not is_place(cells, piece, start) }
+    :misfit => every start in 0..cells.size {
+      not is_place(cells, piece, start) and not is_only_place(marks_alone(layout), piece, start)
+    }
   }
 }
 
@@ -92,7 +94,44 @@ internal spec fn is_all_heard(
   }
 }
 
+// Each disputed bit is in a conflict that divides the pieces as it does, and there are no others.
+internal spec fn Report.lists_disputes(
+  self,
+  layout: Layout,
+  pieces: [Bits],
+  cells: [Cell],
+) -> Bool {
+  laid = @laid(layout, pieces)
+  are_listed = every at in 0..cells.size {
+    if cells[at].is_disputed() {
+      any conflict in @conflicts {
+        conflict.in_stream.has(at) and laid.divides(at, conflict.sides)
+      }
+    }
+  }
+
+  are_listed and every conflict in @conflicts {
+    at = conflict.in_stream.start
+    0 <= at < cells.size and cells[at].is_disputed() and laid.divides(at, conflict.sides)
+  }
+}
+
+internal spec fn Report.laid(self, layout: Layout, pieces: [Bits]) -> Laid {
+  Laid {
+    size: layout.stream_size(),
+    pieces,
+    starts: @placements.map(placement => placement.start()),
+  }
+}
+
 pub fn decode(layout: Layout, pieces: [Bits]) -> Report {
+  spec cells = settled(layout, pieces)
+  claim result.placements.size == pieces.size
+  claim every id, piece in pieces { result.placements[id].is_right(layout, cells, piece) }
+  claim is_all_heard(layout, pieces, result.placements, cells) and keeps(marks_alone(layout), cells)
+  claim result.outcome.is_read_from(layout, cells) and result.outcome.is_made_from(layout, cells)
+  claim result.lists_disputes(layout, pieces, cells)
+
   (board, placements) = settle(layout, pieces)
   starts = placements.map(placement => placement.start())
   conflicts = find_conflicts(board.disputed(), pieces, starts)

@@ -15,6 +15,8 @@ internal spec fn Cell.says(self, value: Bool) -> Bool {
 
 internal spec fn Cell.is_known(self) -> Bool { @zero != @one }
 
+internal spec fn Cell.is_disputed(self) -> Bool { @zero and @one }
+
 internal spec fn Cell.allows(self, value: Bool) -> Bool { not @is_known() or @says(value) }
 
 // What's known before any piece has arrived.

@@ -98,3 +98,21 @@ proof fn same_bits_same_byte(a: u8, b: u8) {
   require every place in 0..8 { (a >> (7 - place)) & 1 == (b >> (7 - place)) & 1 }
   claim a == b by bits
 }
+
+// This is why `==` can compare whole words.
+internal proof fn same_ones_same_bits(a: Bits, b: Bits) {
+  require a.size == b.size, every at in 0..a.size { a.is_one(at) == b.is_one(at) }
+  claim identical(a, b)
+
+  prove every at in 0..64 * a.words.size { has_one(a.words, at) == has_one(b.words, at) } by {
+    prove a.is_one(at) == b.is_one(at)
+  }
+
+  prove every i in 0..a.words.size { a.words[i] == b.words[i] } by {
+    difference = a.words[i] ^ b.words[i]
+    first_one(difference)
+    prove has_one(a.words, 64 * i + difference.leading_zeros())
+      == has_one(b.words, 64 * i + difference.leading_zeros())
+    prove difference == 0
+  }
+}

@@ -71,3 +71,11 @@ internal proof fn window_allows_place(
     prove cells[at + place].allows(piece.is_one(from + place))
   }
 }
+
+internal proof fn same_cells_same_board(a: Board, b: Board) {
+  require a.cells() == b.cells()
+  claim identical(a, b)
+
+  same_ones_same_bits(a.zeros, b.zeros)
+  same_ones_same_bits(a.ones, b.ones)
+}

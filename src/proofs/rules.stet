@@ -67,3 +67,24 @@ internal proof fn next_lap(
     unfold puts_early(size, piece, start, done, at, value)
   }
 }
+
+internal proof fn rounds_ignore_order(
+  layout: Layout,
+  pieces: [Bits],
+  shuffled: [Bits],
+  rounds: Int,
+) {
+  require is_permutation(pieces, shuffled)
+  claim after_rounds(layout, pieces, rounds) == after_rounds(layout, shuffled, rounds)
+
+  if rounds <= 0 { return }
+  rounds_ignore_order(layout, pieces, shuffled, rounds - 1)
+  cells = after_rounds(layout, pieces, rounds - 1)
+  prove every at in 0..cells.size {
+    every value: Bool {
+      is_laid(cells, pieces, at, value) == is_laid(cells, shuffled, at, value)
+    }
+  }
+
+  prove next_round(layout, cells, pieces) == next_round(layout, cells, shuffled)
+}

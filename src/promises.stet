@@ -1,0 +1,195 @@
+// SPEC.md's promises, proved of the functions that callers use.
+
+part proofs/promises
+
+import /torn { decode, encode }
+import ./bits { Bits, around, is_one_in }
+import ./conflicts { Conflict }
+import ./layout { Layout }
+import ./outcome { cells_decide_outcome, is_known, is_known_one }
+import ./reassemble { Placement, Report, is_all_heard, is_heard }
+import ./rules {
+  rounds_ignore_order, Cell, is_only_place, is_place, keeps, marks_alone, place_agrees, puts,
+  settled,
+}
+import ./locate { place_is_located }
+import ./weave { has_marks, is_stream_of, payload_of }
+
+// These two say that the call returned, which rules out a panic, and what it returned.
+spec fn is_encoded(layout: Layout, message: [u8], stream: Bits) -> Bool {
+  encode(layout, message) returns _
+    and encode(layout, message) returns answer
+    and identical(answer, stream)
+}
+
+spec fn is_decoded(layout: Layout, pieces: [Bits], report: Report) -> Bool {
+  decode(layout, pieces) returns _ and identical(decode(layout, pieces), report)
+}
+
+// An undamaged piece of the promised length is placed where it was cut, whatever the message, and
+// whatever other pieces come with it.
+pub proof fn long_piece_is_placed(
+  layout: Layout,
+  shortest_piece: Int,
+  message: [u8],
+  stream: Bits,
+  pieces: [Bits],
+  report: Report,
+) {
+  require Layout(message.size, shortest_piece) returns planned and identical(planned, layout)
+  require is_encoded(layout, message, stream), is_decoded(layout, pieces, report)
+
+  claim every id, piece in pieces {
+    every start in 0..stream.size {
+      if piece.size >= shortest_piece and piece.is_cut_from(stream, start) {
+        report.placements[id] == :placed(start)
+      }
+    }
+  } by {
+    if pieces[id].size >= shortest_piece and pieces[id].is_cut_from(stream, start) {
+      long_cut_has_one_place(layout, stream, pieces[id], start)
+    }
+  }
+
+  prove layout.block_size <= shortest_piece
+  prove has_marks(layout, stream)
+}
+
+// A piece that was used has `value` at position `at` of the stream.
+spec fn says(
+  layout: Layout,
+  pieces: [Bits],
+  report: Report,
+  id: Int,
+  at: Int,
+  value: Bool,
+) -> Bool {
+  0 <= id < min(pieces.size, report.placements.size)
+    and report.placements[id].puts(layout, pieces[id], at, value)
+}
+
+// Some piece that was used has `value` for this bit of the payload, and none has the opposite.
+spec fn agrees_on(layout: Layout, pieces: [Bits], report: Report, bit: Int, value: Bool) -> Bool {
+  at = layout.home_of(bit)
+  (any id in 0..pieces.size { says(layout, pieces, report, id, at, value) })
+    and every id in 0..pieces.size { not says(layout, pieces, report, id, at, not value) }
+}
+
+spec fn covers(layout: Layout, pieces: [Bits], report: Report, bit: Int) -> Bool {
+  agrees_on(layout, pieces, report, bit, false) or agrees_on(layout, pieces, report, bit, true)
+}
+
+// A message is complete only when the pieces cover each bit of it and of its checksum, and all
+// agree with it.
+pub proof fn complete_means_covered(layout: Layout, pieces: [Bits], report: Report) {
+  require is_decoded(layout, pieces, report)
+
+  claim if report.outcome is :complete(message) {
+    message.size == layout.message_size and every bit in 0..layout.payload_size() {
+      agrees_on(layout, pieces, report, bit, is_one_in(payload_of(message), bit))
+    }
+  }
+
+  payload_is_what_was_heard(layout, pieces, report)
+}
+
+// It's incomplete exactly when a bit is uncovered or disputed, and the gaps have just those bits.
+pub proof fn gaps_are_exact(layout: Layout, pieces: [Bits], report: Report) {
+  require is_decoded(layout, pieces, report)
+
+  claim (report.outcome is :incomplete(_))
+    == any bit in 0..layout.payload_size() { not covers(layout, pieces, report, bit) }
+  claim if report.outcome is :incomplete(partial) {
+    every bit in 0..layout.payload_size() {
+      covers(layout, pieces, report, bit)
+        != any gap in partial.gaps { gap.in_stream.has(layout.home_of(bit)) }
+    }
+  }
+
+  claim if report.outcome is :incomplete(partial) {
+    every bit in 0..8 * layout.message_size {
+      (covers(layout, pieces, report, bit) != any gap in partial.gaps { gap.in_message.has(bit) })
+        and is_one_in(partial.bytes, bit) == agrees_on(layout, pieces, report, bit, true)
+    }
+  }
+
+  payload_is_what_was_heard(layout, pieces, report)
+}
+
+spec fn differ_at(layout: Layout, pieces: [Bits], report: Report, a: Int, b: Int, at: Int) -> Bool {
+  (says(layout, pieces, report, a, at, false) and says(layout, pieces, report, b, at, true))
+    or (says(layout, pieces, report, a, at, true) and says(layout, pieces, report, b, at, false))
+}
+
+spec fn opposes(conflict: Conflict, a: Int, b: Int) -> Bool {
+  (conflict.sides.0.has(a) and conflict.sides.1.has(b))
+    or (conflict.sides.0.has(b) and conflict.sides.1.has(a))
+}
+
+// Two pieces that differ at a bit are on opposite sides of a conflict that spans it. And two that
+// are on opposite sides do differ, where that conflict starts.
+pub proof fn disagreements_are_reported(
+  layout: Layout,
+  pieces: [Bits],
+  report: Report,
+  a: Int,
+  b: Int,
+) {
+  require is_decoded(layout, pieces, report)
+
+  claim every at in 0..layout.stream_size() {
+    if differ_at(layout, pieces, report, a, b, at) {
+      any conflict in report.conflicts { opposes(conflict, a, b) and conflict.in_stream.has(at) }
+    }
+  } by {
+    prove is_heard(layout, pieces, report.placements, at, false)
+      and is_heard(layout, pieces, report.placements, at, true)
+    prove settled(layout, pieces)[at].is_disputed()
+    sides_are_opposed(layout, pieces, report, a, b, at)
+  }
+
+  claim every conflict in report.conflicts {
+    if opposes(conflict, a, b) {
+      differ_at(layout, pieces, report, a, b, conflict.in_stream.start)
+    }
+  } by {
+    sides_are_opposed(layout, pieces, report, a, b, conflict.in_stream.start)
+  }
+}
+
+// In any order, the same pieces give the same outcome, and each gets the same placement. So by
+// the law above, the same pairs are in conflict.
+pub proof fn order_changes_nothing(
+  layout: Layout,
+  pieces: [Bits],
+  report: Report,
+  shuffled: [Bits],
+  other: Report,
+) {
+  require is_permutation(pieces, shuffled)
+  require is_decoded(layout, pieces, report), is_decoded(layout, shuffled, other)
+
+  claim report.outcome == other.outcome
+  claim every id, piece in pieces {
+    every new_id, same in shuffled {
+      if identical(piece, same) { report.placements[id] == other.placements[new_id] }
+    }
+  }
+
+  rounds_ignore_order(layout, pieces, shuffled, pieces.size)
+  prove settled(layout, pieces) == settled(layout, shuffled)
+  cells_decide_outcome(layout, settled(layout, pieces), report.outcome, other.outcome)
+  prove every id, piece in pieces {
+    every new_id, same in shuffled {
+      if identical(piece, same) { report.placements[id] == other.placements[new_id] }
+    }
+  } by {
+    one_placement_is_right(
+      layout,
+      settled(layout, pieces),
+      pieces[id],
+      report.placements[id],
+      other.placements[new_id],
+    )
+  }
+}

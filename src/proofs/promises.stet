@@ -1,0 +1,86 @@
+// How the promises follow from what `encode` and `decode` claim.
+
+part of promises
+
+// Whatever the cells know is so of the stream.
+spec fn are_true_of(cells: [Cell], stream: Bits) -> Bool {
+  opaque
+  cells.size == stream.size
+    and every at in 0..cells.size { not cells[at].says(not stream.is_one(at)) }
+}
+
+proof fn marks_are_true(layout: Layout, stream: Bits) {
+  require has_marks(layout, stream)
+  claim are_true_of(marks_alone(layout), stream)
+}
+
+proof fn cut_is_a_place(cells: [Cell], stream: Bits, piece: Bits, start: Int) {
+  require are_true_of(cells, stream), piece.is_cut_from(stream, start)
+  claim is_place(cells, piece, start)
+}
+
+proof fn long_cut_has_one_place(layout: Layout, stream: Bits, piece: Bits, start: Int) {
+  require has_marks(layout, stream),
+    piece.is_cut_from(stream, start),
+    piece.size >= layout.block_size
+
+  claim is_only_place(marks_alone(layout), piece, start)
+
+  marks = marks_alone(layout)
+  marks_are_true(layout, stream)
+  cut_is_a_place(marks, stream, piece, start)
+  place_is_located(layout, marks, piece, start)
+  prove every other in 0..marks.size {
+    if is_place(marks, piece, other) { other == start }
+  } by {
+    place_is_located(layout, marks, piece, other)
+  }
+}
+
+proof fn payload_is_what_was_heard(layout: Layout, pieces: [Bits], report: Report) {
+  spec cells = settled(layout, pieces)
+
+  require is_decoded(layout, pieces, report)
+
+  claim every bit in 0..layout.payload_size() {
+    agrees_on(layout, pieces, report, bit, true) == is_known_one(layout, cells, bit)
+      and agrees_on(layout, pieces, report, bit, false)
+        == (is_known(layout, cells, bit) and not is_known_one(layout, cells, bit))
+  } by {
+    at = layout.home_of(bit)
+    prove cells[at].zero == is_heard(layout, pieces, report.placements, at, false)
+    prove cells[at].one == is_heard(layout, pieces, report.placements, at, true)
+  }
+}
+
+proof fn sides_are_opposed(
+  layout: Layout,
+  pieces: [Bits],
+  report: Report,
+  a: Int,
+  b: Int,
+  at: Int,
+) {
+  spec laid = report.laid(layout, pieces)
+  claim every conflict in report.conflicts {
+    if laid.divides(at, conflict.sides) {
+      opposes(conflict, a, b) == differ_at(layout, pieces, report, a, b, at)
+    }
+  }
+
+  prove every value: Bool {
+    laid.says(a, at, value) == says(layout, pieces, report, a, at, value)
+      and laid.says(b, at, value) == says(layout, pieces, report, b, at, value)
+  }
+}
+
+proof fn one_placement_is_right(
+  layout: Layout,
+  cells: [Cell],
+  piece: Bits,
+  a: Placement,
+  b: Placement,
+) {
+  require a.is_right(layout, cells, piece), b.is_right(layout, cells, piece)
+  claim a == b
+}
