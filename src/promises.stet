@@ -3,14 +3,14 @@
 part proofs/promises
 
 import /torn { decode, encode }
-import ./bits { Bits, around, is_one_in }
+import ./bits { Bits, around, is_one_in, same_bits_same_bytes }
 import ./conflicts { Conflict }
 import ./layout { Layout }
-import ./outcome { cells_decide_outcome, is_known, is_known_one }
+import ./outcome { Outcome, cells_decide_outcome, is_known, is_known_one }
 import ./reassemble { Placement, Report, is_all_heard, is_heard }
 import ./rules {
-  rounds_ignore_order, Cell, is_only_place, is_place, keeps, marks_alone, place_agrees, puts,
-  settled,
+  Cell, after_rounds, is_laid, is_only_place, is_place, keeps, marks_alone, next_round,
+  place_agrees, puts, rounds_ignore_order, settled,
 }
 import ./locate { place_is_located }
 import ./weave { has_marks, is_stream_of, payload_of }
@@ -192,4 +192,104 @@ pub proof fn order_changes_nothing(
       other.placements[new_id],
     )
   }
+}
+
+// A scrap is never placed by a guess, nor left out when it has just one place. A place is a start
+// at which it agrees with the marks, and with each bit that the pieces which were used agree on.
+pub proof fn nothing_is_guessed(layout: Layout, pieces: [Bits], report: Report) {
+  spec cells = settled(layout, pieces)
+
+  require is_decoded(layout, pieces, report)
+
+  claim is_all_heard(layout, pieces, report.placements, cells)
+  claim every id, piece in pieces {
+    every start in 0..cells.size {
+      (report.placements[id].start() == start) == is_only_place(cells, piece, start)
+    }
+  }
+
+  claim every id, piece in pieces {
+    (report.placements[id] is :misfit)
+      == every start in 0..cells.size { not is_place(cells, piece, start) }
+  }
+}
+
+// Each piece is cut from the stream at its start, with no damage.
+spec fn are_cuts(pieces: [Bits], starts: [Int], stream: Bits) -> Bool {
+  starts.size == pieces.size and every id, piece in pieces { piece.is_cut_from(stream, starts[id]) }
+}
+
+// The harm that must never happen. Undamaged pieces, however short or few, are never misplaced,
+// turned away or blamed, and never give a wrong message.
+pub proof fn undamaged_pieces_never_mislead(
+  layout: Layout,
+  message: [u8],
+  stream: Bits,
+  pieces: [Bits],
+  starts: [Int],
+  report: Report,
+) {
+  require is_encoded(layout, message, stream),
+    are_cuts(pieces, starts, stream),
+    is_decoded(layout, pieces, report)
+
+  claim every id, placement in report.placements {
+    placement is :ambiguous or placement.start() == starts[id]
+  } by {
+    cut_is_a_place(settled(layout, pieces), stream, pieces[id], starts[id])
+    prove report.placements[id].is_right(layout, settled(layout, pieces), pieces[id])
+  }
+
+  claim report.conflicts.is_empty() by {
+    if not report.conflicts.is_empty() { prove report.conflicts.has(report.conflicts[0]) }
+  }
+
+  claim report.outcome is :incomplete(_) or report.outcome is :complete(bytes) and bytes == message
+
+  rounds_stay_true(layout, stream, pieces, starts, pieces.size)
+  prove are_true_of(settled(layout, pieces), stream)
+  true_cells_spell_message(layout, message, stream, settled(layout, pieces), report.outcome)
+}
+
+// And the message does come back, if each payload bit is in a piece of a block or more. A piece of
+// the promised length is one.
+pub proof fn message_comes_back(
+  layout: Layout,
+  message: [u8],
+  stream: Bits,
+  pieces: [Bits],
+  starts: [Int],
+  report: Report,
+) {
+  require is_encoded(layout, message, stream),
+    are_cuts(pieces, starts, stream),
+    is_decoded(layout, pieces, report)
+  require every at in 0..stream.size {
+    if layout.holds_payload(at) {
+      any id, piece in pieces {
+        piece.size >= layout.block_size
+          and any i in 0..piece.size { around(stream.size, starts[id] + i) == at }
+      }
+    }
+  }
+
+  claim report.outcome is :complete(bytes) and bytes == message
+
+  cells = settled(layout, pieces)
+  undamaged_pieces_never_mislead(layout, message, stream, pieces, starts, report)
+  rounds_stay_true(layout, stream, pieces, starts, pieces.size)
+  prove every id, piece in pieces {
+    every i in 0..piece.size {
+      if piece.size >= layout.block_size { cells[around(stream.size, starts[id] + i)].is_known() }
+    }
+  } by {
+    long_cut_has_one_place(layout, stream, pieces[id], starts[id])
+    prove report.placements[id].is_right(layout, cells, pieces[id])
+    prove report.placements[id] == :placed(starts[id])
+    at = around(stream.size, starts[id] + i)
+    prove puts(stream.size, pieces[id], starts[id], at, pieces[id].is_one(i))
+    prove is_heard(layout, pieces, report.placements, at, pieces[id].is_one(i))
+  }
+
+  prove every bit in 0..layout.payload_size() { is_known(layout, cells, bit) }
 }

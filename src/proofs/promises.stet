@@ -84,3 +84,56 @@ proof fn one_placement_is_right(
   require a.is_right(layout, cells, piece), b.is_right(layout, cells, piece)
   claim a == b
 }
+
+proof fn rounds_stay_true(
+  layout: Layout,
+  stream: Bits,
+  pieces: [Bits],
+  starts: [Int],
+  rounds: Int,
+) {
+  require has_marks(layout, stream), are_cuts(pieces, starts, stream)
+  claim are_true_of(after_rounds(layout, pieces, rounds), stream)
+
+  marks_are_true(layout, stream)
+  if rounds <= 0 { return }
+  rounds_stay_true(layout, stream, pieces, starts, rounds - 1)
+  cells = after_rounds(layout, pieces, rounds - 1)
+  prove every id, piece in pieces { is_place(cells, piece, starts[id]) } by {
+    cut_is_a_place(cells, stream, pieces[id], starts[id])
+  }
+
+  prove every id, piece in pieces {
+    every at in 0..cells.size {
+      not puts(cells.size, piece, starts[id], at, not stream.is_one(at))
+    }
+  }
+
+  prove every at in 0..cells.size { not is_laid(cells, pieces, at, not stream.is_one(at)) }
+  prove are_true_of(next_round(layout, cells, pieces), stream)
+}
+
+proof fn true_cells_spell_message(
+  layout: Layout,
+  message: [u8],
+  stream: Bits,
+  cells: [Cell],
+  outcome: Outcome,
+) {
+  require is_stream_of(layout, message, stream),
+    are_true_of(cells, stream),
+    outcome.is_read_from(layout, cells)
+  claim outcome is :incomplete(_) or outcome is :complete(bytes) and bytes == message
+
+  if outcome is :incomplete(_) { return }
+  prove every bit in 0..layout.payload_size() {
+    is_known_one(layout, cells, bit) == is_one_in(payload_of(message), bit)
+  }
+
+  prove every bit in 0..8 * message.size {
+    is_one_in(message, bit) == is_one_in(payload_of(message), bit)
+  }
+
+  if outcome is :complete(bytes) { same_bits_same_bytes(bytes, message) }
+  if outcome is :corrupt(bytes) { same_bits_same_bytes(bytes, message) }
+}
