@@ -3,6 +3,9 @@
 
 pub module
 
+// No piece, however damaged, may crash its receiver. So every index and sum has to be proved.
+must only panic explicitly
+
 import ./src/bits
 import ./src/conflicts
 import ./src/layout as layouts
@@ -21,6 +24,8 @@ pub type WrongSize = weave.WrongSize
 // Returns the message with the marks woven through it. The stream is a whole number of bytes, so
 // what `to_bytes` makes of it can be stored as it is, or sent over and over with no pause.
 pub fn encode(layout: Layout, message: [u8]) -> Bits fails WrongSize {
+  claim terminates
+
   weave.encode(layout, message)
 }
 
@@ -34,4 +39,8 @@ pub type Span = outcome.Span
 
 // Puts the pieces together. They may be in any order and of any length, and may overlap, repeat or
 // run from the stream's end round to its start. If more arrive, call this again with all of them.
-pub fn decode(layout: Layout, pieces: [Bits]) -> Report { reassemble.decode(layout, pieces) }
+pub fn decode(layout: Layout, pieces: [Bits]) -> Report {
+  claim terminates
+
+  reassemble.decode(layout, pieces)
+}

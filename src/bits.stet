@@ -238,6 +238,7 @@ internal fn Bits.set_word(edit self, at: Int, word: u64) {
 // Sets each of `size` bits from `at` on that is set in `source`, from `from` on.
 internal fn Bits.set_from(edit self, at: Int, source: Bits, from: Int, size: Int) {
   require at + size <= @size, from + size <= source.size
+  proved require at >= 0, from >= 0
 
   claim @size == old @size
   claim every i in 0..@size {

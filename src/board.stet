@@ -10,8 +10,7 @@ import ./weave { weave }
 // `zeros` is set wherever something says that the stream has a zero, and `ones` likewise. A bit is
 // known if just one of the two is set, and disputed if both are. Laying a piece only ever sets
 // bits, so the order of the pieces can't matter.
-internal type Board { zeros: Bits, internal readonly ones: Bits }
-  claim @zeros.size == @ones.size
+internal type Board { zeros: Bits, internal readonly ones: Bits } where zeros.size == ones.size
 
 internal spec fn Board.cells(self) -> [Cell] {
   opaque
@@ -62,6 +61,7 @@ internal spec fn Window.is_true_of(self, cells: [Cell], at: Int) -> Bool {
 }
 
 internal fn Board.window_at(self, at: Int) -> Window {
+  proved require 0 <= at < @cells().size
   claim result.is_true_of(@cells(), at)
   claim every place in 0..64 {
     is_set(result.known, place) == (@zeros.is_one(at + place) != @ones.is_one(at + place))
@@ -84,17 +84,16 @@ internal fn Window.allows(self, word: u64, mask: u64) -> Bool {
 
 // Whether the piece would agree with every known bit, if it were laid at `start`.
 internal fn Board.fits(self, piece: Bits, start: Int) -> Bool {
-  claim if 0 <= start < @ones.size { result == is_place(@cells(), piece, start) }
+  proved require 0 <= start < @cells().size
+  claim result == is_place(@cells(), piece, start)
 
   var at = start, done = 0
   while done < piece.size {
     invariant 0 <= done <= piece.size
-    invariant if 0 <= start < @ones.size {
-      at == around(@ones.size, start + done) and agrees_up_to(self, piece, start, done)
-    }
+    invariant at == around(@ones.size, start + done) and agrees_up_to(self, piece, start, done)
 
     size = min(64, min(piece.size - done, @ones.size - at))
-    proof if 0 <= start < @ones.size { next_window(self, piece, start, done, size) }
+    proof next_window(self, piece, start, done, size)
     if not @window_at(at).allows(piece.word_at(done), leading_ones(size)) { return false }
     done += size
     at = if at + size == @ones.size { 0 } else { at + size }
@@ -105,6 +104,7 @@ internal fn Board.fits(self, piece: Bits, start: Int) -> Bool {
 
 internal fn Board.lay(edit self, piece: Bits, start: Int) {
   spec before = (old self).cells()
+  proved require 0 <= start < before.size
   claim @cells().size == before.size
   claim every at in 0..before.size {
     @cells()[at].zero == (before[at].zero or puts(before.size, piece, start, at, false))

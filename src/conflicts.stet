@@ -17,6 +17,12 @@ pub type Sides = (List<Int>, List<Int>)
 // A loop's size, some pieces, and where each was laid, if it was.
 internal spec data Laid { size: Int, pieces: List<Bits>, starts: List<Int?> }
 
+internal spec fn Laid.is_valid(self) -> Bool {
+  0 <= @size <= 1 << 56 and @starts.size == @pieces.size and every start in @starts {
+    if start is some(at) { 0 <= at < @size }
+  }
+}
+
 internal spec fn Laid.says(self, id: Int, at: Int, value: Bool) -> Bool {
   opaque
   0 <= id < min(@pieces.size, @starts.size)
@@ -42,6 +48,7 @@ data Stretch { piece_id: Int, lap: Lap }
 // `starts` says where each piece was laid, if it was.
 internal fn find_conflicts(disputed: Bits, pieces: [Bits], starts: [Int?]) -> List<Conflict> {
   spec laid = Laid { size: disputed.size, pieces, starts }
+  proved require laid.is_valid()
   claim every at in 0..disputed.size {
     if disputed.is_one(at) {
       any conflict in result {
@@ -108,11 +115,12 @@ type Sweep { ahead: List<Stretch>, covering: List<Stretch> = [], sides: Sides = 
 
 fn Sweep.new(stream_size: Int, pieces: [Bits], starts: [Int?]) -> Sweep {
   spec laid = Laid { size: stream_size, pieces, starts }
+  proved require laid.is_valid()
   claim result.is_ready(laid, 0)
 
   var ahead = List<Stretch>()
   for piece_id, piece in pieces {
-    invariant every stretch in ahead { stretch.lap.in_loop >= 0 }
+    invariant every stretch in ahead { stretch.is_valid(pieces) }
     invariant every id: Int {
       every at in 0..stream_size {
         every value: Bool {
@@ -124,7 +132,7 @@ fn Sweep.new(stream_size: Int, pieces: [Bits], starts: [Int?]) -> Sweep {
     start = starts[piece_id] else continue
     spec var done = 0
     each_lap(stream_size, start, piece.size, lap => {
-      invariant every stretch in ahead { stretch.lap.in_loop >= 0 }
+      invariant every stretch in ahead { stretch.is_valid(pieces) }
       invariant every id: Int {
         every at in 0..stream_size {
           every value: Bool {
@@ -154,7 +162,7 @@ fn Sweep.new(stream_size: Int, pieces: [Bits], starts: [Int?]) -> Sweep {
 }
 
 fn Sweep.move_to(edit self, at: Int, pieces: [Bits], laid: ProofOnly<Laid>) {
-  proved require laid.pieces == pieces, 0 <= at < laid.size, @is_ready(laid, at)
+  proved require laid.pieces == pieces, 0 <= at < laid.size <= 1 << 56, @is_ready(laid, at)
   claim @is_ready(laid, at)
   claim laid.divides(at, @sides)
 

@@ -76,20 +76,36 @@ pub fn Layout.new(message_size: Int, shortest_piece: Int) -> Layout fails Layout
   number_size = shortest_blocks.find_where(size => size <= shortest_piece)
     else fail :piece_too_short(shortest_blocks.min() else panic("there's always a width to try"))
 
-  // Use as few blocks as will do, and then shrink them until the last one is nearly full too.
   longest_block = min(shortest_piece, shortest_blocks[0]).round_down(8)
+  prove longest_block % 8 == 0 and 8 <= longest_block <= shortest_piece
+  proof longer_has_more_slots(shortest_blocks[number_size], longest_block)
+  Layout.of_fewest_blocks(message_size, number_size, longest_block)
+}
+
+// Uses as few blocks as will do, and then shrinks them until the last one is nearly full too.
+fn Layout.of_fewest_blocks(message_size: Size, number_size: Size, longest_block: Size) -> Layout {
+  proved require message_size <= max_message_size, number_size <= 49
+  proved require longest_block % 8 == 0, longest_block >= 8
+  proved require (8 * message_size + checksum_size).ceil_div(1 << number_size)
+    <= slot_count(longest_block) - number_size
+  claim result.block_size <= longest_block and result.message_size == message_size
+
+  payload_size = 8 * message_size + checksum_size
+  proof blocks_are_enough(payload_size, 1 << number_size, slot_count(longest_block) - number_size)
   block_count = payload_size.ceil_div(slot_count(longest_block) - number_size)
-  prove payload_size.ceil_div(block_count) <= slot_count(longest_block) - number_size
+  prove 1 <= block_count <= 1 << number_size
   block_size = block_size_for(number_size + payload_size.ceil_div(block_count))
-  prove payload_size <= block_count * payload_size.ceil_div(block_count)
-  prove payload_size <= block_count * (slot_count(block_size) - number_size)
+  prove block_size <= longest_block
+  proof payload_has_room(payload_size, block_count, slot_count(block_size) - number_size)
+  proof stream_is_small(payload_size, block_count, block_size)
+  proof number_fits_block(block_size, number_size)
   Layout { message_size, block_size, block_count, row_size: row_size_for(block_size), number_size }
 }
 
 // A square block spends the fewest bits on its marker and fences together.
-fn row_size_for(block_size: Int) -> Int { block_size.isqrt() }
+fn row_size_for(block_size: Size) -> Int { block_size.isqrt() }
 
-fn slot_count(block_size: Int) -> Int {
+fn slot_count(block_size: Size) -> Int {
   require block_size > 0
 
   row_size = row_size_for(block_size)
@@ -100,8 +116,9 @@ fn slot_count(block_size: Int) -> Int {
 // The shortest block that has this many slots. A block is a whole number of bytes, so that a
 // stream can be stored or looped as bytes with nothing added.
 fn block_size_for(slots: Int) -> Int {
-  require slots > 0
+  require 0 < slots <= 1 << 50
 
+  claim result % 8 == 0 and 8 <= result <= 2 * slots + 16
   claim slot_count(result) >= slots
   claim every shorter in 8..result {
     if shorter % 8 == 0 { slot_count(shorter) < slots }
@@ -110,10 +127,12 @@ fn block_size_for(slots: Int) -> Int {
   least = slots + 2 * slots.isqrt()
   prove every shorter in 8..least { slot_count(shorter) < slots }
 
+  prove 2 * slots.isqrt() <= slots + 1
   var size = least.round_up(8)
   while slot_count(size) < slots {
-    invariant size % 8 == 0
+    invariant size % 8 == 0 and 8 <= size <= 2 * slots + 16
 
+    proof most_bits_are_slots(size)
     size += 8
   }
 
@@ -133,11 +152,14 @@ internal fn Layout.payload_per_block(self) -> Int {
 
 // How far a slot is from the start of its block.
 internal fn Layout.slot_offset(self, slot: Int) -> Int {
+  proved require 0 <= slot <= 1 << 56
+
   slot + slot / (@row_size - 1) + @row_size + 1
 }
 
 // Where a bit of the payload is in the stream.
 internal fn Layout.position_of(self, payload_bit: Int) -> Int {
+  proved require 0 <= payload_bit < @payload_size()
   claim result == @home_of(payload_bit)
 
   per_block = @payload_per_block()

@@ -99,6 +99,7 @@ internal proof fn cells_decide_outcome(layout: Layout, cells: [Cell], a: Outcome
 }
 
 internal fn read_outcome(layout: Layout, board: Board) -> Outcome {
+  proved require board.cells().size == layout.stream_size()
   claim result.is_read_from(layout, board.cells())
 
   known = board.known()

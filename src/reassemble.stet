@@ -266,5 +266,7 @@ fn places_by_marks(layout: Layout, marks: Board, piece: Bits) -> Places {
 
 // While the two places that were found last are still open, there's no need to search again.
 fn is_still_ambiguous(board: Board, scrap: Bits, places: Places) -> Bool {
+  proved require if places is :several(a, b) { 0 <= min(a, b) and max(a, b) < board.cells().size }
+
   places is :several(first, second) and board.fits(scrap, first) and board.fits(scrap, second)
 }

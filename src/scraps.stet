@@ -68,6 +68,7 @@ internal spec fn is_usable(index: SeedIndex?, layout: Layout, cells: [Cell]) -> 
 // Whether the scrap has the right marker and fences for a block that begins at `block_start`. That
 // counts from the scrap's first bit, so it can be negative.
 fn suits_block(layout: Layout, scrap: Bits, block_start: Int) -> Bool {
+  proved require block_start.abs() <= layout.block_size
   claim if has_frame(layout, scrap, block_start) { result }
 
   // Starting from the fence that closes the marker rules out a long run of zeros at once.

@@ -122,7 +122,7 @@ internal fn SeedIndex.try_blocks(self, trial: Trial, shortlist: Shortlist, edit 
 }
 
 fn Column.new(layout: Layout, board: Board, offset: Int) -> Column {
-  proved require board.cells().size == layout.stream_size(), offset >= 0
+  proved require board.cells().size == layout.stream_size(), 0 <= offset <= 1 << 58
   claim result.is_true_of(layout, board.cells(), offset)
 
   var column = Column {}

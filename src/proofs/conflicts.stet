@@ -2,6 +2,14 @@
 
 part of conflicts
 
+spec fn Stretch.is_valid(self, pieces: [Bits]) -> Bool {
+  0 <= @piece_id < pieces.size
+    and 0 <= @lap.in_loop <= 1 << 56
+    and @lap.in_piece >= 0
+    and @lap.size >= 0
+    and @lap.in_piece + @lap.size <= pieces[@piece_id].size
+}
+
 spec fn Stretch.says(self, pieces: [Bits], id: Int, at: Int, value: Bool) -> Bool {
   @piece_id == id
     and 0 <= id < pieces.size
@@ -22,7 +30,10 @@ spec fn Sweep.is_ready(self, laid: Laid, from: Int) -> Bool {
   (every j in 0..@ahead.size {
     every i in 0..j { @ahead[i].lap.in_loop >= @ahead[j].lap.in_loop }
   })
-    and (every stretch in @covering { stretch.lap.in_loop <= from })
+    and (every stretch in @covering {
+      stretch.lap.in_loop <= from and stretch.is_valid(laid.pieces)
+    })
+    and (every stretch in @ahead { stretch.is_valid(laid.pieces) })
     and say_all(laid, @ahead, @covering, from)
 }
 

@@ -96,3 +96,43 @@ internal proof fn homes_are_in_order(layout: Layout, bit: Int, later: Int) {
     prove slot / (layout.row_size - 1) <= other / (layout.row_size - 1)
   }
 }
+
+proof fn most_bits_are_slots(size: Size) {
+  require size >= 8
+  claim size <= 2 * slot_count(size) + 8
+}
+
+proof fn longer_has_more_slots(size: Size, longer: Size) {
+  require 8 <= size <= longer
+  claim slot_count(size) <= slot_count(longer)
+}
+
+proof fn blocks_are_enough(payload_size: Size, most_blocks: Size, share: Int) {
+  require payload_size > 0, most_blocks > 0, payload_size.ceil_div(most_blocks) <= share <= 1 << 56
+  claim share > 0 and 1 <= payload_size.ceil_div(share) <= min(most_blocks, payload_size)
+  claim payload_size.ceil_div(payload_size.ceil_div(share)) <= share
+
+  payload_has_room(payload_size, most_blocks, share)
+}
+
+proof fn payload_has_room(payload_size: Size, block_count: Size, share: Int) {
+  require payload_size > 0, block_count > 0, payload_size.ceil_div(block_count) <= share
+  claim share > 0 and payload_size <= block_count * share
+}
+
+proof fn stream_is_small(payload_size: Int, block_count: Int, block_size: Int) {
+  require 1 <= block_count <= payload_size <= (1 << 48) + 32
+  require 0 <= block_size <= 2 * (49 + payload_size.ceil_div(block_count)) + 16
+  claim block_count * block_size <= 1 << 56
+
+  prove block_count * payload_size.ceil_div(block_count) <= payload_size + block_count
+}
+
+proof fn number_fits_block(block_size: Size, number_size: Int) {
+  spec row_size = row_size_for(block_size)
+
+  require block_size >= 8, 0 <= number_size < slot_count(block_size)
+
+  claim 2 <= row_size < block_size
+    and number_size + number_size / (row_size - 1) + row_size + 1 < block_size
+}
