@@ -56,7 +56,6 @@ pub fn Bits.from_bools(values: [Bool]) -> Bits {
 
   var bits = Bits.zeros(values.size)
   for at, value in values {
-    invariant bits.size == values.size
     invariant every i in 0..values.size { bits.is_one(i) == (i < at and values[i]) }
 
     if value { bits.set(at) }
@@ -79,7 +78,6 @@ pub fn Bits.to_bytes(self) -> List<u8> {
 
   var bytes = List.filled(8 * @words.size, u8(0))
   for i, word in @words {
-    invariant bytes.size == 8 * @words.size
     invariant every at in 0..8 * i { bytes[at] == byte_of(@words[at / 8], at % 8) }
 
     bytes.store_be64(8 * i, word)
@@ -145,7 +143,6 @@ pub fn Bits.snatch(self, start: Int, size: Size) -> Bits {
   var caught = Bits.zeros(size)
   spec var done = 0
   each_lap(@size, start, size, lap => {
-    invariant caught.size == size
     invariant every i in 0..size {
       caught.is_one(i) == (i < done and @is_one(around(@size, start + i)))
     }
@@ -246,13 +243,6 @@ internal fn Bits.set_from(edit self, at: Int, source: Bits, from: Int, size: Int
   }
 
   for done in 0..size by 64 {
-    invariant @size == old @size
-    invariant every i in 0..@size {
-      @is_one(i)
-        == ((old self).is_one(i)
-          or (at <= i < at + min(done, size) and source.is_one(from + i - at)))
-    }
-
     @set_word(at + done, source.word_at(from + done) & leading_ones(size - done))
   }
 }

@@ -78,7 +78,6 @@ internal fn Window.allows(self, word: u64, mask: u64) -> Bool {
     if is_set(mask, place) and is_set(@known, place) { is_set(word, place) == is_set(@ones, place) }
   }
 
-  proof bits.first_one((word ^ @ones) & @known & mask)
   (word ^ @ones) & @known & mask == 0
 }
 
@@ -89,7 +88,6 @@ internal fn Board.fits(self, piece: Bits, start: Int) -> Bool {
 
   var at = start, done = 0
   while done < piece.size {
-    invariant 0 <= done <= piece.size
     invariant at == around(@ones.size, start + done) and agrees_up_to(self, piece, start, done)
 
     size = min(64, min(piece.size - done, @ones.size - at))
@@ -114,7 +112,6 @@ internal fn Board.lay(edit self, piece: Bits, start: Int) {
   inverted = piece.inverted()
   spec var done = 0
   each_lap(@ones.size, start, piece.size, lap => {
-    invariant @zeros.size == before.size and @ones.size == before.size
     invariant every at in 0..before.size {
       @zeros.is_one(at)
         == (before[at].zero or puts_early(before.size, piece, start, done, at, false))

@@ -69,8 +69,6 @@ internal fn find_conflicts(disputed: Bits, pieces: [Bits], starts: [Int?]) -> Li
   var conflicts = List<Conflict>(), indexes = Map<Sides, Int>(), current = 0
   while at < disputed.size {
     invariant 0 <= at <= disputed.size and (at == disputed.size or disputed.is_one(at))
-    invariant sweep.is_ready(laid, at)
-    invariant conflicts.is_empty() or 0 <= current < conflicts.size
     invariant every sides, index in indexes {
       0 <= index < conflicts.size and conflicts[index].sides == sides
     }
@@ -86,7 +84,6 @@ internal fn find_conflicts(disputed: Bits, pieces: [Bits], starts: [Int?]) -> Li
         and laid.divides(conflict.in_stream.start, conflict.sides)
     }
 
-    spec earlier = conflicts
     sweep.move_to(at, pieces, proof_only(laid))
 
     // Neighboring bits mostly divide the pieces in the same way, which saves the lookup.
@@ -101,8 +98,6 @@ internal fn find_conflicts(disputed: Bits, pieces: [Bits], starts: [Int?]) -> Li
 
     conflicts[current].in_stream.end = at + 1
     conflicts[current].bit_count += 1
-    prove conflicts[current].in_stream.has(at) and laid.divides(at, conflicts[current].sides)
-    proof stays_reported(laid, earlier, conflicts, at)
     at = disputed.find_or_end(true, at + 1)
   }
 
@@ -147,17 +142,12 @@ fn Sweep.new(stream_size: Int, pieces: [Bits], starts: [Int?]) -> Sweep {
       }
 
       prove lap.in_piece == done
-      proof next_lap(stream_size, piece, start, done, lap.size, false)
-      proof next_lap(stream_size, piece, start, done, lap.size, true)
-      proof one_more_stretch(ahead, Stretch { piece_id, lap }, pieces)
       ahead.push(Stretch { piece_id, lap })
       spec done += lap.size
     })
   }
 
-  spec unsorted = ahead
   ahead.sort_by_int(stretch => -stretch.lap.in_loop)
-  proof order_is_ignored(unsorted, ahead, pieces)
   Sweep { ahead }
 }
 
@@ -170,7 +160,6 @@ fn Sweep.move_to(edit self, at: Int, pieces: [Bits], laid: ProofOnly<Laid>) {
   while @ahead.last() is some(next) and next.lap.in_loop <= at {
     invariant @is_ready(laid, at)
 
-    proof stretch_moves_over(laid, @ahead, @covering, at)
     @covering.push(next)
     _ = @ahead.pop()
   }
@@ -192,8 +181,6 @@ fn Sweep.move_to(edit self, at: Int, pieces: [Bits], laid: ProofOnly<Laid>) {
       @sides.1.has(id) == any_says(@covering[..i], pieces, id, at, true)
     }
 
-    proof one_more_stretch(@covering[..i], @covering[i], pieces)
-    prove @covering[..i + 1] == @covering[..i] + [@covering[i]]
     says_one = pieces[piece_id].bit(lap.in_piece + at - lap.in_loop)
     edit side = if says_one { @sides.1 } else { @sides.0 }
     if side.last() != piece_id { side.push(piece_id) }

@@ -77,7 +77,6 @@ pub fn Layout.new(message_size: Int, shortest_piece: Int) -> Layout fails Layout
     else fail :piece_too_short(shortest_blocks.min() else panic("there's always a width to try"))
 
   longest_block = min(shortest_piece, shortest_blocks[0]).round_down(8)
-  prove longest_block % 8 == 0 and 8 <= longest_block <= shortest_piece
   proof longer_has_more_slots(shortest_blocks[number_size], longest_block)
   Layout.of_fewest_blocks(message_size, number_size, longest_block)
 }
@@ -127,14 +126,8 @@ fn block_size_for(slots: Int) -> Int {
   least = slots + 2 * slots.isqrt()
   prove every shorter in 8..least { slot_count(shorter) < slots }
 
-  prove 2 * slots.isqrt() <= slots + 1
   var size = least.round_up(8)
-  while slot_count(size) < slots {
-    invariant size % 8 == 0 and 8 <= size <= 2 * slots + 16
-
-    proof most_bits_are_slots(size)
-    size += 8
-  }
+  while slot_count(size) < slots { size += 8 }
 
   size
 }

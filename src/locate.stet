@@ -143,7 +143,6 @@ internal fn read_number(layout: Layout, piece: Bits, seam: Int) -> NumberClue {
     invariant 0 <= high and 0 <= next_low and high + next_low <= mask < 1 << slot
     invariant low_size == slot
       or seam + layout.slot_offset(slot) >= min(layout.block_size, piece.size)
-    invariant is_partial_clue(slot, mask, high, next_low, low_size)
     invariant every block in 0..layout.block_count - 1 {
       if shows_number(layout, piece, seam, block) {
         is_partial_clue_of(block, mask, high, next_low, low_size)

@@ -112,9 +112,6 @@ internal fn read_outcome(layout: Layout, board: Board) -> Outcome {
 
   prove spells(layout, board.cells(), message)
   proof same_bits_same_bytes(payload, payload_of(message))
-  prove payload == message + payload[layout.message_size..]
-  prove is_checked(layout, board.cells(), message)
-    == (payload[layout.message_size..] == checksum(message))
   if not gaps.is_empty() { return :incomplete(Partial { bytes: message, gaps }) }
   if payload[layout.message_size..] != checksum(message) { return :corrupt(message) }
   :complete(message)
@@ -135,7 +132,6 @@ fn find_gaps(layout: Layout, known: Bits) -> List<Gap> {
   var gaps = List<Gap>(), start = known.find_or_end(false, 0)
   while start < known.size {
     invariant 0 <= start <= known.size and not known.is_one(start)
-    invariant gaps.is_empty() == every bit in 0..start { known.is_one(bit) }
     invariant every bit in 0..known.size {
       (bit < start and not known.is_one(bit))
         == any gap in gaps { gap.in_stream.has(layout.home_of(bit)) }

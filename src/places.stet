@@ -66,7 +66,6 @@ internal inline fn Places.try_block(edit self, trial: Trial, block: Int) -> Bool
   claim @extend(old self, trial) and @account_for(trial, block)
   claim result == (self is :several(_, _))
 
-  proof position_in_block(trial.layout, block, trial.offset)
   start = block * trial.layout.block_size + trial.offset
   if trial.board.fits(trial.scrap, start) {
     match self {

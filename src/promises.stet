@@ -247,7 +247,6 @@ pub proof fn undamaged_pieces_never_mislead(
   claim report.outcome is :incomplete(_) or report.outcome is :complete(bytes) and bytes == message
 
   rounds_stay_true(layout, stream, pieces, starts, pieces.size)
-  prove are_true_of(settled(layout, pieces), stream)
   true_cells_spell_message(layout, message, stream, settled(layout, pieces), report.outcome)
 }
 
@@ -287,7 +286,6 @@ pub proof fn message_comes_back(
     prove report.placements[id].is_right(layout, cells, pieces[id])
     prove report.placements[id] == :placed(starts[id])
     at = around(stream.size, starts[id] + i)
-    prove puts(stream.size, pieces[id], starts[id], at, pieces[id].is_one(i))
     prove is_heard(layout, pieces, report.placements, at, pieces[id].is_one(i))
   }
 

@@ -35,7 +35,6 @@ internal fn find_places(
 
   var places = Places.nowhere
   for offset in 0..layout.block_size {
-    invariant places.are_real(board.cells(), scrap) and is_usable(index, layout, board.cells())
     invariant every start in 0..layout.stream_size() {
       if start % layout.block_size < offset and is_place(board.cells(), scrap, start) {
         places.cover(start)
@@ -132,7 +131,6 @@ fn try_numbered_blocks(trial: Trial, clue: NumberClue, edit places: Places) {
 
   last_block = trial.layout.block_count - 1
   var block = clue.value
-  proof counting_starts_first(clue.mask, clue.value)
   while block < last_block {
     invariant block >= 0 and block & clue.mask == clue.value and places.extend(old places, trial)
     invariant every done in 0..min(block, last_block) { places.account_for(trial, done) }

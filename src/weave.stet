@@ -45,7 +45,6 @@ internal fn weave(layout: Layout, payload: Bits) -> Bits {
   var stream = marks(layout)
   spec var done = 0
   each_payload_run(layout, run => {
-    invariant stream.size == layout.stream_size()
     invariant every at in 0..stream.size {
       stream.is_one(at)
         == if layout.holds_payload(at) {
@@ -74,7 +73,6 @@ fn marks(layout: Layout) -> Bits {
   for block in 0..layout.block_count {
     spec next_start = block * layout.block_size
 
-    invariant stream.size == layout.stream_size()
     invariant every at in 0..stream.size {
       stream.is_one(at) == (at < next_start and layout.mark_at(at))
     }
@@ -82,9 +80,7 @@ fn marks(layout: Layout) -> Bits {
     start = block * layout.block_size
     spec before = stream
     stream.set_from(start, block_fences, 0, layout.block_size)
-    proof no_slots_yet(layout, block)
     for slot in 0..layout.number_size {
-      invariant stream.size == layout.stream_size()
       invariant every at in 0..stream.size {
         stream.is_one(at)
           == if start <= at < start + layout.block_size {
@@ -101,8 +97,6 @@ fn marks(layout: Layout) -> Bits {
 
     prove every at in start..start + layout.block_size {
       layout.mark_at(at) == mark_so_far(layout, block, at - start, layout.number_size)
-    } by {
-      position_in_block(layout, block, at - start)
     }
   }
 
@@ -156,7 +150,6 @@ internal fn unweave(layout: Layout, stream: Bits) -> Bits {
   var payload = Bits.zeros(layout.payload_size())
   spec var done = 0
   each_payload_run(layout, run => {
-    invariant payload.size == layout.payload_size()
     invariant every bit in 0..payload.size {
       payload.is_one(bit) == (bit < done and stream.is_one(layout.home_of(bit)))
     }
@@ -183,7 +176,6 @@ fn fences(layout: Layout) -> Bits {
       block.is_one(at) == (layout.row_size <= at < offset and at % layout.row_size == 0)
     }
 
-    proof row_has_one_fence(layout, offset)
     block.set(offset)
   }
 
@@ -207,7 +199,6 @@ fn each_payload_run(layout: Layout, visit: fn(Run)) {
       invariant first_offset <= offset and is_in_row(layout, offset, fence)
       invariant in_payload
         == min(block * layout.share() + payload_before(layout, offset), payload_size)
-      invariant payload_before(layout, offset) >= 0
 
       size = min(min(fence, layout.block_size) - offset, payload_size - in_payload)
       proof row_is_a_run(layout, block, offset, fence, in_payload, size)

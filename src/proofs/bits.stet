@@ -57,16 +57,9 @@ spec fn is_word_at(word: u64, bytes: [u8], at: Int) -> Bool {
   every index in 0..8 { byte_of(word, index) == (bytes.get(at + index) else 0) }
 }
 
-proof fn bit_of_byte(word: u64, index: Int, place: Int) {
-  require 0 <= index < 8, 0 <= place < 8
-  claim is_set(word, 8 * index + place) == ((byte_of(word, index) >> (7 - place)) & 1 == 1)
-}
-
 proof fn bit_of_bytes(word: u64, bytes: [u8], at: Int) {
   require at >= 0, byte_of(word, at / 8 % 8) == (bytes.get(at / 8) else 0)
   claim is_set(word, at % 64) == is_one_in(bytes, at)
-
-  bit_of_byte(word, at / 8 % 8, at % 8)
 }
 
 // Positions in a loop count up by one as far as its seam, and then start again.
@@ -85,18 +78,9 @@ internal proof fn same_bits_same_bytes(a: [u8], b: [u8]) {
 
   if every at in 0..8 * a.size { is_one_in(a, at) == is_one_in(b, at) } {
     prove every i in 0..a.size { a[i] == b[i] } by {
-      prove every place in 0..8 { (a[i] >> (7 - place)) & 1 == (b[i] >> (7 - place)) & 1 } by {
-        prove is_one_in(a, 8 * i + place) == is_one_in(b, 8 * i + place)
-      }
-
-      same_bits_same_byte(a[i], b[i])
+      prove every place in 0..8 { (a[i] >> (7 - place)) & 1 == (b[i] >> (7 - place)) & 1 }
     }
   }
-}
-
-proof fn same_bits_same_byte(a: u8, b: u8) {
-  require every place in 0..8 { (a >> (7 - place)) & 1 == (b >> (7 - place)) & 1 }
-  claim a == b by bits
 }
 
 // This is why `==` can compare whole words.
@@ -104,15 +88,10 @@ internal proof fn same_ones_same_bits(a: Bits, b: Bits) {
   require a.size == b.size, every at in 0..a.size { a.is_one(at) == b.is_one(at) }
   claim identical(a, b)
 
-  prove every at in 0..64 * a.words.size { has_one(a.words, at) == has_one(b.words, at) } by {
-    prove a.is_one(at) == b.is_one(at)
-  }
-
   prove every i in 0..a.words.size { a.words[i] == b.words[i] } by {
     difference = a.words[i] ^ b.words[i]
     first_one(difference)
     prove has_one(a.words, 64 * i + difference.leading_zeros())
       == has_one(b.words, 64 * i + difference.leading_zeros())
-    prove difference == 0
   }
 }

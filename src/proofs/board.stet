@@ -24,19 +24,6 @@ proof fn next_window(board: Board, piece: Bits, start: Int, done: Int, size: Int
     == agrees_up_to(board, piece, start, done + size)
 
   goes_round(board.ones.size, start, done, size)
-  window = board.window_at(at)
-  word = piece.word_at(done)
-  prove every i in done..done + size {
-    board.cells()[around(board.ones.size, start + i)].allows(piece.is_one(i))
-      == (not is_set(window.known, i - done)
-        or is_set(word, i - done) == is_set(window.ones, i - done))
-  }
-
-  prove every place in 0..size {
-    board.cells()[around(board.ones.size, start + (done + place))]
-        .allows(piece.is_one(done + place))
-      == (not is_set(window.known, place) or is_set(word, place) == is_set(window.ones, place))
-  }
 }
 
 internal proof fn window_stays_true(window: Window, earlier: [Cell], later: [Cell], at: Int) {
@@ -61,15 +48,6 @@ internal proof fn window_allows_place(
   claim window.allows(piece.word_at(from), leading_ones(piece.size - from))
 
   goes_round(cells.size, start, from, cells.size - at)
-  prove every place in 0..64 {
-    if from + place < piece.size and is_set(window.known, place) {
-      piece.is_one(from + place) == is_set(window.ones, place)
-    }
-  } by {
-    prove at + place < cells.size
-    prove around(cells.size, start + (from + place)) == at + place
-    prove cells[at + place].allows(piece.is_one(from + place))
-  }
 }
 
 internal proof fn same_cells_same_board(a: Board, b: Board) {

@@ -66,8 +66,6 @@ proof fn slot_is_added(slot: Int, mask: Int, high: Int, next_low: Int, low_size:
         low_size + 1,
       )
     }
-  } by {
-    low_slot_is_added(block, slot, mask, high, next_low)
   }
 }
 
@@ -99,21 +97,6 @@ proof fn mask_grows(block: Int, mask: Int, slot: Int) {
   require 0 <= slot < 56, 0 <= block < 1 << 56, 0 <= mask < 1 << slot
   claim block & (mask + (1 << slot))
     == (block & mask) + if has_bit(block, slot) { 1 << slot } else { 0 } by bits
-}
-
-proof fn low_slot_is_added(block: Int, slot: Int, mask: Int, high: Int, next_low: Int) {
-  spec bit = 1 << slot
-
-  require 0 <= slot < 56, is_partial_clue(slot, mask, high, next_low, slot)
-  require is_partial_clue_of(block, mask, high, next_low, slot)
-
-  claim is_partial_clue_of(
-    block,
-    mask + bit,
-    high,
-    next_low + if has_bit(block + 1, slot) { bit } else { 0 },
-    slot + 1,
-  )
 }
 
 proof fn clue_is_finished(slots: Int, mask: Int, high: Int, next_low: Int, low_size: Int) {

@@ -57,52 +57,6 @@ proof fn says_all_later(laid: Laid, ahead: [Stretch], covering: [Stretch], from:
   claim say_all(laid, ahead, covering, later)
 }
 
-proof fn one_more_stretch(stretches: [Stretch], stretch: Stretch, pieces: [Bits]) {
-  claim every id: Int {
-    every at: Int {
-      every value: Bool {
-        any_says(stretches + [stretch], pieces, id, at, value)
-          == (any_says(stretches, pieces, id, at, value) or stretch.says(pieces, id, at, value))
-      }
-    }
-  }
-}
-
-proof fn order_is_ignored(stretches: [Stretch], sorted: [Stretch], pieces: [Bits]) {
-  require is_permutation(sorted, stretches)
-  claim every id: Int {
-    every at: Int {
-      every value: Bool {
-        any_says(sorted, pieces, id, at, value) == any_says(stretches, pieces, id, at, value)
-      }
-    }
-  }
-}
-
-proof fn passed_are_ignored(stretches: [Stretch], kept: [Stretch], pieces: [Bits], from: Int) {
-  require kept == stretches.filter(stretch => from < stretch.lap.in_loop + stretch.lap.size)
-  claim every id: Int {
-    every at: Int {
-      every value: Bool {
-        at < from
-          or any_says(kept, pieces, id, at, value) == any_says(stretches, pieces, id, at, value)
-      }
-    }
-  }
-}
-
-proof fn stretch_moves_over(laid: Laid, ahead: [Stretch], covering: [Stretch], from: Int) {
-  spec last = ahead.size - 1
-
-  require ahead.size > 0, say_all(laid, ahead, covering, from)
-
-  claim say_all(laid, ahead[..last], covering + [ahead[last]], from)
-
-  one_more_stretch(covering, ahead[last], laid.pieces)
-  one_more_stretch(ahead[..last], ahead[last], laid.pieces)
-  prove ahead == ahead[..last] + [ahead[last]]
-}
-
 proof fn covering_is_all(
   laid: Laid,
   ahead: [Stretch],
@@ -123,31 +77,11 @@ proof fn covering_is_all(
       any_says(covering, laid.pieces, id, at, value) == laid.says(id, at, value)
     }
   }
-
-  order_is_ignored(reached, sorted, laid.pieces)
-  passed_are_ignored(sorted, covering, laid.pieces, at)
-  prove say_all(laid, ahead, covering, at)
-  prove every id: Int {
-    every value: Bool { not any_says(ahead, laid.pieces, id, at, value) }
-  }
 }
 
 spec fn is_reported(laid: Laid, conflicts: [Conflict], at: Int) -> Bool {
   opaque
   any conflict in conflicts {
     conflict.in_stream.has(at) and laid.divides(at, conflict.sides)
-  }
-}
-
-proof fn stays_reported(laid: Laid, earlier: [Conflict], conflicts: [Conflict], end: Int) {
-  require earlier.size <= conflicts.size
-  require every i, conflict in earlier {
-    conflicts[i].sides == conflict.sides
-      and conflicts[i].in_stream.start == conflict.in_stream.start
-      and conflicts[i].in_stream.end >= conflict.in_stream.end
-  }
-
-  claim every at in 0..end {
-    if is_reported(laid, earlier, at) { is_reported(laid, conflicts, at) }
   }
 }

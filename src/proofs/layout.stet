@@ -15,8 +15,6 @@ internal proof fn slot_is_found(layout: Layout, slot: Int) {
 
   claim layout.is_slot(offset) and layout.slot_at(offset) == slot
   claim (offset < layout.block_size) == (slot < layout.number_size + layout.share())
-
-  splits(layout.row_size, slot / (layout.row_size - 1) + 1, slot % (layout.row_size - 1) + 1)
 }
 
 // `slot_offset` undoes `slot_at`.
@@ -26,8 +24,6 @@ internal proof fn offset_is_found(layout: Layout, offset: Int) {
   require layout.is_slot(offset)
 
   claim slot >= 0 and slot + slot / (layout.row_size - 1) + layout.row_size + 1 == offset
-
-  splits(layout.row_size - 1, offset / layout.row_size - 1, offset % layout.row_size - 1)
 }
 
 // What a position holds, by its block and its offset.
@@ -43,8 +39,6 @@ internal proof fn position_in_block(layout: Layout, block: Int, offset: Int) {
     == (layout.is_slot(offset)
       and layout.slot_at(offset) >= layout.number_size
       and bit < layout.payload_size())
-
-  splits(layout.block_size, block, offset)
 }
 
 pub proof fn payload_bit_has_a_home(layout: Layout, bit: Int) {
@@ -77,7 +71,6 @@ pub proof fn payload_position_is_a_home(layout: Layout, at: Int) {
 
   offset = at % layout.block_size
   offset_is_found(layout, offset)
-  slot_is_found(layout, layout.slot_at(offset))
   splits(layout.share(), at / layout.block_size, layout.slot_at(offset) - layout.number_size)
 }
 
@@ -86,20 +79,7 @@ internal proof fn homes_are_in_order(layout: Layout, bit: Int, later: Int) {
   claim layout.home_of(bit) < layout.home_of(later)
 
   slot_is_found(layout, layout.number_size + bit % layout.share())
-  slot = layout.number_size + bit % layout.share()
-  other = layout.number_size + later % layout.share()
-  unfold layout.home_of(bit)
-  unfold layout.home_of(later)
   prove bit / layout.share() <= later / layout.share()
-  if bit / layout.share() == later / layout.share() {
-    prove slot < other
-    prove slot / (layout.row_size - 1) <= other / (layout.row_size - 1)
-  }
-}
-
-proof fn most_bits_are_slots(size: Size) {
-  require size >= 8
-  claim size <= 2 * slot_count(size) + 8
 }
 
 proof fn longer_has_more_slots(size: Size, longer: Size) {
@@ -111,8 +91,6 @@ proof fn blocks_are_enough(payload_size: Size, most_blocks: Size, share: Int) {
   require payload_size > 0, most_blocks > 0, payload_size.ceil_div(most_blocks) <= share <= 1 << 56
   claim share > 0 and 1 <= payload_size.ceil_div(share) <= min(most_blocks, payload_size)
   claim payload_size.ceil_div(payload_size.ceil_div(share)) <= share
-
-  payload_has_room(payload_size, most_blocks, share)
 }
 
 proof fn payload_has_room(payload_size: Size, block_count: Size, share: Int) {
@@ -124,8 +102,6 @@ proof fn stream_is_small(payload_size: Int, block_count: Int, block_size: Int) {
   require 1 <= block_count <= payload_size <= (1 << 48) + 32
   require 0 <= block_size <= 2 * (49 + payload_size.ceil_div(block_count)) + 16
   claim block_count * block_size <= 1 << 56
-
-  prove block_count * payload_size.ceil_div(block_count) <= payload_size + block_count
 }
 
 proof fn number_fits_block(block_size: Size, number_size: Int) {

@@ -143,12 +143,9 @@ internal proof fn place_shows_marks(
   claim shows_marks(layout, piece, block, offset)
   claim shows_number(layout, piece, seam, block)
 
-  position_in_block(layout, block, layout.block_size - 1)
   goes_round(cells.size, start, 0, seam)
   place_shows_block(layout, cells, piece, start, block, -offset)
 
-  position_in_block(layout, next_block(layout, block), layout.block_size - 1)
-  prove around(cells.size, start + seam) == next_block(layout, block) * layout.block_size
   goes_round(cells.size, start, seam, layout.block_size)
   place_shows_block(layout, cells, piece, start, next_block(layout, block), seam)
 
@@ -159,8 +156,6 @@ internal proof fn place_shows_marks(
         or piece.is_one(at - layout.block_size) == has_bit(block, slot))
   } by {
     slot_is_found(layout, slot)
-    unfold shows_block(layout, piece, block, -offset)
-    unfold shows_block(layout, piece, next_block(layout, block), seam)
   }
 }
 
@@ -189,7 +184,6 @@ proof fn place_shows_block(
     position_in_block(layout, block, at - block_start)
     position = around(cells.size, start + at)
     prove marks_alone(layout)[position].is_known()
-    prove cells[position] == marks_alone(layout)[position]
     prove cells[position].allows(piece.is_one(at))
   }
 }
@@ -216,12 +210,4 @@ proof fn shown_marks_are_a_frame(layout: Layout, piece: Bits, block: Int, offset
   require 0 <= offset < layout.block_size <= piece.size, shows_marks(layout, piece, block, offset)
 
   claim is_framed(layout, piece, marker)
-
-  prove every at in marker..marker + layout.block_size {
-    layout.is_slot(at - marker)
-      or is_one_in_ring(layout, piece, at) == (at - marker >= layout.row_size)
-  } by {
-    unfold shows_block(layout, piece, block, -offset)
-    unfold shows_block(layout, piece, next_block(layout, block), layout.block_size - offset)
-  }
 }

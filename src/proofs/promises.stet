@@ -9,11 +9,6 @@ spec fn are_true_of(cells: [Cell], stream: Bits) -> Bool {
     and every at in 0..cells.size { not cells[at].says(not stream.is_one(at)) }
 }
 
-proof fn marks_are_true(layout: Layout, stream: Bits) {
-  require has_marks(layout, stream)
-  claim are_true_of(marks_alone(layout), stream)
-}
-
 proof fn cut_is_a_place(cells: [Cell], stream: Bits, piece: Bits, start: Int) {
   require are_true_of(cells, stream), piece.is_cut_from(stream, start)
   claim is_place(cells, piece, start)
@@ -27,7 +22,8 @@ proof fn long_cut_has_one_place(layout: Layout, stream: Bits, piece: Bits, start
   claim is_only_place(marks_alone(layout), piece, start)
 
   marks = marks_alone(layout)
-  marks_are_true(layout, stream)
+
+  // It fits where it was cut, and `locate` names every place where it fits.
   cut_is_a_place(marks, stream, piece, start)
   place_is_located(layout, marks, piece, start)
   prove every other in 0..marks.size {
@@ -67,11 +63,6 @@ proof fn sides_are_opposed(
       opposes(conflict, a, b) == differ_at(layout, pieces, report, a, b, at)
     }
   }
-
-  prove every value: Bool {
-    laid.says(a, at, value) == says(layout, pieces, report, a, at, value)
-      and laid.says(b, at, value) == says(layout, pieces, report, b, at, value)
-  }
 }
 
 proof fn one_placement_is_right(
@@ -95,7 +86,6 @@ proof fn rounds_stay_true(
   require has_marks(layout, stream), are_cuts(pieces, starts, stream)
   claim are_true_of(after_rounds(layout, pieces, rounds), stream)
 
-  marks_are_true(layout, stream)
   if rounds <= 0 { return }
   rounds_stay_true(layout, stream, pieces, starts, rounds - 1)
   cells = after_rounds(layout, pieces, rounds - 1)
@@ -103,14 +93,7 @@ proof fn rounds_stay_true(
     cut_is_a_place(cells, stream, pieces[id], starts[id])
   }
 
-  prove every id, piece in pieces {
-    every at in 0..cells.size {
-      not puts(cells.size, piece, starts[id], at, not stream.is_one(at))
-    }
-  }
-
   prove every at in 0..cells.size { not is_laid(cells, pieces, at, not stream.is_one(at)) }
-  prove are_true_of(next_round(layout, cells, pieces), stream)
 }
 
 proof fn true_cells_spell_message(
@@ -126,9 +109,6 @@ proof fn true_cells_spell_message(
   claim outcome is :incomplete(_) or outcome is :complete(bytes) and bytes == message
 
   if outcome is :incomplete(_) { return }
-  prove every bit in 0..layout.payload_size() {
-    is_known_one(layout, cells, bit) == is_one_in(payload_of(message), bit)
-  }
 
   prove every bit in 0..8 * message.size {
     is_one_in(message, bit) == is_one_in(payload_of(message), bit)

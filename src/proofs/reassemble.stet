@@ -105,7 +105,6 @@ proof fn laid_piece_fits(
   prove every i in 0..piece.size { cells[around(cells.size, start + i)].says(piece.is_one(i)) } by {
     at = around(cells.size, start + i)
     prove puts(cells.size, piece, start, at, piece.is_one(i))
-    prove is_heard(layout, pieces, placements, at, piece.is_one(i))
   }
 }
 
@@ -124,7 +123,6 @@ proof fn placements_stay_right(
   claim every id, piece in pieces {
     placements[id] is :ambiguous or placements[id].is_right(layout, cells, piece)
   } by {
-    prove placements[id].is_right(layout, before, piece)
     if placements[id].start() is some(start) {
       laid_piece_fits(layout, pieces, placements, cells, id, start)
     }

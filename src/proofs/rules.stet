@@ -60,11 +60,6 @@ internal proof fn next_lap(
     puts_early(size, piece, start, done + lap_size, at, value)
       == (puts_early(size, piece, start, done, at, value)
         or (from <= at < from + lap_size and piece.is_one(done + at - from) == value))
-  } by {
-    goes_round(size, start, done, lap_size)
-    prove if from <= at < from + lap_size { around(size, start + (done + at - from)) == at }
-    unfold puts_early(size, piece, start, done + lap_size, at, value)
-    unfold puts_early(size, piece, start, done, at, value)
   }
 }
 

@@ -19,14 +19,7 @@ proof fn place_suits_blocks(layout: Layout, board: Board, scrap: Bits, offset: I
   } by {
     block = start / layout.block_size
     place_shows_marks(layout, board.cells(), scrap, block, offset)
-    unfold shows_block(layout, scrap, block, -offset)
-    unfold shows_block(layout, scrap, next_block(layout, block), layout.block_size - offset)
   }
-}
-
-proof fn counting_starts_first(mask: Int, value: Int) {
-  require 0 <= value <= mask < 1 << 56
-  claim every block in 0..value { block & mask != value }
 }
 
 proof fn counting_skips_nothing(block: Int, mask: Int, value: Int) {
@@ -35,13 +28,5 @@ proof fn counting_skips_nothing(block: Int, mask: Int, value: Int) {
   require 0 <= block < 1 << 56, 0 <= mask < 1 << 56, 0 <= value <= mask, block & mask == value
 
   claim next > block and next & mask == value by bits
-  claim every other in block + 1..next { other & mask != value } by {
-    is_skipped(block, mask, value, other)
-  }
-}
-
-proof fn is_skipped(block: Int, mask: Int, value: Int, other: Int) {
-  require 0 <= block < 1 << 56, 0 <= mask < 1 << 56, 0 <= value <= mask, block & mask == value
-  require block < other < 1 << 58, other < (((block | mask) + 1) & ~mask) | value
-  claim other & mask != value by bits
+  claim every other in block + 1..next { other & mask != value }
 }

@@ -71,17 +71,7 @@ proof fn seed_is_true(window: Window, cells: [Cell], at: Int) {
     if is_set(seed.known, place) {
       is_set(window.known, place) and is_set(seed.ones, place) == is_set(window.ones, place)
     }
-  } by {
-    seed_bit(window, place)
   }
-}
-
-proof fn seed_bit(window: Window, place: Int) {
-  spec seed = seed_window(seed_of(window.ones))
-
-  require seed_of(window.known) == u32.max_value(), is_set(seed.known, place)
-
-  claim is_set(window.known, place) and is_set(seed.ones, place) == is_set(window.ones, place)
 }
 
 proof fn allowed_seed_matches(seed: u32, probe: Probe) {
@@ -106,7 +96,6 @@ proof fn probe_hides_nothing(column: Column, trial: Trial, shortlist: Shortlist)
   claim column.lists_every_fit(trial, shortlist)
 
   first_one(probe.word & ~probe.mask)
-  prove probe.word & ~probe.mask == 0
   prove every entry in column.known {
     if trial.fits(entry.block) { probe.matches(entry.seed) }
   } by {
@@ -132,19 +121,4 @@ internal proof fn index_stays_true(
 ) {
   require index.is_true_of(layout, earlier), keeps(earlier, later)
   claim index.is_true_of(layout, later)
-
-  prove every offset, column in index.columns { column.is_true_of(layout, later, offset) } by {
-    column_stays_true(column, layout, earlier, later, offset)
-  }
-}
-
-proof fn column_stays_true(
-  column: Column,
-  layout: Layout,
-  earlier: [Cell],
-  later: [Cell],
-  offset: Int,
-) {
-  require column.is_true_of(layout, earlier, offset), keeps(earlier, later)
-  claim column.is_true_of(layout, later, offset)
 }

@@ -21,8 +21,6 @@ proof fn row_has_one_fence(layout: Layout, fence: Int) {
   require fence >= 0, fence % layout.row_size == 0
   claim every at in fence + 1..fence + layout.row_size {
     at % layout.row_size != 0 and at / layout.row_size == fence / layout.row_size
-  } by {
-    splits(layout.row_size, fence / layout.row_size, at - fence)
   }
 
   claim (fence + layout.row_size) % layout.row_size == 0
@@ -35,15 +33,6 @@ spec fn mark_so_far(layout: Layout, block: Int, offset: Int, slots: Int) -> Bool
   layout.mark_in(block, offset) and not (layout.is_slot(offset) and layout.slot_at(offset) >= slots)
 }
 
-proof fn no_slots_yet(layout: Layout, block: Int) {
-  claim every offset in 0..layout.block_size {
-    mark_so_far(layout, block, offset, 0)
-      == (offset >= layout.row_size and offset % layout.row_size == 0)
-  } by {
-    if layout.is_slot(offset) { offset_is_found(layout, offset) }
-  }
-}
-
 proof fn next_slot(layout: Layout, block: Int, slot: Int) {
   require 0 <= slot < layout.number_size, block >= 0
   claim 0 <= layout.slot_offset(slot) < layout.block_size
@@ -54,16 +43,12 @@ proof fn next_slot(layout: Layout, block: Int, slot: Int) {
   } by {
     if layout.is_slot(offset) { offset_is_found(layout, offset) }
   }
-
-  slot_is_found(layout, slot)
 }
 
 proof fn first_row(layout: Layout, offset: Int, fence: Int) {
   require offset == layout.slot_offset(layout.number_size),
     fence == offset.round_up(layout.row_size)
   claim is_in_row(layout, offset, fence) and payload_before(layout, offset) == 0
-
-  slot_is_found(layout, layout.number_size)
 }
 
 proof fn next_row(layout: Layout, offset: Int, fence: Int) {
@@ -74,7 +59,6 @@ proof fn next_row(layout: Layout, offset: Int, fence: Int) {
     == payload_before(layout, offset) + min(fence, layout.block_size) - offset
 
   row_has_one_fence(layout, fence - layout.row_size)
-  row_has_one_fence(layout, fence)
   unfold layout.share()
 }
 
@@ -126,14 +110,11 @@ proof fn block_is_marked(layout: Layout, stream: Bits, block: Int) {
 
   prove every offset in 0..layout.block_size {
     layout.is_slot(offset) or stream.is_one(start + offset) == (offset >= layout.row_size)
-  } by {
-    position_in_block(layout, block, offset)
   }
 
   prove every slot in 0..layout.number_size {
     stream.is_one(start + layout.slot_offset(slot)) == has_bit(block, slot)
   } by {
     slot_is_found(layout, slot)
-    position_in_block(layout, block, layout.slot_offset(slot))
   }
 }
