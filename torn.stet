@@ -11,6 +11,7 @@ import ./src/conflicts
 import ./src/layout as layouts
 import ./src/outcome
 import ./src/reassemble
+import ./src/report
 import ./src/weave
 
 // A string of bits of any length: a whole stream, or a piece of one.
@@ -29,8 +30,8 @@ pub fn encode(layout: Layout, message: [u8]) -> Bits fails WrongSize {
   weave.encode(layout, message)
 }
 
-pub type Report = reassemble.Report
-pub type Placement = reassemble.Placement
+pub type Report = report.Report
+pub type Placement = report.Placement
 pub type Outcome = outcome.Outcome
 pub type Partial = outcome.Partial
 pub type Gap = outcome.Gap

@@ -4,7 +4,7 @@ part proofs/conflicts
 
 import ./bits { Bits, Lap, each_lap }
 import ./outcome { Span }
-import ./rules { next_lap, puts, puts_early }
+import ./rules { puts, puts_early }
 
 // Each piece on one side disagrees with each piece on the other, in `bit_count` bits. `in_stream`
 // runs from the first of those bits to the last.

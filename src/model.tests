@@ -5,7 +5,7 @@ import crc
 import ./bits { Bits }
 import ./conflicts { Conflict }
 import ./outcome { Gap, Outcome, Partial, Span }
-import ./reassemble { Placement, Report }
+import ./report { Placement, Report }
 
 // A stream's dimensions, which the package calls a layout.
 pub data Plan {

@@ -2,7 +2,7 @@
 
 import ./bits { Bits }
 import ./board { Board }
-import ./layout { Layout, position_in_block }
+import ./layout { Layout }
 import ./rules { Cell, is_place }
 
 // A search stops at the second place that it finds.
@@ -22,6 +22,13 @@ internal spec fn Places.are_real(self, cells: [Cell], piece: Bits) -> Bool {
     :several(first, second) =>
       first != second and is_place(cells, piece, first) and is_place(cells, piece, second)
   }
+}
+
+internal spec fn Places.are_two_starts(self, stream_size: Int) -> Bool {
+  self is :several(first, second)
+    and first != second
+    and 0 <= first < stream_size
+    and 0 <= second < stream_size
 }
 
 // Finding a place at `start` would change nothing.

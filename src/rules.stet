@@ -3,7 +3,7 @@
 
 part proofs/rules
 
-import ./bits { Bits, around, goes_round }
+import ./bits { Bits, around }
 import ./layout { Layout }
 
 // Whether anything says that a position of the stream has a zero, and likewise a one.

@@ -5,9 +5,7 @@ part proofs/scraps
 import ./bits { Bits }
 import ./board { Board }
 import ./layout { Layout }
-import ./locate {
-  NumberClue, next_block, place_shows_marks, read_number, shows_block, shows_number,
-}
+import ./locate { NumberClue, place_shows_marks, read_number }
 import ./places { Places, Trial }
 import ./rules { Cell, is_place, keeps, marks_alone }
 import ./seeds { SeedIndex }

@@ -6,7 +6,7 @@
 
 part proofs/seeds
 
-import ./bits { Bits, around, first_one, is_set, leading_ones }
+import ./bits { around, first_one, is_set, leading_ones }
 import ./board { Board, Window, window_allows_place }
 import ./layout { Layout }
 import ./places { Places, Trial }

@@ -4,7 +4,7 @@ part proofs/weave
 
 import crc
 import ./bits { Bits, is_one_in }
-import ./layout { Layout, has_bit, offset_is_found, position_in_block, slot_is_found, splits }
+import ./layout { Layout, has_bit, offset_is_found, position_in_block, slot_is_found }
 
 // The message isn't of the size that the layout was made for. Both sizes are in bytes.
 pub data WrongSize { expected: Int, actual: Int }

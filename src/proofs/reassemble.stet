@@ -21,6 +21,52 @@ spec fn are_waiting(loose: [Loose], placements: [Placement]) -> Bool {
     }
 }
 
+spec fn have_same_ids(loose: [Loose], earlier: [Loose]) -> Bool {
+  loose.size == earlier.size and every i in 0..loose.size { loose[i].id == earlier[i].id }
+}
+
+// What has been decided is right by the cells `before` this round, and has been laid on `cells`.
+spec fn are_right_so_far(
+  layout: Layout,
+  pieces: [Bits],
+  placements: [Placement],
+  before: [Cell],
+  cells: [Cell],
+) -> Bool {
+  placements.size == pieces.size
+    and is_all_heard(layout, pieces, placements, cells)
+    and every id, piece in pieces {
+      placements[id] is :ambiguous or placements[id].is_right(layout, before, piece)
+    }
+}
+
+// A round has got as far as `loose[at]`, and has changed none of its `earlier` decisions.
+spec fn are_decided_up_to(
+  loose: [Loose],
+  at: Int,
+  earlier: [Placement],
+  placements: [Placement],
+) -> Bool {
+  earlier.size == placements.size
+    and (every id in 0..earlier.size { earlier[id] is :ambiguous or placements[id] == earlier[id] })
+    and every i, piece in loose {
+      0 <= piece.id < placements.size
+        and (placements[piece.id] is :ambiguous) == (i >= at or piece.places is :several(_, _))
+    }
+}
+
+spec fn marks_have_settled_all_they_can(
+  layout: Layout,
+  pieces: [Bits],
+  placements: [Placement],
+) -> Bool {
+  placements.size == pieces.size and every id, piece in pieces {
+    if placements[id] is :ambiguous {
+      Placement.ambiguous.is_right(layout, marks_alone(layout), piece)
+    }
+  }
+}
+
 proof fn nothing_is_heard(layout: Layout, pieces: [Bits], placements: [Placement]) {
   require every placement in placements { placement is :ambiguous }
   claim is_all_heard(layout, pieces, placements, marks_alone(layout))
