@@ -17,6 +17,8 @@
 5. A scrap is never placed by a guess. It's placed when just one place is possible, and not before.
 6. A message is called complete only when every payload bit is covered. Otherwise the gaps name
    exactly the bits that are still needed.
+7. Stored streams stay readable: the same message and promised length always give the same stream.
+8. No piece, however damaged, makes the decoder panic or hang.
 
 ## Other rules
 - A piece with a damaged mark is usually a misfit. None of it is used, and it's in no conflict.

@@ -66,20 +66,42 @@ times several kinds of tearing.
 
 ## What's proved
 
-- In any stream that has its marks, whatever its payload holds, the position that's read from an
-  undamaged piece of a block or more is exactly where it was cut, even across the seam of a loop.
-  So no payload can imitate a marker.
-- A block is never longer than the shortest piece that you asked for.
-- Reading that position always finishes and never panics, even if the piece is damaged.
+These hold for every message, layout and list of pieces, at any size.
+[src/promises.stet](src/promises.stet) states the first six of `encode` and `decode` themselves.
+
+- An undamaged piece of the promised length is reported as placed exactly where it was cut, even
+  across the seam of a loop, whatever the message holds and whatever other pieces come with it.
+- A message is complete only when each bit of it and of its checksum is in a piece that was used,
+  and every such piece agrees with it. It's incomplete exactly when a bit is uncovered or disputed.
+  The gaps then have those payload bits and no others, and the bytes have all the rest.
+- Two pieces that were used and differ at a bit are on opposite sides of a conflict that spans it.
+  Pieces on opposite sides of a conflict do differ.
+- The order of the pieces changes neither the outcome nor any piece's placement.
+- A piece is used exactly when the marks and the used pieces leave it one place, and is a misfit
+  exactly when they leave it none.
+- If no piece is damaged, none is misplaced, called a misfit or put in a conflict, and the outcome
+  is never `:corrupt` or a wrong message. If pieces of the promised length also cover the payload,
+  the message comes back.
+- The encoder writes every marker, fence and block number, and the message and its checksum between
+  them. It refuses only a message of the wrong size.
+- A block is never longer than the shortest piece that you asked for, the blocks have room for the
+  payload, and a row's length is the square root of a block's, rounded down.
+- `encode` and `decode` always finish, and no index or sum in them can fail, whatever the pieces.
+
+The proofs suppose that memory doesn't run out, and rely on Stet's standard library, including its
+CRC-32. They don't say that damage is always noticed, since a CRC can miss some.
 
 ## What's only tested
 
-These are compared with a slow, plain model, on generated messages and on whole and damaged pieces.
+These are compared with a slow, plain model, which works out a layout's dimensions for itself. Whole
+reports are compared on damaged pieces, with blocks of up to about 6,000 bits.
 
-- The encoder writes the marks that the proof relies on, and the payload between them.
-- The decoder checks each piece's other marks, and lays it at the position that was read.
-- A scrap is placed when just one place is possible, and not otherwise.
-- Pieces that disagree are reported together, and the order of arrival changes nothing.
-- A message is complete only when every payload bit is covered, and the gaps are exact.
+- Which dimensions `Layout` chooses, that it accepts every promised length that's long enough, and
+  that the checksum is the CRC-32. The dimensions of 13 layouts, of up to 32 TiB, and the hashes of
+  nine streams are also pinned, so that a change to the format fails a test.
+- That each gap is as long as it can be, begins and ends on a payload bit, and comes in order.
+- A conflict's `bit_count`, where its span ends, that there's just one for each way of dividing the
+  pieces, and the order of conflicts and of their sides, however the pieces are shuffled.
 
-Other indexes and sums are checked at run time, as are the positions that you pass to `Bits`.
+`Bits.parse` and printing have tests of their own. A script decodes a megabyte, but nothing checks
+time or memory. The positions that you pass to `Bits` are checked at run time.

@@ -6,13 +6,13 @@ import /torn { decode, encode }
 import ./bits { Bits, around, is_one_in, same_bits_same_bytes }
 import ./conflicts { Conflict }
 import ./layout { Layout }
+import ./locate { place_is_located }
 import ./outcome { Outcome, cells_decide_outcome, is_known, is_known_one }
 import ./report { Placement, Report, is_all_heard, is_heard }
 import ./rules {
   Cell, after_rounds, is_laid, is_only_place, is_place, marks_alone, puts, rounds_ignore_order,
   settled,
 }
-import ./locate { place_is_located }
 import ./weave { has_marks, is_stream_of, payload_of }
 
 // These two say that the call returned, which rules out a panic, and what it returned.
