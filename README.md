@@ -87,6 +87,7 @@ These hold for every message, layout and list of pieces, at any size.
 - A block is never longer than the shortest piece that you asked for, the blocks have room for the
   payload, and a row's length is the square root of a block's, rounded down.
 - `encode` and `decode` always finish, and no index or sum in them can fail, whatever the pieces.
+  The one exception is a conflict's `bit_count`, a counter that's checked for overflow at run time.
 
 The proofs suppose that memory doesn't run out, and rely on Stet's standard library, including its
 CRC-32. They don't say that damage is always noticed, since a CRC can miss some.
