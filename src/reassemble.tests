@@ -2,6 +2,7 @@ import random
 import ./model
 import ./outcome { Gap, Span }
 import ./samples { Recipe, Sample, Texture, flipped }
+import ./weave
 
 fn gaps_of(report: Report) -> List<Gap> {
   if report.outcome is :incomplete(partial) { partial.gaps } else { [] }
@@ -176,4 +177,16 @@ test "a long scrap is fitted when only its last bit tells its places apart" {
   scrap = whole.slice(start, start + size)
   expect decode(layout, [scrap]).placements == [:ambiguous]
   expect decode(layout, [scrap, whole]).placements == [:fitted(start), :placed(0)]
+}
+
+// Erased flash memory is all ones, which look like fences wherever they fall. A search that tries
+// each of those starts in full takes minutes here, and runs into the test's time limit.
+test "a scrap of a mostly erased flash image is fitted in good time" {
+  var message = List.filled(200_000, u8(0xff))
+  message[100_000] = 0x34
+  message[180_000] = 0x12
+  layout = Layout(message.size, 1 << 21)
+  stream = weave.encode(layout, message)
+  report = decode(layout, [stream, stream.slice(300_000, 1_500_000)])
+  expect report.placements == [:placed(0), :fitted(300_000)]
 }
