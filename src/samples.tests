@@ -7,8 +7,8 @@ import ./model { Plan }
 import ./weave
 
 // Anything but noise repeats itself, which makes pieces look alike. Zeros look like a marker, and
-// an echo is an encoded stream, marks and all.
-pub type Texture = noise | zeros | ones | sparse | echo
+// an echo is an encoded stream, marks and all. Erased memory is ones, with a few other bytes.
+pub type Texture = noise | zeros | ones | sparse | echo | erased
 pub type SmallSize = Int where 0 <= it <= 120
 pub type Slack = Int where 0 <= it <= 150
 
@@ -27,6 +27,7 @@ pub fn Sample.new(texture: Texture, size: Size, shortest_piece: Int, seed: u32 =
     :ones => List.filled(size, u8(255))
     :sparse => noise.map(byte => if byte.count_ones() <= 2 { byte } else { 0 })
     :echo => copy weave.encode(layout, noise).to_bytes()[..size]
+    :erased => noise.map(byte => if byte.count_ones() <= 1 { ~byte } else { 255 })
   }
 
   plan = Plan(size, shortest_piece)
