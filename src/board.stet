@@ -81,6 +81,15 @@ internal fn Window.allows(self, word: u64, mask: u64) -> Bool {
   (word ^ @ones) & @known & mask == 0
 }
 
+// The known bits that aren't `value`.
+internal fn Window.clashes_with(self, value: Bool) -> u64 {
+  claim every place in 0..64 {
+    is_set(result, place) == (is_set(@known, place) and is_set(@ones, place) != value)
+  }
+
+  @known & if value { ~@ones } else { @ones }
+}
+
 // Whether the piece would agree with every known bit, if it were laid at `start`.
 internal fn Board.fits(self, piece: Bits, start: Int) -> Bool {
   proved require 0 <= start < @cells().size

@@ -51,15 +51,17 @@ internal spec fn Trial.fits(self, block: Int) -> Bool {
   is_place(@board.cells(), @scrap, block * @layout.block_size + @offset)
 }
 
-// A step of a search has kept what was found `earlier`, and added nothing false.
-internal spec fn Places.extend(self, earlier: Places, trial: Trial) -> Bool {
-  is_kept = match earlier {
+internal spec fn Places.keep(self, earlier: Places) -> Bool {
+  match earlier {
     :nowhere => true
     :only(start) => @cover(start)
     :several(_, _) => self is :several(_, _)
   }
+}
 
-  is_kept and @are_real(trial.board.cells(), trial.scrap)
+// A step of a search has kept what was found `earlier`, and added nothing false.
+internal spec fn Places.extend(self, earlier: Places, trial: Trial) -> Bool {
+  @keep(earlier) and @are_real(trial.board.cells(), trial.scrap)
 }
 
 internal spec fn Places.account_for(self, trial: Trial, block: Int) -> Bool {
@@ -73,8 +75,17 @@ internal inline fn Places.try_block(edit self, trial: Trial, block: Int) -> Bool
   claim @extend(old self, trial) and @account_for(trial, block)
   claim result == (self is :several(_, _))
 
-  start = block * trial.layout.block_size + trial.offset
-  if trial.board.fits(trial.scrap, start) {
+  @try_start(trial.board, trial.scrap, block * trial.layout.block_size + trial.offset)
+}
+
+// Adds `start` if the scrap fits there. Returns true if the search can stop.
+internal inline fn Places.try_start(edit self, board: Board, scrap: Bits, start: Int) -> Bool {
+  proved require 0 <= start < board.cells().size, @are_real(board.cells(), scrap)
+  claim @keep(old self) and @are_real(board.cells(), scrap)
+  claim if is_place(board.cells(), scrap, start) { @cover(start) }
+  claim result == (self is :several(_, _))
+
+  if board.fits(scrap, start) {
     match self {
       :nowhere => self = :only(start)
       :only(first) => if first != start { self = :several(first, start) }

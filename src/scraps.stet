@@ -4,11 +4,18 @@ part proofs/scraps
 
 import ./bits { Bits }
 import ./board { Board }
+import ./fences { Fences }
 import ./layout { Layout }
 import ./locate { NumberClue, place_shows_marks, read_number }
 import ./places { Places, Trial }
 import ./rules { Cell, is_place, keeps, marks_alone }
 import ./seeds { SeedIndex }
+import ./slide { find_places_by_sliding, has_run_of_ones }
+
+// Roughly how many times faster a slide reads bits than a try that looks for a rare seed.
+const sliding_speedup = 16
+
+const few_fences = 16
 
 // `marks` is a board with no pieces on it, so it has nothing that's worth an index.
 internal fn find_places_by_marks(layout: Layout, marks: Board, scrap: Bits) -> Places {
@@ -31,6 +38,9 @@ internal fn find_places(
   claim result.are_exact(board.cells(), scrap)
   claim is_usable(index, layout, board.cells())
 
+  fences = Fences(layout, scrap)
+  if is_quicker_to_slide(layout, scrap, fences) { return find_places_by_sliding(board, scrap) }
+
   var places = Places.nowhere
   for offset in 0..layout.block_size {
     invariant every start in 0..layout.stream_size() {
@@ -41,6 +51,8 @@ internal fn find_places(
 
     seam = layout.block_size - offset
     proof place_suits_blocks(layout, board, scrap, offset)
+    proof zero_is_on_fence(layout, scrap, fences, offset)
+    if fences.rule_out(layout, scrap, offset) { continue }
     if not (suits_block(layout, scrap, seam) and suits_block(layout, scrap, -offset)) { continue }
 
     try_likely_blocks(Trial { layout, board, scrap, offset }, edit index, edit places)
@@ -62,8 +74,17 @@ internal spec fn is_usable(index: SeedIndex?, layout: Layout, cells: [Cell]) -> 
   if index is some(seeds) { seeds.is_true_of(layout, cells) } else { true }
 }
 
-// Whether the scrap has the right marker and fences for a block that begins at `block_start`. That
-// counts from the scrap's first bit, so it can be negative.
+// Sliding reads the whole stream once. Otherwise there's a try at each offset that the fences
+// leave, and each try may read all of the scrap's longest run of ones.
+fn is_quicker_to_slide(layout: Layout, scrap: Bits, fences: Fences) -> Bool {
+  columns = fences.open_columns(scrap)
+  if columns == 0 { return false }
+  long_run = max(layout.stream_size() / layout.row_size / columns / sliding_speedup, 64)
+  scrap.size >= long_run and has_run_of_ones(scrap, long_run)
+}
+
+// Whether the scrap has the right marker and first fences for a block that begins at `block_start`.
+// That counts from the scrap's first bit, so it can be negative.
 fn suits_block(layout: Layout, scrap: Bits, block_start: Int) -> Bool {
   proved require block_start.abs() <= layout.block_size
   claim if has_frame(layout, scrap, block_start) { result }
@@ -74,8 +95,11 @@ fn suits_block(layout: Layout, scrap: Bits, block_start: Int) -> Bool {
     if scrap.bit(at) != (at == marker_end) { return false }
   }
 
+  // A payload can have ones on the fences of most offsets, so reading them all would be slow. The
+  // rest of the first block's are left to `Fences`, and the second block's marker says enough.
   first_fence = block_start + max(-block_start, 1).round_up(layout.row_size)
-  for at in first_fence..min(block_start + layout.block_size, scrap.size) by layout.row_size {
+  end = min(block_start + layout.block_size, first_fence + few_fences * layout.row_size)
+  for at in first_fence..min(end, scrap.size) by layout.row_size {
     invariant (at - block_start) % layout.row_size == 0
       and at >= block_start + layout.row_size
       and at >= 0

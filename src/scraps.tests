@@ -1,11 +1,19 @@
 import ./model
-import ./samples { Recipe, Sample, Texture, flipped }
+import ./samples { Pile, Recipe, Sample, Texture, flipped }
 
 fn agrees(places: Places, expected: [Int]) -> Bool {
   match places {
     :nowhere => expected.is_empty()
     :only(start) => expected == [start]
     :several(first, second) => first != second and expected.has(first) and expected.has(second)
+  }
+}
+
+// Lays the pieces on both the board and the model's list of what's known.
+fn lay_all(pile: Pile, edit board: Board, edit known: List<Bool?>) {
+  for id, piece in pile.pieces {
+    board.lay(piece, pile.starts[id])
+    for i in 0..piece.size { known[(pile.starts[id] + i) % known.size] = piece.bit(i) }
   }
 }
 
@@ -39,11 +47,7 @@ test "the index hides no place, even after gaps have been filled" (texture: Text
   var board = Board(layout), known = model.marks(plan), index = some(SeedIndex())
   for round in 0..2 {
     pile = sample.listen(300, (1 + seed % 6) * stream.size, seed ^ u32(round))
-    for id, piece in pile.pieces {
-      board.lay(piece, pile.starts[id])
-      for i in 0..piece.size { known[(pile.starts[id] + i) % stream.size] = piece.bit(i) }
-    }
-
+    lay_all(pile, edit board, edit known)
     for scrap in sample.listen(55, 500, seed ^ u32(round + 2)).pieces {
       expect agrees(find_places(layout, board, scrap, edit index), model.places(known, scrap))
     }
@@ -56,5 +60,28 @@ test "the index finds a scrap at every start, including across the seam" {
   board.lay(stream, 0)
   for start in 0..stream.size {
     expect find_places(layout, board, stream.snatch(start, 50), edit index) == :only(start)
+  }
+}
+
+// A slide is right for any scrap, though it's only chosen for those with long runs of ones.
+test "a slide hides no place, whether or not the scrap is damaged" (recipe: Recipe) {
+  sample = recipe.sample()
+  Sample { layout, plan, stream, .. } = sample
+  var board = Board(layout), known = model.marks(plan)
+  lay_all(sample.listen(300, each(0, 1, 4) * stream.size, recipe.seed), edit board, edit known)
+  for id, whole in sample.listen(layout.block_size - 1, 400, ~recipe.seed).pieces {
+    scrap = if id % 2 == 0 { whole } else { flipped(whole, whole.size / 2) }
+    expect agrees(find_places_by_sliding(board, scrap), model.places(known, scrap))
+  }
+}
+
+test "a slide finds a scrap of erased memory at every start, including across the seam" {
+  Sample { layout, stream, .. } = Sample(:erased, 100, 400)
+  var board = Board(layout)
+  board.lay(stream, 0)
+  known = List.filled_by(stream.size, at => some(stream.bit(at)))
+  for start in 0..stream.size {
+    scrap = stream.snatch(start, 200)
+    expect agrees(find_places_by_sliding(board, scrap), model.places(known, scrap))
   }
 }

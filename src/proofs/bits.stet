@@ -49,6 +49,10 @@ internal proof fn first_one(word: u64) {
   }
 }
 
+internal proof fn last_one(word: u64) {
+  claim if word != 0 { is_set(word, 63 - word.trailing_zeros()) }
+}
+
 spec fn byte_of(word: u64, index: Int) -> u8 {
   if 0 <= index < 8 { u8.wrap(word >> (56 - 8 * index)) } else { 0 }
 }

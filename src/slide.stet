@@ -1,0 +1,117 @@
+// Finds a scrap's places by sliding it along the stream, a run of equal bits at a time.
+//
+// This is for scraps with long runs of ones. Those look like fences wherever they fall, so nearly
+// every start would have to be tried, and in a message that has such runs too, each try would go a
+// long way before it failed. Here, one bit that clashes with a run rules out all the starts that
+// would put the run on it.
+
+part proofs/slide
+
+import ./bits { Bits, around, goes_round, is_set, last_one, leading_ones }
+import ./board { Board }
+import ./places { Places }
+import ./rules { Cell, is_place }
+
+// `size` bits of a scrap, from `at` on, that are all `value`.
+data Run { at: Int, size: Int, value: Bool }
+
+spec fn Run.is_in(self, scrap: Bits) -> Bool {
+  0 <= @at < @at + @size <= scrap.size and every i in @at..@at + @size { scrap.is_one(i) == @value }
+}
+
+fn run_at(scrap: Bits, at: Int) -> Run {
+  proved require 0 <= at < scrap.size
+  claim result.at == at and result.is_in(scrap)
+
+  value = scrap.bit(at)
+  Run { at, size: scrap.find_or_end(not value, at) - at, value }
+}
+
+internal fn has_run_of_ones(scrap: Bits, size: Int) -> Bool {
+  var at = 0
+  while at < scrap.size {
+    decreases scrap.size - at
+
+    run = run_at(scrap, at)
+    if run.value and run.size >= size { return true }
+    at += run.size
+  }
+
+  false
+}
+
+internal fn find_places_by_sliding(board: Board, scrap: Bits) -> Places {
+  claim result.are_exact(board.cells(), scrap)
+
+  var places = Places.nowhere, start = 0
+  while start < board.ones.size {
+    invariant start >= 0 and places.are_real(board.cells(), scrap)
+    invariant every done in 0..start {
+      if is_place(board.cells(), scrap, done) { places.cover(done) }
+    }
+
+    next = slide_every_run(board, scrap, start)
+    if next > start {
+      start = next
+    } else {
+      if places.try_start(board, scrap, start) { break }
+      start += 1
+    }
+  }
+
+  places
+}
+
+// Lets each run in turn push the scrap on. If none does, they all have room.
+fn slide_every_run(board: Board, scrap: Bits, from: Int) -> Int {
+  proved require from >= 0
+  claim has_no_place(board.cells(), scrap, from, result)
+
+  var start = from, at = 0
+  while at < scrap.size and start < board.ones.size {
+    invariant at >= 0 and has_no_place(board.cells(), scrap, from, start)
+    decreases scrap.size - at
+
+    run = run_at(scrap, at)
+    start = find_room(board, proof_only(scrap), run, start)
+    at += run.size
+  }
+
+  start
+}
+
+// Returns the first start from `from` on where no known bit clashes with the run, or one that's
+// past the stream's end.
+fn find_room(board: Board, scrap: ProofOnly<Bits>, run: Run, from: Int) -> Int {
+  proved require from >= 0, run.is_in(scrap)
+  claim has_no_place(board.cells(), scrap, from, result)
+
+  stream_size = board.ones.size
+  var start = from, done = 0
+  while start < stream_size and done < run.size {
+    invariant done >= 0 and has_no_place(board.cells(), scrap, from, start)
+    decreases (max(stream_size - start, 0), max(run.size - done, 0))
+
+    // Dividing only at the seam, and giving a word of clashes its own branch, keep this loop fast.
+    ahead = start + run.at + done
+    at = if ahead < stream_size { ahead } else { ahead % stream_size }
+    clashes = board.window_at(at).clashes_with(run.value)
+    under_run = clashes & leading_ones(run.size - done)
+    if under_run == 0 {
+      done += min(64, stream_size - at)
+      continue
+    }
+
+    // The run has to begin after the last clash that's under it, and can't begin on any other.
+    proof clashes_rule_out(board, scrap, run, start, done, clashes)
+    if clashes == u64.max_value() {
+      start += done + 64
+    } else {
+      start += done + 64 - under_run.trailing_zeros()
+    }
+
+    done = 0
+  }
+
+  start
+}
