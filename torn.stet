@@ -26,6 +26,7 @@ pub type WrongSize = weave.WrongSize
 // what `to_bytes` makes of it can be stored as it is, or sent over and over with no pause.
 pub fn encode(layout: Layout, message: [u8]) -> Bits fails WrongSize {
   claim terminates
+  claim never panics
 
   weave.encode(layout, message)
 }
@@ -42,6 +43,7 @@ pub type Span = outcome.Span
 // run from the stream's end round to its start. If more arrive, call this again with all of them.
 pub fn decode(layout: Layout, pieces: [Bits]) -> Report {
   claim terminates
+  claim never panics
 
   reassemble.decode(layout, pieces)
 }

@@ -49,6 +49,7 @@ data Stretch { piece_id: Int, lap: Lap }
 internal fn find_conflicts(disputed: Bits, pieces: [Bits], starts: [Int?]) -> List<Conflict> {
   spec laid = Laid { size: disputed.size, pieces, starts }
   proved require laid.is_valid()
+  claim never panics
   claim every at in 0..disputed.size {
     if disputed.is_one(at) {
       any conflict in result {
@@ -80,6 +81,7 @@ internal fn find_conflicts(disputed: Bits, pieces: [Bits], starts: [Int?]) -> Li
     invariant every conflict in conflicts {
       conflict.in_stream.start < at
         and conflict.in_stream.end <= at
+        and 0 <= conflict.bit_count <= at
         and disputed.is_one(conflict.in_stream.start)
         and laid.divides(conflict.in_stream.start, conflict.sides)
     }

@@ -61,6 +61,11 @@ LayoutError is Shown {
 // Plans the stream for a message of `message_size` bytes, so that any `shortest_piece` bits in a
 // row show where they belong. The sender and the receiver have to pass the same two numbers.
 pub fn Layout.new(message_size: Int, shortest_piece: Int) -> Layout fails LayoutError {
+  claim terminates
+  claim never panics
+
+  // 72 bits are enough for any message, so only a shorter promise is ever refused.
+  claim if 0 <= message_size <= max_message_size and shortest_piece >= 72 { succeeds }
   claim if succeeds {
     result.block_size <= shortest_piece and result.message_size == message_size
   }
@@ -72,6 +77,12 @@ pub fn Layout.new(message_size: Int, shortest_piece: Int) -> Layout fails Layout
   shortest_blocks = List.filled_by(payload_size.bit_width() + 1, width => {
     block_size_for(width + payload_size.ceil_div(1 << width))
   })
+
+  // With the widest numbers, a block needs a slot for just one payload bit.
+  spec widest = payload_size.bit_width()
+  prove widest <= 49 and payload_size.ceil_div(1 << widest) == 1
+  prove slot_count(72) == 56
+  prove shortest_blocks[widest] <= 72
 
   number_size = shortest_blocks.find_where(size => size <= shortest_piece)
     else fail :piece_too_short(shortest_blocks.min() else panic("there's always a width to try"))
