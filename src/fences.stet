@@ -29,12 +29,7 @@ fn first_zero(layout: Layout, scrap: Bits, column: Int) -> Int {
   claim result > 0 and (column + result) % layout.row_size == 0 and not scrap.is_one(result)
 
   var at = layout.row_size - column
-  while at < scrap.size and scrap.bit(at) {
-    invariant at > 0 and (column + at) % layout.row_size == 0
-
-    at += layout.row_size
-  }
-
+  while at < scrap.size and scrap.bit(at) { at += layout.row_size }
   at
 }
 

@@ -105,9 +105,7 @@ fn Layout.of_fewest_blocks(message_size: Size, number_size: Size, longest_block:
   block_count = payload_size.ceil_div(slot_count(longest_block) - number_size)
   prove 1 <= block_count <= 1 << number_size
   block_size = block_size_for(number_size + payload_size.ceil_div(block_count))
-  prove block_size <= longest_block
   proof payload_has_room(payload_size, block_count, slot_count(block_size) - number_size)
-  proof stream_is_small(payload_size, block_count, block_size)
   proof number_fits_block(block_size, number_size)
   Layout { message_size, block_size, block_count, row_size: row_size_for(block_size), number_size }
 }

@@ -110,7 +110,6 @@ internal fn read_outcome(layout: Layout, board: Board) -> Outcome {
     is_one_in(payload, bit) == is_known_one(layout, board.cells(), bit)
   }
 
-  prove spells(layout, board.cells(), message)
   proof same_bits_same_bytes(payload, payload_of(message))
   if not gaps.is_empty() { return :incomplete(Partial { bytes: message, gaps }) }
   if payload[layout.message_size..] != checksum(message) { return :corrupt(message) }

@@ -142,11 +142,7 @@ fn search_again(
   claim is_usable(index, layout, cells) and have_same_ids(loose, old loose)
   claim every piece in loose { piece.is_current(cells, pieces) }
 
-  for at, edit piece in loose {
-    invariant is_usable(index, layout, cells) and have_same_ids(loose, old loose)
-    invariant every i in 0..at { loose[i].is_current(cells, pieces) }
-    invariant every i in at..loose.size { loose[i].places.are_two_starts(cells.size) }
-
+  for edit piece in loose {
     if not is_still_ambiguous(board, pieces[piece.id], piece.places) {
       piece.places = find_places(layout, board, pieces[piece.id], edit index)
     }

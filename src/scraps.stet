@@ -51,7 +51,6 @@ internal fn find_places(
 
     seam = layout.block_size - offset
     proof place_suits_blocks(layout, board, scrap, offset)
-    proof zero_is_on_fence(layout, scrap, fences, offset)
     if fences.rule_out(layout, scrap, offset) { continue }
     if not (suits_block(layout, scrap, seam) and suits_block(layout, scrap, -offset)) { continue }
 

@@ -7,7 +7,7 @@
 
 part proofs/slide
 
-import ./bits { Bits, around, goes_round, is_set, last_one, leading_ones }
+import ./bits { Bits, around, is_set, last_one, leading_ones }
 import ./board { Board }
 import ./places { Places }
 import ./rules { Cell, is_place }
@@ -45,7 +45,7 @@ internal fn find_places_by_sliding(board: Board, scrap: Bits) -> Places {
 
   var places = Places.nowhere, start = 0
   while start < board.ones.size {
-    invariant start >= 0 and places.are_real(board.cells(), scrap)
+    // No start that has been passed over is a place, apart from those that were collected.
     invariant every done in 0..start {
       if is_place(board.cells(), scrap, done) { places.cover(done) }
     }
@@ -69,7 +69,6 @@ fn slide_every_run(board: Board, scrap: Bits, from: Int) -> Int {
 
   var start = from, at = 0
   while at < scrap.size and start < board.ones.size {
-    invariant at >= 0 and has_no_place(board.cells(), scrap, from, start)
     decreases scrap.size - at
 
     run = run_at(scrap, at)
@@ -89,7 +88,6 @@ fn find_room(board: Board, scrap: ProofOnly<Bits>, run: Run, from: Int) -> Int {
   stream_size = board.ones.size
   var start = from, done = 0
   while start < stream_size and done < run.size {
-    invariant done >= 0 and has_no_place(board.cells(), scrap, from, start)
     decreases (max(stream_size - start, 0), max(run.size - done, 0))
 
     // Dividing only at the seam, and giving a word of clashes its own branch, keep this loop fast.

@@ -98,12 +98,6 @@ proof fn payload_has_room(payload_size: Size, block_count: Size, share: Int) {
   claim share > 0 and payload_size <= block_count * share
 }
 
-proof fn stream_is_small(payload_size: Int, block_count: Int, block_size: Int) {
-  require 1 <= block_count <= payload_size <= (1 << 48) + 32
-  require 0 <= block_size <= 2 * (49 + payload_size.ceil_div(block_count)) + 16
-  claim block_count * block_size <= 1 << 56
-}
-
 proof fn number_fits_block(block_size: Size, number_size: Int) {
   spec row_size = row_size_for(block_size)
 

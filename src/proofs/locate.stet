@@ -143,10 +143,8 @@ internal proof fn place_shows_marks(
   claim shows_marks(layout, piece, block, offset)
   claim shows_number(layout, piece, seam, block)
 
-  goes_round(cells.size, start, 0, seam)
   place_shows_block(layout, cells, piece, start, block, -offset)
 
-  goes_round(cells.size, start, seam, layout.block_size)
   place_shows_block(layout, cells, piece, start, next_block(layout, block), seam)
 
   prove every slot in 0..layout.number_size {

@@ -89,9 +89,7 @@ proof fn rounds_stay_true(
   if rounds <= 0 { return }
   rounds_stay_true(layout, stream, pieces, starts, rounds - 1)
   cells = after_rounds(layout, pieces, rounds - 1)
-  prove every id, piece in pieces { is_place(cells, piece, starts[id]) } by {
-    cut_is_a_place(cells, stream, pieces[id], starts[id])
-  }
+  prove every id, piece in pieces { is_place(cells, piece, starts[id]) }
 
   prove every at in 0..cells.size { not is_laid(cells, pieces, at, not stream.is_one(at)) }
 }

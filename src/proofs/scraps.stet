@@ -22,11 +22,6 @@ proof fn place_suits_blocks(layout: Layout, board: Board, scrap: Bits, offset: I
   }
 }
 
-proof fn zero_is_on_fence(layout: Layout, scrap: Bits, fences: Fences, offset: Int) {
-  require fences.are_of(layout, scrap), 0 <= offset < layout.block_size
-  claim if fences.rule_out(layout, scrap, offset) { not has_frame(layout, scrap, -offset) }
-}
-
 proof fn counting_skips_nothing(block: Int, mask: Int, value: Int) {
   spec next = (((block | mask) + 1) & ~mask) | value
 

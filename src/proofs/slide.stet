@@ -13,8 +13,6 @@ proof fn clash_rules_out(cells: [Cell], scrap: Bits, run: Run, ahead: Int, start
   require not cells[around(cells.size, ahead)].allows(run.value)
 
   claim not is_place(cells, scrap, start)
-
-  prove scrap.is_one(ahead - start) == run.value
 }
 
 proof fn clashes_rule_out(
@@ -36,13 +34,13 @@ proof fn clashes_rule_out(
   claim has_no_place(cells, scrap, start, start + done + 64 - under_run.trailing_zeros())
   claim if clashes == u64.max_value() { has_no_place(cells, scrap, start, start + done + 64) }
 
-  goes_round(cells.size, start, run.at + done, cells.size - at)
   prove every place in 0..64 {
     if is_set(clashes, place) {
       not cells[around(cells.size, ahead + place)].allows(run.value)
     }
   }
 
+  // Every start up to the last clash under the run would put the run on that clash.
   last_one(under_run)
   last = 63 - under_run.trailing_zeros()
   prove every other in start..start + done + last + 1 { not is_place(cells, scrap, other) } by {
@@ -50,9 +48,7 @@ proof fn clashes_rule_out(
   }
 
   if clashes == u64.max_value() {
-    prove every place in 0..64 { is_set(clashes, place) }
     prove every other in start + done..start + done + 64 { not is_place(cells, scrap, other) } by {
-      prove is_set(clashes, other - start - done)
       clash_rules_out(cells, scrap, run, other + run.at, other)
     }
   }

@@ -59,7 +59,6 @@ proof fn next_row(layout: Layout, offset: Int, fence: Int) {
     == payload_before(layout, offset) + min(fence, layout.block_size) - offset
 
   row_has_one_fence(layout, fence - layout.row_size)
-  unfold layout.share()
 }
 
 proof fn row_is_a_run(
@@ -107,10 +106,6 @@ proof fn block_is_marked(layout: Layout, stream: Bits, block: Int) {
   require has_marks(layout, stream), 0 <= block < layout.block_count
 
   claim is_block_marked(layout, stream, block)
-
-  prove every offset in 0..layout.block_size {
-    layout.is_slot(offset) or stream.is_one(start + offset) == (offset >= layout.row_size)
-  }
 
   prove every slot in 0..layout.number_size {
     stream.is_one(start + layout.slot_offset(slot)) == has_bit(block, slot)
