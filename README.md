@@ -26,7 +26,9 @@ fn main() {
 ```
 
 Streams and pieces are `Bits`, which convert with `Bits.from_bytes` and `to_bytes`, and can be made
-by `Bits.from_bools` or `Bits.parse("0110")`. [demo/main.stet](demo/main.stet) listens to a looping
+by `Bits.from_bools` or `Bits.parse("0110")`. `to_bytes` fills up a last byte with zeros, which
+`decode` would take for damage. So if you store a piece that isn't whole bytes, keep its `size` too,
+and `slice` it when you read it back. [demo/main.stet](demo/main.stet) listens to a looping
 broadcast, with scraps and static.
 
 ## What `decode` reports
@@ -46,6 +48,10 @@ A disputed bit is a gap, however many pieces are on each side. Drop the piece th
 add more pieces to fill other gaps, and decode again. The package detects damage and loss, but
 doesn't repair them, and its CRC-32 is no defense against forgery.
 
+Only pieces that were used can be in a conflict, so look at the misfits too. One damaged mark makes
+a whole piece a misfit, however long it is. And a misfit needn't be the piece at fault, since a good
+scrap has no place left if a damaged piece was laid there first.
+
 ## How it works, and what it costs
 
 The stream is a series of blocks, none longer than the shortest piece. Each has a marker, which is a
@@ -60,9 +66,18 @@ from imitating the marker. Each payload bit has a fixed position, so a lost bit 
 | 4,096 | 12% | 3.5% | 3.5% |
 
 With a shortest piece of 256 bits, a megabyte took about 6 ms to encode and 30 ms to decode.
-Scraps take longer: 1.3 s for 380,000 of them. The worst case is very many scraps among very many
-tiny gaps or disputes, where the time grows with their product. [bench/main.stet](bench/main.stet)
-times several kinds of tearing.
+Scraps take longer: about 2 s for 380,000 of them. [bench/main.stet](bench/main.stet) times several
+kinds of tearing. In these cases, the time for scraps grows faster than the message:
+
+| Case | Shortest piece | Time to decode |
+|-|-:|-|
+| Disputes everywhere: 15 loops, with a flipped bit in a fifth of the snatches | 256 | 4 s for 1 MB, 60 s for 4 MB |
+| One torn copy, in which every other piece is a scrap | 65,536 | 3 s for 5 MB, 30 s for 20 MB |
+| 15 loops of a message that's mostly 0xFF | 32,768 | 0.2 s for 1 MB, 16 s for 10 MB |
+| A single long scrap of a message that's nearly all one other byte | 8,388,608 | 0.2 s for 1 MB, 15 s for 10 MB |
+
+A conflict lists every piece that has its bits, which adds up if you listen for long through static.
+12 MB of snatches of a 100-byte message, with 1% of them damaged, took 1.2 GB to decode.
 
 ## What's proved
 
@@ -86,23 +101,25 @@ These hold for every message, layout and list of pieces, at any size.
   them. It refuses only a message of the wrong size.
 - A block is never longer than the shortest piece that you asked for, the blocks have room for the
   payload, and a row's length is the square root of a block's, rounded down.
-- `encode` and `decode` always finish, and no index or sum in them can fail, whatever the pieces.
-  The one exception is a conflict's `bit_count`, a counter that's checked for overflow at run time.
+- A promised length of 72 bits or more is accepted for a message of any size that's allowed.
+- `Layout`, `encode` and `decode` always finish and never panic, whatever you pass them.
 
 The proofs suppose that memory doesn't run out, and rely on Stet's standard library, including its
-CRC-32. They don't say that damage is always noticed, since a CRC can miss some.
+CRC-32. They don't say how long a call takes, or that damage is always noticed, since a CRC can miss
+some.
 
 ## What's only tested
 
 These are compared with a slow, plain model, which works out a layout's dimensions for itself. Whole
 reports are compared on damaged pieces, with blocks of up to about 6,000 bits.
 
-- Which dimensions `Layout` chooses, that it accepts every promised length that's long enough, and
+- Which dimensions `Layout` chooses, which promised lengths of less than 72 bits it accepts, and
   that the checksum is the CRC-32. The dimensions of 13 layouts, of up to 32 TiB, and the hashes of
   nine streams are also pinned, so that a change to the format fails a test.
 - That each gap is as long as it can be, begins and ends on a payload bit, and comes in order.
 - A conflict's `bit_count`, where its span ends, that there's just one for each way of dividing the
   pieces, and the order of conflicts and of their sides, however the pieces are shuffled.
 
-`Bits.parse` and printing have tests of their own. A script decodes a megabyte, but nothing checks
-time or memory. The positions that you pass to `Bits` are checked at run time.
+`Bits.parse` and printing have tests of their own. One script decodes a megabyte of snatches, and
+another checks that a repetitive megabyte isn't far slower than a random one. Nothing checks memory.
+The positions that you pass to `Bits` are checked at run time.
