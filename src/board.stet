@@ -27,7 +27,7 @@ internal spec fn Board.cells(self) -> [Cell] {
 internal fn Board.new(layout: Layout) -> Board {
   claim result.cells() == marks_alone(layout)
 
-  blank = Bits.zeros(layout.payload_size())
+  blank = Bits.zeros(layout.cargo_size())
   Board { zeros: weave(layout, blank.inverted()).inverted(), ones: weave(layout, blank) }
 }
 

@@ -4,15 +4,16 @@
 // easiest to picture folded into rows. This one has 40 bits:
 //
 //     0 0 0 0 0 0    The first row is the marker.
-//     1 n n n p p    Every other row starts with a fence, which is always a one, so no other run
-//     1 p p p p p    of zeros before a one is as long as the marker.
-//     1 p p p p p
-//     1 p p p p p    The remaining bits are slots. The first few hold the block's number (n), with
-//     1 p p p p p    its lowest bit first, and the rest hold the payload (p).
-//     1 p p p
+//     1 n n n c c    Every other row starts with a fence, which is always a one, so no other run
+//     1 c c c c c    of zeros before a one is as long as the marker.
+//     1 c c c c c
+//     1 c c c c c    The remaining bits are slots. The first few hold the block's number (n), with
+//     1 c c c c c    its lowest bit first, and the rest hold the cargo (c).
+//     1 c c c
 //
-// The payload is the message followed by its checksum. Slots that are left over in the last block
-// hold zeros. All the bits that aren't payload are the marks, which both ends know in advance.
+// The cargo is the payload, which is the message followed by its checksum. Slots that are left over
+// in the last block hold zeros. All the bits that aren't cargo are the marks, which both ends know
+// in advance.
 
 part proofs/layout
 
@@ -38,7 +39,7 @@ pub type Layout {
   // A row is as long as the side of the largest square that a block can fill.
   claim @row_size * @row_size <= @block_size < (@row_size + 1) * (@row_size + 1)
 
-  // The blocks have room for the whole payload.
+  // The blocks have room for the whole cargo.
   claim 8 * @message_size + checksum_size
     <= @block_count * (@block_size - @row_size - (@block_size - 1) / @row_size - @number_size)
 
@@ -72,15 +73,15 @@ pub fn Layout.new(message_size: Int, shortest_piece: Int) -> Layout fails Layout
 
   if not (0 <= message_size <= max_message_size) { fail :bad_message_size(message_size) }
 
-  // Wider numbers allow more blocks, and so shorter ones, but they take slots from the payload.
-  payload_size = 8 * message_size + checksum_size
-  shortest_blocks = List.filled_by(payload_size.bit_width() + 1, width => {
-    block_size_for(width + payload_size.ceil_div(1 << width))
+  // Wider numbers allow more blocks, and so shorter ones, but they take slots from the cargo.
+  cargo_size = 8 * message_size + checksum_size
+  shortest_blocks = List.filled_by(cargo_size.bit_width() + 1, width => {
+    block_size_for(width + cargo_size.ceil_div(1 << width))
   })
 
-  // With the widest numbers, a block needs a slot for just one payload bit.
-  spec widest = payload_size.bit_width()
-  prove widest <= 49 and payload_size.ceil_div(1 << widest) == 1
+  // With the widest numbers, a block needs a slot for just one cargo bit.
+  spec widest = cargo_size.bit_width()
+  prove widest <= 49 and cargo_size.ceil_div(1 << widest) == 1
   prove slot_count(72) == 56
   prove shortest_blocks[widest] <= 72
 
@@ -100,12 +101,12 @@ fn Layout.of_fewest_blocks(message_size: Size, number_size: Size, longest_block:
     <= slot_count(longest_block) - number_size
   claim result.block_size <= longest_block and result.message_size == message_size
 
-  payload_size = 8 * message_size + checksum_size
-  proof blocks_are_enough(payload_size, 1 << number_size, slot_count(longest_block) - number_size)
-  block_count = payload_size.ceil_div(slot_count(longest_block) - number_size)
+  cargo_size = 8 * message_size + checksum_size
+  proof blocks_are_enough(cargo_size, 1 << number_size, slot_count(longest_block) - number_size)
+  block_count = cargo_size.ceil_div(slot_count(longest_block) - number_size)
   prove 1 <= block_count <= 1 << number_size
-  block_size = block_size_for(number_size + payload_size.ceil_div(block_count))
-  proof payload_has_room(payload_size, block_count, slot_count(block_size) - number_size)
+  block_size = block_size_for(number_size + cargo_size.ceil_div(block_count))
+  proof cargo_has_room(cargo_size, block_count, slot_count(block_size) - number_size)
   proof number_fits_block(block_size, number_size)
   Layout { message_size, block_size, block_count, row_size: row_size_for(block_size), number_size }
 }
@@ -146,7 +147,9 @@ pub fn Layout.stream_size(self) -> Int { @block_count * @block_size }
 
 internal fn Layout.payload_size(self) -> Int { 8 * @message_size + checksum_size }
 
-internal fn Layout.payload_per_block(self) -> Int {
+internal fn Layout.cargo_size(self) -> Int { @payload_size() }
+
+internal fn Layout.cargo_per_block(self) -> Int {
   claim result == @share()
 
   slot_count(@block_size) - @number_size
@@ -159,22 +162,22 @@ internal fn Layout.slot_offset(self, slot: Int) -> Int {
   slot + slot / (@row_size - 1) + @row_size + 1
 }
 
-// Where a bit of the payload is in the stream.
-internal fn Layout.position_of(self, payload_bit: Int) -> Int {
-  proved require 0 <= payload_bit < @payload_size()
-  claim result == @home_of(payload_bit)
+// Where a bit of the cargo is in the stream.
+internal fn Layout.position_of(self, cargo_bit: Int) -> Int {
+  proved require 0 <= cargo_bit < @cargo_size()
+  claim result == @home_of(cargo_bit)
 
-  per_block = @payload_per_block()
-  payload_bit / per_block * @block_size + @slot_offset(@number_size + payload_bit % per_block)
+  per_block = @cargo_per_block()
+  cargo_bit / per_block * @block_size + @slot_offset(@number_size + cargo_bit % per_block)
 }
 
 // The rest is the module's picture, in the terms that claims use.
 
-// How many payload bits a block has room for.
+// How many cargo bits a block has room for.
 internal spec fn Layout.share(self) -> Int {
   opaque
 
-  claim result > 0 and @payload_size() <= @block_count * result
+  claim result > 0 and @cargo_size() <= @block_count * result
 
   @block_size - @row_size - (@block_size - 1) / @row_size - @number_size
 }
@@ -189,26 +192,31 @@ internal spec fn Layout.slot_at(self, offset: Int) -> Int {
   offset - @row_size - offset / @row_size
 }
 
-// Whether this position of the stream has a payload bit, and not a mark.
-pub spec fn Layout.holds_payload(self, at: Int) -> Bool {
+// Whether this position of the stream has a cargo bit, and not a mark.
+pub spec fn Layout.holds_cargo(self, at: Int) -> Bool {
   opaque
   0 <= at < @stream_size()
     and @is_slot(at % @block_size)
     and @slot_at(at % @block_size) >= @number_size
-    and @payload_bit_at(at) < @payload_size()
+    and @cargo_bit_at(at) < @cargo_size()
 }
 
-// Which payload bit that is.
-pub spec fn Layout.payload_bit_at(self, at: Int) -> Int {
+// Which cargo bit that is.
+pub spec fn Layout.cargo_bit_at(self, at: Int) -> Int {
   opaque
   at / @block_size * @share() + @slot_at(at % @block_size) - @number_size
 }
 
-// The position that holds this payload bit.
-pub spec fn Layout.home_of(self, payload_bit: Int) -> Int {
+// Whether this position of the stream has a bit of the message or of its checksum.
+pub spec fn Layout.holds_payload(self, at: Int) -> Bool {
+  @holds_cargo(at) and @cargo_bit_at(at) < @payload_size()
+}
+
+// The position that holds this cargo bit.
+pub spec fn Layout.home_of(self, cargo_bit: Int) -> Int {
   opaque
-  slot = @number_size + payload_bit % @share()
-  payload_bit / @share() * @block_size + slot + slot / (@row_size - 1) + @row_size + 1
+  slot = @number_size + cargo_bit % @share()
+  cargo_bit / @share() * @block_size + slot + slot / (@row_size - 1) + @row_size + 1
 }
 
 // Whether this position of the stream has a mark that's a one.

@@ -25,12 +25,12 @@ internal spec fn marks_alone(layout: Layout) -> [Cell] {
 
   claim result.size == layout.stream_size()
   claim every at in 0..result.size {
-    result[at].zero == (not layout.holds_payload(at) and not layout.mark_at(at))
-      and result[at].one == (not layout.holds_payload(at) and layout.mark_at(at))
+    result[at].zero == (not layout.holds_cargo(at) and not layout.mark_at(at))
+      and result[at].one == (not layout.holds_cargo(at) and layout.mark_at(at))
   }
 
   range_list(0, layout.stream_size()).map(at => {
-    is_mark = not layout.holds_payload(at)
+    is_mark = not layout.holds_cargo(at)
     Cell { zero: is_mark and not layout.mark_at(at), one: is_mark and layout.mark_at(at) }
   })
 }

@@ -94,7 +94,7 @@ fn suits_block(layout: Layout, scrap: Bits, block_start: Int) -> Bool {
     if scrap.bit(at) != (at == marker_end) { return false }
   }
 
-  // A payload can have ones on the fences of most offsets, so reading them all would be slow. The
+  // A cargo can have ones on the fences of most offsets, so reading them all would be slow. The
   // rest of the first block's are left to `Fences`, and the second block's marker says enough.
   first_fence = block_start + max(-block_start, 1).round_up(layout.row_size)
   end = min(block_start + layout.block_size, first_fence + few_fences * layout.row_size)

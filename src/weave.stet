@@ -1,4 +1,4 @@
-// Threads the marks through a payload, and pulls the payload out again.
+// Threads the marks through a cargo, and pulls the cargo out again.
 
 part proofs/weave
 
@@ -28,15 +28,15 @@ pub fn encode(layout: Layout, message: [u8]) -> Bits fails WrongSize {
 
 internal fn checksum(message: [u8]) -> [u8; 4] { crc.crc32(0, message).be_bytes() }
 
-internal fn weave(layout: Layout, payload: Bits) -> Bits {
-  require payload.size == layout.payload_size()
+internal fn weave(layout: Layout, cargo: Bits) -> Bits {
+  require cargo.size == layout.cargo_size()
 
   claim is_marked(layout, result)
   claim result.size == layout.stream_size()
   claim every at in 0..result.size {
     result.is_one(at)
-      == if layout.holds_payload(at) {
-        payload.is_one(layout.payload_bit_at(at))
+      == if layout.holds_cargo(at) {
+        cargo.is_one(layout.cargo_bit_at(at))
       } else {
         layout.mark_at(at)
       }
@@ -44,18 +44,18 @@ internal fn weave(layout: Layout, payload: Bits) -> Bits {
 
   var stream = marks(layout)
   spec var done = 0
-  each_payload_run(layout, run => {
+  each_cargo_run(layout, run => {
     invariant every at in 0..stream.size {
       stream.is_one(at)
-        == if layout.holds_payload(at) {
-          layout.payload_bit_at(at) < done and payload.is_one(layout.payload_bit_at(at))
+        == if layout.holds_cargo(at) {
+          layout.cargo_bit_at(at) < done and cargo.is_one(layout.cargo_bit_at(at))
         } else {
           layout.mark_at(at)
         }
     }
 
-    prove run.in_payload == done
-    stream.set_from(run.in_stream, payload, run.in_payload, run.size)
+    prove run.in_cargo == done
+    stream.set_from(run.in_stream, cargo, run.in_cargo, run.size)
     spec done += run.size
   })
 
@@ -63,7 +63,7 @@ internal fn weave(layout: Layout, payload: Bits) -> Bits {
   stream
 }
 
-// A stream with its marks, and zeros for a payload.
+// A stream with its marks, and zeros for a cargo.
 fn marks(layout: Layout) -> Bits {
   claim result.size == layout.stream_size()
   claim every at in 0..result.size { result.is_one(at) == layout.mark_at(at) }
@@ -114,14 +114,14 @@ pub spec fn is_stream_of(layout: Layout, message: [u8], stream: Bits) -> Bool {
 
 internal spec fn payload_of(message: [u8]) -> [u8] { message + checksum(message) }
 
-// Every bit that isn't payload is as the layout says.
+// Every bit that isn't cargo is as the layout says.
 internal spec fn has_marks(layout: Layout, stream: Bits) -> Bool {
   stream.size == layout.stream_size() and every at in 0..stream.size {
-    layout.holds_payload(at) or stream.is_one(at) == layout.mark_at(at)
+    layout.holds_cargo(at) or stream.is_one(at) == layout.mark_at(at)
   }
 }
 
-// Every block has its marker, its fences and its number. The payload may be anything.
+// Every block has its marker, its fences and its number. The cargo may be anything.
 internal spec fn is_marked(layout: Layout, stream: Bits) -> Bool {
   stream.size == layout.block_count * layout.block_size
     and every block in 0..layout.block_count { is_block_marked(layout, stream, block) }
@@ -144,22 +144,22 @@ internal spec fn is_block_marked(layout: Layout, stream: Bits, block: Int) -> Bo
 internal fn unweave(layout: Layout, stream: Bits) -> Bits {
   require stream.size == layout.stream_size()
 
-  claim result.size == layout.payload_size()
+  claim result.size == layout.cargo_size()
   claim every bit in 0..result.size { result.is_one(bit) == stream.is_one(layout.home_of(bit)) }
 
-  var payload = Bits.zeros(layout.payload_size())
+  var cargo = Bits.zeros(layout.cargo_size())
   spec var done = 0
-  each_payload_run(layout, run => {
-    invariant every bit in 0..payload.size {
-      payload.is_one(bit) == (bit < done and stream.is_one(layout.home_of(bit)))
+  each_cargo_run(layout, run => {
+    invariant every bit in 0..cargo.size {
+      cargo.is_one(bit) == (bit < done and stream.is_one(layout.home_of(bit)))
     }
 
-    prove run.in_payload == done
-    payload.set_from(run.in_payload, stream, run.in_stream, run.size)
+    prove run.in_cargo == done
+    cargo.set_from(run.in_cargo, stream, run.in_stream, run.size)
     spec done += run.size
   })
 
-  payload
+  cargo
 }
 
 // One block, with a one at each fence.
@@ -182,29 +182,28 @@ fn fences(layout: Layout) -> Bits {
   block
 }
 
-// The payload bits of one row, and where they start in the stream and in the payload.
-data Run { in_stream: Int, in_payload: Int, size: Int }
+// The cargo bits of one row, and where they start in the stream and in the cargo.
+data Run { in_stream: Int, in_cargo: Int, size: Int }
 
-fn each_payload_run(layout: Layout, visit: fn(Run)) {
-  payload_size = layout.payload_size()
+fn each_cargo_run(layout: Layout, visit: fn(Run)) {
+  cargo_size = layout.cargo_size()
   first_offset = layout.slot_offset(layout.number_size)
   first_fence = first_offset.round_up(layout.row_size)
   proof first_row(layout, first_offset, first_fence)
-  var in_payload = 0
+  var in_cargo = 0
   for block in 0..layout.block_count {
-    invariant in_payload == min(block * layout.share(), payload_size)
+    invariant in_cargo == min(block * layout.share(), cargo_size)
 
     var offset = first_offset, fence = first_fence
-    while offset < layout.block_size and in_payload < payload_size {
+    while offset < layout.block_size and in_cargo < cargo_size {
       invariant first_offset <= offset and is_in_row(layout, offset, fence)
-      invariant in_payload
-        == min(block * layout.share() + payload_before(layout, offset), payload_size)
+      invariant in_cargo == min(block * layout.share() + cargo_before(layout, offset), cargo_size)
 
-      size = min(min(fence, layout.block_size) - offset, payload_size - in_payload)
-      proof row_is_a_run(layout, block, offset, fence, in_payload, size)
+      size = min(min(fence, layout.block_size) - offset, cargo_size - in_cargo)
+      proof row_is_a_run(layout, block, offset, fence, in_cargo, size)
       proof next_row(layout, offset, fence)
-      visit(Run { in_stream: block * layout.block_size + offset, in_payload, size })
-      in_payload += size
+      visit(Run { in_stream: block * layout.block_size + offset, in_cargo, size })
+      in_cargo += size
       offset = fence + 1
       fence += layout.row_size
     }

@@ -1,4 +1,4 @@
-// Why each payload bit has a position of its own, apart from the marks.
+// Why each cargo bit has a position of its own, apart from the marks.
 
 part of layout
 
@@ -34,21 +34,21 @@ internal proof fn position_in_block(layout: Layout, block: Int, offset: Int) {
   require 0 <= block < layout.block_count, 0 <= offset < layout.block_size
 
   claim 0 <= at < layout.stream_size()
-  claim layout.mark_at(at) == layout.mark_in(block, offset) and layout.payload_bit_at(at) == bit
-  claim layout.holds_payload(at)
+  claim layout.mark_at(at) == layout.mark_in(block, offset) and layout.cargo_bit_at(at) == bit
+  claim layout.holds_cargo(at)
     == (layout.is_slot(offset)
       and layout.slot_at(offset) >= layout.number_size
-      and bit < layout.payload_size())
+      and bit < layout.cargo_size())
 }
 
-pub proof fn payload_bit_has_a_home(layout: Layout, bit: Int) {
+pub proof fn cargo_bit_has_a_home(layout: Layout, bit: Int) {
   spec home = layout.home_of(bit)
 
-  require 0 <= bit < layout.payload_size()
+  require 0 <= bit < layout.cargo_size()
 
   about layout.home_of(bit)
 
-  claim layout.holds_payload(home) and layout.payload_bit_at(home) == bit
+  claim layout.holds_cargo(home) and layout.cargo_bit_at(home) == bit
 
   slot = layout.number_size + bit % layout.share()
   slot_is_found(layout, slot)
@@ -59,15 +59,15 @@ pub proof fn payload_bit_has_a_home(layout: Layout, bit: Int) {
   )
 }
 
-pub proof fn payload_position_is_a_home(layout: Layout, at: Int) {
-  spec bit = layout.payload_bit_at(at)
+pub proof fn cargo_position_is_a_home(layout: Layout, at: Int) {
+  spec bit = layout.cargo_bit_at(at)
 
-  require layout.holds_payload(at)
+  require layout.holds_cargo(at)
 
-  about layout.holds_payload(at)
+  about layout.holds_cargo(at)
 
   claim 0 <= at < layout.stream_size() and not layout.mark_at(at)
-  claim 0 <= bit < layout.payload_size() and layout.home_of(bit) == at
+  claim 0 <= bit < layout.cargo_size() and layout.home_of(bit) == at
 
   offset = at % layout.block_size
   offset_is_found(layout, offset)
@@ -75,7 +75,7 @@ pub proof fn payload_position_is_a_home(layout: Layout, at: Int) {
 }
 
 internal proof fn homes_are_in_order(layout: Layout, bit: Int, later: Int) {
-  require 0 <= bit < later < layout.payload_size()
+  require 0 <= bit < later < layout.cargo_size()
   claim layout.home_of(bit) < layout.home_of(later)
 
   slot_is_found(layout, layout.number_size + bit % layout.share())
@@ -87,15 +87,15 @@ proof fn longer_has_more_slots(size: Size, longer: Size) {
   claim slot_count(size) <= slot_count(longer)
 }
 
-proof fn blocks_are_enough(payload_size: Size, most_blocks: Size, share: Int) {
-  require payload_size > 0, most_blocks > 0, payload_size.ceil_div(most_blocks) <= share <= 1 << 56
-  claim share > 0 and 1 <= payload_size.ceil_div(share) <= min(most_blocks, payload_size)
-  claim payload_size.ceil_div(payload_size.ceil_div(share)) <= share
+proof fn blocks_are_enough(cargo_size: Size, most_blocks: Size, share: Int) {
+  require cargo_size > 0, most_blocks > 0, cargo_size.ceil_div(most_blocks) <= share <= 1 << 56
+  claim share > 0 and 1 <= cargo_size.ceil_div(share) <= min(most_blocks, cargo_size)
+  claim cargo_size.ceil_div(cargo_size.ceil_div(share)) <= share
 }
 
-proof fn payload_has_room(payload_size: Size, block_count: Size, share: Int) {
-  require payload_size > 0, block_count > 0, payload_size.ceil_div(block_count) <= share
-  claim share > 0 and payload_size <= block_count * share
+proof fn cargo_has_room(cargo_size: Size, block_count: Size, share: Int) {
+  require cargo_size > 0, block_count > 0, cargo_size.ceil_div(block_count) <= share
+  claim share > 0 and cargo_size <= block_count * share
 }
 
 proof fn number_fits_block(block_size: Size, number_size: Int) {

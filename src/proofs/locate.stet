@@ -1,4 +1,4 @@
-// Why a piece's marks show where it was cut, whatever the payload holds.
+// Why a piece's marks show where it was cut, whatever the cargo holds.
 
 part of locate
 

@@ -1,4 +1,4 @@
-// Why the runs of a payload go where the layout says, and leave the marks alone.
+// Why the runs of a cargo go where the layout says, and leave the marks alone.
 
 part of weave
 
@@ -7,8 +7,8 @@ spec fn is_in_row(layout: Layout, offset: Int, fence: Int) -> Bool {
   fence % layout.row_size == 0 and layout.row_size <= fence - layout.row_size < offset < fence
 }
 
-// How many of a block's payload slots come before this one.
-spec fn payload_before(layout: Layout, offset: Int) -> Int {
+// How many of a block's cargo slots come before this one.
+spec fn cargo_before(layout: Layout, offset: Int) -> Int {
   opaque
   if offset < layout.block_size {
     layout.slot_at(offset) - layout.number_size
@@ -48,15 +48,15 @@ proof fn next_slot(layout: Layout, block: Int, slot: Int) {
 proof fn first_row(layout: Layout, offset: Int, fence: Int) {
   require offset == layout.slot_offset(layout.number_size),
     fence == offset.round_up(layout.row_size)
-  claim is_in_row(layout, offset, fence) and payload_before(layout, offset) == 0
+  claim is_in_row(layout, offset, fence) and cargo_before(layout, offset) == 0
 }
 
 proof fn next_row(layout: Layout, offset: Int, fence: Int) {
   require is_in_row(layout, offset, fence), offset < layout.block_size
 
   claim is_in_row(layout, fence + 1, fence + layout.row_size)
-  claim payload_before(layout, fence + 1)
-    == payload_before(layout, offset) + min(fence, layout.block_size) - offset
+  claim cargo_before(layout, fence + 1)
+    == cargo_before(layout, offset) + min(fence, layout.block_size) - offset
 
   row_has_one_fence(layout, fence - layout.row_size)
 }
@@ -66,7 +66,7 @@ proof fn row_is_a_run(
   block: Int,
   offset: Int,
   fence: Int,
-  in_payload: Int,
+  in_cargo: Int,
   size: Int,
 ) {
   spec in_stream = block * layout.block_size + offset
@@ -74,21 +74,21 @@ proof fn row_is_a_run(
   require 0 <= block < layout.block_count, is_in_row(layout, offset, fence)
   require size > 0,
     offset + size <= min(fence, layout.block_size),
-    in_payload + size <= layout.payload_size()
-  require payload_before(layout, offset) >= 0,
-    in_payload == block * layout.share() + payload_before(layout, offset)
+    in_cargo + size <= layout.cargo_size()
+  require cargo_before(layout, offset) >= 0,
+    in_cargo == block * layout.share() + cargo_before(layout, offset)
 
   claim every at in in_stream..in_stream + size {
-    layout.holds_payload(at) and layout.payload_bit_at(at) == in_payload + at - in_stream
+    layout.holds_cargo(at) and layout.cargo_bit_at(at) == in_cargo + at - in_stream
   } by {
     row_has_one_fence(layout, fence - layout.row_size)
     position_in_block(layout, block, offset + at - in_stream)
   }
 
-  claim every bit in in_payload..in_payload + size {
-    layout.home_of(bit) == in_stream + bit - in_payload
+  claim every bit in in_cargo..in_cargo + size {
+    layout.home_of(bit) == in_stream + bit - in_cargo
   } by {
-    prove layout.holds_payload(in_stream + bit - in_payload)
+    prove layout.holds_cargo(in_stream + bit - in_cargo)
   }
 }
 
