@@ -171,3 +171,17 @@ fn outcome(plan: Plan, votes: [Votes]) -> Outcome {
   if not gaps.is_empty() { return :incomplete(Partial { bytes, gaps }) }
   if payload.be32(size) == crc.crc32(0, bytes) { :complete(bytes) } else { :corrupt(bytes) }
 }
+
+// Multiplies two bytes as polynomials, and takes the remainder by x^8 + x^4 + x^3 + x^2 + 1.
+pub fn times(a: u8, b: u8) -> u8 {
+  var sum = 0
+  for place in 0..8 {
+    if (b >> place) & 1 == 1 { sum ^= Int(a) << place }
+  }
+
+  for place in reverse 0..7 {
+    if (sum >> (place + 8)) & 1 == 1 { sum ^= 0x11d << place }
+  }
+
+  u8(sum)
+}
