@@ -185,3 +185,25 @@ pub fn times(a: u8, b: u8) -> u8 {
 
   u8(sum)
 }
+
+// The bytes that follow these in a codeword, by Lagrange's formula. Positions are labeled from 1.
+pub fn check_bytes(bytes: [u8], count: Size) -> List<u8> {
+  labels = List.filled_by(count, i => u8(bytes.size + i + 1))
+  labels.map(label => {
+    others = labels.filter(other => other != label)
+    var sum: u8 = 0, check: u8 = 0
+    for at, byte in bytes { sum ^= times(byte, differences_multiplied(u8(at + 1), others)) }
+
+    divisor = differences_multiplied(label, others)
+    while times(check, divisor) != sum { check += 1 }
+
+    check
+  })
+}
+
+fn differences_multiplied(label: u8, others: [u8]) -> u8 {
+  var total: u8 = 1
+  for other in others { total = times(total, label ^ other) }
+
+  total
+}

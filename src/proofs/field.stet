@@ -43,6 +43,31 @@ internal proof fn factors_swap(a: u8, b: u8, c: u8) {
   product_distributes(doubled(product(a, b >> 1)), a, c)
 }
 
+proof fn product_commutes(a: u8, b: u8) {
+  claim product(a, b) == product(b, a)
+
+  zero_and_one(a)
+  zero_and_one(b)
+  factors_swap(1, a, b)
+}
+
+internal proof fn factors_group(a: u8, b: u8, c: u8) {
+  claim product(product(a, b), c) == product(a, product(b, c))
+
+  product_commutes(a, b)
+  factors_swap(b, a, c)
+  product_commutes(a, product(b, c))
+}
+
+internal proof fn factor_distributes(a: u8, b: u8, c: u8) {
+  claim product(a, b ^ c) == product(a, b) ^ product(a, c)
+
+  product_distributes(b, c, a)
+  product_commutes(a, b)
+  product_commutes(a, c)
+  product_commutes(a, b ^ c)
+}
+
 proof fn inverse_is_right(a: u8) {
   require a != 0
   claim long_multiply(inverse(a), a) == 1 by bits
