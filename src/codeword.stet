@@ -10,8 +10,79 @@ import ./field {
   divide, factor_distributes, factors_group, factors_swap, only_zero_gives_zero, power, product,
   product_distributes, raise, times, zero_and_one,
 }
+import ./recurrence { is_root, shortest_recurrence }
 
 internal const max_word_size = 255
+
+// Rebuilds the bytes at `holes`, and corrects others that are wrong. A hole uses up one check byte,
+// and a wrong byte two. If too many are wrong the answer is too, so the caller has to check it.
+internal fn mend(word: [u8], holes: [Int], check_size: Int) -> List<u8> {
+  proved require holes.size <= check_size <= word.size <= max_word_size, are_holes(holes, word.size)
+  claim result.size == word.size
+  claim every sent: List<u8> {
+    if is_codeword(sent, check_size) and is_same_outside(holes, word, sent) { result == sent }
+  }
+
+  filled = fill(word, holes)
+  prove every sent: List<u8> {
+    if is_codeword(sent, check_size) and is_same_outside(holes, word, sent) { filled == sent }
+  } by {
+    holes_fill_one_way(filled, sent, holes)
+  }
+
+  syndromes = List.filled_by(check_size, degree => syndrome(filled, degree))
+  if syndromes.all(value => value == 0) { return filled }
+
+  // If the wrong bytes can't be found, they may all be check bytes, which nobody needs.
+  suspects = with_wrong_bytes(holes, syndromes, word.size) else return filled
+  fill(word, suspects)
+}
+
+// Returns the holes and the positions of the wrong bytes, or none if too many are wrong to find.
+fn with_wrong_bytes(holes: [Int], syndromes: [u8], word_size: Size) -> List<Int>? {
+  proved require holes.size <= syndromes.size <= word_size <= max_word_size
+  proved require are_holes(holes, word_size)
+  claim if result is some(suspects) { are_holes(suspects, word_size) }
+
+  // Each wrong byte adds a geometric series to the syndromes, whose ratio is its label.
+  recurrence = shortest_recurrence(without_holes(syndromes, holes))
+  wrong_count = recurrence.size - 1
+  if holes.size + 2 * wrong_count > syndromes.size { return none }
+
+  is_suspect = List.filled_by(word_size, at => holes.has(at) or is_root(recurrence, label(at)))
+  suspects = positions_of(is_suspect)
+  if suspects.size == holes.size + wrong_count { suspects } else { none }
+}
+
+// Cancels what each hole adds to the syndromes, which leaves one fewer each time.
+fn without_holes(syndromes: [u8], holes: [Int]) -> List<u8> {
+  proved require holes.size <= syndromes.size, are_holes(holes, max_word_size)
+  claim result.size == syndromes.size - holes.size
+
+  var terms = copy syndromes
+  for done, hole in holes {
+    invariant terms.size == syndromes.size - done
+
+    terms = List.filled_by(terms.size - 1, i => terms[i + 1] ^ times(terms[i], label(hole)))
+  }
+
+  terms
+}
+
+internal fn positions_of(is_hole: [Bool]) -> List<Int> {
+  claim are_holes(result, is_hole.size) and result.size == is_hole.count_of(true)
+  claim every at in 0..is_hole.size { result.has(at) == is_hole[at] }
+
+  var holes = List<Int>()
+  for at in 0..is_hole.size {
+    invariant are_holes(holes, at) and holes.size == is_hole[..at].count_of(true)
+    invariant every i in 0..is_hole.size { holes.has(i) == (i < at and is_hole[i]) }
+
+    if is_hole[at] { holes.push(at) }
+  }
+
+  holes
+}
 
 // Sets the bytes at `holes` so that the word is a codeword, with a check byte for each hole. That
 // serves both to make check bytes and to rebuild lost bytes.
