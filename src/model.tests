@@ -207,3 +207,21 @@ fn differences_multiplied(label: u8, others: [u8]) -> u8 {
 
   total
 }
+
+// Deals a cargo's positions out in turn, among as few codewords of up to 255 bytes as will do.
+fn codewords(cargo_size: Int) -> List<List<Int>> {
+  var words = List.filled(least(count => 255 * count >= cargo_size), List<Int>())
+  for at in 0..cargo_size { words[at % words.size].push(at) }
+
+  words
+}
+
+pub fn with_spare(payload: [u8], spare_size: Size) -> List<u8> {
+  var cargo = concat([payload, List.filled(spare_size, u8(0))])
+  for word in codewords(cargo.size) {
+    bytes = word.filter_map(at => payload.get(at))
+    for i, check in check_bytes(bytes, word.size - bytes.size) { cargo[word[bytes.size + i]] = check }
+  }
+
+  cargo
+}
