@@ -17,13 +17,15 @@ import ./src/weave
 // A string of bits of any length: a whole stream, or a piece of one.
 pub type Bits = bits.Bits
 
-// What a sender and a receiver agree on. Make one with `Layout(message_size, shortest_piece)`.
+// What a sender and a receiver agree on. Make one with `Layout(message_size, shortest_piece)`, or
+// with `Layout(message_size, shortest_piece, spare)` for a longer stream that can be repaired.
 pub type Layout = layouts.Layout
 pub type LayoutError = layouts.LayoutError
 pub type WrongSize = weave.WrongSize
 
-// Returns the message with the marks woven through it. The stream is a whole number of bytes, so
-// what `to_bytes` makes of it can be stored as it is, or sent over and over with no pause.
+// Returns the message and any spare data, with the marks woven through them. The stream is a whole
+// number of bytes, so what `to_bytes` makes of it can be stored as it is, or sent over and over
+// with no pause.
 pub fn encode(layout: Layout, message: [u8]) -> Bits fails WrongSize {
   claim terminates
   claim never panics

@@ -1,3 +1,6 @@
+import codec
+import sha256
+
 fn refusal(message_size: Int, shortest_piece: Int, message: Str) -> Text {
   _ = encode(Layout(message_size, shortest_piece), message) catch e { return "{e}" }
   "accepted"
@@ -8,6 +11,19 @@ test refusal {
   -1, 64, ""   => "a message has 0 to 35184372088832 bytes, not -1"
   3, 64, "ab"  => "the layout is for a message of 3 bytes, not 2"
   0, 16, ""    => "accepted"
+}
+
+test "a spare that's out of range is refused, and the range is named" {
+  spare = each(-1, 101)
+  reason = ("{Layout(34, 96, spare).spare_size} bytes") catch e { "{e}" }
+  expect reason == "a spare is 0 to 100 percent, not {spare}"
+}
+
+test "with no spare, or a spare of 0, the note's stream is as it always was" {
+  note = "Meet me at the north gate at dawn."
+  stream = encode(each(Layout(34, 96), Layout(34, 96, 0)), note)
+  expect stream.size == 440
+  expect codec.hex(sha256.sha256(stream.to_bytes())[..8]) == "36f97dc1e4f18c82"
 }
 
 test "a stream can be stored and torn as plain bytes" (message: List<u8>) {

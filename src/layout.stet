@@ -11,20 +11,23 @@
 //     1 c c c c c    its lowest bit first, and the rest hold the cargo (c).
 //     1 c c c
 //
-// The cargo is the payload, which is the message followed by its checksum. Slots that are left over
-// in the last block hold zeros. All the bits that aren't cargo are the marks, which both ends know
-// in advance.
+// The cargo is the payload, which is the message followed by its checksum, and then any spare data.
+// Slots that are left over in the last block hold zeros. All the bits that aren't cargo are the
+// marks, which both ends know in advance.
 
 part proofs/layout
 
 // 32 TiB. Up to here, even the least efficient layout's bit positions fit in a Size.
 pub const max_message_size = 1 << 45
 
+const max_size_with_spare = max_message_size + spare_size_for(max_message_size, 100)
+
 internal const checksum_size = 32
 
-// Every size is in bits, except for the message's, which is in bytes.
+// Every size is in bits, except for the message's and the spare data's, which are in bytes.
 pub type Layout {
   pub readonly message_size: Size,
+  pub readonly spare_size: Size,
   internal readonly block_size: Size,
   internal readonly block_count: Size,
   internal readonly row_size: Size,
@@ -39,49 +42,66 @@ pub type Layout {
   // A row is as long as the side of the largest square that a block can fill.
   claim @row_size * @row_size <= @block_size < (@row_size + 1) * (@row_size + 1)
 
-  // The blocks have room for the whole cargo.
-  claim 8 * @message_size + checksum_size
+  // A list can hold the whole cargo, and the blocks have room for it.
+  claim @message_size + @spare_size <= max_size_with_spare
+  claim cargo_size_for(@message_size, @spare_size)
     <= @block_count * (@block_size - @row_size - (@block_size - 1) / @row_size - @number_size)
 
 Layout is Equal
 
 pub type LayoutError =
   | bad_message_size(Int)
-  // Holds the shortest piece that would do for a message of this size.
+  // Holds the shortest piece that would do for a message of this size, with this spare.
   | piece_too_short(Int)
+  | bad_spare(Int)
 
 LayoutError is Shown {
   fn text(self) -> Text {
     match self {
       :bad_message_size(size) => "a message has 0 to {max_message_size} bytes, not {size}"
       :piece_too_short(needed) => "a message of this size needs pieces of at least {needed} bits"
+      :bad_spare(spare) => "a spare is 0 to 100 percent, not {spare}"
     }
   }
 }
 
 // Plans the stream for a message of `message_size` bytes, so that any `shortest_piece` bits in a
-// row show where they belong. The sender and the receiver have to pass the same two numbers.
-pub fn Layout.new(message_size: Int, shortest_piece: Int) -> Layout fails LayoutError {
+// row show where they belong. `spare` is the percentage of the message that can be lost in one
+// stretch, and still be rebuilt. The sender and the receiver have to pass the same three numbers.
+pub fn Layout.new(message_size: Int, shortest_piece: Int, spare: Int = 0) -> Layout
+    fails LayoutError {
   claim terminates
   claim never panics
 
   // 72 bits are enough for any message, so only a shorter promise is ever refused.
-  claim if 0 <= message_size <= max_message_size and shortest_piece >= 72 { succeeds }
+  claim if 0 <= message_size <= max_message_size and 0 <= spare <= 100 and shortest_piece >= 72 {
+    succeeds
+  }
+
   claim if succeeds {
     result.block_size <= shortest_piece and result.message_size == message_size
   }
 
+  // There's spare data only if it's asked for, and then as much as the spare allows.
+  spec allowed = (spare + 2) * message_size / 100 + 16
+  claim if succeeds {
+    0 <= spare <= 100 and result.spare_size == if spare == 0 { 0 } else { allowed }
+  }
+
   if not (0 <= message_size <= max_message_size) { fail :bad_message_size(message_size) }
+  if not (0 <= spare <= 100) { fail :bad_spare(spare) }
+
+  spare_size = spare_size_for(message_size, spare)
+  cargo_size = cargo_size_for(message_size, spare_size)
 
   // Wider numbers allow more blocks, and so shorter ones, but they take slots from the cargo.
-  cargo_size = 8 * message_size + checksum_size
   shortest_blocks = List.filled_by(cargo_size.bit_width() + 1, width => {
     block_size_for(width + cargo_size.ceil_div(1 << width))
   })
 
   // With the widest numbers, a block needs a slot for just one cargo bit.
   spec widest = cargo_size.bit_width()
-  prove widest <= 49 and cargo_size.ceil_div(1 << widest) == 1
+  prove widest <= 50 and cargo_size.ceil_div(1 << widest) == 1
   prove slot_count(72) == 56
   prove shortest_blocks[widest] <= 72
 
@@ -90,25 +110,50 @@ pub fn Layout.new(message_size: Int, shortest_piece: Int) -> Layout fails Layout
 
   longest_block = min(shortest_piece, shortest_blocks[0]).round_down(8)
   proof longer_has_more_slots(shortest_blocks[number_size], longest_block)
-  Layout.of_fewest_blocks(message_size, number_size, longest_block)
+  Layout.of_fewest_blocks(message_size, spare_size, number_size, longest_block)
+}
+
+// What's added to the spare itself pays for the bytes that a lost stretch takes only part of, and
+// for the codewords that it takes a byte more from than the others.
+fn spare_size_for(message_size: Size, spare: Int) -> Int {
+  proved require message_size <= max_message_size, 0 <= spare <= 100
+
+  if spare == 0 { 0 } else { (spare + 2) * message_size / 100 + 16 }
+}
+
+fn cargo_size_for(message_size: Size, spare_size: Size) -> Int {
+  8 * message_size + checksum_size + 8 * spare_size
 }
 
 // Uses as few blocks as will do, and then shrinks them until the last one is nearly full too.
-fn Layout.of_fewest_blocks(message_size: Size, number_size: Size, longest_block: Size) -> Layout {
-  proved require message_size <= max_message_size, number_size <= 49
+fn Layout.of_fewest_blocks(
+  message_size: Size,
+  spare_size: Size,
+  number_size: Size,
+  longest_block: Size,
+) -> Layout {
+  proved require message_size + spare_size <= max_size_with_spare, number_size <= 50
   proved require longest_block % 8 == 0, longest_block >= 8
-  proved require (8 * message_size + checksum_size).ceil_div(1 << number_size)
+  proved require cargo_size_for(message_size, spare_size).ceil_div(1 << number_size)
     <= slot_count(longest_block) - number_size
   claim result.block_size <= longest_block and result.message_size == message_size
+  claim result.spare_size == spare_size
 
-  cargo_size = 8 * message_size + checksum_size
+  cargo_size = cargo_size_for(message_size, spare_size)
   proof blocks_are_enough(cargo_size, 1 << number_size, slot_count(longest_block) - number_size)
   block_count = cargo_size.ceil_div(slot_count(longest_block) - number_size)
   prove 1 <= block_count <= 1 << number_size
   block_size = block_size_for(number_size + cargo_size.ceil_div(block_count))
   proof cargo_has_room(cargo_size, block_count, slot_count(block_size) - number_size)
   proof number_fits_block(block_size, number_size)
-  Layout { message_size, block_size, block_count, row_size: row_size_for(block_size), number_size }
+  Layout {
+    message_size,
+    spare_size,
+    block_size,
+    block_count,
+    row_size: row_size_for(block_size),
+    number_size,
+  }
 }
 
 // A square block spends the fewest bits on its marker and fences together.
@@ -147,7 +192,7 @@ pub fn Layout.stream_size(self) -> Int { @block_count * @block_size }
 
 internal fn Layout.payload_size(self) -> Int { 8 * @message_size + checksum_size }
 
-internal fn Layout.cargo_size(self) -> Int { @payload_size() }
+internal fn Layout.cargo_size(self) -> Int { cargo_size_for(@message_size, @spare_size) }
 
 internal fn Layout.cargo_per_block(self) -> Int {
   claim result == @share()

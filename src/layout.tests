@@ -1,6 +1,6 @@
 import random
 import ./model { Plan }
-import ./samples { least_piece }
+import ./samples { Spare, least_piece }
 
 type MessageSize = Int where 0 <= it <= max_message_size
 
@@ -8,6 +8,10 @@ expect Layout(-1, 100) fails :bad_message_size(-1)
 expect Layout(max_message_size + 1, 100) fails :bad_message_size(_)
 expect Layout(10, Int.min_value()) fails :piece_too_short(16)
 expect Layout(10, Int.max_value()).block_count == 1
+expect Layout(34, 96, -1) fails :bad_spare(-1)
+expect Layout(34, 96, 101) fails :bad_spare(101)
+expect Layout(0, 72, 100) succeeds
+expect Layout(max_message_size, 72, 100) succeeds
 
 test "the block in the module's picture" {
   layout = Layout(19, 40)
@@ -43,6 +47,7 @@ test "no shorter block has enough slots" {
 fn Layout.plan(self) -> Plan {
   Plan {
     message_size: @message_size,
+    spare_size: @spare_size,
     block_size: @block_size,
     block_count: @block_count,
     row_size: @row_size,
@@ -56,6 +61,18 @@ test "the dimensions are the model's, at every scale" (seed: u32) {
     message_size = rng.below(1 << rng.between(0, 45))
     shortest_piece = least_piece(message_size) + rng.below(1 << rng.between(0, 50))
     expect Layout(message_size, shortest_piece).plan() == Plan(message_size, shortest_piece)
+  }
+}
+
+test "with a spare, the dimensions are still the model's" (spare: Spare, seed: u32) {
+  var rng = random.new(seed)
+  for _ in 0..40 {
+    size = rng.below(1 << rng.between(0, 45))
+    needed = least_piece(size, spare)
+    expect Layout(size, needed - 1, spare) fails :piece_too_short(_)
+
+    promised = needed + rng.below(1 << rng.between(0, 50))
+    expect Layout(size, promised, spare).plan() == Plan(size, promised, spare)
   }
 }
 

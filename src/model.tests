@@ -10,6 +10,7 @@ import ./report { Placement, Report }
 // A stream's dimensions, which the package calls a layout.
 pub data Plan {
   message_size: Int,
+  spare_size: Int,
   block_size: Int,
   block_count: Int,
   row_size: Int,
@@ -17,15 +18,23 @@ pub data Plan {
 }
 
 // The narrowest numbers that will do, then the fewest blocks, and then the shortest blocks.
-pub fn Plan.new(message_size: Int, shortest_piece: Int) -> Plan {
-  payload_size = 8 * (message_size + 4)
+pub fn Plan.new(message_size: Int, shortest_piece: Int, spare: Int = 0) -> Plan {
+  spare_size = if spare == 0 { 0 } else { (message_size * (spare + 2) + 1600) / 100 }
+  cargo_size = 8 * (message_size + 4 + spare_size)
   longest = min(shortest_piece, 1 << 50) / 8 * 8
   for number_size in 0..=50 {
-    block_count = least(count => count * i128(slots(longest) - number_size) >= payload_size)
+    block_count = least(count => count * i128(slots(longest) - number_size) >= cargo_size)
     if slots(longest) <= number_size or block_count > 1 << number_size { continue }
-    needed = number_size + payload_size.ceil_div(block_count)
+    needed = number_size + cargo_size.ceil_div(block_count)
     block_size = 8 * least(bytes => slots(8 * bytes) >= needed)
-    return Plan { message_size, block_size, block_count, row_size: side(block_size), number_size }
+    return Plan {
+      message_size,
+      spare_size,
+      block_size,
+      block_count,
+      row_size: side(block_size),
+      number_size,
+    }
   }
 
   panic("the promised piece is too short")
@@ -51,11 +60,11 @@ fn least(is_enough: fn(Int) -> Bool) -> Int {
   enough
 }
 
-// What one position of a stream holds.
-pub type Cell = mark(Bool) | payload(Int)
+// What one position of a stream holds. The bits of spare data are counted on from the payload's.
+pub type Cell = mark(Bool) | payload(Int) | spare(Int)
 
 pub fn cells(plan: Plan) -> List<Cell> {
-  var all = List<Cell>(), payload_done = 0
+  var all = List<Cell>(), cargo_done = 0
   for block in 0..plan.block_count {
     var number = block, number_done = 0
     for offset in 0..plan.block_size {
@@ -67,9 +76,12 @@ pub fn cells(plan: Plan) -> List<Cell> {
         all.push(:mark(number % 2 == 1))
         number /= 2
         number_done += 1
-      } else if payload_done < 8 * (plan.message_size + 4) {
-        all.push(:payload(payload_done))
-        payload_done += 1
+      } else if cargo_done < 8 * (plan.message_size + 4) {
+        all.push(:payload(cargo_done))
+        cargo_done += 1
+      } else if cargo_done < 8 * (plan.message_size + 4 + plan.spare_size) {
+        all.push(:spare(cargo_done))
+        cargo_done += 1
       } else {
         all.push(:mark(false))
       }
@@ -80,10 +92,10 @@ pub fn cells(plan: Plan) -> List<Cell> {
 }
 
 pub fn encode(plan: Plan, message: [u8]) -> List<Bool> {
-  payload = concat([message, crc.crc32(0, message).be_bytes()])
+  cargo = with_spare(concat([message, crc.crc32(0, message).be_bytes()]), plan.spare_size)
   cells(plan).map(cell => match cell {
     :mark(value) => value
-    :payload(at) => (payload[at / 8] >> (7 - at % 8)) & 1 == 1
+    :payload(at) | :spare(at) => (cargo[at / 8] >> (7 - at % 8)) & 1 == 1
   })
 }
 
@@ -192,7 +204,9 @@ pub fn check_bytes(bytes: [u8], count: Size) -> List<u8> {
   labels.map(label => {
     others = labels.filter(other => other != label)
     var sum: u8 = 0, check: u8 = 0
-    for at, byte in bytes { sum ^= times(byte, differences_multiplied(u8(at + 1), others)) }
+    for at, byte in bytes {
+      sum ^= times(byte, differences_multiplied(u8(at + 1), others))
+    }
 
     divisor = differences_multiplied(label, others)
     while times(check, divisor) != sum { check += 1 }
@@ -220,7 +234,9 @@ pub fn with_spare(payload: [u8], spare_size: Size) -> List<u8> {
   var cargo = concat([payload, List.filled(spare_size, u8(0))])
   for word in codewords(cargo.size) {
     bytes = word.filter_map(at => payload.get(at))
-    for i, check in check_bytes(bytes, word.size - bytes.size) { cargo[word[bytes.size + i]] = check }
+    for i, check in check_bytes(bytes, word.size - bytes.size) {
+      cargo[word[bytes.size + i]] = check
+    }
   }
 
   cargo

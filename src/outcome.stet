@@ -103,9 +103,10 @@ internal fn read_outcome(layout: Layout, board: Board) -> Outcome {
   claim result.is_read_from(layout, board.cells())
 
   known = board.known()
-  payload = unweave(layout, board.ones.masked(known)).to_bytes()
+  cargo = unweave(layout, board.ones.masked(known)).to_bytes()
+  payload = cargo[..layout.payload_size() / 8]
   message = payload[..layout.message_size]
-  gaps = find_gaps(layout, unweave(layout, known))
+  gaps = find_gaps(layout, unweave(layout, known).slice(0, layout.payload_size()))
   prove every bit in 0..layout.payload_size() {
     is_one_in(payload, bit) == is_known_one(layout, board.cells(), bit)
   }

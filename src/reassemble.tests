@@ -40,6 +40,7 @@ test "one missing payload bit is a gap, even a zero, and one missing mark isn't"
     report = decode(layout, [all_but(stream, at, at + 1)])
     match cell {
       :mark(_) => expect report.outcome == :complete(message)
+      :spare(_) => panic("this layout has no spare data")
       :payload(bit) => {
         in_message = Span { start: min(bit, 160), end: min(bit + 1, 160) }
         expect gaps_of(report) == [Gap { in_message, in_stream: Span { start: at, end: at + 1 } }]
@@ -54,6 +55,7 @@ test "a flipped bit that nothing overlaps is still noticed" {
     report = decode(layout, [flipped(stream, at)])
     match cell {
       :mark(_) => expect report.placements == [:misfit] and report.outcome is :incomplete(_)
+      :spare(_) => panic("this layout has no spare data")
       :payload(_) => expect report.outcome is :corrupt(_)
     }
   }

@@ -8,7 +8,8 @@ import ./field { divide, times }
 internal fn shortest_recurrence(terms: [u8]) -> List<u8> {
   proved require terms.size < 256
 
-  // `fallback` is an earlier recurrence, scaled so that it missed by one. It moves on with the terms.
+  // `fallback` is an earlier recurrence, scaled so that it missed by one. It moves on with the
+  // terms.
   var current: List<u8> = [1], fallback: List<u8> = [1]
   for at in 0..terms.size {
     invariant current.size + fallback.size == at + 2 and fallback.size > 0 and current.size > 0

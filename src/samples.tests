@@ -11,15 +11,24 @@ import ./weave
 pub type Texture = noise | zeros | ones | sparse | echo | erased
 pub type SmallSize = Int where 0 <= it <= 120
 pub type Slack = Int where 0 <= it <= 150
+pub type Spare = Int where 1 <= it <= 100
 
 // `slack` is how much longer the promised piece is than the shortest that's allowed.
 pub data Recipe { texture: Texture, size: SmallSize, slack: Slack, seed: u32 }
 pub data Sample { layout: Layout, plan: Plan, shortest_piece: Int, message: List<u8>, stream: Bits }
 
-pub fn Recipe.sample(self) -> Sample { Sample(@texture, @size, least_piece(@size) + @slack, @seed) }
+pub fn Recipe.sample(self, spare: Int = 0) -> Sample {
+  Sample(@texture, @size, least_piece(@size, spare) + @slack, @seed, spare)
+}
 
-pub fn Sample.new(texture: Texture, size: Size, shortest_piece: Int, seed: u32 = 0) -> Sample {
-  layout = Layout(size, shortest_piece)
+pub fn Sample.new(
+  texture: Texture,
+  size: Size,
+  shortest_piece: Int,
+  seed: u32 = 0,
+  spare: Int = 0,
+) -> Sample {
+  layout = Layout(size, shortest_piece, spare)
   noise = random.new(seed).bytes(size)
   message = match texture {
     :noise => noise
@@ -30,12 +39,12 @@ pub fn Sample.new(texture: Texture, size: Size, shortest_piece: Int, seed: u32 =
     :erased => noise.map(byte => if byte.count_ones() <= 1 { ~byte } else { 255 })
   }
 
-  plan = Plan(size, shortest_piece)
+  plan = Plan(size, shortest_piece, spare)
   Sample { layout, plan, shortest_piece, message, stream: weave.encode(layout, message) }
 }
 
-pub fn least_piece(message_size: Int) -> Int {
-  _ = Layout(message_size, 0) catch :piece_too_short(needed) { return needed }
+pub fn least_piece(message_size: Int, spare: Int = 0) -> Int {
+  _ = Layout(message_size, 0, spare) catch :piece_too_short(needed) { return needed }
   panic("an empty piece was accepted")
 }
 

@@ -5,6 +5,7 @@ part proofs/weave
 import crc
 import ./bits { Bits, is_one_in }
 import ./layout { Layout, has_bit, offset_is_found, position_in_block, slot_is_found }
+import ./spare { with_spare }
 
 // The message isn't of the size that the layout was made for. Both sizes are in bytes.
 pub data WrongSize { expected: Int, actual: Int }
@@ -23,7 +24,8 @@ pub fn encode(layout: Layout, message: [u8]) -> Bits fails WrongSize {
     fail WrongSize { expected: layout.message_size, actual: message.size }
   }
 
-  weave(layout, Bits.from_bytes(concat([message, checksum(message)])))
+  cargo = with_spare(concat([message, checksum(message)]), layout.spare_size)
+  weave(layout, Bits.from_bytes(cargo))
 }
 
 internal fn checksum(message: [u8]) -> [u8; 4] { crc.crc32(0, message).be_bytes() }

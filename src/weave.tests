@@ -1,7 +1,7 @@
 import codec
 import sha256
 import ./model
-import ./samples { Recipe, Sample }
+import ./samples { Recipe, Sample, Spare }
 
 expect encode(Layout(3, 64), "ab") fails WrongSize { expected: 3, actual: 2 }
 
@@ -9,6 +9,11 @@ test "the stream is the one that the model writes" (recipe: Recipe) {
   Sample { layout, plan, message, stream, .. } = recipe.sample()
   expect stream == Bits.from_bools(model.encode(plan, message))
   expect unweave(layout, stream).to_bytes() == concat([message, checksum(message)])
+}
+
+test "with a spare, the stream is still the model's" (recipe: Recipe, spare: Spare) {
+  Sample { plan, message, stream, .. } = recipe.sample(spare)
+  expect stream == Bits.from_bools(model.encode(plan, message))
 }
 
 test "a row may be longer than a word" {
