@@ -37,6 +37,7 @@ pub type Report = report.Report
 pub type Placement = report.Placement
 pub type Outcome = outcome.Outcome
 pub type Partial = outcome.Partial
+pub type Repaired = outcome.Repaired
 pub type Gap = outcome.Gap
 pub type Conflict = conflicts.Conflict
 pub type Span = outcome.Span

@@ -25,6 +25,7 @@ fn print_report(title: Str, report: Report) {
 
   match report.outcome {
     :complete(message) => Console.print("  Complete: {message.utf8_lossy()}")
+    :repaired(repaired) => Console.print("  Repaired: {repaired.message.utf8_lossy()}")
     :incomplete(partial) => Console.print("  So far:   {with_blanks(partial)}")
     :corrupt(_) => Console.print("  Every bit is covered, but the checksum is wrong.")
   }

@@ -161,12 +161,26 @@ fn conflicts(votes: [Votes]) -> List<Conflict> {
 
 fn outcome(plan: Plan, votes: [Votes]) -> Outcome {
   size = plan.message_size
-  var payload = List.filled(size + 4, u8(0)), gaps = List<Gap>(), is_in_gap = false
+  var payload = List.filled(size + 4, u8(0))
+  for at, cell in cells(plan) {
+    if cell is :payload(bit) and votes[at].value() == true {
+      payload[bit / 8] += u8(128) >> (bit % 8)
+    }
+  }
+
+  bytes = payload[..size]
+  gaps = gaps_at(plan, votes.map(vote => vote.value() is none))
+  if not gaps.is_empty() { return :incomplete(Partial { bytes, gaps }) }
+  if payload.be32(size) == crc.crc32(0, bytes) { :complete(bytes) } else { :corrupt(bytes) }
+}
+
+// `is_lost` has an item for each position of the stream.
+pub fn gaps_at(plan: Plan, is_lost: [Bool]) -> List<Gap> {
+  size = plan.message_size
+  var gaps = List<Gap>(), is_in_gap = false
   for at, cell in cells(plan) {
     :payload(bit) = cell else continue
-    value = votes[at].value()
-    if value == true { payload[bit / 8] += u8(128) >> (bit % 8) }
-    if value is none {
+    if is_lost[at] {
       in_message = Span { start: min(bit, 8 * size), end: min(bit + 1, 8 * size) }
       if not is_in_gap {
         gaps.push(Gap { in_message, in_stream: Span { start: at, end: at } })
@@ -176,12 +190,10 @@ fn outcome(plan: Plan, votes: [Votes]) -> Outcome {
       gaps[gaps.size - 1].in_stream.end = at + 1
     }
 
-    is_in_gap = value is none
+    is_in_gap = is_lost[at]
   }
 
-  bytes = payload[..size]
-  if not gaps.is_empty() { return :incomplete(Partial { bytes, gaps }) }
-  if payload.be32(size) == crc.crc32(0, bytes) { :complete(bytes) } else { :corrupt(bytes) }
+  gaps
 }
 
 // Multiplies two bytes as polynomials, and takes the remainder by x^8 + x^4 + x^3 + x^2 + 1.

@@ -1,9 +1,10 @@
-// Reads the message, or a map of its gaps, off the board.
+// Reads the message, or a map of its gaps, off the board, and repairs it if it can.
 
 import ./bits { Bits, is_one_in, same_bits_same_bytes }
 import ./board { Board, same_cells_same_board }
 import ./layout { Layout, homes_are_in_order }
 import ./rules { Cell }
+import ./spare { rebuild }
 import ./weave { checksum, payload_of, unweave }
 
 pub type Outcome =
@@ -13,6 +14,12 @@ pub type Outcome =
   // Every payload bit is covered, but the checksum doesn't match. So a piece is damaged where
   // nothing overlaps it, or is from another message. This holds the bytes as they were read.
   | corrupt(List<u8>)
+  // It would be incomplete or corrupt, but the spare data rebuilt the whole payload, and the
+  // checksum then matched.
+  | repaired(Repaired)
+
+// `repairs` has the payload bits that were missing, disputed or wrong, as if they were gaps.
+pub data Repaired { message: List<u8>, repairs: List<Gap> }
 
 // `bytes` is as long as the message, with zeros in the gaps. The checksum hasn't vouched for it.
 pub data Partial { bytes: List<u8>, gaps: List<Gap> }
@@ -41,10 +48,15 @@ internal spec fn Outcome.is_read_from(self, layout: Layout, cells: [Cell]) -> Bo
     :incomplete(partial) => not is_covered
       and spells(layout, cells, partial.bytes)
       and are_gaps(layout, cells, partial.gaps)
+    :repaired(repaired) => layout.spare_size > 0
+      and are_repairs(layout, cells, repaired)
+      and (not is_covered or any bytes: List<u8> {
+        spells(layout, cells, bytes) and not is_checked(layout, cells, bytes)
+      })
   }
 }
 
-// These two take a position in the payload.
+// These two take a position in the cargo.
 internal spec fn is_known(layout: Layout, cells: [Cell], bit: Int) -> Bool {
   0 <= layout.home_of(bit) < cells.size and cells[layout.home_of(bit)].is_known()
 }
@@ -76,6 +88,24 @@ internal spec fn are_gaps(layout: Layout, cells: [Cell], gaps: [Gap]) -> Bool {
   }
 }
 
+// Likewise, a payload bit is in a repair unless it's known, and is as the message needs it to be.
+internal spec fn are_repairs(layout: Layout, cells: [Cell], repaired: Repaired) -> Bool {
+  Repaired { message, repairs } = repaired
+  in_stream = every bit in 0..layout.payload_size() {
+    is_intact(layout, cells, message, bit)
+      != any gap in repairs { gap.in_stream.has(layout.home_of(bit)) }
+  }
+
+  message.size == layout.message_size and in_stream and every bit in 0..8 * layout.message_size {
+    is_intact(layout, cells, message, bit) != any gap in repairs { gap.in_message.has(bit) }
+  }
+}
+
+internal spec fn is_intact(layout: Layout, cells: [Cell], message: [u8], bit: Int) -> Bool {
+  is_known(layout, cells, bit)
+    and is_known_one(layout, cells, bit) == is_one_in(payload_of(message), bit)
+}
+
 // It's what `read_outcome` makes of these cells, down to how it splits and orders the gaps.
 internal spec fn Outcome.is_made_from(self, layout: Layout, cells: [Cell]) -> Bool {
   any board: Board {
@@ -102,6 +132,17 @@ internal fn read_outcome(layout: Layout, board: Board) -> Outcome {
   proved require board.cells().size == layout.stream_size()
   claim result.is_read_from(layout, board.cells())
 
+  outcome = read_payload(layout, board)
+  if outcome is :complete(_) or layout.spare_size == 0 { return outcome }
+  repaired = repair(layout, board) else return outcome
+  :repaired(repaired)
+}
+
+// Judges the payload alone, whatever became of the spare data.
+fn read_payload(layout: Layout, board: Board) -> Outcome {
+  proved require board.cells().size == layout.stream_size()
+  claim result.is_read_from(layout, board.cells()) and result is not :repaired(_)
+
   known = board.known()
   cargo = unweave(layout, board.ones.masked(known)).to_bytes()
   payload = cargo[..layout.payload_size() / 8]
@@ -115,6 +156,34 @@ internal fn read_outcome(layout: Layout, board: Board) -> Outcome {
   if not gaps.is_empty() { return :incomplete(Partial { bytes: message, gaps }) }
   if payload[layout.message_size..] != checksum(message) { return :corrupt(message) }
   :complete(message)
+}
+
+fn repair(layout: Layout, board: Board) -> Repaired? {
+  proved require board.cells().size == layout.stream_size()
+  claim if result is some(repaired) { are_repairs(layout, board.cells(), repaired) }
+
+  known = unweave(layout, board.known())
+  heard = unweave(layout, board.ones)
+  payload = try checked_payload(layout, heard.to_bytes(), known.to_bytes())
+
+  size = layout.payload_size()
+  unchanged = heard.slice(0, size).xor(Bits.from_bytes(payload)).inverted()
+  repairs = find_gaps(layout, known.slice(0, size).masked(unchanged))
+  Repaired { message: payload[..layout.message_size], repairs }
+}
+
+// Returns the payload that the spare data rebuilds, provided that its checksum matches.
+fn checked_payload(layout: Layout, heard: [u8], known: [u8]) -> List<u8>? {
+  proved require 8 * heard.size == layout.cargo_size(), known.size == heard.size
+  claim if result is some(payload) {
+    8 * payload.size == layout.payload_size()
+      and payload == payload_of(payload[..layout.message_size])
+  }
+
+  size = layout.payload_size() / 8
+  cargo = try rebuild(heard, known, size)
+  if cargo[layout.message_size..size] != checksum(cargo[..layout.message_size]) { return none }
+  cargo[..size]
 }
 
 // `known` has a bit for each bit of the payload.

@@ -1,0 +1,113 @@
+import ./conflicts { Conflict }
+import ./model { Plan }
+import ./reassemble { decode }
+import ./report { Report }
+import ./samples { Recipe, Sample, Spare, flipped }
+import ./weave
+
+fn the_note(spare: Int) -> Sample {
+  message = copy "Meet me at the north gate at dawn.".bytes
+  layout = Layout(34, 96, spare)
+  stream = weave.encode(layout, message)
+  Sample { layout, plan: Plan(34, 96, spare), shortest_piece: 96, message, stream }
+}
+
+fn the_file(spare: Int) -> Sample { Sample(:noise, 10_000, 256, spare: spare) }
+
+fn Sample.position(self, cell: model.Cell) -> Int {
+  model.cells(@plan).find(cell) else panic("the stream has no such bit")
+}
+
+// The outcome in which the message comes back without `size` bits of the loop, from `start` on.
+fn Sample.back_without(self, start: Int, size: Int) -> Outcome {
+  is_lost = List.filled_by(@stream.size, at => (at - start).floor_mod(@stream.size) < size)
+  repairs = model.gaps_at(@plan, is_lost)
+  if repairs.is_empty() { return :complete(@message) }
+  :repaired(Repaired { message: @message, repairs })
+}
+
+// Passes the rest of the loop as one piece.
+fn Sample.decode_without(self, start: Int, size: Int) -> Outcome {
+  decode(@layout, [@stream.snatch((start + size) % @stream.size, @stream.size - size)]).outcome
+}
+
+test "the note comes back without any one stretch of half its size" {
+  note = the_note(50)
+  for start in 0..note.stream.size {
+    expect note.decode_without(start, 136) == note.back_without(start, 136)
+  }
+}
+
+test "the file comes back without a tenth of its size, even across the seam" {
+  file = the_file(10)
+  start = each(0, 40_003, file.stream.size - 4000)
+  expect file.decode_without(start, 8000) == file.back_without(start, 8000)
+}
+
+test "a flipped bit is repaired with the least spare, and is corrupt with none" {
+  note = the_note(1)
+  at = note.position(:payload(100))
+  gap = Gap {
+    in_message: Span { start: 100, end: 101 },
+    in_stream: Span { start: at, end: at + 1 },
+  }
+
+  outcome = Outcome.repaired(Repaired { message: note.message, repairs: [gap] })
+  expect decode(note.layout, [flipped(note.stream, at)])
+    == Report { outcome, placements: [:placed(0)], conflicts: [] }
+
+  bare = the_note(0)
+  damaged = flipped(bare.stream, bare.position(:payload(100)))
+  expect decode(bare.layout, [damaged]).outcome is :corrupt(_)
+}
+
+test "any one wrong payload bit is repaired" (recipe: Recipe, spare: Spare, bit: u16) {
+  sample = recipe.sample(each(1, spare))
+  at = sample.position(:payload(bit % sample.layout.payload_size()))
+  expect decode(sample.layout, [flipped(sample.stream, at)]).outcome == sample.back_without(at, 1)
+}
+
+test "a disputed bit is repaired, and its conflict is still reported" {
+  note = the_note(1)
+  at = note.position(:payload(100))
+  pieces: List<Bits> = [flipped(note.stream, at), note.stream]
+  expect decode(note.layout, each(pieces, pieces.reversed())) == Report {
+    outcome: note.back_without(at, 1),
+    placements: [:placed(0), :placed(0)],
+    conflicts: [
+      Conflict { sides: ([0], [1]), in_stream: Span { start: at, end: at + 1 }, bit_count: 1 },
+    ],
+  }
+}
+
+test "wrong or disputed spare data doesn't keep a message from being complete" {
+  Sample { layout, plan, message, stream, .. } = the_note(50)
+  for at, cell in model.cells(plan) {
+    if cell is not :spare(_) { continue }
+    expect decode(layout, [flipped(stream, at)]).outcome == :complete(message)
+    expect decode(layout, [flipped(stream, at), stream]).outcome == :complete(message)
+  }
+}
+
+test "when too much is lost, nothing is rebuilt, and no spare data is a gap" {
+  Sample { layout, plan, message, stream, .. } = the_file(10)
+  half = stream.size / 2
+  gaps = model.gaps_at(plan, List.filled_by(stream.size, at => at >= half))
+  var bytes = Bits.from_bytes(message).slice(0, gaps[0].in_message.start).to_bytes()
+  bytes.grow_to(message.size, 0)
+  expect decode(layout, [stream.slice(0, half)]).outcome == :incomplete(Partial { bytes, gaps })
+}
+
+test "an empty message is complete from its stream, and isn't repaired from nothing" {
+  layout = Layout(0, 72, 100)
+  expect decode(layout, [weave.encode(layout, "")]).outcome == :complete([])
+  expect decode(layout, []).outcome is :incomplete(_)
+}
+
+test "a payload that's rebuilt with a wrong checksum isn't called repaired" {
+  var note = the_note(50)
+  cargo = model.with_spare(concat([note.message, "oops"]), note.plan.spare_size)
+  note.stream = weave.weave(note.layout, Bits.from_bytes(cargo))
+  expect note.decode_without(0, 0) == :corrupt(note.message)
+  expect note.decode_without(0, 40) is :incomplete(_)
+}
