@@ -53,5 +53,7 @@ The payload is the message and its CRC-32. Spare data isn't payload. These hold 
 - The stream is always taken to be a loop, so a place across the seam counts as possible for a scrap.
 - The stream is a whole number of bytes, and for a short message can be shorter than the promised
   piece. A loop has to repeat it with nothing in between.
+- With a spare above 0, a stream has at least two blocks, however long the promised piece is. So what
+  a stretch within the spare leaves of the loop can always be placed, if it comes as one piece.
 - A message has 0 to 2^45 bytes. A promised length that's too short for it is refused, and the
   refusal names the shortest that would do.

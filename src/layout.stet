@@ -105,10 +105,13 @@ pub fn Layout.new(message_size: Int, shortest_piece: Int, spare: Int = 0) -> Lay
   prove slot_count(72) == 56
   prove shortest_blocks[widest] <= 72
 
-  number_size = shortest_blocks.find_where(size => size <= shortest_piece)
+  // With just one block, a lost stretch could take the only marker, and leave the rest of the loop
+  // with no place. So a stream that has to survive that is never one block.
+  limit = if spare == 0 { shortest_piece } else { min(shortest_piece, shortest_blocks[0] - 8) }
+  number_size = shortest_blocks.find_where(size => size <= limit)
     else fail :piece_too_short(shortest_blocks.min() else panic("there's always a width to try"))
 
-  longest_block = min(shortest_piece, shortest_blocks[0]).round_down(8)
+  longest_block = min(limit, shortest_blocks[0]).round_down(8)
   proof longer_has_more_slots(shortest_blocks[number_size], longest_block)
   Layout.of_fewest_blocks(message_size, spare_size, number_size, longest_block)
 }

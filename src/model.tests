@@ -17,13 +17,17 @@ pub data Plan {
   number_size: Int,
 }
 
-// The narrowest numbers that will do, then the fewest blocks, and then the shortest blocks.
+// The narrowest numbers that will do, then the fewest blocks, and then the shortest blocks. With a
+// spare, there are at least two blocks.
 pub fn Plan.new(message_size: Int, shortest_piece: Int, spare: Int = 0) -> Plan {
   spare_size = if spare == 0 { 0 } else { (message_size * (spare + 2) + 1600) / 100 }
   cargo_size = 8 * (message_size + 4 + spare_size)
   longest = min(shortest_piece, 1 << 50) / 8 * 8
   for number_size in 0..=50 {
-    block_count = least(count => count * i128(slots(longest) - number_size) >= cargo_size)
+    block_count = least(count => {
+      count * i128(slots(longest) - number_size) >= cargo_size and (spare == 0 or count >= 2)
+    })
+
     if slots(longest) <= number_size or block_count > 1 << number_size { continue }
     needed = number_size + cargo_size.ceil_div(block_count)
     block_size = 8 * least(bytes => slots(8 * bytes) >= needed)

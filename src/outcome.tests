@@ -44,6 +44,20 @@ test "the file comes back without a tenth of its size, even across the seam" {
   expect file.decode_without(start, 8000) == file.back_without(start, 8000)
 }
 
+test "no stretch within the spare costs the message" (recipe: Recipe, spare: Spare, at: u16) {
+  sample = recipe.sample(spare)
+  start = at % sample.stream.size
+  size = 8 * recipe.size * spare / 100
+  expect sample.decode_without(start, size) == sample.back_without(start, size)
+}
+
+test "nor does it when the promised piece is longer than the stream" {
+  sample = Sample(each(:noise, :ones), 34, 4096, spare: 50)
+  for start in 0..sample.stream.size {
+    expect sample.decode_without(start, 136) == sample.back_without(start, 136)
+  }
+}
+
 test "a flipped bit is repaired with the least spare, and is corrupt with none" {
   note = the_note(1)
   at = note.position(:payload(100))
