@@ -122,6 +122,14 @@ fn Votes.value(self) -> Bool? {
   if @zero.is_empty() == @one.is_empty() { none } else { @zero.is_empty() }
 }
 
+fn vote_for(edit votes: List<Votes>, id: Int, piece: Bits, start: Int) {
+  for i in 0..piece.size {
+    edit vote = votes[(start + i) % votes.size]
+    if piece.bit(i) { vote.one.push_unique(id) } else { vote.zero.push_unique(id) }
+  }
+}
+
+// This repairs nothing. `repairs` and `reach` say what a repair has to be, given what was sent.
 pub fn decode(plan: Plan, pieces: [Bits]) -> Report {
   fixed = marks(plan)
   var votes = fixed.map(_ => Votes {}), placements = pieces.map(_ => Placement.ambiguous)
@@ -134,10 +142,7 @@ pub fn decode(plan: Plan, pieces: [Bits]) -> Report {
       if starts.is_empty() { placements[id] = :misfit }
       [start] = starts else continue
       placements[id] = if round == 0 { :placed(start) } else { :fitted(start) }
-      for i in 0..piece.size {
-        edit vote = votes[(start + i) % fixed.size]
-        if piece.bit(i) { vote.one.push_unique(id) } else { vote.zero.push_unique(id) }
-      }
+      vote_for(edit votes, id, piece, start)
     }
 
     if placements == before { break }
@@ -256,4 +261,42 @@ pub fn with_spare(payload: [u8], spare_size: Size) -> List<u8> {
   }
 
   cargo
+}
+
+// What the pieces that were used agree on, at each position of the stream.
+pub fn heard(plan: Plan, pieces: [Bits], placements: [Placement]) -> List<Bool?> {
+  var votes = cells(plan).map(_ => Votes {})
+  for id, piece in pieces {
+    (:placed(start) | :fitted(start)) = placements[id] else continue
+    vote_for(edit votes, id, piece, start)
+  }
+
+  votes.map(vote => vote.value())
+}
+
+pub fn repairs(plan: Plan, sent: [Bool], values: [Bool?]) -> List<Gap> {
+  gaps_at(plan, List.filled_by(sent.size, at => values[at] != some(sent[at])))
+}
+
+// Whether the spare data can rebuild the payload. Too many wrong bytes leave that to chance.
+pub type Reach = sure | chancy | hopeless
+
+pub fn reach(plan: Plan, sent: [Bool], values: [Bool?]) -> Reach {
+  var lost = Set<Int>(), wrong = Set<Int>()
+  for at, cell in cells(plan) {
+    (:payload(bit) | :spare(bit)) = cell else continue
+    if values[at] is none { lost.add(bit / 8) }
+    if values[at] == some(not sent[at]) { wrong.add(bit / 8) }
+  }
+
+  var verdict = Reach.sure
+  for word in codewords(plan.message_size + 4 + plan.spare_size) {
+    check_size = word.count(at => at >= plan.message_size + 4)
+    lost_count = word.count(at => lost.has(at))
+    wrong_count = word.count(at => wrong.has(at) and not lost.has(at))
+    if lost_count > check_size { return :hopeless }
+    if lost_count + 2 * wrong_count > check_size { verdict = :chancy }
+  }
+
+  verdict
 }

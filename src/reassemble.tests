@@ -1,7 +1,7 @@
 import random
 import ./model
-import ./outcome { Gap, Span }
-import ./samples { Recipe, Sample, Texture, flipped }
+import ./outcome { Gap, Outcome, Repaired, Span }
+import ./samples { Recipe, Sample, Spare, Texture, flipped }
 import ./weave
 
 fn gaps_of(report: Report) -> List<Gap> {
@@ -108,6 +108,57 @@ test "the whole report is the model's" (recipe: Recipe) {
   sample = recipe.sample()
   pieces = damaged_pieces(sample, each(1, 4), recipe.seed)
   expect decode(sample.layout, pieces) == model.decode(sample.plan, pieces)
+}
+
+fn check_against_model(sample: Sample, pieces: [Bits]) {
+  report = decode(sample.layout, pieces)
+  bare = model.decode(sample.plan, pieces)
+  expect report.placements == bare.placements and report.conflicts == bare.conflicts
+
+  sent = model.encode(sample.plan, sample.message)
+  heard = model.heard(sample.plan, pieces, bare.placements)
+  repairs = model.repairs(sample.plan, sent, heard)
+  repaired = Outcome.repaired(Repaired { message: sample.message, repairs })
+  back = if repairs.is_empty() { Outcome.complete(sample.message) } else { repaired }
+  match model.reach(sample.plan, sent, heard) {
+    :sure => expect report.outcome == back
+    :chancy => expect report.outcome == back or report.outcome == bare.outcome
+    :hopeless => expect report.outcome == bare.outcome
+  }
+}
+
+test "with a spare, the report is the model's, and so is what's repaired" (
+  recipe: Recipe,
+  spare: Spare,
+) {
+  set_time_limit(120s)
+  sample = Recipe { ..recipe, size: recipe.size / 3 }.sample(spare)
+  check_against_model(sample, damaged_pieces(sample, each(2, 5), recipe.seed))
+}
+
+test "loss and static together are repaired as far as each codeword reaches" {
+  set_time_limit(120s)
+  seed = u32(each(0..30))
+  var rng = random.new(seed)
+  sample = Sample(:noise, rng.between(300, 900), 256, seed, spare: rng.between(1, 6))
+  cargo = List.filled_by(sample.layout.cargo_size(), bit => sample.layout.position_of(bit))
+  var stream = sample.stream
+  for _ in 0..rng.below(sample.layout.spare_size / 3) {
+    stream = flipped(stream, cargo[rng.below(cargo.size)])
+  }
+
+  kept = stream.size - rng.below(11 * sample.layout.spare_size)
+  check_against_model(sample, [stream.snatch(rng.below(stream.size), kept)])
+}
+
+test "a rebuilt bit doesn't place a scrap" {
+  Sample { layout, stream, .. } = Sample(:noise, 215, 256, spare: 50)
+  start = layout.block_size + 80
+  scrap = stream.slice(start, start + 120)
+  expect decode(layout, [scrap, stream]).placements[0] == :fitted(start)
+
+  report = decode(layout, [scrap, all_but(stream, start, start + layout.block_size + 120)])
+  expect report.outcome is :repaired(_) and report.placements[0] == :ambiguous
 }
 
 test "the order of arrival changes nothing, even with damage" (recipe: Recipe, shuffle: u32) {
