@@ -45,9 +45,10 @@ test "the format is fixed" {
 }
 
 // The start of the SHA-256 of a stream, whose message is made by a fixed rule.
-fn fingerprint(message_size: Size, shortest_piece: Int) -> Text {
+fn fingerprint(message_size: Size, shortest_piece: Int, spare: Int = 0) -> Text {
   message = List.filled_by(message_size, i => u8.wrap(i * i + i / 251))
-  codec.hex(sha256.sha256(encode(Layout(message_size, shortest_piece), message).to_bytes())[..8])
+  stream = encode(Layout(message_size, shortest_piece, spare), message)
+  codec.hex(sha256.sha256(stream.to_bytes())[..8])
 }
 
 // Nor may these. They came from a separate encoder, and agree with the first version of this one.
@@ -61,4 +62,14 @@ test fingerprint {
   100_000, 48        => "a6df3c57079cd1ae"
   100_000, 65_536    => "1f90902b5fa3c733"
   100_000, 1_000_000 => "855574380cfba51f"
+}
+
+// Nor these, which have spare data, and came from a separate encoder too.
+test fingerprint {
+  0, 72, 100         => "0674e459d4c6eab7"
+  34, 96, 1          => "c56de65c723e7112"
+  34, 4_096, 50      => "72db8b245d92d210"
+  1_000, 64, 100     => "50fb72551fdd9857"
+  10_000, 256, 20    => "a6f31da6b7299f02"
+  100_000, 65_536, 5 => "858512358fbf55ba"
 }
