@@ -1,11 +1,13 @@
 // Reads the message, or a map of its gaps, off the board, and repairs it if it can.
 
-import ./bits { Bits, is_one_in, same_bits_same_bytes }
+part proofs/outcome
+
+import ./bits { Bits, is_one_in, full_byte_is_all_ones, same_bits_same_byte, same_bits_same_bytes }
 import ./board { Board, same_cells_same_board }
 import ./layout { Layout, homes_are_in_order }
 import ./rules { Cell }
-import ./spare { rebuild }
-import ./weave { checksum, payload_of, unweave }
+import ./spare { is_part_of, rebuild }
+import ./weave { checksum, is_cargo, payload_of, unweave }
 
 pub type Outcome =
   // Every payload bit is covered, none is disputed, and the checksum matches.
@@ -106,6 +108,24 @@ internal spec fn is_intact(layout: Layout, cells: [Cell], message: [u8], bit: In
     and is_known_one(layout, cells, bit) == is_one_in(payload_of(message), bit)
 }
 
+// No bit of the cargo that's known is wrong.
+internal spec fn is_true_to(layout: Layout, cells: [Cell], sent: [u8]) -> Bool {
+  opaque
+  every bit in 0..layout.cargo_size() {
+    if is_known(layout, cells, bit) { is_known_one(layout, cells, bit) == is_one_in(sent, bit) }
+  }
+}
+
+// If the cells are true to some cargo, this is that cargo's message.
+internal spec fn Repaired.is_faithful(self, layout: Layout, cells: [Cell]) -> Bool {
+  opaque
+  every sent: List<u8> {
+    if is_cargo(layout, sent) and is_true_to(layout, cells, sent) {
+      @message == sent[..layout.message_size]
+    }
+  }
+}
+
 // It's what `read_outcome` makes of these cells, down to how it splits and orders the gaps.
 internal spec fn Outcome.is_made_from(self, layout: Layout, cells: [Cell]) -> Bool {
   any board: Board {
@@ -131,6 +151,7 @@ internal proof fn cells_decide_outcome(layout: Layout, cells: [Cell], a: Outcome
 internal fn read_outcome(layout: Layout, board: Board) -> Outcome {
   proved require board.cells().size == layout.stream_size()
   claim result.is_read_from(layout, board.cells())
+  claim if result is :repaired(repaired) { repaired.is_faithful(layout, board.cells()) }
 
   outcome = read_payload(layout, board)
   if outcome is :complete(_) or layout.spare_size == 0 { return outcome }
@@ -159,12 +180,16 @@ fn read_payload(layout: Layout, board: Board) -> Outcome {
 }
 
 fn repair(layout: Layout, board: Board) -> Repaired? {
-  proved require board.cells().size == layout.stream_size()
+  proved require board.cells().size == layout.stream_size(), layout.spare_size > 0
   claim if result is some(repaired) { are_repairs(layout, board.cells(), repaired) }
+  claim if result is some(repaired) { repaired.is_faithful(layout, board.cells()) }
 
   known = unweave(layout, board.known())
   heard = unweave(layout, board.ones)
-  payload = try checked_payload(layout, heard.to_bytes(), known.to_bytes())
+  (heard_bytes, known_bytes) = (heard.to_bytes(), known.to_bytes())
+  prove are_read_from(layout, board.cells(), heard_bytes, known_bytes)
+  proof true_bits_make_true_bytes(layout, board.cells(), heard_bytes, known_bytes)
+  payload = try checked_payload(layout, heard_bytes, known_bytes)
 
   size = layout.payload_size()
   unchanged = heard.slice(0, size).xor(Bits.from_bytes(payload)).inverted()
@@ -174,10 +199,18 @@ fn repair(layout: Layout, board: Board) -> Repaired? {
 
 // Returns the payload that the spare data rebuilds, provided that its checksum matches.
 fn checked_payload(layout: Layout, heard: [u8], known: [u8]) -> List<u8>? {
-  proved require 8 * heard.size == layout.cargo_size(), known.size == heard.size
+  proved require 8 * heard.size == layout.cargo_size(),
+    known.size == heard.size,
+    layout.spare_size > 0
   claim if result is some(payload) {
     8 * payload.size == layout.payload_size()
       and payload == payload_of(payload[..layout.message_size])
+  }
+
+  claim every sent: List<u8> {
+    if is_cargo(layout, sent) and is_part_of(heard, known, sent) and result is some(payload) {
+      payload[..layout.message_size] == sent[..layout.message_size]
+    }
   }
 
   size = layout.payload_size() / 8

@@ -7,13 +7,16 @@ import ./bits { Bits, around, is_one_in, same_bits_same_bytes }
 import ./conflicts { Conflict }
 import ./layout { Layout }
 import ./locate { place_is_located }
-import ./outcome { Outcome, cells_decide_outcome, is_known, is_known_one }
+import ./outcome {
+  Outcome, Repaired, cells_decide_outcome, is_checked, is_intact, is_known, is_known_one,
+  is_true_to, spells,
+}
 import ./report { Placement, Report, is_all_heard, is_heard }
 import ./rules {
   Cell, after_rounds, is_laid, is_only_place, is_place, marks_alone, puts, rounds_ignore_order,
   settled,
 }
-import ./weave { has_marks, is_stream_of, payload_of }
+import ./weave { carries, has_marks, is_stream_of, payload_of }
 
 // These two say that the call returned, which rules out a panic, and what it returned.
 spec fn is_encoded(layout: Layout, message: [u8], stream: Bits) -> Bool {
@@ -94,12 +97,16 @@ pub proof fn complete_means_covered(layout: Layout, pieces: [Bits], report: Repo
   payload_is_what_was_heard(layout, pieces, report)
 }
 
-// It's incomplete exactly when a bit is uncovered or disputed, and the gaps have just those bits.
+// Unless it's repaired, it's incomplete exactly when a payload bit is uncovered or disputed, and
+// the gaps have just those bits.
 pub proof fn gaps_are_exact(layout: Layout, pieces: [Bits], report: Report) {
   require is_decoded(layout, pieces, report)
 
-  claim (report.outcome is :incomplete(_))
-    == any bit in 0..layout.payload_size() { not covers(layout, pieces, report, bit) }
+  claim if report.outcome is not :repaired(_) {
+    (report.outcome is :incomplete(_))
+      == any bit in 0..layout.payload_size() { not covers(layout, pieces, report, bit) }
+  }
+
   claim if report.outcome is :incomplete(partial) {
     every bit in 0..layout.payload_size() {
       covers(layout, pieces, report, bit)
@@ -111,6 +118,52 @@ pub proof fn gaps_are_exact(layout: Layout, pieces: [Bits], report: Report) {
     every bit in 0..8 * layout.message_size {
       (covers(layout, pieces, report, bit) != any gap in partial.gaps { gap.in_message.has(bit) })
         and is_one_in(partial.bytes, bit) == agrees_on(layout, pieces, report, bit, true)
+    }
+  }
+
+  payload_is_what_was_heard(layout, pieces, report)
+}
+
+// If the pieces agree on a message and its checksum, it's complete, whatever they have of the spare
+// data.
+pub proof fn whole_payload_is_complete(
+  layout: Layout,
+  pieces: [Bits],
+  report: Report,
+  message: [u8],
+) {
+  require is_decoded(layout, pieces, report), message.size == layout.message_size
+  require every bit in 0..layout.payload_size() { arrived(layout, pieces, report, message, bit) }
+
+  claim report.outcome is :complete(bytes) and bytes == message
+
+  payload_is_what_was_heard(layout, pieces, report)
+  intact_cells_spell_message(layout, message, settled(layout, pieces), report.outcome)
+}
+
+// This bit of the message's payload wasn't missing, disputed or wrong.
+spec fn arrived(layout: Layout, pieces: [Bits], report: Report, message: [u8], bit: Int) -> Bool {
+  agrees_on(layout, pieces, report, bit, is_one_in(payload_of(message), bit))
+}
+
+// Only spare data repairs a message. The repairs have just the bits of it, and of its checksum,
+// that didn't arrive.
+pub proof fn repairs_are_exact(layout: Layout, pieces: [Bits], report: Report) {
+  require is_decoded(layout, pieces, report)
+
+  claim if report.outcome is :repaired(Repaired { message, repairs }) {
+    layout.spare_size > 0
+      and message.size == layout.message_size
+      and every bit in 0..layout.payload_size() {
+        arrived(layout, pieces, report, message, bit)
+          != any gap in repairs { gap.in_stream.has(layout.home_of(bit)) }
+      }
+  }
+
+  claim if report.outcome is :repaired(Repaired { message, repairs }) {
+    every bit in 0..8 * layout.message_size {
+      arrived(layout, pieces, report, message, bit)
+        != any gap in repairs { gap.in_message.has(bit) }
     }
   }
 
@@ -220,8 +273,17 @@ spec fn are_cuts(pieces: [Bits], starts: [Int], stream: Bits) -> Bool {
   starts.size == pieces.size and every id, piece in pieces { piece.is_cut_from(stream, starts[id]) }
 }
 
+// The message came back, complete or repaired.
+spec fn gives(outcome: Outcome, message: [u8]) -> Bool {
+  match outcome {
+    :complete(bytes) => bytes == message
+    :repaired(repaired) => repaired.message == message
+    :incomplete(_) | :corrupt(_) => false
+  }
+}
+
 // The harm that must never happen. Undamaged pieces, however short or few, are never misplaced,
-// turned away or blamed, and never give a wrong message.
+// turned away or blamed, and never give a wrong message, even by a repair.
 pub proof fn undamaged_pieces_never_mislead(
   layout: Layout,
   message: [u8],
@@ -245,7 +307,7 @@ pub proof fn undamaged_pieces_never_mislead(
     if not report.conflicts.is_empty() { prove report.conflicts.has(report.conflicts[0]) }
   }
 
-  claim report.outcome is :incomplete(_) or report.outcome is :complete(bytes) and bytes == message
+  claim report.outcome is :incomplete(_) or gives(report.outcome, message)
 
   rounds_stay_true(layout, stream, pieces, starts, pieces.size)
   true_cells_spell_message(layout, message, stream, settled(layout, pieces), report.outcome)
@@ -291,4 +353,5 @@ pub proof fn message_comes_back(
   }
 
   prove every bit in 0..layout.payload_size() { is_known(layout, cells, bit) }
+  intact_cells_spell_message(layout, message, cells, report.outcome)
 }

@@ -5,7 +5,7 @@ part proofs/weave
 import crc
 import ./bits { Bits, is_one_in }
 import ./layout { Layout, has_bit, offset_is_found, position_in_block, slot_is_found }
-import ./spare { with_spare }
+import ./spare { is_protected, with_spare }
 
 // The message isn't of the size that the layout was made for. Both sizes are in bytes.
 pub data WrongSize { expected: Int, actual: Int }
@@ -19,13 +19,19 @@ WrongSize is Shown {
 pub fn encode(layout: Layout, message: [u8]) -> Bits fails WrongSize {
   claim fails == (message.size != layout.message_size)
   claim if succeeds { is_stream_of(layout, message, result) }
+  claim if succeeds {
+    any cargo: List<u8> { carries(layout, result, message, cargo) }
+  }
 
   if message.size != layout.message_size {
     fail WrongSize { expected: layout.message_size, actual: message.size }
   }
 
   cargo = with_spare(concat([message, checksum(message)]), layout.spare_size)
-  weave(layout, Bits.from_bytes(cargo))
+  stream = weave(layout, Bits.from_bytes(cargo))
+  prove cargo[..message.size] == message
+  prove carries(layout, stream, message, cargo)
+  stream
 }
 
 internal fn checksum(message: [u8]) -> [u8; 4] { crc.crc32(0, message).be_bytes() }
@@ -115,6 +121,24 @@ pub spec fn is_stream_of(layout: Layout, message: [u8], stream: Bits) -> Bool {
 }
 
 internal spec fn payload_of(message: [u8]) -> [u8] { message + checksum(message) }
+
+// The stream has this cargo between its marks, and the cargo begins with this message.
+internal spec fn carries(layout: Layout, stream: Bits, message: [u8], cargo: [u8]) -> Bool {
+  opaque
+  is_cargo(layout, cargo)
+    and cargo[..layout.message_size] == message
+    and every bit in 0..layout.cargo_size() {
+      stream.is_one(layout.home_of(bit)) == is_one_in(cargo, bit)
+    }
+}
+
+// It's a message, its checksum and the spare data for those.
+internal spec fn is_cargo(layout: Layout, cargo: [u8]) -> Bool {
+  payload_size = layout.payload_size() / 8
+  8 * cargo.size == layout.cargo_size()
+    and cargo[..payload_size] == payload_of(cargo[..layout.message_size])
+    and (layout.spare_size == 0 or is_protected(cargo, payload_size))
+}
 
 // Every bit that isn't cargo is as the layout says.
 internal spec fn has_marks(layout: Layout, stream: Bits) -> Bool {

@@ -104,14 +104,36 @@ proof fn true_cells_spell_message(
   require is_stream_of(layout, message, stream),
     are_true_of(cells, stream),
     outcome.is_read_from(layout, cells)
-  claim outcome is :incomplete(_) or outcome is :complete(bytes) and bytes == message
+  require any cargo: List<u8> { carries(layout, stream, message, cargo) }
+  require if outcome is :repaired(repaired) { repaired.is_faithful(layout, cells) }
+  claim outcome is :incomplete(_) or gives(outcome, message)
 
-  if outcome is :incomplete(_) { return }
+  if outcome is :complete(_) | :corrupt(_) {
+    intact_cells_spell_message(layout, message, cells, outcome)
+  }
+
+  prove every cargo: List<u8> {
+    if carries(layout, stream, message, cargo) { is_true_to(layout, cells, cargo) }
+  }
+}
+
+proof fn intact_cells_spell_message(
+  layout: Layout,
+  message: [u8],
+  cells: [Cell],
+  outcome: Outcome,
+) {
+  require message.size == layout.message_size, outcome.is_read_from(layout, cells)
+  require every bit in 0..layout.payload_size() { is_intact(layout, cells, message, bit) }
+  claim outcome is :complete(bytes) and bytes == message
 
   prove every bit in 0..8 * message.size {
     is_one_in(message, bit) == is_one_in(payload_of(message), bit)
   }
 
-  if outcome is :complete(bytes) { same_bits_same_bytes(bytes, message) }
-  if outcome is :corrupt(bytes) { same_bits_same_bytes(bytes, message) }
+  prove every bytes: List<u8> {
+    if spells(layout, cells, bytes) { bytes == message and is_checked(layout, cells, bytes) }
+  } by {
+    same_bits_same_bytes(bytes, message)
+  }
 }
