@@ -175,6 +175,11 @@ pub spec fn around(loop_size: Int, at: Int) -> Int {
   }
 }
 
+// `at` is one of the `size` positions of a loop that begin at `start`, and may cross its seam.
+internal spec fn is_in_stretch(loop_size: Int, start: Int, size: Int, at: Int) -> Bool {
+  start <= at < start + size or at + loop_size < start + size
+}
+
 // A part of a piece that doesn't cross a loop's seam, and where it starts in each of the two.
 internal data Lap { in_loop: Int, in_piece: Int, size: Int }
 

@@ -17,6 +17,8 @@
 
 part proofs/layout
 
+import ./bits { is_in_stretch }
+
 // 32 TiB. Up to here, even the least efficient layout's bit positions fit in a Size.
 pub const max_message_size = 1 << 45
 
@@ -87,6 +89,8 @@ pub fn Layout.new(message_size: Int, shortest_piece: Int, spare: Int = 0) -> Lay
   claim if succeeds {
     0 <= spare <= 100 and result.spare_size == if spare == 0 { 0 } else { allowed }
   }
+
+  claim if succeeds and spare > 0 { result.block_count >= 2 }
 
   if not (0 <= message_size <= max_message_size) { fail :bad_message_size(message_size) }
   if not (0 <= spare <= 100) { fail :bad_spare(spare) }

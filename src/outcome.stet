@@ -2,11 +2,13 @@
 
 part proofs/outcome
 
-import ./bits { Bits, is_one_in, full_byte_is_all_ones, same_bits_same_byte, same_bits_same_bytes }
+import ./bits {
+  Bits, full_byte_is_all_ones, is_in_stretch, is_one_in, same_bits_same_byte, same_bits_same_bytes,
+}
 import ./board { Board, same_cells_same_board }
-import ./layout { Layout, homes_are_in_order }
+import ./layout { Layout, homes_are_in_order, stretch_holds_stretch }
 import ./rules { Cell }
-import ./spare { is_part_of, rebuild }
+import ./spare { is_part_of, is_within_reach, rebuild, stretch_leaves_enough }
 import ./weave { checksum, is_cargo, payload_of, unweave }
 
 pub type Outcome =
@@ -126,6 +128,28 @@ internal spec fn Repaired.is_faithful(self, layout: Layout, cells: [Cell]) -> Bo
   }
 }
 
+// The spare data is sure to rebuild this cargo from what the cells have of it.
+internal spec fn can_rebuild(layout: Layout, cells: [Cell], sent: [u8]) -> Bool {
+  opaque
+  layout.spare_size > 0 and is_cargo(layout, sent) and every heard: List<u8> {
+    every known: List<u8> {
+      if are_read_from(layout, cells, heard, known) {
+        is_within_reach(heard, known, sent, layout.payload_size() / 8)
+      }
+    }
+  }
+}
+
+// If a cargo can be rebuilt, then it is, unless there's no need.
+internal spec fn Outcome.misses_no_repair(self, layout: Layout, cells: [Cell]) -> Bool {
+  opaque
+  self is :complete(_) or every sent: List<u8> {
+    if can_rebuild(layout, cells, sent) {
+      self is :repaired(repaired) and repaired.message == sent[..layout.message_size]
+    }
+  }
+}
+
 // It's what `read_outcome` makes of these cells, down to how it splits and orders the gaps.
 internal spec fn Outcome.is_made_from(self, layout: Layout, cells: [Cell]) -> Bool {
   any board: Board {
@@ -152,6 +176,7 @@ internal fn read_outcome(layout: Layout, board: Board) -> Outcome {
   proved require board.cells().size == layout.stream_size()
   claim result.is_read_from(layout, board.cells())
   claim if result is :repaired(repaired) { repaired.is_faithful(layout, board.cells()) }
+  claim result.misses_no_repair(layout, board.cells())
 
   outcome = read_payload(layout, board)
   if outcome is :complete(_) or layout.spare_size == 0 { return outcome }
@@ -183,6 +208,11 @@ fn repair(layout: Layout, board: Board) -> Repaired? {
   proved require board.cells().size == layout.stream_size(), layout.spare_size > 0
   claim if result is some(repaired) { are_repairs(layout, board.cells(), repaired) }
   claim if result is some(repaired) { repaired.is_faithful(layout, board.cells()) }
+  claim every sent: List<u8> {
+    if can_rebuild(layout, board.cells(), sent) {
+      result is some(repaired) and repaired.message == sent[..layout.message_size]
+    }
+  }
 
   known = unweave(layout, board.known())
   heard = unweave(layout, board.ones)
@@ -210,6 +240,12 @@ fn checked_payload(layout: Layout, heard: [u8], known: [u8]) -> List<u8>? {
   claim every sent: List<u8> {
     if is_cargo(layout, sent) and is_part_of(heard, known, sent) and result is some(payload) {
       payload[..layout.message_size] == sent[..layout.message_size]
+    }
+  }
+
+  claim every sent: List<u8> {
+    if is_cargo(layout, sent) and is_within_reach(heard, known, sent, layout.payload_size() / 8) {
+      result is some(payload) and payload[..layout.message_size] == sent[..layout.message_size]
     }
   }
 

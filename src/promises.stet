@@ -1,15 +1,15 @@
-// SPEC.md's promises, proved of the functions that callers use.
+// The promises of SPEC.md and NOTES.md, proved of the functions that callers use.
 
 part proofs/promises
 
 import /torn { decode, encode }
-import ./bits { Bits, around, is_one_in, same_bits_same_bytes }
+import ./bits { Bits, around, is_in_stretch, is_one_in, same_bits_same_bytes }
 import ./conflicts { Conflict }
-import ./layout { Layout }
+import ./layout { Layout, cargo_fits_stream }
 import ./locate { place_is_located }
 import ./outcome {
-  Outcome, Repaired, cells_decide_outcome, is_checked, is_intact, is_known, is_known_one,
-  is_true_to, spells,
+  Outcome, Repaired, can_rebuild, cells_decide_outcome, is_checked, is_intact, is_known,
+  is_known_one, is_true_to, lost_stretch_can_be_rebuilt, spells,
 }
 import ./report { Placement, Report, is_all_heard, is_heard }
 import ./rules {
@@ -34,12 +34,13 @@ spec fn is_decoded(layout: Layout, pieces: [Bits], report: Report) -> Bool {
 pub proof fn long_piece_is_placed(
   layout: Layout,
   shortest_piece: Int,
+  spare: Int,
   message: [u8],
   stream: Bits,
   pieces: [Bits],
   report: Report,
 ) {
-  require Layout(message.size, shortest_piece) returns planned and identical(planned, layout)
+  require Layout(message.size, shortest_piece, spare) returns planned and identical(planned, layout)
   require is_encoded(layout, message, stream), is_decoded(layout, pieces, report)
 
   claim every id, piece in pieces {
@@ -72,7 +73,7 @@ spec fn says(
     and report.placements[id].puts(layout, pieces[id], at, value)
 }
 
-// Some piece that was used has `value` for this bit of the payload, and none has the opposite.
+// Some piece that was used has `value` for this bit of the cargo, and none has the opposite.
 spec fn agrees_on(layout: Layout, pieces: [Bits], report: Report, bit: Int, value: Bool) -> Bool {
   at = layout.home_of(bit)
   (any id in 0..pieces.size { says(layout, pieces, report, id, at, value) })
@@ -94,7 +95,7 @@ pub proof fn complete_means_covered(layout: Layout, pieces: [Bits], report: Repo
     }
   }
 
-  payload_is_what_was_heard(layout, pieces, report)
+  cargo_is_what_was_heard(layout, pieces, report)
 }
 
 // Unless it's repaired, it's incomplete exactly when a payload bit is uncovered or disputed, and
@@ -121,7 +122,7 @@ pub proof fn gaps_are_exact(layout: Layout, pieces: [Bits], report: Report) {
     }
   }
 
-  payload_is_what_was_heard(layout, pieces, report)
+  cargo_is_what_was_heard(layout, pieces, report)
 }
 
 // If the pieces agree on a message and its checksum, it's complete, whatever they have of the spare
@@ -137,7 +138,7 @@ pub proof fn whole_payload_is_complete(
 
   claim report.outcome is :complete(bytes) and bytes == message
 
-  payload_is_what_was_heard(layout, pieces, report)
+  cargo_is_what_was_heard(layout, pieces, report)
   intact_cells_spell_message(layout, message, settled(layout, pieces), report.outcome)
 }
 
@@ -167,7 +168,7 @@ pub proof fn repairs_are_exact(layout: Layout, pieces: [Bits], report: Report) {
     }
   }
 
-  payload_is_what_was_heard(layout, pieces, report)
+  cargo_is_what_was_heard(layout, pieces, report)
 }
 
 spec fn differ_at(layout: Layout, pieces: [Bits], report: Report, a: Int, b: Int, at: Int) -> Bool {
@@ -354,4 +355,91 @@ pub proof fn message_comes_back(
 
   prove every bit in 0..layout.payload_size() { is_known(layout, cells, bit) }
   intact_cells_spell_message(layout, message, cells, report.outcome)
+}
+
+// With a spare, the message comes back if no known bit is wrong, and all that's missing or disputed
+// is in one stretch of the loop, which is no longer than the spare's percentage of the message.
+pub proof fn lost_stretch_is_survived(
+  layout: Layout,
+  shortest_piece: Int,
+  spare: Int,
+  message: [u8],
+  stream: Bits,
+  pieces: [Bits],
+  report: Report,
+  start: Int,
+  size: Int,
+) {
+  require Layout(message.size, shortest_piece, spare) returns planned and identical(planned, layout)
+  require is_encoded(layout, message, stream), is_decoded(layout, pieces, report)
+  require spare > 0, 0 <= start < stream.size, 0 <= 100 * size <= spare * 8 * message.size
+  require every bit in 0..layout.cargo_size() {
+    at = layout.home_of(bit)
+    not agrees_on(layout, pieces, report, bit, not stream.is_one(at))
+      and (covers(layout, pieces, report, bit) or is_in_stretch(stream.size, start, size, at))
+  }
+
+  claim gives(report.outcome, message)
+
+  cells = settled(layout, pieces)
+  cargo_is_what_was_heard(layout, pieces, report)
+  prove every bit in 0..layout.cargo_size() {
+    if is_known(layout, cells, bit) {
+      is_known_one(layout, cells, bit) == stream.is_one(layout.home_of(bit))
+    } else {
+      is_in_stretch(stream.size, start, size, layout.home_of(bit))
+    }
+  }
+
+  if report.outcome is :complete(_) {
+    intact_cells_spell_message(layout, message, cells, report.outcome)
+  }
+
+  prove every sent: List<u8> {
+    if carries(layout, stream, message, sent) {
+      sent[..message.size] == message and can_rebuild(layout, cells, sent)
+    }
+  } by {
+    lost_stretch_can_be_rebuilt(layout, spare, cells, sent, start, size)
+  }
+}
+
+// The same from the receiver's side: whichever such stretch is lost, the rest of the loop is
+// enough.
+pub proof fn rest_of_loop_is_enough(
+  layout: Layout,
+  shortest_piece: Int,
+  spare: Int,
+  message: [u8],
+  stream: Bits,
+  pieces: [Bits],
+  report: Report,
+  start: Int,
+) {
+  require Layout(message.size, shortest_piece, spare) returns planned and identical(planned, layout)
+  require is_encoded(layout, message, stream), is_decoded(layout, pieces, report)
+  require spare > 0, pieces.size == 1, pieces[0].is_cut_from(stream, start)
+  require 0 <= 100 * (stream.size - pieces[0].size) <= spare * 8 * message.size
+
+  claim gives(report.outcome, message)
+
+  rest = pieces[0]
+  lost_from = around(stream.size, start + rest.size)
+  lost_size = stream.size - rest.size
+  cargo_fits_stream(layout)
+  prove 2 * lost_size <= layout.cargo_size() and 2 * layout.block_size <= stream.size
+  long_cut_has_one_place(layout, stream, rest, start)
+  prove report.placements[0] == :placed(start)
+  prove every bit in 0..layout.cargo_size() {
+    at = layout.home_of(bit)
+    not says(layout, pieces, report, 0, at, not stream.is_one(at))
+      and (says(layout, pieces, report, 0, at, stream.is_one(at))
+        or is_in_stretch(stream.size, lost_from, lost_size, at))
+  } by {
+    cut_misses_one_stretch(stream, rest, start, layout.home_of(bit))
+  }
+
+  lost_stretch_is_survived(
+    layout, shortest_piece, spare, message, stream, pieces, report, lost_from, lost_size,
+  )
 }

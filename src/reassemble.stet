@@ -23,6 +23,8 @@ pub fn decode(layout: Layout, pieces: [Bits]) -> Report {
   claim every id, piece in pieces { result.placements[id].is_right(layout, cells, piece) }
   claim is_all_heard(layout, pieces, result.placements, cells) and keeps(marks_alone(layout), cells)
   claim result.outcome.is_read_from(layout, cells) and result.outcome.is_made_from(layout, cells)
+  claim if result.outcome is :repaired(repaired) { repaired.is_faithful(layout, cells) }
+  claim result.outcome.misses_no_repair(layout, cells)
   claim result.lists_disputes(layout, pieces, cells)
 
   (board, placements) = settle(layout, pieces)

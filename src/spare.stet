@@ -1,5 +1,8 @@
 // Adds spare data to a payload, and rebuilds the payload from it. Sizes here are in bytes.
 
+part proofs/spare
+
+import ./bits { is_in_stretch }
 import ./codeword { fill, is_codeword, is_same_outside, mend, positions_of }
 import ./grid { Grid, max_cargo_size, same_columns_same_bytes }
 
@@ -112,6 +115,11 @@ internal spec fn is_protected(cargo: [u8], payload_size: Int) -> Bool {
   every column in 0..grid.width {
     is_codeword(grid.column_of(cargo, column), grid.check_size(column, payload_size))
   }
+}
+
+// What's left of `sent` is sure to rebuild it.
+internal spec fn is_within_reach(cargo: [u8], known: [u8], sent: [u8], payload_size: Int) -> Bool {
+  is_part_of(cargo, known, sent) and is_enough(known, payload_size)
 }
 
 // Each byte that's wholly known is as it was sent.

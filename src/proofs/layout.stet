@@ -82,6 +82,41 @@ internal proof fn homes_are_in_order(layout: Layout, bit: Int, later: Int) {
   prove bit / layout.share() <= later / layout.share()
 }
 
+internal proof fn cargo_fits_stream(layout: Layout) {
+  claim layout.cargo_size() <= layout.stream_size()
+}
+
+proof fn homes_spread_out(layout: Layout, bit: Int, later: Int) {
+  require 0 <= bit <= later < layout.cargo_size()
+  claim layout.home_of(later) - layout.home_of(bit) >= later - bit
+
+  if later == bit { return }
+  homes_spread_out(layout, bit, later - 1)
+  homes_are_in_order(layout, later - 1, later)
+}
+
+// The first bit of the cargo that's at `start` or later, or the cargo's size if there's none.
+internal spec fn Layout.first_bit_from(self, start: Int) -> Int {
+  opaque
+
+  claim 0 <= result <= @cargo_size() and (result == @cargo_size() or @home_of(result) >= start)
+  claim every bit in 0..result { @home_of(bit) < start }
+
+  range_list(0, @cargo_size()).find_where(bit => @home_of(bit) >= start) else @cargo_size()
+}
+
+// A stretch of the stream holds a stretch of the cargo that's no longer.
+internal proof fn stretch_holds_stretch(layout: Layout, start: Int, size: Int, bit: Int) {
+  require 0 <= start < layout.stream_size(), 0 <= bit < layout.cargo_size()
+  require is_in_stretch(layout.stream_size(), start, size, layout.home_of(bit))
+  claim is_in_stretch(layout.cargo_size(), layout.first_bit_from(start), size, bit)
+
+  first = layout.first_bit_from(start)
+  homes_spread_out(layout, 0, bit)
+  if first <= bit { homes_spread_out(layout, first, bit) }
+  if first < layout.cargo_size() { homes_spread_out(layout, first, layout.cargo_size() - 1) }
+}
+
 proof fn longer_has_more_slots(size: Size, longer: Size) {
   require 8 <= size <= longer
   claim slot_count(size) <= slot_count(longer)

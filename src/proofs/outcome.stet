@@ -31,3 +31,55 @@ proof fn true_bits_make_true_bytes(layout: Layout, cells: [Cell], heard: [u8], k
     }
   }
 }
+
+internal proof fn lost_stretch_can_be_rebuilt(
+  layout: Layout,
+  spare: Int,
+  cells: [Cell],
+  sent: [u8],
+  start: Int,
+  size: Int,
+) {
+  require 0 < spare <= 100, layout.spare_size == (spare + 2) * layout.message_size / 100 + 16
+  require 0 <= start < layout.stream_size(), 0 <= 100 * size <= spare * 8 * layout.message_size
+  require is_cargo(layout, sent), is_true_to(layout, cells, sent)
+  require every bit in 0..layout.cargo_size() {
+    is_known(layout, cells, bit)
+      or is_in_stretch(layout.stream_size(), start, size, layout.home_of(bit))
+  }
+
+  claim can_rebuild(layout, cells, sent)
+
+  first = layout.first_bit_from(start)
+  prove every bit in 0..layout.cargo_size() {
+    is_known(layout, cells, bit) or is_in_stretch(layout.cargo_size(), first, size, bit)
+  } by {
+    if not is_known(layout, cells, bit) { stretch_holds_stretch(layout, start, size, bit) }
+  }
+
+  prove size / 8 + 2 + 2 * sent.size.ceil_div(255) <= layout.spare_size
+  prove every heard: List<u8> {
+    every known: List<u8> {
+      if are_read_from(layout, cells, heard, known) {
+        is_within_reach(heard, known, sent, layout.payload_size() / 8)
+      }
+    }
+  } by {
+    true_bits_make_true_bytes(layout, cells, heard, known)
+    lost_bits_make_lost_bytes(known, first, size)
+    stretch_leaves_enough(known, layout.payload_size() / 8, first / 8, size / 8 + 2)
+  }
+}
+
+proof fn lost_bits_make_lost_bytes(known: [u8], start: Int, size: Int) {
+  require start >= 0, size >= 0
+  require every bit in 0..8 * known.size {
+    is_one_in(known, bit) or is_in_stretch(8 * known.size, start, size, bit)
+  }
+
+  claim every at in 0..known.size {
+    known[at] == 0xff or is_in_stretch(known.size, start / 8, size / 8 + 2, at)
+  } by {
+    full_byte_is_all_ones(known, at)
+  }
+}

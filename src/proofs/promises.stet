@@ -33,12 +33,26 @@ proof fn long_cut_has_one_place(layout: Layout, stream: Bits, piece: Bits, start
   }
 }
 
-proof fn payload_is_what_was_heard(layout: Layout, pieces: [Bits], report: Report) {
+proof fn cut_misses_one_stretch(stream: Bits, piece: Bits, start: Int, at: Int) {
+  spec size = stream.size
+
+  require piece.is_cut_from(stream, start), piece.size <= size, 0 <= at < size
+
+  claim not puts(size, piece, start, at, not stream.is_one(at))
+  claim puts(size, piece, start, at, stream.is_one(at))
+    or is_in_stretch(size, around(size, start + piece.size), size - piece.size, at)
+
+  i = if at >= start { at - start } else { at + size - start }
+  prove around(size, start + i) == at
+  prove i >= piece.size or piece.is_one(i) == stream.is_one(at)
+}
+
+proof fn cargo_is_what_was_heard(layout: Layout, pieces: [Bits], report: Report) {
   spec cells = settled(layout, pieces)
 
   require is_decoded(layout, pieces, report)
 
-  claim every bit in 0..layout.payload_size() {
+  claim every bit in 0..layout.cargo_size() {
     agrees_on(layout, pieces, report, bit, true) == is_known_one(layout, cells, bit)
       and agrees_on(layout, pieces, report, bit, false)
         == (is_known(layout, cells, bit) and not is_known_one(layout, cells, bit))
