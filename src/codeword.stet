@@ -10,7 +10,7 @@ import ./field {
   divide, factor_distributes, factors_group, factors_swap, only_zero_gives_zero, power, product,
   product_distributes, raise, times, zero_and_one,
 }
-import ./recurrence { is_root, shortest_recurrence }
+import ./recurrence { is_geometric, is_root, shortest_recurrence }
 
 internal const max_word_size = 255
 
@@ -23,6 +23,15 @@ internal fn mend(word: [u8], holes: [Int], check_size: Int) -> List<u8> {
     if is_codeword(sent, check_size) and is_same_outside(holes, word, sent) { result == sent }
   }
 
+  claim every sent: List<u8> {
+    if is_codeword(sent, check_size)
+        and is_one_off(word, sent)
+        and holes.is_empty()
+        and check_size >= 2 {
+      result == sent
+    }
+  }
+
   filled = fill(word, holes)
   prove every sent: List<u8> {
     if is_codeword(sent, check_size) and is_same_outside(holes, word, sent) { filled == sent }
@@ -31,18 +40,35 @@ internal fn mend(word: [u8], holes: [Int], check_size: Int) -> List<u8> {
   }
 
   syndromes = List.filled_by(check_size, degree => syndrome(filled, degree))
+  prove if holes.is_empty() { filled == word }
+  proof if holes.is_empty() and check_size >= 2 { wrong_byte_shows(word, syndromes) }
   if syndromes.all(value => value == 0) { return filled }
 
   // If the wrong bytes can't be found, they may all be check bytes, which nobody needs.
   suspects = with_wrong_bytes(holes, syndromes, word.size) else return filled
-  fill(word, suspects)
+  corrected = fill(word, suspects)
+  prove every sent: List<u8> {
+    if is_codeword(sent, check_size) and is_same_outside(suspects, word, sent) { corrected == sent }
+  } by {
+    holes_fill_one_way(corrected, sent, suspects)
+  }
+
+  corrected
 }
 
 // Returns the holes and the positions of the wrong bytes, or none if too many are wrong to find.
 fn with_wrong_bytes(holes: [Int], syndromes: [u8], word_size: Size) -> List<Int>? {
   proved require holes.size <= syndromes.size <= word_size <= max_word_size
   proved require are_holes(holes, word_size)
-  claim if result is some(suspects) { are_holes(suspects, word_size) }
+  claim if result is some(suspects) {
+    are_holes(suspects, word_size) and suspects.size <= syndromes.size
+  }
+
+  claim every at in 0..word_size {
+    if holes.is_empty() and is_geometric(syndromes, label(at)) {
+      result is some(suspects) and suspects.has(at)
+    }
+  }
 
   // Each wrong byte adds a geometric series to the syndromes, whose ratio is its label.
   recurrence = shortest_recurrence(without_holes(syndromes, holes))
@@ -58,10 +84,12 @@ fn with_wrong_bytes(holes: [Int], syndromes: [u8], word_size: Size) -> List<Int>
 fn without_holes(syndromes: [u8], holes: [Int]) -> List<u8> {
   proved require holes.size <= syndromes.size, are_holes(holes, max_word_size)
   claim result.size == syndromes.size - holes.size
+  claim if holes.is_empty() { result == syndromes }
 
   var terms = copy syndromes
   for done, hole in holes {
     invariant terms.size == syndromes.size - done
+    invariant if done == 0 { terms == syndromes }
 
     terms = List.filled_by(terms.size - 1, i => terms[i + 1] ^ times(terms[i], label(hole)))
   }
@@ -128,12 +156,12 @@ fn widened(unit: [u8], holes: [Int], new_hole: Int) -> List<u8> {
     spec before = wider
     wider[at] = divide(unit[at], label(at) ^ label(new_hole))
     sum ^= wider[at]
-    proof one_byte_changes(before, wider, at, wider.size)
+    proof one_byte_changes(before, wider, at, 0, wider.size)
   }
 
   spec before = wider
   wider[new_hole] = if holes.is_empty() { 1 } else { sum }
-  proof one_byte_changes(before, wider, new_hole, wider.size)
+  proof one_byte_changes(before, wider, new_hole, 0, wider.size)
   proof unit_is_widened(unit, wider, holes, new_hole)
   wider
 }
@@ -196,6 +224,14 @@ internal spec fn are_holes(holes: [Int], size: Int) -> Bool {
 
 internal spec fn is_same_outside(holes: [Int], a: [u8], b: [u8]) -> Bool {
   a.size == b.size and every at in 0..a.size { holes.has(at) or a[at] == b[at] }
+}
+
+// They differ in no more than one byte.
+internal spec fn is_one_off(a: [u8], b: [u8]) -> Bool {
+  opaque
+  a.size == b.size and every i in 0..a.size {
+    a[i] == b[i] or every j in 0..a.size { j == i or a[j] == b[j] }
+  }
 }
 
 // The unit of n holes is zero outside them, and its first n syndromes are zeros and then a one.

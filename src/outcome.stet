@@ -8,7 +8,7 @@ import ./bits {
 import ./board { Board, same_cells_same_board }
 import ./layout { Layout, homes_are_in_order, stretch_holds_stretch }
 import ./rules { Cell }
-import ./spare { is_part_of, is_within_reach, rebuild, stretch_leaves_enough }
+import ./spare { has_one_slip, is_part_of, is_within_reach, rebuild, stretch_leaves_enough }
 import ./weave { checksum, is_cargo, payload_of, unweave }
 
 pub type Outcome =

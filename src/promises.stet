@@ -2,21 +2,22 @@
 
 part proofs/promises
 
+import crc
 import /torn { decode, encode }
-import ./bits { Bits, around, is_in_stretch, is_one_in, same_bits_same_bytes }
+import ./bits { Bits, around, is_in_stretch, is_one_in, same_bits_same_byte, same_bits_same_bytes }
 import ./conflicts { Conflict }
 import ./layout { Layout, cargo_fits_stream }
 import ./locate { place_is_located }
 import ./outcome {
   Outcome, Repaired, can_rebuild, cells_decide_outcome, is_checked, is_intact, is_known,
-  is_known_one, is_true_to, lost_stretch_can_be_rebuilt, spells,
+  is_known_one, is_true_to, lost_stretch_can_be_rebuilt, spells, wrong_bit_can_be_rebuilt,
 }
 import ./report { Placement, Report, is_all_heard, is_heard }
 import ./rules {
   Cell, after_rounds, is_laid, is_only_place, is_place, marks_alone, puts, rounds_ignore_order,
   settled,
 }
-import ./weave { carries, has_marks, is_stream_of, payload_of }
+import ./weave { carries, checksum, has_marks, is_stream_of, payload_of }
 
 // These two say that the call returned, which rules out a panic, and what it returned.
 spec fn is_encoded(layout: Layout, message: [u8], stream: Bits) -> Bool {
@@ -442,4 +443,49 @@ pub proof fn rest_of_loop_is_enough(
   lost_stretch_is_survived(
     layout, shortest_piece, spare, message, stream, pieces, report, lost_from, lost_size,
   )
+}
+
+// With a spare, the message is repaired if nothing is missing or disputed, and the only wrong bit
+// is one of the payload's.
+pub proof fn wrong_bit_is_repaired(
+  layout: Layout,
+  shortest_piece: Int,
+  spare: Int,
+  message: [u8],
+  stream: Bits,
+  pieces: [Bits],
+  report: Report,
+  wrong: Int,
+) {
+  require Layout(message.size, shortest_piece, spare) returns planned and identical(planned, layout)
+  require is_encoded(layout, message, stream), is_decoded(layout, pieces, report)
+  require spare > 0, 0 <= wrong < layout.payload_size()
+  require every bit in 0..layout.cargo_size() {
+    agrees_on(layout, pieces, report, bit, stream.is_one(layout.home_of(bit)) != (bit == wrong))
+  }
+
+  claim report.outcome is :repaired(repaired) and repaired.message == message
+
+  cells = settled(layout, pieces)
+  cargo_is_what_was_heard(layout, pieces, report)
+  prove every bit in 0..layout.cargo_size() {
+    is_known(layout, cells, bit)
+      and is_known_one(layout, cells, bit) == (stream.is_one(layout.home_of(bit)) != (bit == wrong))
+  }
+
+  if report.outcome is :complete(bytes) {
+    checksum_shows_wrong_bit(message, bytes, wrong)
+    prove is_one_in(payload_of(bytes), wrong) == is_known_one(layout, cells, wrong)
+    prove is_one_in(payload_of(message), wrong) != is_known_one(layout, cells, wrong)
+  }
+
+  prove report.outcome is not :complete(_)
+  prove layout.spare_size >= 3 * message.size / 100 + 16
+  prove every sent: List<u8> {
+    if carries(layout, stream, message, sent) {
+      sent[..message.size] == message and can_rebuild(layout, cells, sent)
+    }
+  } by {
+    wrong_bit_can_be_rebuilt(layout, cells, sent, wrong)
+  }
 }

@@ -3,7 +3,9 @@
 part proofs/spare
 
 import ./bits { is_in_stretch }
-import ./codeword { fill, is_codeword, is_same_outside, mend, positions_of }
+import ./codeword {
+  fill, is_codeword, is_one_off, is_same_outside, max_word_size, mend, positions_of,
+}
 import ./grid { Grid, max_cargo_size, same_columns_same_bytes }
 
 // Returns the payload, followed by its spare data.
@@ -42,7 +44,9 @@ internal fn rebuild(cargo: [u8], known: [u8], payload_size: Size) -> List<u8>? {
   claim (result is not none) == is_enough(known, payload_size)
   claim if result is some(rebuilt) {
     rebuilt.size == cargo.size and every sent: List<u8> {
-      if is_protected(sent, payload_size) and is_part_of(cargo, known, sent) { rebuilt == sent }
+      if is_protected(sent, payload_size) and is_near(cargo, known, sent, payload_size) {
+        rebuilt == sent
+      }
     }
   }
 
@@ -56,7 +60,7 @@ internal fn rebuild(cargo: [u8], known: [u8], payload_size: Size) -> List<u8>? {
     }
 
     invariant every sent: List<u8> {
-      if is_protected(sent, payload_size) and is_part_of(cargo, known, sent) {
+      if is_protected(sent, payload_size) and is_near(cargo, known, sent, payload_size) {
         every done in 0..column { words[done] == grid.column_of(sent, done) }
       }
     }
@@ -66,7 +70,9 @@ internal fn rebuild(cargo: [u8], known: [u8], payload_size: Size) -> List<u8>? {
 
   rebuilt = grid.join(words)
   prove every sent: List<u8> {
-    if is_protected(sent, payload_size) and is_part_of(cargo, known, sent) { rebuilt == sent }
+    if is_protected(sent, payload_size) and is_near(cargo, known, sent, payload_size) {
+      rebuilt == sent
+    }
   } by {
     same_columns_same_bytes(grid, rebuilt, sent, grid.size)
   }
@@ -87,7 +93,7 @@ fn rebuilt_word(
     == (lost_count(grid, known, column) <= grid.check_size(column, payload_size))
   claim if result is some(word) {
     word.size == grid.height(column) and every sent: List<u8> {
-      if is_protected(sent, payload_size) and is_part_of(cargo, known, sent) {
+      if is_protected(sent, payload_size) and is_near(cargo, known, sent, payload_size) {
         word == grid.column_of(sent, column)
       }
     }
@@ -102,6 +108,17 @@ fn rebuilt_word(
     if is_part_of(cargo, known, sent) {
       is_same_outside(holes, heard, grid.column_of(sent, column))
     }
+  }
+
+  prove every sent: List<u8> {
+    if has_one_slip(cargo, known, sent, payload_size) {
+      sent.size == cargo.size
+        and holes.is_empty()
+        and check_size >= 2
+        and is_one_off(heard, grid.column_of(sent, column))
+    }
+  } by {
+    column_has_one_slip(grid, cargo, known, sent, payload_size, column)
   }
 
   mend(heard, holes, check_size)
@@ -119,7 +136,20 @@ internal spec fn is_protected(cargo: [u8], payload_size: Int) -> Bool {
 
 // What's left of `sent` is sure to rebuild it.
 internal spec fn is_within_reach(cargo: [u8], known: [u8], sent: [u8], payload_size: Int) -> Bool {
-  is_part_of(cargo, known, sent) and is_enough(known, payload_size)
+  is_near(cargo, known, sent, payload_size) and is_enough(known, payload_size)
+}
+
+// More wrong bytes than this are corrected too, but that's only tested.
+spec fn is_near(cargo: [u8], known: [u8], sent: [u8], payload_size: Int) -> Bool {
+  is_part_of(cargo, known, sent) or has_one_slip(cargo, known, sent, payload_size)
+}
+
+// Nothing is lost, at most one byte is wrong, and each column has the two check bytes for that.
+internal spec fn has_one_slip(cargo: [u8], known: [u8], sent: [u8], payload_size: Int) -> Bool {
+  opaque
+  is_one_off(cargo, sent)
+    and 2 * cargo.size.ceil_div(max_word_size) <= cargo.size - payload_size
+    and every at in 0..known.size { known[at] == 0xff }
 }
 
 // Each byte that's wholly known is as it was sent.

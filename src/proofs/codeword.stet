@@ -11,16 +11,31 @@ proof fn syndrome_of_zeros(word: [u8], degree: Int, end: Int) {
   zero_and_one(power(label(end - 1), degree))
 }
 
-proof fn one_byte_changes(a: [u8], b: [u8], changed: Int, end: Int) {
+proof fn one_byte_changes(a: [u8], b: [u8], changed: Int, degree: Int, end: Int) {
   require a.size == b.size, 0 <= changed < a.size, 0 <= end <= a.size <= max_word_size
   require every at in 0..a.size { at == changed or a[at] == b[at] }
-  claim syndrome_of(b, 0, end)
-    == syndrome_of(a, 0, end) ^ if changed < end { a[changed] ^ b[changed] } else { 0 }
 
+  spec change = product(a[changed] ^ b[changed], power(label(changed), degree))
+  claim syndrome_of(b, degree, end)
+    == syndrome_of(a, degree, end) ^ if changed < end { change } else { 0 }
+  claim if degree == 0 { change == a[changed] ^ b[changed] }
+
+  zero_and_one(a[changed] ^ b[changed])
   if end == 0 { return }
-  one_byte_changes(a, b, changed, end - 1)
-  zero_and_one(a[end - 1])
-  zero_and_one(b[end - 1])
+  one_byte_changes(a, b, changed, degree, end - 1)
+  at = end - 1
+  weight = power(label(at), degree)
+  product_distributes(a[at], b[at], weight)
+  change_is_carried(
+    syndrome_of(a, degree, at),
+    product(a[at], weight),
+    product(b[at], weight),
+    change,
+  )
+}
+
+proof fn change_is_carried(sum: u8, a: u8, b: u8, change: u8) {
+  claim (sum ^ a) ^ (a ^ b) == sum ^ b and (sum ^ a) ^ change == (sum ^ change) ^ a by bits
 }
 
 proof fn sums_regroup(a: u8, b: u8, c: u8, d: u8) {
@@ -148,7 +163,7 @@ proof fn sparse_codeword_is_zero(word: [u8], holes: [Int]) {
 
   sparse_codeword_is_zero(narrow, others)
   syndrome_of_zeros(narrow, 0, word.size)
-  one_byte_changes(narrow, word, hole, word.size)
+  one_byte_changes(narrow, word, hole, 0, word.size)
 }
 
 proof fn holes_fill_one_way(a: [u8], b: [u8], holes: [Int]) {
@@ -165,4 +180,46 @@ proof fn holes_fill_one_way(a: [u8], b: [u8], holes: [Int]) {
 
   sparse_codeword_is_zero(difference, holes)
   prove every at in 0..a.size { a[at] == b[at] } by { prove difference[at] == 0 }
+}
+
+// One wrong byte makes the syndromes a geometric series, whose ratio is its label.
+proof fn wrong_byte_shows(word: [u8], syndromes: [u8]) {
+  require syndromes.size >= 2, word.size <= max_word_size
+  require every degree, value in syndromes { value == syndrome_of(word, degree, word.size) }
+  claim every sent: List<u8> {
+    if is_codeword(sent, syndromes.size) and is_one_off(word, sent) {
+      sent.size == word.size
+        and every at in 0..word.size { word[at] == sent[at] or is_geometric(syndromes, label(at)) }
+    }
+  } by {
+    prove sent.size == word.size
+    prove every at in 0..word.size {
+      word[at] == sent[at] or is_geometric(syndromes, label(at))
+    } by {
+      if word[at] != sent[at] { syndromes_are_geometric(word, sent, syndromes, at) }
+    }
+  }
+}
+
+proof fn syndromes_are_geometric(word: [u8], sent: [u8], syndromes: [u8], wrong: Int) {
+  require is_codeword(sent, syndromes.size), sent.size == word.size, syndromes.size >= 2
+  require every degree, value in syndromes { value == syndrome_of(word, degree, word.size) }
+  require 0 <= wrong < word.size,
+    every at in 0..word.size { (at == wrong) == (sent[at] != word[at]) }
+  claim is_geometric(syndromes, label(wrong))
+
+  error = sent[wrong] ^ word[wrong]
+  prove every degree, value in syndromes {
+    value == product(error, power(label(wrong), degree))
+  } by {
+    one_byte_changes(sent, word, wrong, degree, word.size)
+  }
+
+  zero_and_one(error)
+  prove syndromes[0] == error
+  prove every degree in 1..syndromes.size {
+    syndromes[degree] == product(syndromes[degree - 1], label(wrong))
+  } by {
+    factors_group(error, power(label(wrong), degree - 1), label(wrong))
+  }
 }

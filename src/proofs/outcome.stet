@@ -83,3 +83,33 @@ proof fn lost_bits_make_lost_bytes(known: [u8], start: Int, size: Int) {
     full_byte_is_all_ones(known, at)
   }
 }
+
+internal proof fn wrong_bit_can_be_rebuilt(layout: Layout, cells: [Cell], sent: [u8], wrong: Int) {
+  require layout.spare_size >= 3 * layout.message_size / 100 + 16, is_cargo(layout, sent)
+  require every bit in 0..layout.cargo_size() {
+    is_known(layout, cells, bit)
+      and (bit == wrong or is_known_one(layout, cells, bit) == is_one_in(sent, bit))
+  }
+
+  claim can_rebuild(layout, cells, sent)
+
+  payload_size = layout.payload_size() / 8
+  prove 2 * sent.size.ceil_div(255) <= layout.spare_size
+  prove every heard: List<u8> {
+    every known: List<u8> {
+      if are_read_from(layout, cells, heard, known) {
+        is_within_reach(heard, known, sent, payload_size)
+      }
+    }
+  } by {
+    prove every at in 0..sent.size {
+      known[at] == 0xff and (at == wrong / 8 or heard[at] == sent[at])
+    } by {
+      full_byte_is_all_ones(known, at)
+      same_bits_same_byte(heard, sent, at)
+    }
+
+    prove has_one_slip(heard, known, sent, payload_size)
+    stretch_leaves_enough(known, payload_size, 0, 0)
+  }
+}

@@ -151,3 +151,28 @@ proof fn intact_cells_spell_message(
     same_bits_same_bytes(bytes, message)
   }
 }
+
+// No two payloads differ in just one bit.
+proof fn checksum_shows_wrong_bit(a: [u8], b: [u8], wrong: Int) {
+  require a.size == b.size, 0 <= wrong
+  require every bit in 0..8 * a.size + 32 {
+    bit == wrong or is_one_in(payload_of(a), bit) == is_one_in(payload_of(b), bit)
+  }
+
+  claim payload_of(a) == payload_of(b)
+
+  prove every at in 0..a.size + 4 { at == wrong / 8 or payload_of(a)[at] == payload_of(b)[at] } by {
+    same_bits_same_byte(payload_of(a), payload_of(b), at)
+  }
+
+  prove every at in 0..a.size { at == wrong / 8 or a[at] == b[at] }
+
+  if wrong / 8 >= a.size { return }
+  prove b == a.with_item_at(wrong / 8, b[wrong / 8])
+  prove every i in 0..4 { checksum(a)[i] == checksum(b)[i] } by {
+    prove payload_of(a)[a.size + i] == payload_of(b)[a.size + i]
+  }
+
+  prove crc.crc32(0, a) == crc.crc32(0, b)
+  crc.crc32_shows_change(0, a, wrong / 8, b[wrong / 8])
+}

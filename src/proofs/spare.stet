@@ -1,4 +1,4 @@
-// Why a lost stretch leaves each codeword enough.
+// Why a lost stretch, or one wrong byte, leaves each codeword enough.
 
 part of spare
 
@@ -64,4 +64,24 @@ proof fn two_runs_limit_count(is_lost: [Bool], first_end: Int, start: Int, end: 
   if not is_lost.is_empty() {
     two_runs_limit_count(is_lost[..is_lost.size - 1], first_end, start, end)
   }
+}
+
+proof fn column_has_one_slip(
+  grid: Grid,
+  cargo: [u8],
+  known: [u8],
+  sent: [u8],
+  payload_size: Int,
+  column: Int,
+) {
+  require 0 < payload_size <= cargo.size <= max_cargo_size, known.size == cargo.size
+  require grid == Grid(cargo.size), 0 <= column < grid.width
+  require has_one_slip(cargo, known, sent, payload_size)
+
+  claim lost_count(grid, known, column) == 0 and grid.check_size(column, payload_size) >= 2
+  claim sent.size == cargo.size
+    and is_one_off(grid.column_of(cargo, column), grid.column_of(sent, column))
+
+  rows_share_evenly(grid, column, payload_size, grid.size)
+  two_runs_limit_count(grid.column_of(known, column).map(mask => mask != 0xff), 0, 0, 0)
 }
