@@ -40,7 +40,6 @@ internal fn mend(word: [u8], holes: [Int], check_size: Int) -> List<u8> {
   }
 
   syndromes = List.filled_by(check_size, degree => syndrome(filled, degree))
-  prove if holes.is_empty() { filled == word }
   proof if holes.is_empty() and check_size >= 2 { wrong_byte_shows(word, syndromes) }
   if syndromes.all(value => value == 0) { return filled }
 
@@ -87,10 +86,7 @@ fn without_holes(syndromes: [u8], holes: [Int]) -> List<u8> {
   claim if holes.is_empty() { result == syndromes }
 
   var terms = copy syndromes
-  for done, hole in holes {
-    invariant terms.size == syndromes.size - done
-    invariant if done == 0 { terms == syndromes }
-
+  for hole in holes {
     terms = List.filled_by(terms.size - 1, i => terms[i + 1] ^ times(terms[i], label(hole)))
   }
 
@@ -103,9 +99,6 @@ internal fn positions_of(is_hole: [Bool]) -> List<Int> {
 
   var holes = List<Int>()
   for at in 0..is_hole.size {
-    invariant are_holes(holes, at) and holes.size == is_hole[..at].count_of(true)
-    invariant every i in 0..is_hole.size { holes.has(i) == (i < at and is_hole[i]) }
-
     if is_hole[at] { holes.push(at) }
   }
 
@@ -120,12 +113,10 @@ internal fn fill(word: [u8], holes: [Int]) -> List<u8> {
 
   var filled = copy word, unit = List.filled(word.size, u8(0))
   for degree in 0..holes.size {
+    // A multiple of the next unit clears one more syndrome, and leaves the earlier ones at zero.
     invariant is_codeword(filled, degree) and is_same_outside(holes, filled, word)
-    invariant unit.size == word.size and is_unit(unit, holes[..degree])
 
-    // A multiple of the unit clears one more syndrome, and leaves the earlier ones at zero.
     unit = widened(unit, holes[..degree], holes[degree])
-    prove holes[..degree + 1] == holes[..degree] + [holes[degree]]
     excess = syndrome(filled, degree)
     spec before = filled
     add_multiple(edit filled, unit, holes[..degree + 1], excess)
@@ -135,7 +126,8 @@ internal fn fill(word: [u8], holes: [Int]) -> List<u8> {
   filled
 }
 
-// Given the unit of `holes`, returns the unit of one more.
+// The unit of n holes is the word that's zero outside them, and whose first n syndromes are zeros
+// and then a one. Given the unit of `holes`, this returns the unit of one more.
 fn widened(unit: [u8], holes: [Int], new_hole: Int) -> List<u8> {
   proved require unit.size <= max_word_size, are_holes(holes, unit.size), is_unit(unit, holes)
   proved require 0 <= new_hole < unit.size, not holes.has(new_hole)
@@ -172,7 +164,6 @@ fn add_multiple(edit word: List<u8>, unit: [u8], holes: [Int], factor: u8) {
 
   proof zero_and_one(factor)
   for done, at in holes {
-    invariant word.size == unit.size
     invariant every i in 0..word.size {
       word[i] == (old word)[i] ^ if holes[..done].has(i) { product(unit[i], factor) } else { 0 }
     }
@@ -186,11 +177,7 @@ fn syndrome(word: [u8], degree: Int) -> u8 {
   claim result == syndrome_of(word, degree, word.size)
 
   var sum: u8 = 0
-  for at, byte in word {
-    invariant sum == syndrome_of(word, degree, at)
-
-    sum ^= times(byte, raise(label(at), degree))
-  }
+  for at, byte in word { sum ^= times(byte, raise(label(at), degree)) }
 
   sum
 }
@@ -234,7 +221,6 @@ internal spec fn is_one_off(a: [u8], b: [u8]) -> Bool {
   }
 }
 
-// The unit of n holes is zero outside them, and its first n syndromes are zeros and then a one.
 spec fn is_unit(word: [u8], holes: [Int]) -> Bool {
   is_zero_outside = every at in 0..word.size { holes.has(at) or word[at] == 0 }
   is_zero_outside and every degree in 0..holes.size {

@@ -53,12 +53,7 @@ type Tables { products: List<u8>, powers: List<u8>, inverses: List<u8> }
 
 fn Tables.new() -> Tables {
   var powers = List.filled(256, u8(1))
-  for i in 256..256 * 256 {
-    invariant powers.size == i
-    invariant every j, entry in powers { entry == power(u8(j % 256), j / 256) }
-
-    powers.push(long_multiply(powers[i - 256], u8(i % 256)))
-  }
+  for i in 256..256 * 256 { powers.push(long_multiply(powers[i - 256], u8(i % 256))) }
 
   Tables {
     products: List.filled_by(256 * 256, i => long_multiply(u8(i % 256), u8(i / 256))),

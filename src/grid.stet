@@ -81,11 +81,7 @@ internal fn Grid.join(self, columns: [List<u8>]) -> List<u8> {
   claim result.size == @size
   claim every column in 0..@width { @column_of(result, column) == columns[column] }
 
-  proof bytes_have_places(self, @size)
   cargo = List.filled_by(@size, at => columns[at % @width][at / @width])
-  prove every column in 0..@width { @column_of(cargo, column) == columns[column] } by {
-    places_have_bytes(self, column)
-  }
 
   cargo
 }

@@ -152,7 +152,6 @@ fn Layout.of_fewest_blocks(
   prove 1 <= block_count <= 1 << number_size
   block_size = block_size_for(number_size + cargo_size.ceil_div(block_count))
   proof cargo_has_room(cargo_size, block_count, slot_count(block_size) - number_size)
-  proof number_fits_block(block_size, number_size)
   Layout {
     message_size,
     spare_size,

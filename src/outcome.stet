@@ -217,7 +217,6 @@ fn repair(layout: Layout, board: Board) -> Repaired? {
   known = unweave(layout, board.known())
   heard = unweave(layout, board.ones)
   (heard_bytes, known_bytes) = (heard.to_bytes(), known.to_bytes())
-  prove are_read_from(layout, board.cells(), heard_bytes, known_bytes)
   proof true_bits_make_true_bytes(layout, board.cells(), heard_bytes, known_bytes)
   payload = try checked_payload(layout, heard_bytes, known_bytes)
 

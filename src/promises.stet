@@ -6,7 +6,7 @@ import crc
 import /torn { decode, encode }
 import ./bits { Bits, around, is_in_stretch, is_one_in, same_bits_same_byte, same_bits_same_bytes }
 import ./conflicts { Conflict }
-import ./layout { Layout, cargo_fits_stream }
+import ./layout { Layout }
 import ./locate { place_is_located }
 import ./outcome {
   Outcome, Repaired, can_rebuild, cells_decide_outcome, is_checked, is_intact, is_known,
@@ -427,7 +427,6 @@ pub proof fn rest_of_loop_is_enough(
   rest = pieces[0]
   lost_from = around(stream.size, start + rest.size)
   lost_size = stream.size - rest.size
-  cargo_fits_stream(layout)
   prove 2 * lost_size <= layout.cargo_size() and 2 * layout.block_size <= stream.size
   long_cut_has_one_place(layout, stream, rest, start)
   prove report.placements[0] == :placed(start)
@@ -476,7 +475,6 @@ pub proof fn wrong_bit_is_repaired(
   if report.outcome is :complete(bytes) {
     checksum_shows_wrong_bit(message, bytes, wrong)
     prove is_one_in(payload_of(bytes), wrong) == is_known_one(layout, cells, wrong)
-    prove is_one_in(payload_of(message), wrong) != is_known_one(layout, cells, wrong)
   }
 
   prove report.outcome is not :complete(_)

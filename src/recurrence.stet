@@ -44,11 +44,7 @@ fn miss_at(recurrence: [u8], terms: [u8], at: Int) -> u8 {
   claim result == miss_of(recurrence, terms, at, recurrence.size)
 
   var sum: u8 = 0
-  for back, factor in recurrence {
-    invariant sum == miss_of(recurrence, terms, at, back)
-
-    sum ^= times(terms[at - back], factor)
-  }
+  for back, factor in recurrence { sum ^= times(terms[at - back], factor) }
 
   sum
 }
@@ -64,7 +60,6 @@ internal fn is_root(recurrence: [u8], x: u8) -> Bool {
   proof zero_and_one(x)
   var value: u8 = 0
   for done, factor in recurrence {
-    invariant if done == 0 { value == 0 }
     invariant if done == 1 { value == recurrence[0] }
     invariant if done == 2 { value == product(recurrence[0], x) ^ recurrence[1] }
 

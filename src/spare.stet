@@ -59,12 +59,6 @@ internal fn rebuild(cargo: [u8], known: [u8], payload_size: Size) -> List<u8>? {
         and lost_count(grid, known, done) <= grid.check_size(done, payload_size)
     }
 
-    invariant every sent: List<u8> {
-      if is_protected(sent, payload_size) and is_near(cargo, known, sent, payload_size) {
-        every done in 0..column { words[done] == grid.column_of(sent, done) }
-      }
-    }
-
     words.push(try rebuilt_word(grid, cargo, known, payload_size, column))
   }
 

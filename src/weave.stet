@@ -29,7 +29,6 @@ pub fn encode(layout: Layout, message: [u8]) -> Bits fails WrongSize {
 
   cargo = with_spare(concat([message, checksum(message)]), layout.spare_size)
   stream = weave(layout, Bits.from_bytes(cargo))
-  prove cargo[..message.size] == message
   prove carries(layout, stream, message, cargo)
   stream
 }

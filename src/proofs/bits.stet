@@ -79,19 +79,11 @@ internal proof fn goes_round(loop_size: Int, start: Int, done: Int, size: Int) {
 internal proof fn full_byte_is_all_ones(bytes: [u8], i: Int) {
   require 0 <= i < bytes.size
   claim (bytes[i] == 0xff) == every at in 8 * i..8 * i + 8 { is_one_in(bytes, at) }
-
-  same_bits_same_byte(bytes, bytes.with_item_at(i, 0xff), i)
 }
 
 internal proof fn same_bits_same_byte(a: [u8], b: [u8], i: Int) {
   require 0 <= i < min(a.size, b.size)
   claim (a[i] == b[i]) == every at in 8 * i..8 * i + 8 { is_one_in(a, at) == is_one_in(b, at) }
-
-  if every at in 8 * i..8 * i + 8 { is_one_in(a, at) == is_one_in(b, at) } {
-    prove every place in 0..8 { (a[i] >> (7 - place)) & 1 == (b[i] >> (7 - place)) & 1 } by {
-      prove is_one_in(a, 8 * i + place) == is_one_in(b, 8 * i + place)
-    }
-  }
 }
 
 internal proof fn same_bits_same_bytes(a: [u8], b: [u8]) {

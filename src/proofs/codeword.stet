@@ -20,7 +20,6 @@ proof fn one_byte_changes(a: [u8], b: [u8], changed: Int, degree: Int, end: Int)
     == syndrome_of(a, degree, end) ^ if changed < end { change } else { 0 }
   claim if degree == 0 { change == a[changed] ^ b[changed] }
 
-  zero_and_one(a[changed] ^ b[changed])
   if end == 0 { return }
   one_byte_changes(a, b, changed, degree, end - 1)
   at = end - 1
@@ -77,7 +76,6 @@ proof fn syndromes_narrow(narrow: [u8], wide: [u8], hole: Int, degree: Int, end:
   claim syndrome_of(narrow, degree, end)
     == syndrome_of(wide, degree + 1, end) ^ product(syndrome_of(wide, degree, end), label(hole))
 
-  zero_and_one(label(hole))
   if end == 0 { return }
   at = end - 1
   weight = power(label(at), degree)
@@ -172,14 +170,11 @@ proof fn holes_fill_one_way(a: [u8], b: [u8], holes: [Int]) {
   claim a == b
 
   difference = range_list(0, a.size).map(at => a[at] ^ b[at])
-  prove every at in 0..a.size { product(b[at], 1) == b[at] } by { zero_and_one(b[at]) }
-  zero_and_one(1)
   prove every degree in 0..holes.size { syndrome_of(difference, degree, a.size) == 0 } by {
     syndromes_add(difference, a, b, 1, degree, a.size)
   }
 
   sparse_codeword_is_zero(difference, holes)
-  prove every at in 0..a.size { a[at] == b[at] } by { prove difference[at] == 0 }
 }
 
 // One wrong byte makes the syndromes a geometric series, whose ratio is its label.
@@ -192,7 +187,6 @@ proof fn wrong_byte_shows(word: [u8], syndromes: [u8]) {
         and every at in 0..word.size { word[at] == sent[at] or is_geometric(syndromes, label(at)) }
     }
   } by {
-    prove sent.size == word.size
     prove every at in 0..word.size {
       word[at] == sent[at] or is_geometric(syndromes, label(at))
     } by {
@@ -215,7 +209,6 @@ proof fn syndromes_are_geometric(word: [u8], sent: [u8], syndromes: [u8], wrong:
     one_byte_changes(sent, word, wrong, degree, word.size)
   }
 
-  zero_and_one(error)
   prove syndromes[0] == error
   prove every degree in 1..syndromes.size {
     syndromes[degree] == product(syndromes[degree - 1], label(wrong))

@@ -12,7 +12,6 @@ internal proof fn product_distributes(a: u8, b: u8, c: u8) {
 
   if c == 0 { return }
   product_distributes(a, b, c >> 1)
-  doubling_distributes(product(a, c >> 1), product(b, c >> 1))
 }
 
 internal proof fn zero_and_one(a: u8) {
@@ -36,7 +35,6 @@ internal proof fn factors_swap(a: u8, b: u8, c: u8) {
   decreases b
   claim product(product(a, b), c) == product(product(a, c), b)
 
-  zero_and_one(c)
   if b == 0 { return }
   factors_swap(a, b >> 1, c)
   doubling_comes_out(product(a, b >> 1), c)
@@ -56,7 +54,6 @@ internal proof fn factors_group(a: u8, b: u8, c: u8) {
 
   product_commutes(a, b)
   factors_swap(b, a, c)
-  product_commutes(a, product(b, c))
 }
 
 internal proof fn factor_distributes(a: u8, b: u8, c: u8) {
@@ -64,8 +61,6 @@ internal proof fn factor_distributes(a: u8, b: u8, c: u8) {
 
   product_distributes(b, c, a)
   product_commutes(a, b)
-  product_commutes(a, c)
-  product_commutes(a, b ^ c)
 }
 
 proof fn inverse_is_right(a: u8) {
@@ -87,7 +82,6 @@ proof fn dividing_is_undone(a: u8, b: u8) {
 internal proof fn only_zero_gives_zero(a: u8, b: u8) {
   claim (product(a, b) == 0) == (a == 0 or b == 0)
 
-  zero_and_one(b)
   if b == 0 { return }
   zero_and_one(inverse(b))
   dividing_is_undone(a, b)

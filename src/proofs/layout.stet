@@ -52,11 +52,6 @@ pub proof fn cargo_bit_has_a_home(layout: Layout, bit: Int) {
 
   slot = layout.number_size + bit % layout.share()
   slot_is_found(layout, slot)
-  position_in_block(
-    layout,
-    bit / layout.share(),
-    slot + slot / (layout.row_size - 1) + layout.row_size + 1,
-  )
 }
 
 pub proof fn cargo_position_is_a_home(layout: Layout, at: Int) {
@@ -80,10 +75,6 @@ internal proof fn homes_are_in_order(layout: Layout, bit: Int, later: Int) {
 
   slot_is_found(layout, layout.number_size + bit % layout.share())
   prove bit / layout.share() <= later / layout.share()
-}
-
-internal proof fn cargo_fits_stream(layout: Layout) {
-  claim layout.cargo_size() <= layout.stream_size()
 }
 
 proof fn homes_spread_out(layout: Layout, bit: Int, later: Int) {
@@ -131,13 +122,4 @@ proof fn blocks_are_enough(cargo_size: Size, most_blocks: Size, share: Int) {
 proof fn cargo_has_room(cargo_size: Size, block_count: Size, share: Int) {
   require cargo_size > 0, block_count > 0, cargo_size.ceil_div(block_count) <= share
   claim share > 0 and cargo_size <= block_count * share
-}
-
-proof fn number_fits_block(block_size: Size, number_size: Int) {
-  spec row_size = row_size_for(block_size)
-
-  require block_size >= 8, 0 <= number_size < slot_count(block_size)
-
-  claim 2 <= row_size < block_size
-    and number_size + number_size / (row_size - 1) + row_size + 1 < block_size
 }

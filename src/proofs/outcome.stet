@@ -26,7 +26,6 @@ proof fn true_bits_make_true_bytes(layout: Layout, cells: [Cell], heard: [u8], k
     }
   } by {
     prove every at in 0..sent.size { known[at] != 0xff or heard[at] == sent[at] } by {
-      full_byte_is_all_ones(known, at)
       same_bits_same_byte(heard, sent, at)
     }
   }
@@ -57,7 +56,6 @@ internal proof fn lost_stretch_can_be_rebuilt(
     if not is_known(layout, cells, bit) { stretch_holds_stretch(layout, start, size, bit) }
   }
 
-  prove size / 8 + 2 + 2 * sent.size.ceil_div(255) <= layout.spare_size
   prove every heard: List<u8> {
     every known: List<u8> {
       if are_read_from(layout, cells, heard, known) {
@@ -66,21 +64,7 @@ internal proof fn lost_stretch_can_be_rebuilt(
     }
   } by {
     true_bits_make_true_bytes(layout, cells, heard, known)
-    lost_bits_make_lost_bytes(known, first, size)
     stretch_leaves_enough(known, layout.payload_size() / 8, first / 8, size / 8 + 2)
-  }
-}
-
-proof fn lost_bits_make_lost_bytes(known: [u8], start: Int, size: Int) {
-  require start >= 0, size >= 0
-  require every bit in 0..8 * known.size {
-    is_one_in(known, bit) or is_in_stretch(8 * known.size, start, size, bit)
-  }
-
-  claim every at in 0..known.size {
-    known[at] == 0xff or is_in_stretch(known.size, start / 8, size / 8 + 2, at)
-  } by {
-    full_byte_is_all_ones(known, at)
   }
 }
 
@@ -109,7 +93,6 @@ internal proof fn wrong_bit_can_be_rebuilt(layout: Layout, cells: [Cell], sent: 
       same_bits_same_byte(heard, sent, at)
     }
 
-    prove has_one_slip(heard, known, sent, payload_size)
     stretch_leaves_enough(known, payload_size, 0, 0)
   }
 }

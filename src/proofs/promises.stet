@@ -44,7 +44,6 @@ proof fn cut_misses_one_stretch(stream: Bits, piece: Bits, start: Int, at: Int) 
 
   i = if at >= start { at - start } else { at + size - start }
   prove around(size, start + i) == at
-  prove i >= piece.size or piece.is_one(i) == stream.is_one(at)
 }
 
 proof fn cargo_is_what_was_heard(layout: Layout, pieces: [Bits], report: Report) {
@@ -141,10 +140,6 @@ proof fn intact_cells_spell_message(
   require every bit in 0..layout.payload_size() { is_intact(layout, cells, message, bit) }
   claim outcome is :complete(bytes) and bytes == message
 
-  prove every bit in 0..8 * message.size {
-    is_one_in(message, bit) == is_one_in(payload_of(message), bit)
-  }
-
   prove every bytes: List<u8> {
     if spells(layout, cells, bytes) { bytes == message and is_checked(layout, cells, bytes) }
   } by {
@@ -169,10 +164,6 @@ proof fn checksum_shows_wrong_bit(a: [u8], b: [u8], wrong: Int) {
 
   if wrong / 8 >= a.size { return }
   prove b == a.with_item_at(wrong / 8, b[wrong / 8])
-  prove every i in 0..4 { checksum(a)[i] == checksum(b)[i] } by {
-    prove payload_of(a)[a.size + i] == payload_of(b)[a.size + i]
-  }
 
-  prove crc.crc32(0, a) == crc.crc32(0, b)
   crc.crc32_shows_change(0, a, wrong / 8, b[wrong / 8])
 }

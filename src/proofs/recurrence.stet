@@ -41,6 +41,5 @@ proof fn geometric_misses(terms: [u8], at: Int, current: [u8], fallback: [u8], m
     }
   }
 
-  zero_and_one(miss)
   zero_and_one(terms[at])
 }

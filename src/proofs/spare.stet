@@ -81,7 +81,4 @@ proof fn column_has_one_slip(
   claim lost_count(grid, known, column) == 0 and grid.check_size(column, payload_size) >= 2
   claim sent.size == cargo.size
     and is_one_off(grid.column_of(cargo, column), grid.column_of(sent, column))
-
-  rows_share_evenly(grid, column, payload_size, grid.size)
-  two_runs_limit_count(grid.column_of(known, column).map(mask => mask != 0xff), 0, 0, 0)
 }
