@@ -2,7 +2,8 @@
 
 A Stet package that weaves position marks through a message, so that it can be put back together
 after it has been cut at unknown places and shuffled. The pieces need no headers. They can be cut at
-any bit, overlap, repeat, or run round the end of a looping broadcast.
+any bit, overlap, repeat, or run round the end of a looping broadcast. A sender can also add spare
+data, from which lost and damaged bits are repaired.
 
 Add it to your project with `stet add PATH/TO/THIS/FOLDER local/torn`.
 
@@ -12,13 +13,14 @@ import local/torn { Layout }
 fn main() {
   message = "Meet me at the north gate at dawn."
 
-  // Both ends agree on the message's size in bytes, and on the shortest piece in bits.
-  layout = Layout(message.size, shortest_piece: 96)
+  // Both ends agree on the message's size in bytes, the shortest piece in bits, and the spare.
+  layout = Layout(message.size, shortest_piece: 96, spare: 20)
   stream = torn.encode(layout, message)
 
   pieces = [stream.slice(250, stream.size), stream.slice(0, 101), stream.slice(101, 250)]
   match torn.decode(layout, pieces).outcome {
     :complete(bytes) => Console.print(bytes.utf8_lossy())
+    :repaired(repaired) => Console.print(repaired.message.utf8_lossy())
     :incomplete(partial) => Console.print("missing: {partial.gaps.map(gap => gap.in_stream)}")
     :corrupt(_) => Console.print("a piece is damaged")
   }
@@ -33,31 +35,80 @@ broadcast, with scraps and static.
 
 ## What `decode` reports
 
+The payload is the message and its checksum. Spare data isn't payload, and is never listed as a gap.
+
 | Field | Value | Meaning |
 |-|-|-|
 | `outcome` | `:complete(message)` | Every payload bit is covered, none is disputed, and the checksum matches. |
+| | `:repaired(repaired)` | It would be incomplete or corrupt, but the spare data rebuilt the whole payload, and the checksum matches. This has the `message`, and as `repairs` the payload bits that were missing, disputed or wrong, in the form of gaps. |
 | | `:incomplete(partial)` | The bytes so far, and each gap as a span of bits in the message and in the stream. |
-| | `:corrupt(bytes)` | Every bit is covered, but the checksum is wrong. |
+| | `:corrupt(bytes)` | Every payload bit is covered, but the checksum is wrong. |
 | `placements`, one for each piece | `:placed(start)` | Its marks show where it starts. |
 | | `:fitted(start)` | It's a scrap, and the other pieces leave it just one place. |
 | | `:ambiguous` | It's a scrap that could go in several places, so it wasn't used. |
 | | `:misfit` | It can't go anywhere, so it wasn't used. |
 | `conflicts` | `sides`, `in_stream`, `bit_count` | Two groups of pieces that disagree, where, and in how many bits. |
 
-A disputed bit is a gap, however many pieces are on each side. Drop the piece that you distrust, or
-add more pieces to fill other gaps, and decode again. The package detects damage and loss, but
-doesn't repair them, and its CRC-32 is no defense against forgery.
+A disputed bit counts as missing, however many pieces are on each side. A repair is all or nothing,
+and changes no placement or conflict. If the message doesn't come back, drop the piece that you
+distrust, or add more pieces to fill other gaps, and decode again. The CRC-32 is no defense against
+forgery.
 
 Only pieces that were used can be in a conflict, so look at the misfits too. One damaged mark makes
 a whole piece a misfit, however long it is. And a misfit needn't be the piece at fault, since a good
 scrap has no place left if a damaged piece was laid there first.
+
+## Choosing a spare
+
+The spare is a whole percentage from 0 to 100. Left out, it's 0, and nothing is added or repaired.
+Any other adds (spare + 2) percent of the message's size, rounded down, plus 16 bytes. That's
+`layout.spare_size`, and it gets marks like the rest. The message then always comes back when:
+
+- No known bit is wrong, and all that's missing or disputed lies in one stretch of the stream, which
+  is no longer than the spare's percentage of the message's bits. It may cross the seam. A scrap
+  that's left out, or a misfit, is as good as missing.
+- Nothing is missing or disputed, and the only wrong bit is one of the payload's.
+
+Scattered loss and static are repaired too, with no guarantee. This is how often 10,000 random bytes
+came back in 100 trials, with a shortest piece of 256 bits. Snatches start anywhere, and have 256 to
+2,048 bits. No trial gave a wrong message. [bench/survival.stet](bench/survival.stet) measures this
+for a size of your choice.
+
+| Spare | 0 | 1 | 5 | 10 | 20 | 50 | 100 |
+|-|-:|-:|-:|-:|-:|-:|-:|
+| **Bytes in the stream** | 11,872 | 12,256 | 12,736 | 13,312 | 14,496 | 18,144 | 24,096 |
+| One whole copy, cut after 1 bit in 512 at random | 0 | 7 | 85 | 100 | 100 | 100 | 100 |
+| One copy in pieces of 512 bits, with 5% lost | 0 | 0 | 97 | 100 | 100 | 100 | 100 |
+| The same, with 25% lost | 0 | 0 | 0 | 0 | 0 | 100 | 100 |
+| Two loops of clean snatches | 0 | 0 | 0 | 4 | 92 | 100 | 100 |
+| Three loops of clean snatches | 0 | 5 | 66 | 100 | 100 | 100 | 100 |
+| Four loops, with 1 bit in 10,000 flipped | 0 | 33 | 99 | 100 | 100 | 100 | 100 |
+| Ten loops, with 1 bit in 1,000 flipped | 0 | 0 | 0 | 83 | 100 | 100 | 100 |
+
+If you don't know your channel, start with 20. A larger message needs more margin, since it's dealt
+out among more codewords, and each has to survive. A byte with any bit missing or disputed uses up
+one byte of its codeword's spare data, and a wrong byte uses two. So static costs far more than the
+same number of bits lost in a row, and listening on through static adds disputes.
+
+The time for adding spare data and for repairing grows in step with the message:
+
+| Message | Spare | Time to encode | Time to decode, without the longest stretch that's covered |
+|-:|-:|-:|-:|
+| 1 MB | 5 | 0.03 s | 0.07 s |
+| 1 MB | 20 | 0.07 s | 0.13 s |
+| 1 MB | 100 | 0.4 s | 0.5 s |
+| 10 MB | 20 | 0.8 s | 1.4 s |
+| 200 MB | 20 | 22 s | 36 s |
 
 ## How it works, and what it costs
 
 The stream is a series of blocks, none longer than the shortest piece. Each has a marker, which is a
 run of zeros, and then its number and its share of the payload. Ones at fixed intervals keep those
 from imitating the marker. Each payload bit has a fixed position, so a lost bit spoils no others.
-[src/layout.stet](src/layout.stet) has a picture.
+[src/layout.stet](src/layout.stet) has a picture. Spare data follows the payload, and is made by
+interleaved Reed-Solomon codes, as [src/grid.stet](src/grid.stet) shows. A stream that has any is at
+least two blocks, so that a lost stretch can't take its only marker. The figures below are for a
+spare of 0.
 
 | Shortest piece, in bits | Added to 100 bytes | To 10 KB | To 1 MB |
 |-:|-:|-:|-:|
@@ -81,28 +132,36 @@ A conflict lists every piece that has its bits, which adds up if you listen for 
 
 ## What's proved
 
-These hold for every message, layout and list of pieces, at any size.
-[src/promises.stet](src/promises.stet) states the first six of `encode` and `decode` themselves.
+These hold for every message, layout and list of pieces, at any size and with any spare.
+[src/promises.stet](src/promises.stet) states the first eight of `encode` and `decode` themselves.
 
 - An undamaged piece of the promised length is reported as placed exactly where it was cut, even
   across the seam of a loop, whatever the message holds and whatever other pieces come with it.
-- A message is complete only when each bit of it and of its checksum is in a piece that was used,
-  and every such piece agrees with it. It's incomplete exactly when a bit is uncovered or disputed.
-  The gaps then have those payload bits and no others, and the bytes have all the rest.
+- A message is complete exactly when each bit of it and of its checksum is in a piece that was used,
+  and every such piece agrees with it. Unless it's repaired, it's incomplete exactly when a payload
+  bit is uncovered or disputed. The gaps then have those payload bits and no others, and the bytes
+  have all the rest, with zeros in the gaps.
+- Nothing is repaired without spare data. The repairs have the bits of the repaired message, and of
+  its checksum, that were missing, disputed or different, and no other payload bits.
+- With a spare above 0, the message comes back in both of the cases that "Choosing a spare" promises.
+  After a lost stretch, it's enough to pass the rest of the loop as one piece.
 - Two pieces that were used and differ at a bit are on opposite sides of a conflict that spans it.
   Pieces on opposite sides of a conflict do differ.
 - The order of the pieces changes neither the outcome nor any piece's placement.
 - A piece is used exactly when the marks and the used pieces leave it one place, and is a misfit
   exactly when they leave it none.
 - If no piece is damaged, none is misplaced, called a misfit or put in a conflict, and the outcome
-  is never `:corrupt` or a wrong message. If pieces of the promised length also cover the payload,
-  the message comes back.
-- The encoder writes every marker, fence and block number, and the message and its checksum between
-  them. It refuses only a message of the wrong size.
+  is never `:corrupt` or a wrong message, even by a repair. If pieces of the promised length also
+  cover the payload, the message is complete.
+- The encoder writes every marker, fence and block number, and the message, its checksum and any
+  spare data between them. It refuses only a message of the wrong size.
 - A block is never longer than the shortest piece that you asked for, the blocks have room for the
-  payload, and a row's length is the square root of a block's, rounded down.
-- A promised length of 72 bits or more is accepted for a message of any size that's allowed.
+  payload and the spare data, and a row's length is the square root of a block's, rounded down.
+- A promised length of 72 bits or more is accepted for any message size and spare that are allowed.
+  Any other spare is refused, and the spare data has just the size that's given above.
 - `Layout`, `encode` and `decode` always finish and never panic, whatever you pass them.
+
+A rebuilt payload's checksum is checked on every call, before the message is called repaired.
 
 The proofs suppose that memory doesn't run out, and rely on Stet's standard library, including its
 CRC-32. They don't say how long a call takes, or that damage is always noticed, since a CRC can miss
@@ -115,11 +174,16 @@ reports are compared on damaged pieces, with blocks of up to about 6,000 bits.
 
 - Which dimensions `Layout` chooses, which promised lengths of less than 72 bits it accepts, and
   that the checksum is the CRC-32. The dimensions of 13 layouts, of up to 32 TiB, and the hashes of
-  nine streams are also pinned, so that a change to the format fails a test.
-- That each gap is as long as it can be, begins and ends on a payload bit, and comes in order.
+  15 streams, six of them with spare data, are also pinned, so that a change to the format fails a
+  test.
+- That each gap or repair is as long as it can be, begins and ends on a payload bit, and comes in
+  order.
+- That several wrong bytes are corrected, or wrong and lost ones together, so long as each codeword
+  has the spare data for them.
 - A conflict's `bit_count`, where its span ends, that there's just one for each way of dividing the
   pieces, and the order of conflicts and of their sides, however the pieces are shuffled.
 
 `Bits.parse` and printing have tests of their own. One script decodes a megabyte of snatches, and
-another checks that a repetitive megabyte isn't far slower than a random one. Nothing checks memory.
-The positions that you pass to `Bits` are checked at run time.
+another checks that a repetitive megabyte isn't far slower than a random one. A third holds a spare
+of 20 to 19 successes in 20 on four of the channels above, and to two seconds each way for a
+megabyte. Nothing checks memory. The positions that you pass to `Bits` are checked at run time.
