@@ -17,7 +17,8 @@ internal const max_word_size = 255
 // Rebuilds the bytes at `holes`, and corrects others that are wrong. A hole uses up one check byte,
 // and a wrong byte two. If too many are wrong the answer is too, so the caller has to check it.
 internal fn mend(word: [u8], holes: [Int], check_size: Int) -> List<u8> {
-  proved require holes.size <= check_size <= word.size <= max_word_size, are_holes(holes, word.size)
+  require check_size <= word.size <= max_word_size
+  proved require holes.size <= check_size, are_holes(holes, word.size)
   claim result.size == word.size
   claim every sent: List<u8> {
     if is_codeword(sent, check_size) and is_same_outside(holes, word, sent) { result == sent }
@@ -107,14 +108,14 @@ internal fn positions_of(is_hole: [Bool]) -> List<Int> {
 
 // Sets the bytes at `holes` so that the word is a codeword, with a check byte for each hole. That
 // serves both to make check bytes and to rebuild lost bytes.
-internal fn fill(word: [u8], holes: [Int]) -> List<u8> {
+internal fn fill(take word: List<u8>, holes: [Int]) -> List<u8> {
   proved require word.size <= max_word_size, are_holes(holes, word.size)
   claim is_codeword(result, holes.size) and is_same_outside(holes, result, word)
 
-  var filled = copy word, unit = List.filled(word.size, u8(0))
+  var unit = List.filled(word.size, u8(0)), filled = word
   for degree in 0..holes.size {
     // A multiple of the next unit clears one more syndrome, and leaves the earlier ones at zero.
-    invariant is_codeword(filled, degree) and is_same_outside(holes, filled, word)
+    invariant is_codeword(filled, degree) and is_same_outside(holes, filled, old word)
 
     unit = widened(unit, holes[..degree], holes[degree])
     excess = syndrome(filled, degree)

@@ -40,7 +40,8 @@ fn protected_word(grid: Grid, cargo: [u8], payload_size: Size, column: Int) -> L
 // `known` has a one for each bit of `cargo` that's known. Returns none if too much is lost. If too
 // much is wrong the answer is too, so the caller has to check it.
 internal fn rebuild(cargo: [u8], known: [u8], payload_size: Size) -> List<u8>? {
-  proved require 0 < payload_size <= cargo.size <= max_cargo_size, known.size == cargo.size
+  require 0 < payload_size <= cargo.size <= max_cargo_size, known.size == cargo.size
+
   claim (result is not none) == is_enough(known, payload_size)
   claim if result is some(rebuilt) {
     rebuilt.size == cargo.size and every sent: List<u8> {
