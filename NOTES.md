@@ -1,12 +1,12 @@
 # Notes
 
 ## Open questions
-- **Do the marks round the spare data count toward its limit?** They're taken not to. A longer stream
-  can need wider block numbers throughout, so no limit on the whole stream could always be met.
-- **Is one wrong payload bit always repaired if spare data is wrong too?** The promise is taken to be
-  for one wrong bit in all. More is usually repaired, but ruined spare data can rebuild nothing.
-- **Does a scrap that's left out count as lost?** It does, since rule 5 forbids a guess. So a scrap
-  beside a lost stretch can make that stretch longer than rule 11 covers.
+- **Should a wrong majority cost a message that came back without a vote?** It's taken not to. A byte
+  that's voted wrong uses twice the spare data of a disputed one, so voting on every repair would
+  break rule 11. So a repair is first tried with the disputed bits unknown, and there's a vote only if
+  that fails. If the two would give different messages, each with a matching checksum, the first wins.
+- **Is a vote enough by itself, if the spare data is ruined?** It's taken to be. If the vote leaves a
+  whole payload whose checksum matches, the message is repaired, whatever became of the spare data.
 
 ## Rules that always hold
 The payload is the message and its CRC-32. Spare data isn't payload. These hold with any spare.
@@ -16,26 +16,33 @@ The payload is the message and its CRC-32. Spare data isn't payload. These hold 
 2. No message can imitate the marks, whatever it holds, and nor can its spare data.
 3. The order in which the pieces arrive changes nothing.
 4. Pieces that were used and disagree where they overlap are reported together, even if the bit is
-   then rebuilt. Copies don't outvote each other, and a conflict names only pieces that were used.
-5. A scrap is never placed by a guess, or by a rebuilt bit. It's placed when just one place is
+   then rebuilt, and however a vote on it goes. A conflict names only pieces that were used.
+5. A scrap is never placed by a guess, a vote or a rebuilt bit. It's placed when just one place is
    possible, and is left out if it has two. No piece is laid where it nearly fits.
-6. A message is called complete only when every payload bit is covered, none had to be rebuilt, and
-   the checksum matches, whatever became of the spare data. If it's incomplete, the gaps name exactly
-   the payload bits that are missing or disputed.
+6. A message is called complete only when every payload bit is covered, none had to be voted on or
+   rebuilt, and the checksum matches, whatever became of the spare data. If it's incomplete, the gaps
+   name exactly the payload bits that are missing or disputed, and the bytes have zeros for them.
 7. Stored streams stay readable: the same message, promised length and spare always give the same
-   stream. With a spare of 0, which is the default, it has no spare data and nothing is repaired.
+   stream. With a spare of 0, which is the default, it has no spare data, no repair and no vote.
 8. No piece, however damaged, makes the decoder panic or hang.
 9. A message is called repaired only when it isn't complete, the whole payload is rebuilt, and the
    checksum then matches. The repairs name exactly the payload bits that were missing, disputed or
-   wrong. No other outcome has anything rebuilt in its bytes or taken from its gaps.
+   wrong, whichever way a vote went. No other outcome has anything rebuilt or voted in its bytes, or
+   taken from its gaps.
 10. Undamaged pieces never give a wrong message.
 11. With a spare above 0, the message comes back if no known bit is wrong, and all the missing or
     disputed bits lie in one stretch of the stream, even across the seam, that's no longer than the
-    spare's percentage of the message's bits.
+    spare's percentage of the message's bits. A scrap that's left out counts as lost.
 12. With a spare above 0, it also comes back if nothing is missing or disputed, and the only wrong
-    bit is one of the payload's.
-13. The spare data takes at most (spare + 2) percent of the message's size, plus 16 bytes. The time
-    for adding it and for repairing grows in step with the message.
+    bit is one of the payload's. That's one wrong bit in all, counting the spare data.
+13. The spare data takes at most (spare + 2) percent of the message's size, plus 16 bytes, not
+    counting its marks. The time for adding it and for repairing grows in step with the message.
+14. Copies outvote each other in a repair, and nowhere else. A disputed bit of the payload or the
+    spare data is taken to be what more of the used pieces say, and a tie leaves it unknown. Identical
+    pieces each count, and a piece that's longer than the loop counts each time it passes the bit.
+    The spare data then mends what's still missing or wrong.
+15. The time for voting grows in step with the pieces' total length, and pieces with no disputes pay
+    nothing for it.
 
 ## Other rules
 - Both ends agree beforehand on the message's size, the shortest piece and the spare. The stream
@@ -43,8 +50,9 @@ The payload is the message and its CRC-32. Spare data isn't payload. These hold 
 - A spare is a whole percentage from 0 to 100. Any other is refused, and the refusal names that range.
 - Scattered loss and static are repaired too, also together. With a spare of 20 and a promise of 256
   bits, 10,000 bytes come back at least 19 times in 20 from one copy cut every 512 bits on average,
-  from three clean loops of snatches, from four with 1 bit in 10,000 flipped, and from ten with 1 in
-  1,000. A megabyte survives losing a twentieth of its pieces, in under two seconds each way.
+  from three clean loops of snatches, from four with 1 bit in 10,000 flipped, from ten, thirty or a
+  hundred with 1 in 1,000, and from thirty with 1 in 300. A megabyte survives losing a twentieth of
+  its pieces, in under two seconds each way.
 - The slow cases and the memory use that README.md lists are accepted limits.
 - Damage can put a piece in the wrong place, as when it hits a block number, and a damaged piece can
   push a good scrap out of its place. Conflicts and the checksum are what catch that.
