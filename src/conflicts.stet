@@ -43,6 +43,13 @@ internal spec fn Laid.is_side(self, at: Int, value: Bool, side: [Int]) -> Bool {
 
 data Stretch { piece_id: Int, lap: Lap }
 
+// `at` is a position in the stream.
+fn Stretch.bit(self, pieces: [Bits], at: Int) -> Bool {
+  proved require @is_valid(pieces), @covers(at)
+
+  pieces[@piece_id].bit(@lap.in_piece + at - @lap.in_loop)
+}
+
 // Returns one conflict for each way that the disputed bits divide the pieces, in the stream's
 // order. Listing pairs of pieces instead would take quadratic space where many overlap.
 // `starts` says where each piece was laid, if it was.
@@ -86,7 +93,7 @@ internal fn find_conflicts(disputed: Bits, pieces: [Bits], starts: [Int?]) -> Li
         and laid.divides(conflict.in_stream.start, conflict.sides)
     }
 
-    sweep.move_to(at, pieces, proof_only(laid))
+    sweep.divide_at(at, pieces, proof_only(laid))
 
     // Neighboring bits mostly divide the pieces in the same way, which saves the lookup.
     if conflicts.is_empty() or conflicts[current].sides != sweep.sides {
@@ -153,10 +160,10 @@ fn Sweep.new(stream_size: Int, pieces: [Bits], starts: [Int?]) -> Sweep {
   Sweep { ahead }
 }
 
-fn Sweep.move_to(edit self, at: Int, pieces: [Bits], laid: ProofOnly<Laid>) {
-  proved require laid.pieces == pieces, 0 <= at < laid.size <= 1 << 56, @is_ready(laid, at)
-  claim @is_ready(laid, at)
-  claim laid.divides(at, @sides)
+// Returns whether it reached any new stretches, which go at the end of `covering`.
+fn Sweep.move_to(edit self, at: Int, laid: ProofOnly<Laid>) -> Bool {
+  proved require 0 <= at < laid.size <= 1 << 56, @is_ready(laid, at)
+  claim @is_at(laid, at)
 
   covering_before = @covering.size
   while @ahead.last() is some(next) and next.lap.in_loop <= at {
@@ -166,15 +173,22 @@ fn Sweep.move_to(edit self, at: Int, pieces: [Bits], laid: ProofOnly<Laid>) {
     _ = @ahead.pop()
   }
 
-  spec reached = @covering
-  if @covering.size > covering_before { @covering.sort_by(stretch => stretch.piece_id) }
-  spec sorted = @covering
+  has_grown = @covering.size > covering_before
   @covering.retain(stretch => at < stretch.lap.in_loop + stretch.lap.size)
-  proof covering_is_all(laid, @ahead, reached, sorted, @covering, at)
+  has_grown
+}
+
+fn Sweep.divide_at(edit self, at: Int, pieces: [Bits], laid: ProofOnly<Laid>) {
+  proved require laid.pieces == pieces, 0 <= at < laid.size <= 1 << 56, @is_ready(laid, at)
+  claim @is_ready(laid, at)
+  claim laid.divides(at, @sides)
+
+  if @move_to(at, laid) { @covering.sort_by(stretch => stretch.piece_id) }
+  proof covering_is_all(laid, @ahead, @covering, at)
 
   @sides.0.clear()
   @sides.1.clear()
-  for i, Stretch { piece_id, lap } in @covering {
+  for i, stretch in @covering {
     invariant every id: Int {
       @sides.0.has(id) == any_says(@covering[..i], pieces, id, at, false)
     }
@@ -183,9 +197,8 @@ fn Sweep.move_to(edit self, at: Int, pieces: [Bits], laid: ProofOnly<Laid>) {
       @sides.1.has(id) == any_says(@covering[..i], pieces, id, at, true)
     }
 
-    says_one = pieces[piece_id].bit(lap.in_piece + at - lap.in_loop)
-    edit side = if says_one { @sides.1 } else { @sides.0 }
-    if side.last() != piece_id { side.push(piece_id) }
+    edit side = if stretch.bit(pieces, at) { @sides.1 } else { @sides.0 }
+    if side.last() != stretch.piece_id { side.push(stretch.piece_id) }
   }
 
   if @sides.1 < @sides.0 { swap(edit @sides.0, edit @sides.1) }

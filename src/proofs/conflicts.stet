@@ -10,10 +10,12 @@ spec fn Stretch.is_valid(self, pieces: [Bits]) -> Bool {
     and @lap.in_piece + @lap.size <= pieces[@piece_id].size
 }
 
+spec fn Stretch.covers(self, at: Int) -> Bool { @lap.in_loop <= at < @lap.in_loop + @lap.size }
+
 spec fn Stretch.says(self, pieces: [Bits], id: Int, at: Int, value: Bool) -> Bool {
   @piece_id == id
     and 0 <= id < pieces.size
-    and @lap.in_loop <= at < @lap.in_loop + @lap.size
+    and @covers(at)
     and pieces[id].is_one(@lap.in_piece + at - @lap.in_loop) == value
 }
 
@@ -37,6 +39,13 @@ spec fn Sweep.is_ready(self, laid: Laid, from: Int) -> Bool {
     and say_all(laid, @ahead, @covering, from)
 }
 
+// It has the stretches that cover `at`, and no others, in `covering`.
+spec fn Sweep.is_at(self, laid: Laid, at: Int) -> Bool {
+  @is_ready(laid, at)
+    and (every stretch in @covering { stretch.covers(at) })
+    and every stretch in @ahead { stretch.lap.in_loop > at }
+}
+
 spec fn say_all(laid: Laid, ahead: [Stretch], covering: [Stretch], from: Int) -> Bool {
   opaque
   every id: Int {
@@ -57,21 +66,11 @@ proof fn says_all_later(laid: Laid, ahead: [Stretch], covering: [Stretch], from:
   claim say_all(laid, ahead, covering, later)
 }
 
-proof fn covering_is_all(
-  laid: Laid,
-  ahead: [Stretch],
-  reached: [Stretch],
-  sorted: [Stretch],
-  covering: [Stretch],
-  at: Int,
-) {
+proof fn covering_is_all(laid: Laid, ahead: [Stretch], covering: [Stretch], at: Int) {
   require 0 <= at < laid.size,
-    say_all(laid, ahead, reached, at),
+    say_all(laid, ahead, covering, at),
     every stretch in ahead { stretch.lap.in_loop > at }
-  require is_permutation(sorted, reached)
-  require covering == sorted.filter(stretch => at < stretch.lap.in_loop + stretch.lap.size)
 
-  claim say_all(laid, ahead, covering, at)
   claim every id: Int {
     every value: Bool {
       any_says(covering, laid.pieces, id, at, value) == laid.says(id, at, value)
