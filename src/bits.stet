@@ -208,6 +208,15 @@ internal fn Bits.set(edit self, at: Int) {
   @words[at / 64] |= u64(1) << (63 - at % 64)
 }
 
+internal fn Bits.clear(edit self, at: Int) {
+  require 0 <= at < @size
+
+  claim @size == old @size
+  claim every i in 0..@size { @is_one(i) == ((old self).is_one(i) and i != at) }
+
+  @words[at / 64] &= ~(u64(1) << (63 - at % 64))
+}
+
 // Returns the 64 bits that begin at `at`, with zeros for any that are past the end.
 internal fn Bits.word_at(self, at: Int) -> u64 {
   require 0 <= at < @size

@@ -138,3 +138,10 @@ internal fn Board.lay(edit self, piece: Bits, start: Int) {
     @ones.set_from(lap.in_loop, piece, lap.in_piece, lap.size)
   })
 }
+
+// Forgets whatever was said against `value` at this position.
+internal fn Board.decide(edit self, at: Int, value: Bool) {
+  proved require 0 <= at < @cells().size
+
+  if value { @zeros.clear(at) } else { @ones.clear(at) }
+}

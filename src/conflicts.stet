@@ -1,8 +1,9 @@
-// Works out which pieces are behind each disputed bit.
+// Works out which pieces are behind each disputed bit, and what most of them say.
 
 part proofs/conflicts
 
 import ./bits { Bits, Lap, each_lap }
+import ./board { Board }
 import ./outcome { Span }
 import ./rules { puts, puts_early }
 
@@ -111,6 +112,26 @@ internal fn find_conflicts(disputed: Bits, pieces: [Bits], starts: [Int?]) -> Li
   }
 
   conflicts
+}
+
+// Returns the board with each disputed bit decided by the majority. A tie stays disputed.
+internal fn vote(board: Board, pieces: [Bits], starts: [Int?]) -> Board {
+  spec laid = Laid { size: board.cells().size, pieces, starts }
+  proved require laid.is_valid()
+
+  disputed = board.disputed()
+  var voted = board, sweep = Sweep(disputed.size, pieces, starts)
+  var at = disputed.find_or_end(true, 0)
+  while at < disputed.size {
+    // A stretch is one lap of a piece, so a piece has a vote for each time that it passes the bit.
+    _ = sweep.move_to(at, proof_only(laid))
+    ones = sweep.covering.count(stretch => stretch.bit(pieces, at))
+    zeros = sweep.covering.size - ones
+    if ones != zeros { voted.decide(at, ones > zeros) }
+    at = disputed.find_or_end(true, at + 1)
+  }
+
+  voted
 }
 
 // Moves forward through the stream, and keeps track of the pieces that cover its position and how

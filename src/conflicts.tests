@@ -17,7 +17,7 @@ test "two pieces that disagree are reported together, and their neighbor isn't" 
   expect decode(layout, pieces).conflicts == [conflict]
 }
 
-test "a majority doesn't settle a dispute" {
+test "with no spare, a majority doesn't settle a dispute" {
   Sample { layout, stream, .. } = sample()
   report = decode(layout, [stream, flipped(stream, 100), stream, stream])
   expect report.conflicts == [conflict_at(100, ([0, 2, 3], [1]))]

@@ -274,14 +274,29 @@ pub fn heard(plan: Plan, pieces: [Bits], placements: [Placement]) -> List<Bool?>
   votes.map(vote => vote.value())
 }
 
+// What more of the pieces that were used say, at each position of the stream.
+pub fn majority(plan: Plan, pieces: [Bits], placements: [Placement]) -> List<Bool?> {
+  var leads = cells(plan).map(_ => 0)
+  for id, piece in pieces {
+    (:placed(start) | :fitted(start)) = placements[id] else continue
+    for i in 0..piece.size {
+      leads[(start + i) % leads.size] += if piece.bit(i) { 1 } else { -1 }
+    }
+  }
+
+  leads.map(lead => if lead == 0 { none } else { some(lead > 0) })
+}
+
 pub fn repairs(plan: Plan, sent: [Bool], values: [Bool?]) -> List<Gap> {
   gaps_at(plan, List.filled_by(sent.size, at => values[at] != some(sent[at])))
 }
 
-// Whether the spare data can rebuild the payload. Too many wrong bytes leave that to chance.
+// Whether the payload is whole or can be rebuilt. Too many wrong bytes leave that to chance.
 pub type Reach = sure | chancy | hopeless
 
 pub fn reach(plan: Plan, sent: [Bool], values: [Bool?]) -> Reach {
+  if repairs(plan, sent, values).is_empty() { return :sure }
+
   var lost = Set<Int>(), wrong = Set<Int>()
   for at, cell in cells(plan) {
     (:payload(bit) | :spare(bit)) = cell else continue

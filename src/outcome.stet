@@ -18,8 +18,8 @@ pub type Outcome =
   // Every payload bit is covered, but the checksum doesn't match. So a piece is damaged where
   // nothing overlaps it, or is from another message. This holds the bytes as they were read.
   | corrupt(List<u8>)
-  // It would be incomplete or corrupt, but the spare data rebuilt the whole payload, and the
-  // checksum then matched.
+  // It would be incomplete or corrupt, but the spare data, a vote on the disputed bits or both
+  // rebuilt the whole payload, and the checksum then matched.
   | repaired(Repaired)
 
 // `repairs` has the payload bits that were missing, disputed or wrong, as if they were gaps.
@@ -184,6 +184,23 @@ internal fn read_outcome(layout: Layout, board: Board) -> Outcome {
   :repaired(repaired)
 }
 
+// Reads the message off `voted`, which is the board after a vote. The repairs are those that the
+// board itself needs, so they have every disputed bit, whichever way it went.
+internal fn repair_by_vote(layout: Layout, board: Board, voted: Board) -> Repaired? {
+  proved require board.cells().size == layout.stream_size(),
+    voted.cells().size == layout.stream_size()
+
+  message = match read_outcome(layout, voted) {
+    :complete(bytes) => bytes
+    :repaired(repaired) => repaired.message
+    :incomplete(_) | :corrupt(_) => return none
+  }
+
+  known = unweave(layout, board.known())
+  heard = unweave(layout, board.ones)
+  repaired_to(layout, heard, known, concat([message, checksum(message)]))
+}
+
 // Judges the payload alone, whatever became of the spare data.
 fn read_payload(layout: Layout, board: Board) -> Outcome {
   proved require board.cells().size == layout.stream_size()
@@ -218,7 +235,14 @@ fn repair(layout: Layout, board: Board) -> Repaired? {
   heard = unweave(layout, board.ones)
   (heard_bytes, known_bytes) = (heard.to_bytes(), known.to_bytes())
   proof true_bits_make_true_bytes(layout, board.cells(), heard_bytes, known_bytes)
-  payload = try checked_payload(layout, heard_bytes, known_bytes)
+  repaired_to(layout, heard, known, try checked_payload(layout, heard_bytes, known_bytes))
+}
+
+// `heard` and `known` have a bit for each bit of the cargo.
+fn repaired_to(layout: Layout, heard: Bits, known: Bits, payload: [u8]) -> Repaired {
+  proved require heard.size == layout.cargo_size(),
+    known.size == heard.size,
+    8 * payload.size == layout.payload_size()
 
   size = layout.payload_size()
   unchanged = heard.slice(0, size).xor(Bits.from_bytes(payload)).inverted()

@@ -4,10 +4,10 @@ part proofs/reassemble
 
 import ./bits { Bits, around }
 import ./board { Board }
-import ./conflicts { find_conflicts }
+import ./conflicts { find_conflicts, vote }
 import ./layout { Layout }
 import ./locate { locate, place_is_located }
-import ./outcome { read_outcome }
+import ./outcome { read_outcome, repair_by_vote }
 import ./places { Places }
 import ./report { Placement, Report, is_all_heard, is_heard }
 import ./rules {
@@ -30,7 +30,18 @@ pub fn decode(layout: Layout, pieces: [Bits]) -> Report {
   (board, placements) = settle(layout, pieces)
   starts = placements.map(placement => placement.start())
   conflicts = find_conflicts(board.disputed(), pieces, starts)
-  Report { outcome: read_outcome(layout, board), placements, conflicts }
+
+  // A vote comes last. A byte that's voted wrong takes twice the spare data of a disputed one, so
+  // a wrong majority could otherwise lose a message that the spare is sure to bring back.
+  var outcome = read_outcome(layout, board)
+  if outcome is :incomplete(_) | :corrupt(_)
+      and layout.spare_size > 0
+      and not conflicts.is_empty() {
+    voted = vote(board, pieces, starts)
+    if repair_by_vote(layout, board, voted) is some(repaired) { outcome = :repaired(repaired) }
+  }
+
+  Report { outcome, placements, conflicts }
 }
 
 // Lays every piece that has just one place.

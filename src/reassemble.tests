@@ -120,10 +120,11 @@ fn check_against_model(sample: Sample, pieces: [Bits]) {
   repairs = model.repairs(sample.plan, sent, heard)
   repaired = Outcome.repaired(Repaired { message: sample.message, repairs })
   back = if repairs.is_empty() { Outcome.complete(sample.message) } else { repaired }
-  match model.reach(sample.plan, sent, heard) {
-    :sure => expect report.outcome == back
-    :chancy => expect report.outcome == back or report.outcome == bare.outcome
-    :hopeless => expect report.outcome == bare.outcome
+  majority = model.majority(sample.plan, pieces, bare.placements)
+  match (model.reach(sample.plan, sent, heard), model.reach(sample.plan, sent, majority)) {
+    (:sure, _) | (_, :sure) => expect report.outcome == back
+    (:hopeless, :hopeless) => expect report.outcome == bare.outcome
+    else => expect report.outcome == back or report.outcome == bare.outcome
   }
 }
 
