@@ -13,6 +13,11 @@ const all_channels: List<Channel> = [
   :clean(3),
   :noisy(4, 10_000),
   :noisy(10, 1000),
+  :noisy(30, 1000),
+  :noisy(100, 1000),
+  :noisy(10, 300),
+  :noisy(30, 300),
+  :noisy(30, 100),
 ]
 
 fn main() -> u8 {

@@ -152,6 +152,36 @@ test "loss and static together are repaired as far as each codeword reaches" {
   check_against_model(sample, [stream.snatch(rng.below(stream.size), kept)])
 }
 
+// Snatches of up to two loops, and some scraps, with static on the cargo alone so that they're
+// used.
+fn noisy_pieces(sample: Sample, odds: Int, edit rng: random.Rng) -> List<Bits> {
+  cells = model.cells(sample.plan)
+  var pieces = List<Bits>()
+  for _ in 0..rng.between(3, 12) {
+    start = rng.below(cells.size)
+    size = rng.below(if rng.below(3) == 0 { sample.layout.block_size } else { 2 * cells.size })
+    pieces.push(Bits.from_bools(List.filled_by(size, i => {
+      at = (start + i) % cells.size
+      sample.stream.bit(at) != (cells[at] is not :mark(_) and rng.below(odds) == 0)
+    })))
+  }
+
+  pieces
+}
+
+test "in heavy static, what's repaired is what the model's vote reaches, in any order" {
+  set_time_limit(120s)
+  seed = u32(each(0..120))
+  var rng = random.new(seed)
+  sample = Sample(:noise, rng.between(20, 60), rng.between(64, 160), seed, rng.between(1, 20))
+  var pieces = noisy_pieces(sample, rng.between(8, 40), edit rng)
+  check_against_model(sample, pieces)
+
+  outcome = decode(sample.layout, pieces).outcome
+  rng.shuffle(edit pieces)
+  expect decode(sample.layout, pieces).outcome == outcome
+}
+
 test "a rebuilt bit doesn't place a scrap" {
   Sample { layout, stream, .. } = Sample(:noise, 215, 256, spare: 50)
   start = layout.block_size + 80
@@ -159,6 +189,21 @@ test "a rebuilt bit doesn't place a scrap" {
   expect decode(layout, [scrap, stream]).placements[0] == :fitted(start)
 
   report = decode(layout, [scrap, all_but(stream, start, start + layout.block_size + 120)])
+  expect report.outcome is :repaired(_) and report.placements[0] == :ambiguous
+}
+
+test "nor does a bit that was voted on" {
+  Sample { layout, plan, stream, .. } = Sample(:noise, 215, 256, spare: 1)
+  start = layout.block_size + 80
+  scrap = stream.slice(start, start + 120)
+  expect decode(layout, [scrap, stream]).placements[0] == :fitted(start)
+
+  cells = model.cells(plan)
+  bad = Bits.from_bools(List.filled_by(cells.size, at => {
+    stream.bit(at) != (cells[at] is :payload(_))
+  }))
+
+  report = decode(layout, [scrap, stream, stream, bad])
   expect report.outcome is :repaired(_) and report.placements[0] == :ambiguous
 }
 

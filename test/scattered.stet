@@ -4,8 +4,18 @@ import random
 import torn { Layout }
 import /bench/channels { Channel }
 
+const all_channels: List<Channel> = [
+  :cut,
+  :clean(3),
+  :noisy(4, 10_000),
+  :noisy(10, 1000),
+  :noisy(30, 1000),
+  :noisy(100, 1000),
+  :noisy(30, 300),
+]
+
 fn check_survival() {
-  for channel in [Channel.cut, :clean(3), :noisy(4, 10_000), :noisy(10, 1000)] {
+  for channel in all_channels {
     count = channel.successes(Layout(10_000, 256, 20), 20)
     if count < 19 {
       panic("the file came back just {count} times in 20 from {channel}")
