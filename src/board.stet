@@ -141,7 +141,10 @@ internal fn Board.lay(edit self, piece: Bits, start: Int) {
 
 // Forgets whatever was said against `value` at this position.
 internal fn Board.decide(edit self, at: Int, value: Bool) {
-  proved require 0 <= at < @cells().size
+  spec before = (old self).cells()
+  proved require 0 <= at < before.size, before[at].is_disputed()
+  claim @cells().size == before.size and @cells()[at] == Cell { zero: not value, one: value }
+  claim every other in 0..before.size { other == at or @cells()[other] == before[other] }
 
   if value { @zeros.clear(at) } else { @ones.clear(at) }
 }

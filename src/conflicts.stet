@@ -1,11 +1,11 @@
 // Works out which pieces are behind each disputed bit, and what most of them say.
 
-part proofs/conflicts
+part proofs/conflicts, proofs/votes
 
-import ./bits { Bits, Lap, each_lap }
+import ./bits { Bits, Lap, around, each_lap }
 import ./board { Board }
 import ./outcome { Span }
-import ./rules { puts, puts_early }
+import ./rules { Cell, keeps, lap_counts_once, puts, puts_early, times_put, times_put_early }
 
 // Each piece on one side disagrees with each piece on the other, in `bit_count` bits. `in_stream`
 // runs from the first of those bits to the last.
@@ -42,11 +42,44 @@ internal spec fn Laid.is_side(self, at: Int, value: Bool, side: [Int]) -> Bool {
   every id: Int { side.has(id) == @says(id, at, value) }
 }
 
+// How many times the pieces say that position `at` has `value`.
+internal spec fn Laid.votes(self, at: Int, value: Bool) -> Int {
+  @votes_before(@pieces.size, at, value)
+}
+
+internal spec fn Laid.votes_before(self, end: Int, at: Int, value: Bool) -> Int {
+  opaque
+  range_list(0, end).sum(id => @votes_of(id, at, value))
+}
+
+internal spec fn Laid.votes_of(self, id: Int, at: Int, value: Bool) -> Int {
+  if 0 <= id < min(@pieces.size, @starts.size) and @starts[id] is some(start) {
+    times_put(@size, @pieces[id], start, at, value)
+  } else {
+    0
+  }
+}
+
+internal spec fn Laid.after_vote(self, cells: [Cell]) -> [Cell] {
+  opaque
+
+  claim result.size == cells.size and keeps(cells, result)
+  claim every at in 0..cells.size {
+    result[at] == cells[at].after_vote(@votes(at, false), @votes(at, true))
+  }
+
+  range_list(0, cells.size).map(at => {
+    cell = cells.get(at) else Cell { zero: false, one: false }
+    cell.after_vote(@votes(at, false), @votes(at, true))
+  })
+}
+
 data Stretch { piece_id: Int, lap: Lap }
 
 // `at` is a position in the stream.
 fn Stretch.bit(self, pieces: [Bits], at: Int) -> Bool {
   proved require @is_valid(pieces), @covers(at)
+  claim result == @says(pieces, @piece_id, at, true)
 
   pieces[@piece_id].bit(@lap.in_piece + at - @lap.in_loop)
 }
@@ -118,20 +151,38 @@ internal fn find_conflicts(disputed: Bits, pieces: [Bits], starts: [Int?]) -> Li
 internal fn vote(board: Board, pieces: [Bits], starts: [Int?]) -> Board {
   spec laid = Laid { size: board.cells().size, pieces, starts }
   proved require laid.is_valid()
+  claim never panics
+  claim result.cells() == laid.after_vote(board.cells())
 
   disputed = board.disputed()
   var voted = board, sweep = Sweep(disputed.size, pieces, starts)
   var at = disputed.find_or_end(true, 0)
   while at < disputed.size {
+    invariant 0 <= at <= disputed.size and (at == disputed.size or disputed.is_one(at))
+    invariant sweep.is_ready(laid, at) and voted.cells().size == disputed.size
+    invariant every i in 0..disputed.size {
+      voted.cells()[i] == if i < at { laid.after_vote(board.cells())[i] } else { board.cells()[i] }
+    }
+
     // A stretch is one lap of a piece, so a piece has a vote for each time that it passes the bit.
     _ = sweep.move_to(at, proof_only(laid))
-    ones = sweep.covering.count(stretch => stretch.bit(pieces, at))
+    ones = count_ones(sweep.covering, pieces, at)
     zeros = sweep.covering.size - ones
+    proof covering_has_all_votes(laid, sweep.ahead, sweep.covering, at)
+    prove ones == laid.votes(at, true) and zeros == laid.votes(at, false)
     if ones != zeros { voted.decide(at, ones > zeros) }
     at = disputed.find_or_end(true, at + 1)
   }
 
   voted
+}
+
+fn count_ones(covering: [Stretch], pieces: [Bits], at: Int) -> Int {
+  proved require every stretch in covering { stretch.is_valid(pieces) and stretch.covers(at) }
+  claim never panics
+  claim result == covering.count(stretch => stretch.says(pieces, stretch.piece_id, at, true))
+
+  covering.count(stretch => stretch.bit(pieces, at))
 }
 
 // Moves forward through the stream, and keeps track of the pieces that cover its position and how
@@ -154,6 +205,13 @@ fn Sweep.new(stream_size: Int, pieces: [Bits], starts: [Int?]) -> Sweep {
       }
     }
 
+    invariant every at in 0..stream_size {
+      every value: Bool {
+        count_saying(ahead, pieces, at, value) == laid.votes_before(piece_id, at, value)
+      }
+    }
+
+    proof next_piece_votes(laid, piece_id)
     start = starts[piece_id] else continue
     spec var done = 0
     each_lap(stream_size, start, piece.size, lap => {
@@ -171,13 +229,24 @@ fn Sweep.new(stream_size: Int, pieces: [Bits], starts: [Int?]) -> Sweep {
         }
       }
 
+      invariant every at in 0..stream_size {
+        every value: Bool {
+          count_saying(ahead, pieces, at, value)
+            == laid.votes_before(piece_id, at, value)
+              + times_put_early(stream_size, piece, start, done, at, value)
+        }
+      }
+
       prove lap.in_piece == done
+      proof next_stretch_votes(laid, ahead, Stretch { piece_id, lap }, start)
       ahead.push(Stretch { piece_id, lap })
       spec done += lap.size
     })
   }
 
+  spec unsorted = ahead
   ahead.sort_by_int(stretch => -stretch.lap.in_loop)
+  proof order_changes_no_count(pieces, unsorted, ahead)
   Sweep { ahead }
 }
 
@@ -190,12 +259,15 @@ fn Sweep.move_to(edit self, at: Int, laid: ProofOnly<Laid>) -> Bool {
   while @ahead.last() is some(next) and next.lap.in_loop <= at {
     invariant @is_ready(laid, at)
 
+    proof reaching_keeps_votes(laid, @ahead, @covering, at)
     @covering.push(next)
     _ = @ahead.pop()
   }
 
   has_grown = @covering.size > covering_before
+  spec reached = @covering
   @covering.retain(stretch => at < stretch.lap.in_loop + stretch.lap.size)
+  proof passing_loses_nothing(laid, @ahead, reached, @covering, at)
   has_grown
 }
 
@@ -204,7 +276,10 @@ fn Sweep.divide_at(edit self, at: Int, pieces: [Bits], laid: ProofOnly<Laid>) {
   claim @is_ready(laid, at)
   claim laid.divides(at, @sides)
 
-  if @move_to(at, laid) { @covering.sort_by(stretch => stretch.piece_id) }
+  has_grown = @move_to(at, laid)
+  spec unsorted = @covering
+  if has_grown { @covering.sort_by(stretch => stretch.piece_id) }
+  proof sorting_loses_nothing(laid, @ahead, unsorted, @covering, at)
   proof covering_is_all(laid, @ahead, @covering, at)
 
   @sides.0.clear()

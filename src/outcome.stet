@@ -7,7 +7,7 @@ import ./bits {
 }
 import ./board { Board, same_cells_same_board }
 import ./layout { Layout, homes_are_in_order, stretch_holds_stretch }
-import ./rules { Cell }
+import ./rules { Cell, keeps }
 import ./spare { has_one_slip, is_part_of, is_within_reach, rebuild, stretch_leaves_enough }
 import ./weave { checksum, is_cargo, payload_of, unweave }
 
@@ -150,6 +150,13 @@ internal spec fn Outcome.misses_no_repair(self, layout: Layout, cells: [Cell]) -
   }
 }
 
+// If a cargo can be rebuilt from the cells after a vote, then a message comes back.
+internal spec fn Outcome.misses_no_vote(self, layout: Layout, voted: [Cell]) -> Bool {
+  opaque
+  self is :complete(_) | :repaired(_)
+    or every sent: List<u8> { not can_rebuild(layout, voted, sent) }
+}
+
 // It's what `read_outcome` makes of these cells, down to how it splits and orders the gaps.
 internal spec fn Outcome.is_made_from(self, layout: Layout, cells: [Cell]) -> Bool {
   any board: Board {
@@ -159,8 +166,55 @@ internal spec fn Outcome.is_made_from(self, layout: Layout, cells: [Cell]) -> Bo
   }
 }
 
-internal proof fn cells_decide_outcome(layout: Layout, cells: [Cell], a: Outcome, b: Outcome) {
-  require a.is_made_from(layout, cells), b.is_made_from(layout, cells)
+// It's what `repair_by_vote` makes of these cells and the vote on them, or else it's `first`.
+internal spec fn Outcome.follows_vote(
+  self,
+  layout: Layout,
+  cells: [Cell],
+  voted: [Cell],
+  first: Outcome,
+) -> Bool {
+  opaque
+  if first is :complete(_) | :repaired(_) or layout.spare_size == 0 or not has_dispute(cells) {
+    return identical(self, first)
+  }
+
+  any board: Board {
+    any decided: Board {
+      board.cells() == cells
+        and decided.cells() == voted
+        and repair_by_vote(layout, board, decided) returns _
+        and if repair_by_vote(layout, board, decided) is some(repaired) {
+          self is :repaired(same) and identical(same, repaired)
+        } else {
+          identical(self, first)
+        }
+    }
+  }
+}
+
+internal spec fn has_dispute(cells: [Cell]) -> Bool {
+  opaque
+  any at in 0..cells.size { cells[at].is_disputed() }
+}
+
+// Nothing but the cells, before and after a vote, goes into it.
+internal spec fn Outcome.is_decided_by(self, layout: Layout, cells: [Cell], voted: [Cell]) -> Bool {
+  opaque
+  any first: Outcome {
+    first.is_made_from(layout, cells) and @follows_vote(layout, cells, voted, first)
+  }
+}
+
+internal proof fn cells_decide_outcome(
+  layout: Layout,
+  cells: [Cell],
+  voted: [Cell],
+  a: Outcome,
+  b: Outcome,
+) {
+  require cells.size == layout.stream_size(), voted.size == cells.size
+  require a.is_decided_by(layout, cells, voted), b.is_decided_by(layout, cells, voted)
   claim a == b
 
   prove every one: Board {
@@ -189,6 +243,9 @@ internal fn read_outcome(layout: Layout, board: Board) -> Outcome {
 internal fn repair_by_vote(layout: Layout, board: Board, voted: Board) -> Repaired? {
   proved require board.cells().size == layout.stream_size(),
     voted.cells().size == layout.stream_size()
+  claim if result is some(repaired) { are_repairs(layout, board.cells(), repaired) }
+  claim if result is some(repaired) { repaired.is_faithful(layout, voted.cells()) }
+  claim result is not none or every sent: List<u8> { not can_rebuild(layout, voted.cells(), sent) }
 
   message = match read_outcome(layout, voted) {
     :complete(bytes) => bytes
@@ -196,6 +253,7 @@ internal fn repair_by_vote(layout: Layout, board: Board, voted: Board) -> Repair
     :incomplete(_) | :corrupt(_) => return none
   }
 
+  proof true_cells_spell_cargo(layout, voted.cells(), message)
   known = unweave(layout, board.known())
   heard = unweave(layout, board.ones)
   repaired_to(layout, heard, known, concat([message, checksum(message)]))

@@ -5,7 +5,7 @@ part proofs/promises
 import crc
 import /torn { decode, encode }
 import ./bits { Bits, around, is_in_stretch, is_one_in, same_bits_same_byte, same_bits_same_bytes }
-import ./conflicts { Conflict }
+import ./conflicts { Conflict, votes_need_a_voter }
 import ./layout { Layout }
 import ./locate { place_is_located }
 import ./outcome {
@@ -15,9 +15,9 @@ import ./outcome {
 import ./report { Placement, Report, is_all_heard, is_heard }
 import ./rules {
   Cell, after_rounds, is_laid, is_only_place, is_place, marks_alone, puts, rounds_ignore_order,
-  settled,
+  settled, times_put,
 }
-import ./weave { carries, checksum, has_marks, is_stream_of, payload_of }
+import ./weave { carries, checksum, has_marks, is_cargo, is_stream_of, payload_of }
 
 // These two say that the call returned, which rules out a panic, and what it returned.
 spec fn is_encoded(layout: Layout, message: [u8], stream: Bits) -> Bool {
@@ -53,6 +53,7 @@ pub proof fn long_piece_is_placed(
   } by {
     if pieces[id].size >= shortest_piece and pieces[id].is_cut_from(stream, start) {
       long_cut_has_one_place(layout, stream, pieces[id], start)
+      prove report.placements[id].is_right(layout, settled(layout, pieces), pieces[id])
     }
   }
 
@@ -234,7 +235,14 @@ pub proof fn order_changes_nothing(
 
   rounds_ignore_order(layout, pieces, shuffled, pieces.size)
   prove settled(layout, pieces) == settled(layout, shuffled)
-  cells_decide_outcome(layout, settled(layout, pieces), report.outcome, other.outcome)
+  vote_ignores_order(layout, pieces, report, shuffled, other)
+  cells_decide_outcome(
+    layout,
+    settled(layout, pieces),
+    report.voted(layout, pieces),
+    report.outcome,
+    other.outcome,
+  )
   prove every id, piece in pieces {
     every new_id, same in shuffled {
       if identical(piece, same) { report.placements[id] == other.placements[new_id] }
@@ -312,6 +320,7 @@ pub proof fn undamaged_pieces_never_mislead(
   claim report.outcome is :incomplete(_) or gives(report.outcome, message)
 
   rounds_stay_true(layout, stream, pieces, starts, pieces.size)
+  prove report.voted(layout, pieces) == settled(layout, pieces)
   true_cells_spell_message(layout, message, stream, settled(layout, pieces), report.outcome)
 }
 
@@ -485,5 +494,68 @@ pub proof fn wrong_bit_is_repaired(
     }
   } by {
     wrong_bit_can_be_rebuilt(layout, cells, sent, wrong)
+  }
+}
+
+// How many more times the pieces that were used have `value` for this bit of the cargo than the
+// opposite. Each piece counts, and does so each time that it passes the bit.
+spec fn lead(layout: Layout, pieces: [Bits], report: Report, bit: Int, value: Bool) -> Int {
+  laid = report.laid(layout, pieces)
+  laid.votes(layout.home_of(bit), value) - laid.votes(layout.home_of(bit), not value)
+}
+
+// With a spare, the message comes back if the majority is right about every bit, however many are
+// disputed. One stretch within the spare can also have bits that are tied or missing.
+pub proof fn right_majority_wins(
+  layout: Layout,
+  shortest_piece: Int,
+  spare: Int,
+  message: [u8],
+  stream: Bits,
+  pieces: [Bits],
+  report: Report,
+  start: Int,
+  size: Int,
+) {
+  require Layout(message.size, shortest_piece, spare) returns planned and identical(planned, layout)
+  require is_encoded(layout, message, stream), is_decoded(layout, pieces, report)
+  require spare > 0, 0 <= start < stream.size, 0 <= 100 * size <= spare * 8 * message.size
+  require every bit in 0..layout.cargo_size() {
+    at = layout.home_of(bit)
+    margin = lead(layout, pieces, report, bit, stream.is_one(at))
+    margin > 0 or (margin == 0 and is_in_stretch(stream.size, start, size, at))
+  }
+
+  claim gives(report.outcome, message)
+
+  cells = settled(layout, pieces)
+  voted = report.voted(layout, pieces)
+  vote_goes_with_lead(layout, pieces, report)
+  prove report.outcome.misses_no_vote(layout, voted)
+  prove every bit in 0..layout.cargo_size() {
+    if is_known(layout, voted, bit) {
+      is_known_one(layout, voted, bit) == stream.is_one(layout.home_of(bit))
+    } else {
+      is_in_stretch(stream.size, start, size, layout.home_of(bit))
+    }
+  }
+
+  if report.outcome is :complete(_) {
+    intact_cells_spell_message(layout, message, cells, report.outcome)
+  }
+
+  prove every sent: List<u8> {
+    if carries(layout, stream, message, sent) {
+      sent[..message.size] == message
+        and is_true_to(layout, voted, sent)
+        and can_rebuild(layout, voted, sent)
+    }
+  } by {
+    lost_stretch_can_be_rebuilt(layout, spare, voted, sent, start, size)
+  }
+
+  prove report.outcome is :complete(_) | :repaired(_)
+  if report.outcome is :repaired(repaired) {
+    faithful_repair_is_message(layout, message, voted, repaired)
   }
 }

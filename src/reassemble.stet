@@ -4,10 +4,10 @@ part proofs/reassemble
 
 import ./bits { Bits, around }
 import ./board { Board }
-import ./conflicts { find_conflicts, vote }
+import ./conflicts { Laid, find_conflicts, vote }
 import ./layout { Layout }
 import ./locate { locate, place_is_located }
-import ./outcome { read_outcome, repair_by_vote }
+import ./outcome { has_dispute, read_outcome, repair_by_vote, stays_faithful }
 import ./places { Places }
 import ./report { Placement, Report, is_all_heard, is_heard }
 import ./rules {
@@ -22,9 +22,14 @@ pub fn decode(layout: Layout, pieces: [Bits]) -> Report {
   claim result.placements.size == pieces.size
   claim every id, piece in pieces { result.placements[id].is_right(layout, cells, piece) }
   claim is_all_heard(layout, pieces, result.placements, cells) and keeps(marks_alone(layout), cells)
-  claim result.outcome.is_read_from(layout, cells) and result.outcome.is_made_from(layout, cells)
-  claim if result.outcome is :repaired(repaired) { repaired.is_faithful(layout, cells) }
+  claim result.outcome.is_read_from(layout, cells)
+  claim result.outcome.is_decided_by(layout, cells, result.voted(layout, pieces))
+  claim if result.outcome is :repaired(repaired) {
+    repaired.is_faithful(layout, result.voted(layout, pieces))
+  }
+
   claim result.outcome.misses_no_repair(layout, cells)
+  claim result.outcome.misses_no_vote(layout, result.voted(layout, pieces))
   claim result.lists_disputes(layout, pieces, cells)
 
   (board, placements) = settle(layout, pieces)
@@ -34,6 +39,15 @@ pub fn decode(layout: Layout, pieces: [Bits]) -> Report {
   // A vote comes last. A byte that's voted wrong takes twice the spare data of a disputed one, so
   // a wrong majority could otherwise lose a message that the spare is sure to bring back.
   var outcome = read_outcome(layout, board)
+  spec first = outcome
+  spec voted_cells = Laid { size: cells.size, pieces, starts }.after_vote(cells)
+  prove first.is_made_from(layout, cells)
+  prove conflicts.is_empty() == not has_dispute(cells) by {
+    if not conflicts.is_empty() { prove conflicts.has(conflicts[0]) }
+  }
+
+  prove has_dispute(cells) or voted_cells == cells
+  proof if first is :repaired(repaired) { stays_faithful(layout, cells, voted_cells, repaired) }
   if outcome is :incomplete(_) | :corrupt(_)
       and layout.spare_size > 0
       and not conflicts.is_empty() {
@@ -41,6 +55,7 @@ pub fn decode(layout: Layout, pieces: [Bits]) -> Report {
     if repair_by_vote(layout, board, voted) is some(repaired) { outcome = :repaired(repaired) }
   }
 
+  prove outcome.follows_vote(layout, cells, voted_cells, first)
   Report { outcome, placements, conflicts }
 }
 

@@ -4,7 +4,7 @@ import ./bits { Bits }
 import ./conflicts { Conflict, Laid }
 import ./layout { Layout }
 import ./outcome { Outcome }
-import ./rules { Cell, is_only_place, is_place, marks_alone, puts }
+import ./rules { Cell, is_only_place, is_place, marks_alone, puts, settled }
 
 // `placements` has an item for each piece, in the order that the pieces were given.
 pub data Report { outcome: Outcome, placements: List<Placement>, conflicts: List<Conflict> }
@@ -112,4 +112,9 @@ internal spec fn Report.laid(self, layout: Layout, pieces: [Bits]) -> Laid {
     pieces,
     starts: @placements.map(placement => placement.start()),
   }
+}
+
+// What would be known if each disputed bit went with the majority of the pieces that were used.
+internal spec fn Report.voted(self, layout: Layout, pieces: [Bits]) -> [Cell] {
+  @laid(layout, pieces).after_vote(settled(layout, pieces))
 }

@@ -3,7 +3,7 @@
 
 part proofs/rules
 
-import ./bits { Bits, around }
+import ./bits { Bits, around, goes_round }
 import ./layout { Layout }
 
 // Whether anything says that a position of the stream has a zero, and likewise a one.
@@ -18,6 +18,11 @@ internal spec fn Cell.is_known(self) -> Bool { @zero != @one }
 internal spec fn Cell.is_disputed(self) -> Bool { @zero and @one }
 
 internal spec fn Cell.allows(self, value: Bool) -> Bool { not @is_known() or @says(value) }
+
+// A disputed cell keeps only the value that has more votes, or both if it's a tie.
+internal spec fn Cell.after_vote(self, zeros: Int, ones: Int) -> Cell {
+  if @is_disputed() { Cell { zero: zeros >= ones, one: ones >= zeros } } else { self }
+}
 
 // What's known before any piece has arrived.
 internal spec fn marks_alone(layout: Layout) -> [Cell] {
@@ -66,6 +71,15 @@ internal spec fn is_only_place(cells: [Cell], piece: Bits, start: Int) -> Bool {
 internal spec fn puts(size: Int, piece: Bits, start: Int, at: Int, value: Bool) -> Bool {
   opaque
   any i in 0..piece.size { around(size, start + i) == at and piece.is_one(i) == value }
+}
+
+// How many times it does so, which can be more than once if it's longer than the loop.
+internal spec fn times_put(size: Int, piece: Bits, start: Int, at: Int, value: Bool) -> Int {
+  opaque
+
+  claim result >= 0 and (result > 0) == puts(size, piece, start, at, value)
+
+  range_list(0, piece.size).count(i => around(size, start + i) == at and piece.is_one(i) == value)
 }
 
 // Some piece has just one place, and puts `value` at `at` from there.

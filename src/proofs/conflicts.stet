@@ -37,6 +37,7 @@ spec fn Sweep.is_ready(self, laid: Laid, from: Int) -> Bool {
     })
     and (every stretch in @ahead { stretch.is_valid(laid.pieces) })
     and say_all(laid, @ahead, @covering, from)
+    and have_all_votes(laid, @ahead, @covering, from)
 }
 
 // It has the stretches that cover `at`, and no others, in `covering`.
@@ -76,6 +77,45 @@ proof fn covering_is_all(laid: Laid, ahead: [Stretch], covering: [Stretch], at: 
       any_says(covering, laid.pieces, id, at, value) == laid.says(id, at, value)
     }
   }
+}
+
+proof fn passing_loses_nothing(
+  laid: Laid,
+  ahead: [Stretch],
+  reached: [Stretch],
+  covering: [Stretch],
+  from: Int,
+) {
+  require say_all(laid, ahead, reached, from), have_all_votes(laid, ahead, reached, from)
+  require covering == reached.filter(stretch => from < stretch.lap.in_loop + stretch.lap.size)
+
+  claim say_all(laid, ahead, covering, from)
+  claim have_all_votes(laid, ahead, covering, from)
+
+  prove every at in from..laid.size {
+    every value: Bool {
+      count_saying(covering, laid.pieces, at, value)
+        == count_saying(reached, laid.pieces, at, value)
+    }
+  } by {
+    passed_stretches_say_nothing(laid.pieces, reached, from, at, value)
+  }
+}
+
+proof fn sorting_loses_nothing(
+  laid: Laid,
+  ahead: [Stretch],
+  unsorted: [Stretch],
+  covering: [Stretch],
+  from: Int,
+) {
+  require say_all(laid, ahead, unsorted, from), have_all_votes(laid, ahead, unsorted, from)
+  require is_permutation(unsorted, covering)
+
+  claim say_all(laid, ahead, covering, from)
+  claim have_all_votes(laid, ahead, covering, from)
+
+  order_changes_no_count(laid.pieces, unsorted, covering)
 }
 
 spec fn is_reported(laid: Laid, conflicts: [Conflict], at: Int) -> Bool {

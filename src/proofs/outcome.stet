@@ -96,3 +96,28 @@ internal proof fn wrong_bit_can_be_rebuilt(layout: Layout, cells: [Cell], sent: 
     stretch_leaves_enough(known, payload_size, 0, 0)
   }
 }
+
+proof fn true_cells_spell_cargo(layout: Layout, cells: [Cell], message: [u8]) {
+  spec is_covered = every bit in 0..layout.payload_size() { is_known(layout, cells, bit) }
+
+  claim every sent: List<u8> {
+    if is_covered
+        and spells(layout, cells, message)
+        and is_cargo(layout, sent)
+        and is_true_to(layout, cells, sent) {
+      message == sent[..layout.message_size]
+    }
+  } by {
+    same_bits_same_bytes(message, sent[..layout.message_size])
+  }
+}
+
+// If a vote leaves no bit wrong, then none was wrong before it.
+internal proof fn stays_faithful(layout: Layout, cells: [Cell], voted: [Cell], repaired: Repaired) {
+  require keeps(cells, voted), repaired.is_faithful(layout, cells)
+  claim repaired.is_faithful(layout, voted)
+
+  prove every sent: List<u8> {
+    if is_true_to(layout, voted, sent) { is_true_to(layout, cells, sent) }
+  }
+}

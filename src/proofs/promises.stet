@@ -62,6 +62,114 @@ proof fn cargo_is_what_was_heard(layout: Layout, pieces: [Bits], report: Report)
   }
 }
 
+proof fn vote_goes_with_lead(layout: Layout, pieces: [Bits], report: Report) {
+  spec voted = report.voted(layout, pieces)
+
+  require is_decoded(layout, pieces, report)
+
+  claim every bit in 0..layout.cargo_size() {
+    is_known(layout, voted, bit) == (lead(layout, pieces, report, bit, true) != 0)
+      and is_known_one(layout, voted, bit) == (lead(layout, pieces, report, bit, true) > 0)
+  } by {
+    at = layout.home_of(bit)
+    heard_means_voted_for(layout, pieces, report, at, false)
+    heard_means_voted_for(layout, pieces, report, at, true)
+    prove settled(layout, pieces)[at].zero == is_heard(layout, pieces, report.placements, at, false)
+    prove settled(layout, pieces)[at].one == is_heard(layout, pieces, report.placements, at, true)
+  }
+}
+
+proof fn heard_means_voted_for(
+  layout: Layout,
+  pieces: [Bits],
+  report: Report,
+  at: Int,
+  value: Bool,
+) {
+  spec laid = report.laid(layout, pieces)
+
+  require report.placements.size == pieces.size
+
+  claim laid.votes(at, value) >= 0
+  claim (laid.votes(at, value) > 0) == is_heard(layout, pieces, report.placements, at, value)
+
+  prove every id in 0..pieces.size {
+    (laid.votes_of(id, at, value) > 0) == report.placements[id].puts(layout, pieces[id], at, value)
+  }
+
+  votes_need_a_voter(laid, pieces.size, at, value)
+}
+
+// The piece's votes, from the only place that the cells leave it.
+spec fn votes_from_place(cells: [Cell], piece: Bits, at: Int, value: Bool) -> Int {
+  opaque
+  start =
+    range_list(0, cells.size).find_where(place => is_only_place(cells, piece, place)) else return 0
+  times_put(cells.size, piece, start, at, value)
+}
+
+proof fn placement_decides_votes(
+  layout: Layout,
+  cells: [Cell],
+  piece: Bits,
+  placement: Placement,
+  at: Int,
+  value: Bool,
+) {
+  require placement.is_right(layout, cells, piece)
+  claim votes_from_place(cells, piece, at, value)
+    == if placement.start() is some(start) {
+      times_put(cells.size, piece, start, at, value)
+    } else {
+      0
+    }
+
+  prove every place in 0..cells.size {
+    is_only_place(cells, piece, place) == (placement.start() == place)
+  }
+
+  if placement.start() is some(start) { prove range_list(0, cells.size)[start] == start }
+}
+
+proof fn cells_decide_votes(layout: Layout, pieces: [Bits], report: Report, at: Int, value: Bool) {
+  spec cells = settled(layout, pieces)
+  spec laid = report.laid(layout, pieces)
+
+  require is_decoded(layout, pieces, report)
+
+  claim laid.votes(at, value) == pieces.sum(piece => votes_from_place(cells, piece, at, value))
+
+  prove every id in 0..pieces.size {
+    laid.votes_of(id, at, value) == votes_from_place(cells, pieces[id], at, value)
+  } by {
+    placement_decides_votes(layout, cells, pieces[id], report.placements[id], at, value)
+  }
+}
+
+proof fn vote_ignores_order(
+  layout: Layout,
+  pieces: [Bits],
+  report: Report,
+  shuffled: [Bits],
+  other: Report,
+) {
+  require is_permutation(pieces, shuffled), settled(layout, pieces) == settled(layout, shuffled)
+  require is_decoded(layout, pieces, report), is_decoded(layout, shuffled, other)
+
+  claim report.voted(layout, pieces) == other.voted(layout, shuffled)
+
+  cells = settled(layout, pieces)
+  prove every at in 0..cells.size {
+    every value: Bool {
+      report.laid(layout, pieces).votes(at, value) == other.laid(layout, shuffled).votes(at, value)
+    }
+  } by {
+    cells_decide_votes(layout, pieces, report, at, value)
+    cells_decide_votes(layout, shuffled, other, at, value)
+    permutation_sum(pieces, shuffled, piece => votes_from_place(cells, piece, at, value))
+  }
+}
+
 proof fn sides_are_opposed(
   layout: Layout,
   pieces: [Bits],
@@ -128,6 +236,22 @@ proof fn true_cells_spell_message(
   prove every cargo: List<u8> {
     if carries(layout, stream, message, cargo) { is_true_to(layout, cells, cargo) }
   }
+}
+
+proof fn faithful_repair_is_message(
+  layout: Layout,
+  message: [u8],
+  cells: [Cell],
+  repaired: Repaired,
+) {
+  require repaired.is_faithful(layout, cells)
+  require any sent: List<u8> {
+    is_cargo(layout, sent)
+      and is_true_to(layout, cells, sent)
+      and sent[..layout.message_size] == message
+  }
+
+  claim repaired.message == message
 }
 
 proof fn intact_cells_spell_message(

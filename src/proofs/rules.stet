@@ -63,6 +63,55 @@ internal proof fn next_lap(
   }
 }
 
+// `times_put`, for just the piece's first `done` bits.
+internal spec fn times_put_early(
+  size: Int,
+  piece: Bits,
+  start: Int,
+  done: Int,
+  at: Int,
+  value: Bool,
+) -> Int {
+  opaque
+
+  claim if done == 0 { result == 0 }
+  claim if done == piece.size { result == times_put(size, piece, start, at, value) }
+
+  range_list(0, done).count(i => around(size, start + i) == at and piece.is_one(i) == value)
+}
+
+// A lap passes each position at most once.
+internal proof fn lap_counts_once(
+  size: Int,
+  piece: Bits,
+  start: Int,
+  done: Int,
+  lap_size: Int,
+  at: Int,
+  value: Bool,
+) {
+  spec from = around(size, start + done)
+
+  require size > 0, start >= 0, done >= 0, lap_size >= 0, from + lap_size <= size
+
+  claim times_put_early(size, piece, start, done + lap_size, at, value)
+    == times_put_early(size, piece, start, done, at, value)
+      + Int(from <= at < from + lap_size and piece.is_one(done + at - from) == value)
+
+  if lap_size == 0 { return }
+  lap_counts_once(size, piece, start, done, lap_size - 1, at, value)
+  goes_round(size, start, done, lap_size)
+  prove around(size, start + done + lap_size - 1) == from + lap_size - 1
+  one_more_bit_counts(size, piece, start, done + lap_size - 1, at, value)
+}
+
+proof fn one_more_bit_counts(size: Int, piece: Bits, start: Int, done: Int, at: Int, value: Bool) {
+  require done >= 0
+  claim times_put_early(size, piece, start, done + 1, at, value)
+    == times_put_early(size, piece, start, done, at, value)
+      + Int(around(size, start + done) == at and piece.is_one(done) == value)
+}
+
 internal proof fn rounds_ignore_order(
   layout: Layout,
   pieces: [Bits],
