@@ -159,7 +159,6 @@ internal fn vote(board: Board, pieces: [Bits], starts: [Int?]) -> Board {
   var at = disputed.find_or_end(true, 0)
   while at < disputed.size {
     invariant 0 <= at <= disputed.size and (at == disputed.size or disputed.is_one(at))
-    invariant sweep.is_ready(laid, at) and voted.cells().size == disputed.size
     invariant every i in 0..disputed.size {
       voted.cells()[i] == if i < at { laid.after_vote(board.cells())[i] } else { board.cells()[i] }
     }
@@ -169,7 +168,6 @@ internal fn vote(board: Board, pieces: [Bits], starts: [Int?]) -> Board {
     ones = count_ones(sweep.covering, pieces, at)
     zeros = sweep.covering.size - ones
     proof covering_has_all_votes(laid, sweep.ahead, sweep.covering, at)
-    prove ones == laid.votes(at, true) and zeros == laid.votes(at, false)
     if ones != zeros { voted.decide(at, ones > zeros) }
     at = disputed.find_or_end(true, at + 1)
   }

@@ -234,7 +234,6 @@ pub proof fn order_changes_nothing(
   }
 
   rounds_ignore_order(layout, pieces, shuffled, pieces.size)
-  prove settled(layout, pieces) == settled(layout, shuffled)
   vote_ignores_order(layout, pieces, report, shuffled, other)
   cells_decide_outcome(
     layout,

@@ -114,8 +114,6 @@ proof fn sorting_loses_nothing(
 
   claim say_all(laid, ahead, covering, from)
   claim have_all_votes(laid, ahead, covering, from)
-
-  order_changes_no_count(laid.pieces, unsorted, covering)
 }
 
 spec fn is_reported(laid: Laid, conflicts: [Conflict], at: Int) -> Bool {

@@ -93,10 +93,6 @@ proof fn heard_means_voted_for(
   claim laid.votes(at, value) >= 0
   claim (laid.votes(at, value) > 0) == is_heard(layout, pieces, report.placements, at, value)
 
-  prove every id in 0..pieces.size {
-    (laid.votes_of(id, at, value) > 0) == report.placements[id].puts(layout, pieces[id], at, value)
-  }
-
   votes_need_a_voter(laid, pieces.size, at, value)
 }
 
@@ -123,10 +119,6 @@ proof fn placement_decides_votes(
     } else {
       0
     }
-
-  prove every place in 0..cells.size {
-    is_only_place(cells, piece, place) == (placement.start() == place)
-  }
 
   if placement.start() is some(start) { prove range_list(0, cells.size)[start] == start }
 }
@@ -166,6 +158,8 @@ proof fn vote_ignores_order(
   } by {
     cells_decide_votes(layout, pieces, report, at, value)
     cells_decide_votes(layout, shuffled, other, at, value)
+
+    // Each piece has the same votes in either order, so the totals are the same too.
     permutation_sum(pieces, shuffled, piece => votes_from_place(cells, piece, at, value))
   }
 }
@@ -289,5 +283,6 @@ proof fn checksum_shows_wrong_bit(a: [u8], b: [u8], wrong: Int) {
   if wrong / 8 >= a.size { return }
   prove b == a.with_item_at(wrong / 8, b[wrong / 8])
 
+  // Messages that differ in just one byte never have the same checksum.
   crc.crc32_shows_change(0, a, wrong / 8, b[wrong / 8])
 }

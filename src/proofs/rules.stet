@@ -101,15 +101,6 @@ internal proof fn lap_counts_once(
   if lap_size == 0 { return }
   lap_counts_once(size, piece, start, done, lap_size - 1, at, value)
   goes_round(size, start, done, lap_size)
-  prove around(size, start + done + lap_size - 1) == from + lap_size - 1
-  one_more_bit_counts(size, piece, start, done + lap_size - 1, at, value)
-}
-
-proof fn one_more_bit_counts(size: Int, piece: Bits, start: Int, done: Int, at: Int, value: Bool) {
-  require done >= 0
-  claim times_put_early(size, piece, start, done + 1, at, value)
-    == times_put_early(size, piece, start, done, at, value)
-      + Int(around(size, start + done) == at and piece.is_one(done) == value)
 }
 
 internal proof fn rounds_ignore_order(

@@ -45,11 +45,6 @@ proof fn next_piece_votes(laid: Laid, id: Int) {
   }
 }
 
-proof fn one_more_says(stretches: [Stretch], pieces: [Bits], next: Stretch, at: Int, value: Bool) {
-  claim count_saying(stretches + [next], pieces, at, value)
-    == count_saying(stretches, pieces, at, value) + Int(next.says(pieces, next.piece_id, at, value))
-}
-
 proof fn next_stretch_votes(laid: Laid, ahead: [Stretch], next: Stretch, start: Int) {
   spec piece = laid.pieces[next.piece_id]
   spec done = next.lap.in_piece
@@ -66,7 +61,6 @@ proof fn next_stretch_votes(laid: Laid, ahead: [Stretch], next: Stretch, start: 
           - times_put_early(laid.size, piece, start, done, at, value)
     }
   } by {
-    one_more_says(ahead, laid.pieces, next, at, value)
     lap_counts_once(laid.size, piece, start, done, next.lap.size, at, value)
   }
 }
@@ -89,16 +83,6 @@ proof fn reaching_keeps_votes(laid: Laid, ahead: [Stretch], covering: [Stretch],
   claim have_all_votes(laid, rest, covering + [next], from)
 
   prove ahead == rest + [next]
-  prove every at in from..laid.size {
-    every value: Bool {
-      laid.votes(at, value)
-        == count_saying(rest, laid.pieces, at, value)
-          + count_saying(covering + [next], laid.pieces, at, value)
-    }
-  } by {
-    one_more_says(rest, laid.pieces, next, at, value)
-    one_more_says(covering, laid.pieces, next, at, value)
-  }
 }
 
 proof fn passed_stretches_say_nothing(
@@ -139,5 +123,4 @@ internal proof fn votes_need_a_voter(laid: Laid, end: Int, at: Int, value: Bool)
 
   if end == 0 { return }
   votes_need_a_voter(laid, end - 1, at, value)
-  next_piece_votes(laid, end - 1)
 }
