@@ -40,7 +40,7 @@ The payload is the message and its checksum. Spare data isn't payload, and is ne
 | Field | Value | Meaning |
 |-|-|-|
 | `outcome` | `:complete(message)` | Every payload bit is covered, none is disputed, and the checksum matches. |
-| | `:repaired(repaired)` | It would be incomplete or corrupt, but the spare data rebuilt the whole payload, and the checksum matches. This has the `message`, and as `repairs` the payload bits that were missing, disputed or wrong, in the form of gaps. |
+| | `:repaired(repaired)` | It would be incomplete or corrupt, but the spare data, a vote or both rebuilt the whole payload, and the checksum matches. This has the `message`, and as `repairs` the payload bits that were missing, disputed or wrong, in the form of gaps. |
 | | `:incomplete(partial)` | The bytes so far, and each gap as a span of bits in the message and in the stream. |
 | | `:corrupt(bytes)` | Every payload bit is covered, but the checksum is wrong. |
 | `placements`, one for each piece | `:placed(start)` | Its marks show where it starts. |
@@ -49,10 +49,16 @@ The payload is the message and its checksum. Spare data isn't payload, and is ne
 | | `:misfit` | It can't go anywhere, so it wasn't used. |
 | `conflicts` | `sides`, `in_stream`, `bit_count` | Two groups of pieces that disagree, where, and in how many bits. |
 
-A disputed bit counts as missing, however many pieces are on each side. A repair is all or nothing,
-and changes no placement or conflict. If the message doesn't come back, drop the piece that you
-distrust, or add more pieces to fill other gaps, and decode again. The CRC-32 is no defense against
-forgery.
+A disputed bit counts as missing, however many pieces are on each side, except in a repair. With a
+spare above 0, if the spare data alone doesn't bring the message back, there's a vote. Each disputed
+bit of the payload or the spare data is taken to be what more of the used pieces say, and a tie
+leaves it unknown. Identical pieces each count, and a piece that's longer than the loop counts each
+time it passes the bit. The spare data then mends what's still missing or wrong.
+
+A repair is all or nothing, and changes no placement or conflict. Its `repairs` have every disputed
+payload bit, whichever way the vote went. If the message doesn't come back, drop the piece that you
+distrust, or add more pieces to fill gaps or win votes, and decode again. The CRC-32 is no defense
+against forgery, and nor is a vote.
 
 Only pieces that were used can be in a conflict, so look at the misfits too. One damaged mark makes
 a whole piece a misfit, however long it is. And a misfit needn't be the piece at fault, since a good
@@ -68,6 +74,8 @@ Any other adds (spare + 2) percent of the message's size, rounded down, plus 16 
   is no longer than the spare's percentage of the message's bits. It may cross the seam. A scrap
   that's left out, or a misfit, is as good as missing.
 - Nothing is missing or disputed, and the only wrong bit is one of the payload's.
+- The majority is right about every bit of the payload and the spare data, however many are disputed,
+  apart from any that are tied or missing in one stretch of that same length.
 
 Scattered loss and static are repaired too, with no guarantee. This is how often 10,000 random bytes
 came back in 100 trials, with a shortest piece of 256 bits. Snatches start anywhere, and have 256 to
@@ -82,13 +90,23 @@ for a size of your choice.
 | The same, with 25% lost | 0 | 0 | 0 | 0 | 0 | 100 | 100 |
 | Two loops of clean snatches | 0 | 0 | 0 | 4 | 92 | 100 | 100 |
 | Three loops of clean snatches | 0 | 5 | 66 | 100 | 100 | 100 | 100 |
-| Four loops, with 1 bit in 10,000 flipped | 0 | 33 | 99 | 100 | 100 | 100 | 100 |
-| Ten loops, with 1 bit in 1,000 flipped | 0 | 0 | 0 | 83 | 100 | 100 | 100 |
+| Four loops, with 1 bit in 10,000 flipped | 0 | 72 | 100 | 100 | 100 | 100 | 100 |
+| Ten loops, with 1 bit in 1,000 flipped | 0 | 100 | 100 | 100 | 100 | 100 | 100 |
+| Thirty loops, with 1 bit in 1,000 flipped | 0 | 100 | 100 | 100 | 100 | 100 | 100 |
+| A hundred loops, with 1 bit in 1,000 flipped | 0 | 100 | 100 | 100 | 100 | 100 | 100 |
+| Ten loops, with 1 bit in 300 flipped | 0 | 53 | 100 | 100 | 100 | 100 | 100 |
+| Thirty loops, with 1 bit in 300 flipped | 0 | 100 | 100 | 100 | 100 | 100 | 100 |
+| Thirty loops, with 1 bit in 100 flipped | 0 | 0 | 49 | 100 | 100 | 100 | 100 |
 
 If you don't know your channel, start with 20. A larger message needs more margin, since it's dealt
-out among more codewords, and each has to survive. A byte with any bit missing or disputed uses up
-one byte of its codeword's spare data, and a wrong byte uses two. So static costs far more than the
-same number of bits lost in a row, and listening on through static adds disputes.
+out among more codewords, and each has to survive. A byte with any bit missing or tied uses up one
+byte of its codeword's spare data, and a wrong byte uses two. So in just one or two copies, static
+costs far more than the same number of bits lost in a row.
+
+Through static, keep listening. More loops add disputes, but they also add the votes that settle
+them, so thirty loops at 1 bit in 300 needed a spare of only 1. With a spare of 0 there's no vote, so
+choose at least 1 if you expect static. Heavier static needs many more loops, since a snatch with a
+damaged mark is usually a misfit, and has no vote.
 
 The time for adding spare data and for repairing grows in step with the message:
 
@@ -99,6 +117,10 @@ The time for adding spare data and for repairing grows in step with the message:
 | 1 MB | 100 | 0.4 s | 0.5 s |
 | 10 MB | 20 | 0.8 s | 1.4 s |
 | 200 MB | 20 | 22 s | 36 s |
+
+The time for voting grows in step with the pieces' total length, and there's no vote without a
+dispute. With a spare of 20 and 1 bit in 1,000 flipped, decoding thirty loops took 4 ms for 10,000
+bytes, and 0.65 s for a megabyte.
 
 ## How it works, and what it costs
 
@@ -128,7 +150,9 @@ kinds of tearing. In these cases, the time for scraps grows faster than the mess
 | A single long scrap of a message that's nearly all one other byte | 8,388,608 | 0.2 s for 1 MB, 15 s for 10 MB |
 
 A conflict lists every piece that has its bits, which adds up if you listen for long through static.
-12 MB of snatches of a 100-byte message, with 1% of them damaged, took 1.2 GB to decode.
+12 MB of snatches of a 100-byte message, with 1% of them damaged, took 1.2 GB to decode. Gaps and
+repairs add up too. Two copies of a 100 MB message took 44 s and 14 GB to outvote one of another
+message, since every other bit was disputed.
 
 ## What's proved
 
@@ -141,10 +165,11 @@ These hold for every message, layout and list of pieces, at any size and with an
   and every such piece agrees with it. Unless it's repaired, it's incomplete exactly when a payload
   bit is uncovered or disputed. The gaps then have those payload bits and no others, and the bytes
   have all the rest, with zeros in the gaps.
-- Nothing is repaired without spare data. The repairs have the bits of the repaired message, and of
+- Nothing is repaired with a spare of 0. The repairs have the bits of the repaired message, and of
   its checksum, that were missing, disputed or different, and no other payload bits.
-- With a spare above 0, the message comes back in both of the cases that "Choosing a spare" promises.
-  After a lost stretch, it's enough to pass the rest of the loop as one piece.
+- With a spare above 0, the message comes back in all three cases that "Choosing a spare" promises.
+  The first holds even if the majority is wrong in that stretch. After a lost stretch, it's enough to
+  pass the rest of the loop as one piece.
 - Two pieces that were used and differ at a bit are on opposite sides of a conflict that spans it.
   Pieces on opposite sides of a conflict do differ.
 - The order of the pieces changes neither the outcome nor any piece's placement.
@@ -153,6 +178,8 @@ These hold for every message, layout and list of pieces, at any size and with an
 - If no piece is damaged, none is misplaced, called a misfit or put in a conflict, and the outcome
   is never `:corrupt` or a wrong message, even by a repair. If pieces of the promised length also
   cover the payload, the message is complete.
+- A vote gives each disputed bit the value that the used pieces have more often, counting each time
+  that one passes it. It leaves a tie disputed, and changes no other bit.
 - The encoder writes every marker, fence and block number, and the message, its checksum and any
   spare data between them. It refuses only a message of the wrong size.
 - A block is never longer than the shortest piece that you asked for, the blocks have room for the
@@ -179,11 +206,13 @@ reports are compared on damaged pieces, with blocks of up to about 6,000 bits.
 - That each gap or repair is as long as it can be, begins and ends on a payload bit, and comes in
   order.
 - That several wrong bytes are corrected, or wrong and lost ones together, so long as each codeword
-  has the spare data for them.
+  has the spare data for them. That includes the bytes that a vote gets wrong.
+- That a vote which restores the whole payload is enough, even if the spare data is lost or wrong.
 - A conflict's `bit_count`, where its span ends, that there's just one for each way of dividing the
   pieces, and the order of conflicts and of their sides, however the pieces are shuffled.
 
 `Bits.parse` and printing have tests of their own. One script decodes a megabyte of snatches, and
 another checks that a repetitive megabyte isn't far slower than a random one. A third holds a spare
-of 20 to 19 successes in 20 on four of the channels above, and to two seconds each way for a
-megabyte. Nothing checks memory. The positions that you pass to `Bits` are checked at run time.
+of 20 to 19 successes in 20 on seven of the channels above, and to two seconds each way for a
+megabyte. A fourth checks that the time for voting keeps in step with the number of loops. Nothing
+checks memory. The positions that you pass to `Bits` are checked at run time.
