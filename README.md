@@ -71,11 +71,13 @@ Any other adds (spare + 2) percent of the message's size, rounded down, plus 16 
 `layout.spare_size`, and it gets marks like the rest. The message then always comes back when:
 
 - No known bit is wrong, and all that's missing or disputed lies in one stretch of the stream, which
-  is no longer than the spare's percentage of the message's bits. It may cross the seam. A scrap
-  that's left out, or a misfit, is as good as missing.
+  is no longer than the spare's percentage of the message's bits. It may cross the seam.
 - Nothing is missing or disputed, and the only wrong bit is one of the payload's.
 - The majority is right about every bit of the payload and the spare data, however many are disputed,
   apart from any that are tied or missing in one stretch of that same length.
+
+All three count only the pieces that were used. A scrap that's left out, or a misfit, is as good as
+missing, and one damaged mark can make a misfit of a whole copy.
 
 Scattered loss and static are repaired too, with no guarantee. This is how often 10,000 random bytes
 came back in 100 trials, with a shortest piece of 256 bits. Snatches start anywhere, and have 256 to
@@ -157,7 +159,8 @@ message, since every other bit was disputed.
 ## What's proved
 
 These hold for every message, layout and list of pieces, at any size and with any spare.
-[src/promises.stet](src/promises.stet) states the first eight of `encode` and `decode` themselves.
+The first eight are in [src/promises.stet](src/promises.stet). A piece was *used* if it's reported as
+`:placed` or `:fitted`.
 
 - An undamaged piece of the promised length is reported as placed exactly where it was cut, even
   across the seam of a loop, whatever the message holds and whatever other pieces come with it.
@@ -168,31 +171,35 @@ These hold for every message, layout and list of pieces, at any size and with an
 - Nothing is repaired with a spare of 0. The repairs have the bits of the repaired message, and of
   its checksum, that were missing, disputed or different, and no other payload bits.
 - With a spare above 0, the message comes back in all three cases that "Choosing a spare" promises.
-  The first holds even if the majority is wrong in that stretch. After a lost stretch, it's enough to
-  pass the rest of the loop as one piece.
+  Those count only the pieces that were used. The first holds even if the majority is wrong in its
+  stretch. If such a stretch is lost, the rest of the loop is enough, as one undamaged piece.
 - Two pieces that were used and differ at a bit are on opposite sides of a conflict that spans it.
   Pieces on opposite sides of a conflict do differ.
 - The order of the pieces changes neither the outcome nor any piece's placement.
 - A piece is used exactly when the marks and the used pieces leave it one place, and is a misfit
-  exactly when they leave it none.
-- If no piece is damaged, none is misplaced, called a misfit or put in a conflict, and the outcome
-  is never `:corrupt` or a wrong message, even by a repair. If pieces of the promised length also
-  cover the payload, the message is complete.
+  exactly when they leave it none. A disputed bit rules out no place.
+- If the pieces are undamaged and all from one message's stream, none is misplaced, called a misfit
+  or put in a conflict, and the outcome is never `:corrupt` or a wrong message, even by a repair. If
+  pieces of the promised length also cover the payload, the message is complete.
 - A vote gives each disputed bit the value that the used pieces have more often, counting each time
-  that one passes it. It leaves a tie disputed, and changes no other bit.
+  that one passes it. It leaves a tie disputed, and changes no other bit. There's no vote if the
+  spare data alone gives a message, so a repair can still go against the majority.
 - The encoder writes every marker, fence and block number, and the message, its checksum and any
   spare data between them. It refuses only a message of the wrong size.
 - A block is never longer than the shortest piece that you asked for, the blocks have room for the
-  payload and the spare data, and a row's length is the square root of a block's, rounded down.
+  payload and the spare data, and a marker's length is the square root of a block's, rounded down.
 - A promised length of 72 bits or more is accepted for any message size and spare that are allowed.
-  Any other spare is refused, and the spare data has just the size that's given above.
+  A spare outside 0 to 100 is refused, and the spare data has just the size that's given above.
 - `Layout`, `encode` and `decode` always finish and never panic, whatever you pass them.
 
 A rebuilt payload's checksum is checked on every call, before the message is called repaired.
 
 The proofs suppose that memory doesn't run out, and rely on Stet's standard library, including its
-CRC-32. They don't say how long a call takes, or that damage is always noticed, since a CRC can miss
-some.
+CRC-32. They don't say how long a call takes.
+
+Nor do they say that damage, or a mix of two messages, is always noticed, since a CRC can miss some.
+If a message is made of records that each end with their own CRC-32, pieces of two versions can be
+called complete or repaired with some records from each.
 
 ## What's only tested
 
