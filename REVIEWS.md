@@ -68,3 +68,73 @@ Each was seen, and could hurt a user, but README.md or NOTES.md allows it.
   log), with promises of 256, 4,096 and 32,768 bits. Each came back within 6 s.
 - Losing every twentieth piece with a spare of 20, at 151 sizes from 5,000 to 20,000 bytes, and for a
   megabyte.
+
+## 2027-01-08, at eef0bc8 (a second look at the same code)
+
+Three more bugs were found, all of them slowness with scraps. None is the bug above, which is still
+open, or one of the accepted slow cases in README.md. No run gave a wrong message. Times are for
+`decode` alone, on shuffled pieces.
+
+### Bug 1: snatches that are all somewhat shorter than promised take minutes
+
+Encode random bytes. Decode fifteen loops' worth of undamaged snatches, all of one size, which start
+anywhere.
+
+| Layout | Snatches | Time |
+|-|-|-:|
+| `Layout(1_000_000, 128)` | 1.3 million of 128 bits | 1.2 s |
+| `Layout(1_000_000, 128)` | 2.2 million of 80 bits | **199 s** |
+| `Layout(250_000, 128)` | 530,000 of 80 bits | 7 s |
+| `Layout(4_000_000, 256)` | 3 million of 200 bits | 14 s |
+| `Layout(4_000_000, 256)` | 4 million of 150 bits | **314 s** |
+| `Layout(1_000_000, 256)` | 1 million of 150 bits | 24 s |
+
+It should take seconds. README.md gives about 2 s for 380,000 scraps, which would make the second row
+about 11 s, and a listener whose reception is worse than the sender expected has just this input.
+Four times the message takes 13 to 28 times as long. Every snatch in the table was used in the end.
+Ten loops of 48-bit snatches of `Layout(1_000_000, 64)` took 156 s.
+
+### Bug 2: erased sectors among the pieces take minutes to turn away
+
+Encode 10,000,000 random bytes with `Layout(10_000_000, 32_768)`. Decode one whole copy, together
+with 19,531 pieces of 512 bytes that are all 0xFF, as in a dump of flash memory that's half erased.
+
+It should be complete in seconds, with the sectors as misfits, since the same number of sectors of
+zeros, or of random bytes, take 2 s. It gave that answer after **283 s**. A tenth of the message with
+a tenth of the sectors took 3 s. The accepted case of 0xFF is about what the message holds, and this
+message is random.
+
+### Bug 3: scraps of a message with few different bytes take minutes
+
+Encode 10,000,000 bytes that are each 0 or 1 at random, as a mask or an array of flags is stored, with
+`Layout(10_000_000, 256)`. Decode one whole copy, together with a second that's cut into 20-byte
+scraps.
+
+It should be complete in seconds, since random bytes that are cut the same way take 3.5 s, and
+test/repetitive.stet says that what a message holds mustn't make it much slower. It was complete after
+**119 s**. A megabyte took 1.3 s. With the letters A, C, G and T, 10 MB took 13 s.
+
+### For the owner to decide
+
+**Should a sparse disk image take minutes?** README.md accepts 15 s for one long scrap of a message
+that's nearly all one byte, with a promise of 8,388,608 bits. Ordinary listening, with a shorter
+promise, costs far more. Make 10 MB from runs of up to 100,000 zeros, with 1 to 64 random bytes after
+each. With `Layout(10_000_000, 1_048_576)`, ten loops of clean snatches of up to twice the promise are
+just 760 pieces, and took **221 s**, where random bytes take 2 s. Spaces for zeros took 178 s, and
+with 0xAA I stopped it after 240 s. Zeros with a promise of 262,144 took 69 s. test/repetitive.stet
+has such messages, but only at 1 MB, where zeros take under a second.
+
+### Tried, with nothing found
+
+- 400 messages of 1,000 to 60,000 bytes, with spares of 1 to 100, in which ties and wrong bytes left
+  every codeword exactly at its limit after the vote. All were repaired, with exactly the right
+  repairs in the message, and the conflicts' `bit_count`s added up to the disputed bits.
+- A receiver with the wrong size, promise or spare, in about 42,000 decodes of random, zero and 0xFF
+  messages. None gave a wrong message.
+- Other damage: bursts of noise, a dropped bit, dropouts of zeros or of ones, a splice from elsewhere
+  in the loop, and pieces padded to whole bytes. With 10,000 bytes, a spare of 20, promises of 40 to
+  4,096 bits and 10 to 100 loops, the message came back every time.
+- Nothing but 150-bit scraps, through static, with `Layout(10_000, 256, 20)` and 15 to 300 loops. It
+  came back every time, so listening for longer didn't lose it.
+- README.md's tables of survival and of what the marks add, whose figures all came out the same, and
+  `stet release`, which passes.
