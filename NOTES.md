@@ -1,12 +1,7 @@
 # Notes
 
 ## Open questions
-- **Should a wrong majority cost a message that came back without a vote?** It's taken not to. A byte
-  that's voted wrong uses twice the spare data of a disputed one, so voting on every repair would
-  break rule 11. So a repair is first tried with the disputed bits unknown, and there's a vote only if
-  that fails. If the two would give different messages, each with a matching checksum, the first wins.
-- **Is a vote enough by itself, if the spare data is ruined?** It's taken to be. If the vote leaves a
-  whole payload whose checksum matches, the message is repaired, whatever became of the spare data.
+None.
 
 ## Rules that always hold
 The payload is the message and its CRC-32. Spare data isn't payload. These hold with any spare.
@@ -43,6 +38,11 @@ The payload is the message and its CRC-32. Spare data isn't payload. These hold 
     The spare data then mends what's still missing or wrong.
 15. The time for voting grows in step with the pieces' total length, and pieces with no disputes pay
     nothing for it.
+16. A repair is first tried with the disputed bits unknown, and there's a vote only if that fails.
+    If the two would give different messages, each with a matching checksum, the first wins.
+17. If a vote leaves a whole payload whose checksum matches, the message is repaired, whatever became
+    of the spare data.
+18. Speed never changes a report. No scrap is given up on, or ignored because the message is whole.
 
 ## Other rules
 - Both ends agree beforehand on the message's size, the shortest piece and the spare. The stream
@@ -53,6 +53,10 @@ The payload is the message and its CRC-32. Spare data isn't payload. These hold 
   from three clean loops of snatches, from four with 1 bit in 10,000 flipped, from ten, thirty or a
   hundred with 1 in 1,000, and from thirty with 1 in 300. A megabyte survives losing a twentieth of
   its pieces, in under two seconds each way.
+- Scraps take seconds, and not minutes: at most 20, in less than a gigabyte, with any spare. That
+  holds for fifteen loops of up to 4 MB in snatches that are all shorter than promised. For 10 MB, it
+  holds for a second copy in short scraps, however long the promise, for as much again of erased
+  sectors, and for a message that's sparse or has few different bytes.
 - The slow cases and the memory use that README.md lists are accepted limits.
 - Damage can put a piece in the wrong place, as when it hits a block number, and a damaged piece can
   push a good scrap out of its place. Conflicts and the checksum are what catch that.
