@@ -1,4 +1,5 @@
 import codec
+import random
 import sha256
 
 fn refusal(message_size: Int, shortest_piece: Int, message: Str) -> Text {
@@ -57,4 +58,44 @@ test "a receiver with the wrong message size doesn't get a wrong message" {
   stream = encode(Layout(message.size, 96), message)
   wrong_size = message.size + each(-20, -2, -1, 1, 2, 4, 20)
   expect decode(Layout(wrong_size, 96), [stream]).outcome is not :complete(_)
+}
+
+fn flipped(bits: Bits, at: Int) -> Bits {
+  Bits.from_bools(List.filled_by(bits.size, i => bits.bit(i) != (i == at)))
+}
+
+fn erased_sector() -> Bits { Bits.from_bytes(List.filled(512, u8(0xff))) }
+
+test "scraps that come with a whole copy are still judged, one by one" {
+  message = random.new(1).bytes(10_000)
+  layout = Layout(message.size, 32_768)
+  stream = encode(layout, message)
+  scrap = stream.slice(1000, 1160)
+  report = decode(layout, [stream, scrap, flipped(scrap, 80), Bits.zeros(160), erased_sector()])
+  expect report.outcome == :complete(message) and report.conflicts.is_empty()
+  expect report.placements == [:placed(0), :fitted(1000), :misfit, :ambiguous, :misfit]
+}
+
+test "an erased sector is ambiguous if the message has room for it" {
+  var message = random.new(1).bytes(10_000)
+  message[4000..6000].fill(0xff)
+  layout = Layout(message.size, 32_768)
+  report = decode(layout, [encode(layout, message), erased_sector()])
+  expect report.outcome == :complete(message) and report.placements == [:placed(0), :ambiguous]
+}
+
+test "a repair without a vote wins, even against ten pieces" {
+  layout = Layout(34, 96, 20)
+  dawn = encode(layout, "Meet me at the north gate at dawn.")
+  dusk = encode(layout, "Meet me at the north gate at dusk.")
+
+  report = decode(layout, List.filled(10, dawn.slice(0, 406)) + [dusk])
+  expect report.outcome is :repaired(repaired)
+    and repaired.message == "Meet me at the north gate at dusk.".bytes
+  expect report.conflicts is [conflict]
+    and conflict.bit_count == 18
+    and conflict.sides == (List.filled_by(10, id => id), [10])
+
+  expect decode(layout, List.filled(10, dawn) + [dusk]).outcome is :repaired(voted)
+    and voted.message == "Meet me at the north gate at dawn.".bytes
 }
