@@ -6,24 +6,8 @@
 import ./bits { Bits }
 import ./layout { Layout }
 
-// For a scrap that starts in each column, the first zero after its first bit that would fall on a
+// For a scrap that starts in this column, the first zero after its first bit that would fall on a
 // fence if its block went on for ever. That's past the scrap's end if there's none.
-internal type Fences { first_zeros: List<Int> }
-
-internal spec fn Fences.are_of(self, layout: Layout, scrap: Bits) -> Bool {
-  @first_zeros.size == layout.row_size and every column, at in @first_zeros {
-    at > 0 and (column + at) % layout.row_size == 0 and not scrap.is_one(at)
-  }
-}
-
-internal fn Fences.new(layout: Layout, scrap: Bits) -> Fences {
-  claim result.are_of(layout, scrap)
-
-  Fences {
-    first_zeros: List.filled_by(layout.row_size, column => first_zero(layout, scrap, column)),
-  }
-}
-
 fn first_zero(layout: Layout, scrap: Bits, column: Int) -> Int {
   proved require 0 <= column < layout.row_size
   claim result > 0 and (column + result) % layout.row_size == 0 and not scrap.is_one(result)
@@ -33,14 +17,34 @@ fn first_zero(layout: Layout, scrap: Bits, column: Int) -> Int {
   at
 }
 
-// Whether that zero falls within the block that the scrap starts `offset` bits into.
-internal fn Fences.rule_out(self, layout: Layout, scrap: Bits, offset: Int) -> Bool {
-  proved require @are_of(layout, scrap), 0 <= offset < layout.block_size
-
-  @first_zeros[offset % layout.row_size] < min(layout.block_size - offset, scrap.size)
+// A scrap that starts `offset` bits into a block has a one on each of that block's fences.
+internal spec fn has_fences(layout: Layout, scrap: Bits, offset: Int) -> Bool {
+  every at in 1..min(layout.block_size - offset, scrap.size) {
+    if (offset + at) % layout.row_size == 0 { scrap.is_one(at) }
+  }
 }
 
-// How many columns have no zero on a fence.
-internal fn Fences.open_columns(self, scrap: Bits) -> Int {
-  @first_zeros.count(at => at >= scrap.size)
+// The first row in which a scrap could start in this column. If it would have a zero on a fence,
+// its block has to end before that.
+internal fn first_row(layout: Layout, scrap: Bits, column: Int) -> Int {
+  proved require 0 <= column < layout.row_size
+  claim 0 <= result <= layout.block_size / layout.row_size + 1
+  claim every row in 0..result {
+    not has_fences(layout, scrap, row * layout.row_size + column)
+  }
+
+  zero = first_zero(layout, scrap, column)
+  if zero >= scrap.size { return 0 }
+  max(layout.block_size - column - zero, 0).ceil_div(layout.row_size)
+}
+
+// How many columns have no zero on a fence. This stops counting at `limit`.
+internal fn open_columns(layout: Layout, scrap: Bits, limit: Int) -> Int {
+  var count = 0
+  for column in 0..layout.row_size {
+    if count >= limit { break }
+    if first_zero(layout, scrap, column) >= scrap.size { count += 1 }
+  }
+
+  count
 }

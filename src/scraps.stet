@@ -4,7 +4,7 @@ part proofs/scraps
 
 import ./bits { Bits }
 import ./board { Board }
-import ./fences { Fences }
+import ./fences { first_row, open_columns }
 import ./layout { Layout }
 import ./locate { NumberClue, place_shows_marks, read_number }
 import ./places { Places, Trial }
@@ -38,32 +38,18 @@ internal fn find_places(
   claim result.are_exact(board.cells(), scrap)
   claim is_usable(index, layout, board.cells())
 
-  fences = Fences(layout, scrap)
-  if is_quicker_to_slide(layout, scrap, fences) { return find_places_by_sliding(board, scrap) }
+  if is_quicker_to_slide(layout, scrap) { return find_places_by_sliding(board, scrap) }
 
   var places = Places.nowhere
-  for offset in 0..layout.block_size {
-    invariant every start in 0..layout.stream_size() {
-      if start % layout.block_size < offset and is_place(board.cells(), scrap, start) {
-        places.cover(start)
-      }
+  for column in 0..layout.row_size {
+    first = first_row(layout, scrap, column) * layout.row_size + column
+    for offset in first..layout.block_size by layout.row_size {
+      seam = layout.block_size - offset
+      if not (suits_block(layout, scrap, seam) and suits_block(layout, scrap, -offset)) { continue }
+
+      try_likely_blocks(Trial { layout, board, scrap, offset }, edit index, edit places)
+      if places is :several(_, _) { return places }
     }
-
-    seam = layout.block_size - offset
-    proof place_suits_blocks(layout, board, scrap, offset)
-    if fences.rule_out(layout, scrap, offset) { continue }
-    if not (suits_block(layout, scrap, seam) and suits_block(layout, scrap, -offset)) { continue }
-
-    try_likely_blocks(Trial { layout, board, scrap, offset }, edit index, edit places)
-    prove every start in 0..layout.stream_size() {
-      if start % layout.block_size == offset and is_place(board.cells(), scrap, start) {
-        places.cover(start)
-      }
-    } by {
-      prove places.account_for(Trial { layout, board, scrap, offset }, start / layout.block_size)
-    }
-
-    if places is :several(_, _) { break }
   }
 
   places
@@ -75,8 +61,9 @@ internal spec fn is_usable(index: SeedIndex?, layout: Layout, cells: [Cell]) -> 
 
 // Sliding reads the whole stream once. Otherwise there's a try at each offset that the fences
 // leave, and each try may read all of the scrap's longest run of ones.
-fn is_quicker_to_slide(layout: Layout, scrap: Bits, fences: Fences) -> Bool {
-  columns = fences.open_columns(scrap)
+fn is_quicker_to_slide(layout: Layout, scrap: Bits) -> Bool {
+  if not has_run_of_ones(scrap, 64) { return false }
+  columns = open_columns(layout, scrap, layout.row_size)
   if columns == 0 { return false }
   long_run = max(layout.stream_size() / layout.row_size / columns / sliding_speedup, 64)
   scrap.size >= long_run and has_run_of_ones(scrap, long_run)
@@ -95,7 +82,7 @@ fn suits_block(layout: Layout, scrap: Bits, block_start: Int) -> Bool {
   }
 
   // A cargo can have ones on the fences of most offsets, so reading them all would be slow. The
-  // rest of the first block's are left to `Fences`, and the second block's marker says enough.
+  // rest of the first block's are left to `first_row`, and the second block's marker says enough.
   first_fence = block_start + max(-block_start, 1).round_up(layout.row_size)
   end = min(block_start + layout.block_size, first_fence + few_fences * layout.row_size)
   for at in first_fence..min(end, scrap.size) by layout.row_size {
