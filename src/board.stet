@@ -95,18 +95,35 @@ internal fn Board.fits(self, piece: Bits, start: Int) -> Bool {
   proved require 0 <= start < @cells().size
   claim result == is_place(@cells(), piece, start)
 
+  @find_clash(piece, start) is none
+}
+
+// If it wouldn't, returns where in the piece the first 64 bits that don't agree begin.
+internal fn Board.find_clash(self, piece: Bits, start: Int) -> Int? {
+  proved require 0 <= start < @cells().size
+  claim (result is none) == is_place(@cells(), piece, start)
+  claim if result is some(done) { 0 <= done < piece.size }
+
   var at = start, done = 0
   while done < piece.size {
     invariant at == around(@ones.size, start + done) and agrees_up_to(self, piece, start, done)
 
     size = min(64, min(piece.size - done, @ones.size - at))
     proof next_window(self, piece, start, done, size)
-    if not @window_at(at).allows(piece.word_at(done), leading_ones(size)) { return false }
+    if not @window_at(at).allows(piece.word_at(done), leading_ones(size)) { return done }
     done += size
     at = if at + size == @ones.size { 0 } else { at + size }
   }
 
-  true
+  none
+}
+
+// Where `at` falls in the loop.
+internal fn Board.position(self, at: Int) -> Int {
+  proved require @cells().size > 0
+  claim result == around(@cells().size, at)
+
+  if 0 <= at < @ones.size { at } else { at.floor_mod(@ones.size) }
 }
 
 internal fn Board.lay(edit self, piece: Bits, start: Int) {
@@ -147,4 +164,11 @@ internal fn Board.decide(edit self, at: Int, value: Bool) {
   claim every other in 0..before.size { other == at or @cells()[other] == before[other] }
 
   if value { @zeros.clear(at) } else { @ones.clear(at) }
+}
+
+// Whether the 64 bits of the piece from `bit` on show that it doesn't fit at `start`.
+internal fn Board.clashes_at(self, piece: Bits, start: Int, bit: Int) -> Bool {
+  0 <= bit < piece.size
+    and not @window_at(@position(start + bit))
+      .allows(piece.word_at(bit), leading_ones(piece.size - bit))
 }

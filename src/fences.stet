@@ -6,6 +6,8 @@
 import ./bits { Bits }
 import ./layout { Layout }
 
+const few_fences = 16
+
 // For a scrap that starts in this column, the first zero after its first bit that would fall on a
 // fence if its block went on for ever. That's past the scrap's end if there's none.
 fn first_zero(layout: Layout, scrap: Bits, column: Int) -> Int {
@@ -47,4 +49,34 @@ internal fn open_columns(layout: Layout, scrap: Bits, limit: Int) -> Int {
   }
 
   count
+}
+
+// Whether the scrap could start `offset` bits into a block, as far as a quick look can tell.
+internal fn suits_offset(layout: Layout, scrap: Bits, offset: Int) -> Bool {
+  suits_block(layout, scrap, layout.block_size - offset) and suits_block(layout, scrap, -offset)
+}
+
+// Whether the scrap has the right marker and first fences for a block that begins at `block_start`.
+// That counts from the scrap's first bit, so it can be negative.
+fn suits_block(layout: Layout, scrap: Bits, block_start: Int) -> Bool {
+  proved require block_start.abs() <= layout.block_size
+
+  // Starting from the fence that closes the marker rules out a long run of zeros at once.
+  marker_end = block_start + layout.row_size
+  (first, last) = (max(block_start, 0), min(marker_end, scrap.size))
+  if first < last and scrap.find_or_end(true, first) != last { return false }
+
+  // A cargo can have ones on the fences of most offsets, so reading them all would be slow. The
+  // rest of the first block's are left to `first_row`, and the second block's marker says enough.
+  first_fence = block_start + max(-block_start, 1).round_up(layout.row_size)
+  end = min(block_start + layout.block_size, first_fence + few_fences * layout.row_size)
+  for at in first_fence..min(end, scrap.size) by layout.row_size {
+    invariant (at - block_start) % layout.row_size == 0
+      and at >= block_start + layout.row_size
+      and at >= 0
+
+    if not scrap.bit(at) { return false }
+  }
+
+  true
 }

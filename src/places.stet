@@ -85,13 +85,15 @@ internal inline fn Places.try_start(edit self, board: Board, scrap: Bits, start:
   claim if is_place(board.cells(), scrap, start) { @cover(start) }
   claim result == (self is :several(_, _))
 
-  if board.fits(scrap, start) {
-    match self {
-      :nowhere => self = :only(start)
-      :only(first) => if first != start { self = :several(first, start) }
-      :several(_, _) => {}
-    }
-  }
+  if board.fits(scrap, start) { @add(start) }
 
   self is :several(_, _)
+}
+
+internal fn Places.add(edit self, start: Int) {
+  match self {
+    :nowhere => self = :only(start)
+    :only(first) => if first != start { self = :several(first, start) }
+    :several(_, _) => {}
+  }
 }

@@ -14,8 +14,8 @@ import ./rules {
   Cell, after_rounds, is_laid, is_only_place, is_place, keeps, marks_alone, next_round,
   place_agrees, puts, settled, stays_settled,
 }
-import ./scraps { find_places, find_places_by_marks, is_usable }
-import ./seeds { SeedIndex, index_stays_true }
+import ./scraps { find_places, find_places_by_marks }
+import ./seeds { SeedIndex }
 
 pub fn decode(layout: Layout, pieces: [Bits]) -> Report {
   spec cells = settled(layout, pieces)
@@ -73,7 +73,7 @@ fn settle(layout: Layout, pieces: [Bits]) -> (Board, List<Placement>) {
 
   // The index isn't used until the first round has been laid. From then on a known bit stays known,
   // as the index needs, since a scrap is only laid where it agrees with every one.
-  var index = some(SeedIndex())
+  var index = SeedIndex(layout)
 
   // Each piece that's laid can rule out places for the rest, so this goes in rounds. A round judges
   // all of its pieces before it lays any, so that none has an advantage from coming first.
@@ -83,7 +83,7 @@ fn settle(layout: Layout, pieces: [Bits]) -> (Board, List<Placement>) {
   while loose.any(piece => piece.places is not :several(_, _)) {
     invariant 0 <= round <= pieces.size - loose.size and is_first_round == (round == 0)
     invariant board.cells() == after_rounds(layout, pieces, round)
-    invariant keeps(marks_alone(layout), board.cells()) and is_usable(index, layout, board.cells())
+    invariant keeps(marks_alone(layout), board.cells()) and index.is_true_of(layout, board.cells())
     invariant are_right_so_far(layout, pieces, placements, board.cells(), board.cells())
     invariant are_waiting(loose, placements)
     invariant every piece in loose { piece.is_current(board.cells(), pieces) }
@@ -119,9 +119,12 @@ fn settle(layout: Layout, pieces: [Bits]) -> (Board, List<Placement>) {
     is_first_round = false
     spec judged = loose
     loose.retain(piece => piece.places is :several(_, _))
+    loose.shrink_to_fit()
     prove loose.size < judged.size
     prove are_waiting(loose, placements)
-    proof if index is some(seeds) { index_stays_true(seeds, layout, before, board.cells()) }
+
+    // Short scraps go first, since an index that has grown to suit them suits long ones too.
+    loose.sort_by_int(piece => pieces[piece.id].size)
     search_again(layout, board, pieces, edit loose, edit index)
   }
 
@@ -159,17 +162,18 @@ fn search_again(
   board: Board,
   pieces: [Bits],
   edit loose: List<Loose>,
-  edit index: SeedIndex?,
+  edit index: SeedIndex,
 ) {
   spec cells = board.cells()
-  proved require keeps(marks_alone(layout), cells), is_usable(index, layout, cells)
+  proved require keeps(marks_alone(layout), cells), index.is_true_of(layout, cells)
   proved require every piece in loose {
     0 <= piece.id < pieces.size and piece.places.are_two_starts(cells.size)
   }
 
-  claim is_usable(index, layout, cells) and have_same_ids(loose, old loose)
+  claim index.is_true_of(layout, cells) and have_same_ids(loose, old loose)
   claim every piece in loose { piece.is_current(cells, pieces) }
 
+  index.begin_round(layout, loose.size)
   for edit piece in loose {
     if not is_still_ambiguous(board, pieces[piece.id], piece.places) {
       piece.places = find_places(layout, board, pieces[piece.id], edit index)

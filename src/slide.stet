@@ -27,17 +27,14 @@ fn run_at(scrap: Bits, at: Int) -> Run {
   Run { at, size: scrap.find_or_end(not value, at) - at, value }
 }
 
-internal fn has_run_of_ones(scrap: Bits, size: Int) -> Bool {
-  var at = 0
-  while at < scrap.size {
-    decreases scrap.size - at
-
-    run = run_at(scrap, at)
-    if run.value and run.size >= size { return true }
-    at += run.size
+// Whether most of the scrap's words are all ones.
+internal fn is_mostly_ones(scrap: Bits) -> Bool {
+  var lead = 0
+  for at in 0..scrap.size by 64 {
+    lead += if scrap.word_at(at) == u64.max_value() { 1 } else { -1 }
   }
 
-  false
+  lead > 0
 }
 
 internal fn find_places_by_sliding(board: Board, scrap: Bits) -> Places {

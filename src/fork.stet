@@ -1,0 +1,94 @@
+// Divides windows into groups by some of their bits, so that a scrap can pass over most of them.
+
+import ./bits { leading_ones }
+import ./board { Window }
+
+internal const most_groups = 2048
+
+// The bits of a scrap that would lie under a window. `mask` leaves out what's beyond its ends.
+internal data Probe { word: u64, mask: u64 }
+
+// Whether a fork with this mask could let the probe pass over the window.
+internal fn Probe.is_spared(self, window: Window, mask: u64) -> Bool {
+  (window.known & mask == mask) & ((window.ones ^ @word) & mask != 0)
+}
+
+// A window's key is its bits in `mask`. Group 0 has the windows that don't know all of those. The
+// rest are in order of their keys, and a new group begins at each of `keys`.
+internal type Fork { mask: u64, keys: List<u64> }
+  claim @keys.size <= most_groups + 2 and @keys.is_sorted()
+
+// Begins a group at each key in the sample. The probe's key gets a group to itself, and so does any
+// that's in the sample twice.
+internal fn Fork.new(mask: u64, sample: [Window], probe: Probe) -> Fork {
+  proved require sample.size <= most_groups
+
+  var keys: List<u64> = [probe.word & mask, probe.word & mask]
+  for window in sample {
+    if window.known & mask == mask { keys.push(window.ones & mask) }
+  }
+
+  keys.sort()
+  for i in reverse 1..keys.size {
+    if keys[i] == keys[i - 1] { keys[i] +%= 1 }
+  }
+
+  keys.dedup()
+  keys.sort()
+  Fork { mask, keys }
+}
+
+internal fn Fork.group_count(self) -> Int {
+  claim 2 <= result <= most_groups + 4
+
+  @keys.size + 2
+}
+
+internal fn Fork.group_of(self, window: Window) -> Int {
+  claim 0 <= result < @group_count()
+
+  if window.known & @mask == @mask { @group_of_key(window.ones & @mask) } else { 0 }
+}
+
+fn Fork.group_of_key(self, key: u64) -> Int { 1 + @keys.partition_point(first => first <= key) }
+
+// The first and the last group that could allow the probe, apart from group 0, which always could.
+internal fn Fork.groups_for(self, probe: Probe) -> (Int, Int) {
+  claim 1 <= result.0 and result.1 < @group_count() and result.0 < @group_count()
+
+  least = probe.word & probe.mask & @mask
+  most = (probe.word | ~probe.mask) & @mask
+  first = @group_of_key(least)
+  (first, if most == least { first } else { @group_of_key(most) })
+}
+
+internal fn Fork.prefetch(self) {
+  for i in 0..min(@keys.size, 48) by 8 { @keys.prefetch(i) }
+}
+
+// A sample of windows, and a scrap's bits for them.
+internal data View { windows: List<Window>, probe: Probe }
+
+// Finds a view, and a stretch of its bits, that would spare the scrap more than `least` windows.
+// A wide stretch is best, but every scrap has to look in group 0, so this tries narrower ones until
+// one spares more than `enough`. The first view is preferred unless another is clearly better.
+internal fn best_mask(views: [View], least: Size, enough: Size) -> (Int, u64)? {
+  claim if result is some((view, _)) { 0 <= view < views.size }
+
+  var best: (Int, u64)? = none, best_score = 3 * least + 2
+  for size in [32, 24, 16, 8, 4, 2, 1] {
+    for i, View { windows, probe } in views {
+      for first in 0..=64 - size by min(size, 4) {
+        mask = leading_ones(size) >> first
+        if mask & probe.mask != mask { continue }
+
+        score = windows.count(window => probe.is_spared(window, mask)) * if i == 0 { 4 } else { 3 }
+        if score > best_score { (best, best_score) = ((i, mask), score) }
+      }
+    }
+
+    if best_score > 3 * enough + 2 { break }
+  }
+
+  best
+}

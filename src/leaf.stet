@@ -1,0 +1,173 @@
+// Some positions of the board, and how a scrap is tried at each. The positions are called anchors.
+
+import ./bits { Bits, around, leading_ones }
+import ./board { Board, Window }
+import ./fork { Fork, Probe, View, best_mask, most_groups }
+import ./places { Places }
+import ./rules { Cell, is_place }
+
+// Work is counted in looks at a window. A try takes about this many.
+internal const cost_of_try = 8
+
+// How many anchors a fork aims to leave in a group.
+const group_size = 16
+
+// How far one bit is from another, in a scrap or in the stream.
+internal type Distance = Int where -(1 << 58) <= it <= 1 << 58
+internal type Patience = Int where -(1 << 61) <= it <= 1 << 61
+
+// Each entry has a copy of the window that begins `at` bits after its anchor, so that going through
+// them reads memory in order.
+internal data Leaf { at: Distance, entries: List<Entry> }
+internal data Entry { window: Window, anchor: Size }
+
+// A scrap's bit `from` is to go on an anchor. Its other lookups, and those of scraps like it, put
+// a bit there that's anywhere from `least_from` to `most_from`.
+internal data Query {
+  board: read Board,
+  scrap: read Bits,
+  from: Distance,
+  least_from: Distance,
+  most_from: Distance,
+}
+
+// What lasts from one of a scrap's tries to the next. A long scrap's next try is likely to fail
+// where the last did, which was at `suspect` in the scrap and at `obstacle` in the stream.
+internal data Hunt {
+  places: Places = :nowhere,
+  patience: Patience,
+  suspect: Size,
+  obstacle: Distance = 0,
+}
+
+fn probe_of(scrap: Bits, first: Int) -> Probe {
+  if not (-64 < first < scrap.size) { return Probe { word: 0, mask: 0 } }
+
+  (in_scrap, in_window) = (max(first, 0), max(-first, 0))
+  if in_scrap >= scrap.size { return Probe { word: 0, mask: 0 } }
+  Probe {
+    word: scrap.word_at(in_scrap) >> in_window,
+    mask: leading_ones(scrap.size - in_scrap) >> in_window,
+  }
+}
+
+internal fn Query.probe(self, at: Distance) -> Probe { probe_of(@scrap, @from + at) }
+
+// Just the bits that other lookups have too. A fork on any others makes those visit many groups.
+fn Query.common_probe(self, at: Distance) -> Probe {
+  mask = probe_of(@scrap, @least_from + at).mask & probe_of(@scrap, @most_from + at).mask
+  Probe { ..@probe(at), mask }
+}
+
+internal fn Entry.new(board: Board, anchor: Size, at: Distance) -> Entry {
+  Entry { window: board.window_at(board.position(anchor + at)), anchor }
+}
+
+// Adds the places that put the query's bit on one of the anchors, unless patience runs out.
+internal fn Leaf.try_each(self, query: Query, edit hunt: Hunt) {
+  Query { board, scrap, from, .. } = query
+  Probe { word, mask } = query.probe(@at)
+  for i, entry in @entries {
+    if not entry.window.allows(word, mask) { continue }
+
+    hunt.try_start(board, scrap, board.position(entry.anchor - from))
+    if hunt.places is :several(_, _) or hunt.patience < i {
+      hunt.patience -= i + 1
+      return
+    }
+  }
+
+  hunt.patience -= @entries.size
+}
+
+fn Hunt.try_start(edit self, board: Board, scrap: Bits, start: Int) {
+  @patience -= cost_of_try
+  if scrap.size > 256 {
+    if board.clashes_at(scrap, start, @suspect) { return }
+    if board.clashes_at(scrap, start, @obstacle - start) { return }
+  }
+
+  if board.find_clash(scrap, start) is some(clash) {
+    (@suspect, @obstacle) = (clash, start + clash)
+    @patience -= clash / 64
+  } else {
+    @places.add(start)
+  }
+}
+
+internal fn Leaf.move(edit self, board: Board, at: Distance) {
+  if at == @at { return }
+
+  @at = at
+  for edit entry in @entries { entry = Entry(board, entry.anchor, at) }
+}
+
+// Finds a fork that would have saved the query work, and moves the windows to suit it. `clash` is
+// how far from its anchor a try last failed. If there's no such fork, the windows go there.
+internal fn Leaf.find_fork(edit self, query: Query, clash: Distance) -> Fork? {
+  choice = @choose_bits(query, clash)
+  @move(query.board, if choice is some((at, _)) { at } else { clash })
+  (_, mask) = try choice
+
+  is_common = mask & query.common_probe(@at).mask == mask
+  sample = @sample(min(@entries.size / group_size + 2, if is_common { most_groups } else { 8 }))
+  Fork(mask, sample.map(entry => entry.window), query.probe(@at))
+}
+
+// Returns where the windows should begin, and which of their bits to go by.
+fn Leaf.choose_bits(self, query: Query, clash: Distance) -> (Distance, u64)? {
+  probe = query.common_probe(@at)
+  var known = probe.mask
+  for entry in @entries { known &= entry.window.known }
+
+  // In a repetitive message, most anchors may look just like the scrap here. They're set apart
+  // before their windows move on, since no other scrap need look at them.
+  alike = @entries.count(entry => {
+    ((entry.window.ones ^ probe.word) | ~entry.window.known) & probe.mask == 0
+  })
+
+  if @entries.size / 2 < alike < @entries.size { return (@at, probe.mask) }
+
+  sample = @sample(min(@entries.size / 32 + 32, 256))
+  spared = sample.count(entry => probe.is_spared(entry.window, known))
+  if spared > sample.size / 2 { return (@at, known) }
+
+  // These windows have gaps, or are all the same, so others may do better.
+  ahead = min(@at, query.scrap.size)
+  choices: [Distance; 4] = [@at, ahead + 64, ahead + 32, clash]
+  var views = choices.map(at => View {
+    windows: sample.map(entry => Entry(query.board, entry.anchor, at).window),
+    probe: query.common_probe(at),
+  })
+
+  var best = best_mask(views, sample.size / 8, sample.size / 4)
+  if best is none {
+    for i in 0..4 { views[i].probe = query.probe(choices[i]) }
+    best = best_mask(views, sample.size * 3 / 4, sample.size * 3 / 4)
+  }
+
+  (view, mask) = try best
+  (choices[view], mask)
+}
+
+// They're spread unevenly, since even steps could keep meeting the same part of a block.
+fn Leaf.sample(self, most: Size) -> List<Entry> {
+  count = min(most, @entries.size)
+  if count == 0 { return [] }
+
+  gap = @entries.size / count
+  List.filled_by(count, i => @entries[i * gap + i * 40_503 % gap])
+}
+
+// Returns a leaf for each of the fork's groups.
+internal fn Leaf.divide(self, fork: Fork) -> List<Leaf> {
+  groups = @entries.map(entry => u16(fork.group_of(entry.window)))
+  var sizes = List.filled(fork.group_count(), 0)
+  for group in groups { sizes[group] += 1 }
+
+  var leaves = List.filled_by(sizes.size, _ => Leaf { at: @at, entries: [] })
+  for group, size in sizes { leaves[group].entries.reserve_exact(size) }
+  for i, entry in @entries { leaves[groups[i]].entries.push(entry) }
+
+  leaves
+}
