@@ -118,6 +118,21 @@ internal fn Board.find_clash(self, piece: Bits, start: Int) -> Int? {
   none
 }
 
+// Whether the piece's 64 bits from `bit` on are enough to show that it wouldn't.
+internal fn Board.clashes_at(self, piece: Bits, start: Int, bit: Int) -> Bool {
+  proved require 0 <= start < @cells().size
+  claim if result { not is_place(@cells(), piece, start) }
+
+  if not (0 <= bit < piece.size) { return false }
+
+  window = @window_at(@position(start + bit))
+  proof if is_place(@cells(), piece, start) {
+    window_allows_place(window, @cells(), piece, start, bit)
+  }
+
+  not window.allows(piece.word_at(bit), leading_ones(piece.size - bit))
+}
+
 // Where `at` falls in the loop.
 internal fn Board.position(self, at: Int) -> Int {
   proved require @cells().size > 0
@@ -164,11 +179,4 @@ internal fn Board.decide(edit self, at: Int, value: Bool) {
   claim every other in 0..before.size { other == at or @cells()[other] == before[other] }
 
   if value { @zeros.clear(at) } else { @ones.clear(at) }
-}
-
-// Whether the 64 bits of the piece from `bit` on show that it doesn't fit at `start`.
-internal fn Board.clashes_at(self, piece: Bits, start: Int, bit: Int) -> Bool {
-  0 <= bit < piece.size
-    and not @window_at(@position(start + bit))
-      .allows(piece.word_at(bit), leading_ones(piece.size - bit))
 }

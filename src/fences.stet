@@ -3,8 +3,12 @@
 // Fences come a row apart, so all the offsets in one column of a block put them on the same bits of
 // the scrap. Those bits are read just once, however many rows there are.
 
-import ./bits { Bits }
+part proofs/fences
+
+import ./bits { Bits, first_one, leading_ones }
 import ./layout { Layout }
+import ./locate { place_shows_marks }
+import ./rules { Cell, is_place, keeps, marks_alone }
 
 const few_fences = 16
 
@@ -19,25 +23,28 @@ fn first_zero(layout: Layout, scrap: Bits, column: Int) -> Int {
   at
 }
 
-// A scrap that starts `offset` bits into a block has a one on each of that block's fences.
-internal spec fn has_fences(layout: Layout, scrap: Bits, offset: Int) -> Bool {
-  every at in 1..min(layout.block_size - offset, scrap.size) {
-    if (offset + at) % layout.row_size == 0 { scrap.is_one(at) }
-  }
-}
-
-// The first row in which a scrap could start in this column. If it would have a zero on a fence,
-// its block has to end before that.
-internal fn first_row(layout: Layout, scrap: Bits, column: Int) -> Int {
+// The first offset in this column at which the scrap could start. If it would have a zero on a
+// fence, its block has to end before that.
+internal fn first_offset(layout: Layout, scrap: Bits, column: Int) -> Int {
   proved require 0 <= column < layout.row_size
-  claim 0 <= result <= layout.block_size / layout.row_size + 1
-  claim every row in 0..result {
-    not has_fences(layout, scrap, row * layout.row_size + column)
+  claim 0 <= result < layout.block_size + layout.row_size and result % layout.row_size == column
+  claim every offset in 0..result {
+    if offset % layout.row_size == column { not could_start(layout, scrap, offset) }
   }
 
   zero = first_zero(layout, scrap, column)
-  if zero >= scrap.size { return 0 }
-  max(layout.block_size - column - zero, 0).ceil_div(layout.row_size)
+  if zero >= scrap.size { return column }
+
+  rows = max(layout.block_size - column - zero, 0).ceil_div(layout.row_size)
+  proof column_is_kept(layout.row_size, rows, column)
+  prove every offset in 0..rows * layout.row_size + column {
+    if offset % layout.row_size == column { not could_start(layout, scrap, offset) }
+  } by {
+    column_has_gaps(layout.row_size, offset)
+    zero_is_on_fence(layout, scrap, offset, zero)
+  }
+
+  rows * layout.row_size + column
 }
 
 // How many columns have no zero on a fence. This stops counting at `limit`.
@@ -53,6 +60,9 @@ internal fn open_columns(layout: Layout, scrap: Bits, limit: Int) -> Int {
 
 // Whether the scrap could start `offset` bits into a block, as far as a quick look can tell.
 internal fn suits_offset(layout: Layout, scrap: Bits, offset: Int) -> Bool {
+  proved require 0 <= offset < layout.block_size
+  claim if could_start(layout, scrap, offset) { result }
+
   suits_block(layout, scrap, layout.block_size - offset) and suits_block(layout, scrap, -offset)
 }
 
@@ -60,14 +70,14 @@ internal fn suits_offset(layout: Layout, scrap: Bits, offset: Int) -> Bool {
 // That counts from the scrap's first bit, so it can be negative.
 fn suits_block(layout: Layout, scrap: Bits, block_start: Int) -> Bool {
   proved require block_start.abs() <= layout.block_size
+  claim if has_frame(layout, scrap, block_start) { result }
 
-  // Starting from the fence that closes the marker rules out a long run of zeros at once.
-  marker_end = block_start + layout.row_size
-  (first, last) = (max(block_start, 0), min(marker_end, scrap.size))
-  if first < last and scrap.find_or_end(true, first) != last { return false }
+  proof frame_has_marker(layout, scrap, block_start)
+  if not suits_marker(scrap, block_start, block_start + layout.row_size) { return false }
 
   // A cargo can have ones on the fences of most offsets, so reading them all would be slow. The
-  // rest of the first block's are left to `first_row`, and the second block's marker says enough.
+  // rest of the first block's are left to `first_offset`, and the second block's marker says
+  // enough.
   first_fence = block_start + max(-block_start, 1).round_up(layout.row_size)
   end = min(block_start + layout.block_size, first_fence + few_fences * layout.row_size)
   for at in first_fence..min(end, scrap.size) by layout.row_size {
@@ -79,4 +89,17 @@ fn suits_block(layout: Layout, scrap: Bits, block_start: Int) -> Bool {
   }
 
   true
+}
+
+// Whether the scrap has zeros from `start` to `end`, and then a one, as far as it goes.
+fn suits_marker(scrap: Bits, start: Int, end: Int) -> Bool {
+  claim if has_marker(scrap, start, end) { result }
+
+  (first, last) = (max(start, 0), min(end, scrap.size))
+  if first >= last { return true }
+
+  // One word rules out most scraps, and the closing fence rules out a long run of zeros.
+  ones = scrap.word_at(first) & leading_ones(last - first)
+  proof first_one(ones)
+  ones == 0 and (last == scrap.size or scrap.bit(last)) and scrap.find_or_end(true, first) == last
 }

@@ -1,5 +1,7 @@
 // Divides windows into groups by some of their bits, so that a scrap can pass over most of them.
 
+part proofs/fork
+
 import ./bits { leading_ones }
 import ./board { Window }
 
@@ -16,7 +18,10 @@ internal fn Probe.is_spared(self, window: Window, mask: u64) -> Bool {
 // A window's key is its bits in `mask`. Group 0 has the windows that don't know all of those. The
 // rest are in order of their keys, and a new group begins at each of `keys`.
 internal type Fork { mask: u64, keys: List<u64> }
-  claim @keys.size <= most_groups + 2 and @keys.is_sorted()
+  claim @keys.size <= most_groups + 2
+  claim every j in 0..@keys.size {
+    every i in 0..j { @keys[i] <= @keys[j] }
+  }
 
 // Begins a group at each key in the sample. The probe's key gets a group to itself, and so does any
 // that's in the sample twice.
@@ -24,7 +29,9 @@ internal fn Fork.new(mask: u64, sample: [Window], probe: Probe) -> Fork {
   proved require sample.size <= most_groups
 
   var keys: List<u64> = [probe.word & mask, probe.word & mask]
-  for window in sample {
+  for i, window in sample {
+    invariant keys.size <= i + 2
+
     if window.known & mask == mask { keys.push(window.ones & mask) }
   }
 

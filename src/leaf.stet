@@ -1,6 +1,8 @@
 // Some positions of the board, and how a scrap is tried at each. The positions are called anchors.
 
-import ./bits { Bits, around, leading_ones }
+part proofs/leaf
+
+import ./bits { Bits, around, goes_on, is_set, leading_ones }
 import ./board { Board, Window }
 import ./fork { Fork, Probe, View, best_mask, most_groups }
 import ./places { Places }
@@ -41,17 +43,22 @@ internal data Hunt {
 }
 
 fn probe_of(scrap: Bits, first: Int) -> Probe {
-  if not (-64 < first < scrap.size) { return Probe { word: 0, mask: 0 } }
+  claim is_probe_of(result, scrap, first)
+
+  if first <= -64 or max(first, 0) >= scrap.size { return Probe { word: 0, mask: 0 } }
 
   (in_scrap, in_window) = (max(first, 0), max(-first, 0))
-  if in_scrap >= scrap.size { return Probe { word: 0, mask: 0 } }
   Probe {
     word: scrap.word_at(in_scrap) >> in_window,
     mask: leading_ones(scrap.size - in_scrap) >> in_window,
   }
 }
 
-internal fn Query.probe(self, at: Distance) -> Probe { probe_of(@scrap, @from + at) }
+internal fn Query.probe(self, at: Distance) -> Probe {
+  claim is_probe_of(result, @scrap, @from + at)
+
+  probe_of(@scrap, @from + at)
+}
 
 // Just the bits that other lookups have too. A fork on any others makes those visit many groups.
 fn Query.common_probe(self, at: Distance) -> Probe {
@@ -60,15 +67,44 @@ fn Query.common_probe(self, at: Distance) -> Probe {
 }
 
 internal fn Entry.new(board: Board, anchor: Size, at: Distance) -> Entry {
+  proved require board.cells().size > 0
+  claim result.anchor == anchor and result.is_true_of(board.cells(), at)
+
   Entry { window: board.window_at(board.position(anchor + at)), anchor }
+}
+
+internal fn Leaf.with_room(at: Distance, count: Size) -> Leaf {
+  claim result.at == at and result.entries.is_empty()
+
+  var leaf = Leaf { at, entries: [] }
+  leaf.entries.reserve_exact(count)
+  leaf
 }
 
 // Adds the places that put the query's bit on one of the anchors, unless patience runs out.
 internal fn Leaf.try_each(self, query: Query, edit hunt: Hunt) {
+  spec cells = query.board.cells()
+  proved require cells.size > 0, are_true(@entries, @at, cells)
+  proved require hunt.patience >= -cost_of_try, hunt.places.are_real(cells, query.scrap)
+  claim hunt.places.keep(old hunt.places) and hunt.places.are_real(cells, query.scrap)
+  claim -(1 << 58) <= hunt.patience <= old hunt.patience
+  claim hunt.patience < 0 or every start in 0..cells.size {
+    if query.fits_on(@entries, start) { hunt.places.cover(start) }
+  }
+
   Query { board, scrap, from, .. } = query
-  Probe { word, mask } = query.probe(@at)
+  probe = query.probe(@at)
   for i, entry in @entries {
-    if not entry.window.allows(word, mask) { continue }
+    invariant hunt.places.keep(old hunt.places) and hunt.places.are_real(cells, scrap)
+    invariant -cost_of_try <= hunt.patience <= old hunt.patience
+    invariant every start in 0..cells.size {
+      every done in 0..i {
+        if query.fits_at(@entries[done].anchor, start) { hunt.places.cover(start) }
+      }
+    }
+
+    proof entry_allows_probe(entry, @at, query, probe)
+    if not entry.window.allows(probe.word, probe.mask) { continue }
 
     hunt.try_start(board, scrap, board.position(entry.anchor - from))
     if hunt.places is :several(_, _) or hunt.patience < i {
@@ -81,6 +117,12 @@ internal fn Leaf.try_each(self, query: Query, edit hunt: Hunt) {
 }
 
 fn Hunt.try_start(edit self, board: Board, scrap: Bits, start: Int) {
+  spec cells = board.cells()
+  proved require 0 <= start < cells.size, @patience >= -cost_of_try, @places.are_real(cells, scrap)
+  claim @places.keep(old @places) and @places.are_real(cells, scrap)
+  claim if is_place(cells, scrap, start) { @places.cover(start) }
+  claim -(1 << 56) <= @patience <= old @patience
+
   @patience -= cost_of_try
   if scrap.size > 256 {
     if board.clashes_at(scrap, start, @suspect) { return }
@@ -96,15 +138,23 @@ fn Hunt.try_start(edit self, board: Board, scrap: Bits, start: Int) {
 }
 
 internal fn Leaf.move(edit self, board: Board, at: Distance) {
+  proved require board.cells().size > 0, are_true(@entries, @at, board.cells())
+  claim are_true(@entries, @at, board.cells()) and keeps_anchors(old @entries, @entries)
+
   if at == @at { return }
 
   @at = at
   for edit entry in @entries { entry = Entry(board, entry.anchor, at) }
+  prove every i in 0..@entries.size { @entries[i].anchor == (old @entries)[i].anchor }
 }
 
 // Finds a fork that would have saved the query work, and moves the windows to suit it. `clash` is
 // how far from its anchor a try last failed. If there's no such fork, the windows go there.
 internal fn Leaf.find_fork(edit self, query: Query, clash: Distance) -> Fork? {
+  spec cells = query.board.cells()
+  proved require cells.size > 0, are_true(@entries, @at, cells)
+  claim are_true(@entries, @at, cells) and keeps_anchors(old @entries, @entries)
+
   choice = @choose_bits(query, clash)
   @move(query.board, if choice is some((at, _)) { at } else { clash })
   (_, mask) = try choice
@@ -116,6 +166,8 @@ internal fn Leaf.find_fork(edit self, query: Query, clash: Distance) -> Fork? {
 
 // Returns where the windows should begin, and which of their bits to go by.
 fn Leaf.choose_bits(self, query: Query, clash: Distance) -> (Distance, u64)? {
+  proved require query.board.cells().size > 0
+
   probe = query.common_probe(@at)
   var known = probe.mask
   for entry in @entries { known &= entry.window.known }
@@ -152,6 +204,9 @@ fn Leaf.choose_bits(self, query: Query, clash: Distance) -> (Distance, u64)? {
 
 // They're spread unevenly, since even steps could keep meeting the same part of a block.
 fn Leaf.sample(self, most: Size) -> List<Entry> {
+  proved require most <= most_groups
+  claim result.size <= most
+
   count = min(most, @entries.size)
   if count == 0 { return [] }
 
@@ -161,13 +216,32 @@ fn Leaf.sample(self, most: Size) -> List<Entry> {
 
 // Returns a leaf for each of the fork's groups.
 internal fn Leaf.divide(self, fork: Fork) -> List<Leaf> {
+  claim result.size == fork.group_count()
+  claim every leaf in result {
+    leaf.at == @at and every entry in leaf.entries { @entries.has(entry) }
+  }
+
+  claim every entry in @entries { result[fork.group_of(entry.window)].entries.has(entry) }
+
   groups = @entries.map(entry => u16(fork.group_of(entry.window)))
   var sizes = List.filled(fork.group_count(), 0)
-  for group in groups { sizes[group] += 1 }
+  for i, group in groups {
+    invariant every size in sizes { 0 <= size <= i }
 
-  var leaves = List.filled_by(sizes.size, _ => Leaf { at: @at, entries: [] })
-  for group, size in sizes { leaves[group].entries.reserve_exact(size) }
-  for i, entry in @entries { leaves[groups[i]].entries.push(entry) }
+    sizes[group] += 1
+  }
+
+  var leaves = sizes.map(size => Leaf.with_room(@at, size))
+  for i, entry in @entries {
+    invariant leaves.size == sizes.size
+    invariant every leaf in leaves {
+      leaf.at == @at and every other in leaf.entries { @entries.has(other) }
+    }
+
+    invariant every done in 0..i { leaves[groups[done]].entries.has(@entries[done]) }
+
+    leaves[groups[i]].entries.push(entry)
+  }
 
   leaves
 }

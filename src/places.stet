@@ -90,6 +90,7 @@ internal inline fn Places.try_start(edit self, board: Board, scrap: Bits, start:
   self is :several(_, _)
 }
 
+// `start` has to be a place, which is up to the caller.
 internal fn Places.add(edit self, start: Int) {
   match self {
     :nowhere => self = :only(start)

@@ -15,7 +15,7 @@ import ./rules {
   place_agrees, puts, settled, stays_settled,
 }
 import ./scraps { find_places, find_places_by_marks }
-import ./seeds { SeedIndex }
+import ./seeds { SeedIndex, index_stays_true }
 
 pub fn decode(layout: Layout, pieces: [Bits]) -> Report {
   spec cells = settled(layout, pieces)
@@ -98,6 +98,7 @@ fn settle(layout: Layout, pieces: [Bits]) -> (Board, List<Placement>) {
 
       spec cells_so_far = board.cells()
       spec so_far = placements
+      prove 0 <= id < placements.size
       match places {
         :nowhere => placements[id] = :misfit
         :only(start) => {
@@ -125,6 +126,8 @@ fn settle(layout: Layout, pieces: [Bits]) -> (Board, List<Placement>) {
 
     // Short scraps go first, since an index that has grown to suit them suits long ones too.
     loose.sort_by_int(piece => pieces[piece.id].size)
+    prove are_waiting(loose, placements)
+    proof index_stays_true(index, layout, before, board.cells())
     search_again(layout, board, pieces, edit loose, edit index)
   }
 
@@ -173,7 +176,7 @@ fn search_again(
   claim index.is_true_of(layout, cells) and have_same_ids(loose, old loose)
   claim every piece in loose { piece.is_current(cells, pieces) }
 
-  index.begin_round(layout, loose.size)
+  index.begin_round(layout, loose.size, proof_only(cells))
   for edit piece in loose {
     if not is_still_ambiguous(board, pieces[piece.id], piece.places) {
       piece.places = find_places(layout, board, pieces[piece.id], edit index)

@@ -4,7 +4,7 @@ part proofs/scraps
 
 import ./bits { Bits }
 import ./board { Board }
-import ./fences { first_row, suits_offset }
+import ./fences { column_has_gaps, first_offset, is_passed, places_could_start, suits_offset }
 import ./layout { Layout }
 import ./leaf { Patience }
 import ./locate { NumberClue, place_shows_marks, read_number }
@@ -49,21 +49,70 @@ internal fn find_places_by_marks(layout: Layout, board: Board, scrap: Bits) -> P
 
 // Tries each start that the marks allow. Returns none if patience runs out.
 fn try_offsets(layout: Layout, board: Board, scrap: Bits, edit patience: Patience) -> Places? {
+  spec cells = board.cells()
+  proved require keeps(marks_alone(layout), cells), patience >= 0
+  claim if result is some(places) { places.are_exact(cells, scrap) }
+
+  proof places_could_start(layout, cells, scrap)
   var places = Places.nowhere
   for column in reverse 0..layout.row_size {
-    first = first_row(layout, scrap, column) * layout.row_size + column
-    for offset in first..layout.block_size by layout.row_size {
-      if not suits_offset(layout, scrap, offset) { continue }
+    invariant patience >= 0 and places.are_real(cells, scrap)
+    invariant every start in 0..cells.size {
+      if start % layout.block_size % layout.row_size >= column and is_place(cells, scrap, start) {
+        places.cover(start)
+      }
+    }
 
-      clue = read_number(layout, scrap, layout.block_size - offset)
-      tries = try_numbered_blocks(Trial { layout, board, scrap, offset }, clue, edit places)
-      patience -= tries * (1 + scrap.size / 1024)
-      if places is :several(_, _) { return places }
-      if patience < 0 { return none }
+    var offset = first_offset(layout, scrap, column)
+    while offset < layout.block_size {
+      invariant patience >= 0 and places.are_real(cells, scrap)
+      invariant offset >= 0 and offset % layout.row_size == column
+      invariant every start in 0..cells.size {
+        if is_passed(layout, start % layout.block_size, column, offset)
+            and is_place(cells, scrap, start) {
+          places.cover(start)
+        }
+      }
+
+      if suits_offset(layout, scrap, offset) {
+        tries = try_blocks(Trial { layout, board, scrap, offset }, edit places)
+        prove tries * min(scrap.size, layout.block_size) <= layout.stream_size()
+        patience -= tries + tries * min(scrap.size, layout.block_size) / 1024
+        if places is :several(_, _) { return places }
+        if patience < 0 { return none }
+      }
+
+      proof column_has_gaps(layout.row_size, offset)
+      offset += layout.row_size
     }
   }
 
   places
+}
+
+// Adds the scrap's places at the trial's offset, and returns how many blocks it tried.
+fn try_blocks(trial: Trial, edit places: Places) -> Int {
+  spec cells = trial.board.cells()
+  proved require trial.is_valid(), keeps(marks_alone(trial.layout), cells)
+  proved require places.are_real(cells, trial.scrap)
+  claim 0 <= result <= trial.layout.block_count and places.extend(old places, trial)
+  claim every start in 0..cells.size {
+    if start % trial.layout.block_size == trial.offset and is_place(cells, trial.scrap, start) {
+      places.cover(start)
+    }
+  } by {
+    prove places.account_for(trial, start / trial.layout.block_size)
+  }
+
+  layout = trial.layout
+  clue = read_number(layout, trial.scrap, layout.block_size - trial.offset)
+  prove every block in 0..layout.block_count - 1 {
+    if trial.fits(block) { block & clue.mask == clue.value }
+  } by {
+    place_shows_marks(layout, cells, trial.scrap, block, trial.offset)
+  }
+
+  try_numbered_blocks(trial, clue, edit places)
 }
 
 // Tries each block whose number suits the clue. The last block is always tried, since a clue can be
@@ -76,13 +125,14 @@ fn try_numbered_blocks(trial: Trial, clue: NumberClue, edit places: Places) -> I
     if trial.fits(block) { block & clue.mask == clue.value }
   }
 
-  claim places.extend(old places, trial)
+  claim 0 <= result <= trial.layout.block_count and places.extend(old places, trial)
   claim every block in 0..trial.layout.block_count { places.account_for(trial, block) }
 
   last_block = trial.layout.block_count - 1
   var block = clue.value, tries = 1
   while block < last_block {
     invariant block >= 0 and block & clue.mask == clue.value and places.extend(old places, trial)
+    invariant 1 <= tries <= min(block, last_block) + 1
     invariant every done in 0..min(block, last_block) { places.account_for(trial, done) }
 
     proof counting_skips_nothing(block, clue.mask, clue.value)

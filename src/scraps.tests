@@ -79,7 +79,7 @@ test "a sieve hides no place as it grows, whatever its step and the bit that it 
   var board = Board(layout), known = model.marks(plan), rng = random.new(seed)
   lay_all(sample.listen(300, 2 * stream.size, seed), edit board, edit known)
   var sieve = Sieve(layout, board, step)
-  phases = List.filled_by(step, phase => phase)
+  phases: List<Size> = List.filled_by(step, phase => phase)
   for round in 1..3 {
     wholes = sample.listen(layout.block_size - 1, 5 * promised, seed ^ u32(round)).pieces
     for whole in wholes {
@@ -88,7 +88,8 @@ test "a sieve hides no place as it grows, whatever its step and the bit that it 
       for _ in 0..8 {
         var hunt = Hunt { patience: 1 << 40, suspect: rng.between(0, scrap.size) }
         base = rng.below(2) * hunt.suspect
-        expect sieve.search(board, scrap, base, phases, edit hunt) and agrees(hunt.places, expected)
+        expect sieve.search(proof_only(layout), board, scrap, base, phases, edit hunt)
+          and agrees(hunt.places, expected)
       }
     }
 
@@ -101,7 +102,7 @@ test "a sieve says so if it gives up" {
   var board = Board(layout)
   board.lay(stream, 0)
   var sieve = Sieve(layout, board, 16), hunt = Hunt { patience: 10, suspect: 0 }
-  expect not sieve.search(board, stream.snatch(4000, 50), 0, [0, 1], edit hunt)
+  expect not sieve.search(proof_only(layout), board, stream.snatch(4000, 50), 0, [0, 1], edit hunt)
 }
 
 // A slide is right for any scrap, though it's only chosen for those that are mostly ones.

@@ -4,15 +4,20 @@
 // stream. Doing that start by start for every scrap would take quadratic time. So the scrap is
 // looked up in a sieve, once for each phase that it could have.
 
-import ./bits { Bits }
+part proofs/seeds
+
+import ./bits { Bits, around }
 import ./board { Board }
 import ./census { Census }
-import ./fences { first_row, open_columns, suits_offset }
+import ./fences {
+  column_has_gaps, could_start, first_offset, is_passed, open_columns, places_could_start,
+  suits_offset,
+}
 import ./layout { Layout }
 import ./leaf { Hunt, Patience, cost_of_try }
 import ./places { Places }
-import ./rules { Cell, keeps }
-import ./sieve { Sieve }
+import ./rules { Cell, is_place, keeps, marks_alone }
+import ./sieve { Sieve, phase_of, sieve_stays_true }
 import ./slide { is_mostly_ones }
 
 // A shorter scrap is looked up from its start, so that the same forks suit all of its size.
@@ -27,13 +32,27 @@ internal type SeedIndex {
   internal credit: Patience,
 }
 
-internal spec fn SeedIndex.is_true_of(self, layout: Layout, cells: [Cell]) -> Bool { true }
+internal spec fn SeedIndex.is_true_of(self, layout: Layout, cells: [Cell]) -> Bool {
+  every step, sieve in @sieves { sieve.step == step and sieve.is_true_of(layout, cells) }
+}
+
+internal spec fn SeedIndex.is_empty(self) -> Bool { @sieves.is_empty() }
 
 internal fn SeedIndex.new(layout: Layout) -> SeedIndex {
+  claim result.is_empty()
+
   SeedIndex { credit: layout.stream_size() / 64 }
 }
 
-internal fn SeedIndex.begin_round(edit self, layout: Layout, scrap_count: Size) {
+internal fn SeedIndex.begin_round(
+  edit self,
+  layout: Layout,
+  scrap_count: Size,
+  cells: ProofOnly<List<Cell>>,
+) {
+  proved require @is_true_of(layout, cells)
+  claim @is_true_of(layout, cells)
+
   @sieves.retain((_, sieve) => not sieve.is_worn_out())
 
   // Longer steps make a smaller sieve, but each scrap then has more phases.
@@ -44,27 +63,41 @@ internal fn SeedIndex.begin_round(edit self, layout: Layout, scrap_count: Size) 
 
 // Returns none if that's taking longer than another way would.
 internal fn SeedIndex.look_up(edit self, layout: Layout, board: Board, scrap: Bits) -> Places? {
+  spec cells = board.cells()
+  proved require keeps(marks_alone(layout), cells), @is_true_of(layout, cells)
+  claim @is_true_of(layout, cells)
+  claim if result is some(places) { places.are_exact(cells, scrap) }
+
   suspect = @find_rare_word(board, scrap)
   plan = @plan(layout, scrap, suspect)
+  proof plan_has_every_place(plan, layout, cells, scrap)
   if plan.phases.is_empty() { return :nowhere }
 
   var hunt = Hunt { patience: plan.patience, suspect }
   edit sieve = @sieves.get_or_insert_by(plan.step, () => Sieve(layout, board, plan.step))
-  if sieve.search(board, scrap, plan.base, plan.phases, edit hunt) { hunt.places } else { none }
+  if sieve.search(proof_only(layout), board, scrap, plan.base, plan.phases, edit hunt) {
+    hunt.places
+  } else {
+    none
+  }
 }
 
 fn SeedIndex.find_rare_word(edit self, board: Board, scrap: Bits) -> Size {
+  claim identical(@sieves, old @sieves)
+
   if scrap.size < long_scrap { return 0 }
   if @census is none { @census = Census(board) }
   @census?.find_rare_word(scrap) else 0
 }
 
 // The phases that the scrap's bit `base` could have, with steps of this size.
-data Plan { step: Size, base: Size, phases: List<Int>, patience: Patience }
+data Plan { step: Size, base: Size, phases: List<Size>, patience: Patience }
 
 // If a step is a row, the scrap's fences usually leave it just one phase. But they say little if
 // it has few of them, or many ones.
 fn SeedIndex.plan(self, layout: Layout, scrap: Bits, rare_word: Size) -> Plan {
+  claim result.has_every_phase(layout, scrap)
+
   longest = min(@longest_step, scrap.size / 4)
   step = if longest >= 256 { 256 } else if longest >= 64 { 64 } else { 16 }
   can_slide = is_mostly_ones(scrap)
@@ -72,34 +105,52 @@ fn SeedIndex.plan(self, layout: Layout, scrap: Bits, rare_word: Size) -> Plan {
     return plan_by_rows(layout, scrap, max(rare_word - layout.row_size + 1, 0))
   }
 
+  phases: List<Size> = List.filled_by(step, phase => phase)
+  prove every phase in 0..step { phases[phase] == phase and phases.has(phase) }
   Plan {
     step,
     base: max(rare_word - step + 1, 0),
-    phases: List.filled_by(step, phase => phase),
+    phases,
     patience: if can_slide { layout.stream_size() / 32 } else { 32 * layout.stream_size() },
   }
 }
 
 fn plan_by_rows(layout: Layout, scrap: Bits, base: Size) -> Plan {
-  var phases = List<Int>(), offsets = 0
-  for column in 0..layout.row_size {
-    first = first_row(layout, scrap, column) * layout.row_size + column
-    var last = -1
-    for offset in first..layout.block_size by layout.row_size {
-      if last >= 0 and base == 0 { break }
-      if last == (offset + base) % layout.block_size % layout.row_size { continue }
-      if not suits_offset(layout, scrap, offset) { continue }
+  claim result.has_every_phase(layout, scrap)
 
-      last = (offset + base) % layout.block_size % layout.row_size
-      phases.push(last)
-      offsets += max(layout.block_size - offset - scrap.size, 0) / layout.row_size + 1
+  var phases = List<Size>(), offset_count = 0
+  for column in reverse 0..layout.row_size {
+    invariant 0 <= offset_count <= layout.block_size
+    invariant every other in 0..layout.block_size {
+      if other % layout.row_size >= column and could_start(layout, scrap, other) {
+        phases.has((other + base) % layout.block_size % layout.row_size)
+      }
+    }
+
+    var offset = first_offset(layout, scrap, column)
+    while offset < layout.block_size {
+      invariant 0 <= offset_count <= layout.block_size
+      invariant offset >= 0 and offset % layout.row_size == column
+      invariant every other in 0..layout.block_size {
+        if is_passed(layout, other, column, offset) and could_start(layout, scrap, other) {
+          phases.has((other + base) % layout.block_size % layout.row_size)
+        }
+      }
+
+      // A column has just one phase, unless the block can end before `base`.
+      phase = if base == 0 { column } else { (offset + base) % layout.block_size % layout.row_size }
+      if phases.last() != phase and suits_offset(layout, scrap, offset) {
+        phases.push(phase)
+        rows = max(layout.block_size - offset - scrap.size, 0) / layout.row_size + 1
+        offset_count = min(offset_count + rows, layout.block_size)
+      }
+
+      proof column_has_gaps(layout.row_size, offset)
+      offset += layout.row_size
     }
   }
 
-  Plan {
-    step: layout.row_size,
-    base,
-    phases,
-    patience: 1000 + layout.block_count * offsets * (cost_of_try + scrap.size / 256),
-  }
+  // This is about what it would take to try each of those offsets in every block.
+  work = (layout.block_count * offset_count).saturating_mul(cost_of_try + scrap.size / 256)
+  Plan { step: layout.row_size, base, phases, patience: 1000 + min(work, 1 << 60) }
 }

@@ -11,11 +11,17 @@
 // takes. So it grows just where it's needed, and looks as far from the anchors as it takes to tell
 // them apart. How a leaf is divided makes no difference to what's found.
 
-import ./bits { Bits, around }
+part proofs/sieve
+
+import ./bits { Bits, around, goes_on }
 import ./board { Board }
-import ./fork { Fork, Probe }
+import ./fences { column_has_gaps }
+import ./fork { Fork, probe_finds_group }
 import ./layout { Layout }
-import ./leaf { Distance, Entry, Hunt, Leaf, Patience, Query, cost_of_try }
+import ./leaf {
+  Distance, Entry, Hunt, Leaf, Patience, Query, are_true, cost_of_try, entry_allows_probe,
+  has_anchor, keeps_anchors,
+}
 import ./places { Places }
 import ./rules { Cell, is_place, keeps }
 
@@ -29,27 +35,48 @@ const most_turns = 16
 // since an anchor that's passed over for that bit would be possible again. They also know nothing
 // of what's laid later, which slows a sieve down. So it has a `life`, which is the work that pays
 // for a new one.
-internal type Sieve { step: Size, nodes: List<Node>, life: Patience }
+internal type Sieve { internal readonly step: Size, nodes: List<Node>, life: Patience }
 
 // `due` is the work that's left before the leaf is divided. Its entries then go to the branches.
 data Node { leaf: Leaf, due: Patience, branches: Branches? = none }
 
 // Each of the fork's groups is a node, from `first` on.
-data Branches { fork: Fork, first: Size, has_group_zero: Bool }
+data Branches { fork: Fork, first: Size, has_group_zero: Bool, entries: ProofOnly<List<Entry>> }
 
 // A node that's still to be searched, and which of the scrap's bits goes on its anchors.
-data Visit { node: Size, from: Distance }
+data Visit { node: Size, from: Distance } where from.abs() <= 1 << 56
 
 fn Node.new(take leaf: Leaf) -> Node { Node { due: cost_of_dividing(leaf), leaf } }
 
 fn cost_of_dividing(leaf: Leaf) -> Int { 1000 + 6 * leaf.entries.size }
 
 internal fn Sieve.new(layout: Layout, board: Board, step: Size) -> Sieve {
-  var leaf = Leaf { at: step - 1, entries: [] }
-  leaf.entries.reserve_exact(layout.block_count * layout.block_size.ceil_div(step))
+  spec cells = board.cells()
+  proved require cells.size == layout.stream_size(), step > 0
+  claim result.step == step and result.is_true_of(layout, cells)
+
+  var leaf = Leaf.with_room(step - 1, layout.block_count * layout.block_size.ceil_div(step))
   for block in 0..layout.block_count {
-    for offset in 0..layout.block_size by step {
-      leaf.entries.push(Entry(board, block * layout.block_size + offset, leaf.at))
+    invariant leaf.at == step - 1 and are_true(leaf.entries, leaf.at, cells)
+    invariant has_anchors(leaf.entries, layout, step, block * layout.block_size)
+
+    var offset = 0
+    while offset < layout.block_size {
+      invariant leaf.at == step - 1 and are_true(leaf.entries, leaf.at, cells)
+      invariant offset >= 0 and offset % step == 0
+      invariant has_anchors(
+        leaf.entries,
+        layout,
+        step,
+        block * layout.block_size + min(offset, layout.block_size),
+      )
+
+      spec before = leaf.entries
+      entry = Entry(board, block * layout.block_size + offset, leaf.at)
+      leaf.entries.push(entry)
+      proof one_more_anchor(before, entry, layout, step, block, offset)
+      proof column_has_gaps(step, offset)
+      offset += step
     }
   }
 
@@ -62,42 +89,75 @@ internal fn Sieve.is_worn_out(self) -> Bool { @life < 0 }
 // patience runs out, and then it may have missed some.
 internal fn Sieve.search(
   edit self,
+  layout: ProofOnly<Layout>,
   board: Board,
   scrap: Bits,
   base: Size,
-  phases: [Int],
+  phases: [Size],
   edit hunt: Hunt,
 ) -> Bool {
-  var waiting = List<Visit>()
-  waiting.reserve(phases.size + 16)
-  for phase in phases { waiting.push(Visit { node: 0, from: base - phase }) }
+  spec cells = board.cells()
+  proved require @is_true_of(layout, cells), hunt.places.are_real(cells, scrap)
+  claim @is_true_of(layout, cells) and @step == old @step and hunt.places.are_real(cells, scrap)
+  claim every start in 0..cells.size {
+    if result
+        and is_place(cells, scrap, start)
+        and phases.has(phase_of(layout, @step, start + base)) {
+      hunt.places.cover(start)
+    }
+  }
 
+  var waiting = phases.map(phase => Visit { node: 0, from: base - phase })
+  proof root_has_every_start(self, layout, cells, base, phases, waiting)
+
+  // A very short scrap has too few bits for some of its phases, so those wait until last.
   turns = if phases.size >= most_turns and scrap.size >= 3 * @step { most_turns } else { 1 }
   while hunt.patience >= 0 {
+    decreases hunt.patience
+    invariant @is_true_of(layout, cells) and @step == old @step
+    invariant hunt.places.are_real(cells, scrap) and are_among(waiting, @nodes)
+    invariant hunt.patience < 0 or every start in 0..cells.size {
+      if is_place(cells, scrap, start) and phases.has(phase_of(layout, @step, start + base)) {
+        hunt.places.cover(start) or is_awaited(@nodes, waiting, cells.size, start)
+      }
+    }
+
     if waiting.is_empty() { return true }
 
-    next = max(waiting.size - turns, 0)
-    Visit { node, from } = waiting.remove(next)
-    if next < waiting.size {
-      @nodes[waiting[(next + waiting.size - 1) / 2].node].prefetch()
-    }
-
+    Visit { node, from } = @take_turn(edit waiting, turns, proof_only(cells.size))
     query = Query { board, scrap, from, least_from: base - @step + 1, most_from: base }
     before = hunt.patience
-    hunt.patience -= cost_of_try
-    if @nodes[node].branches is some(branches) {
-      @follow(branches, query.probe(@nodes[node].leaf.at), from, edit waiting)
-    } else {
-      @nodes[node].leaf.try_each(query, edit hunt)
-    }
+    @visit(node, query, edit waiting, edit hunt)
 
+    spec nodes = @nodes
     work = before - hunt.patience
-    if @life >= 0 { @life -= work }
+    if @life >= 0 { @life -= min(work, 1 << 60) }
     if work > cost_of_try + little_work { @charge(node, work, query, hunt.suspect - from) }
+    proof growth_loses_nothing(nodes, @nodes, waiting, cells.size)
     if hunt.places is :several(_, _) { return true }
   }
 
   false
+}
+
+// Takes the oldest of the last few visits, and asks for the memory that a later one will need.
+fn Sieve.take_turn(self, edit waiting: List<Visit>, turns: Size, size: ProofOnly<Int>) -> Visit {
+  proved require turns > 0, not waiting.is_empty(), are_among(waiting, @nodes)
+  claim result.node < @nodes.size and are_among(waiting, @nodes)
+  claim every start in 0..size {
+    if is_awaited(@nodes, old waiting, size, start) {
+      result.leads_to(@nodes, size, start) or is_awaited(@nodes, waiting, size, start)
+    }
+  }
+
+  next = max(waiting.size - turns, 0)
+  visit = waiting.remove(next)
+  if next < waiting.size {
+    @nodes[waiting[(next + waiting.size - 1) / 2].node].prefetch()
+  }
+
+  prove every other in old waiting { other == visit or waiting.has(other) }
+  visit
 }
 
 fn Node.prefetch(self) {
@@ -105,33 +165,116 @@ fn Node.prefetch(self) {
   for i in 0..min(@leaf.entries.size, 24) by 2 { @leaf.entries.prefetch(i) }
 }
 
-fn Sieve.follow(self, branches: Branches, probe: Probe, from: Distance, edit waiting: List<Visit>) {
+// Tries a leaf's anchors, or else adds the branches that have to be searched to those waiting.
+fn Sieve.visit(self, id: Size, query: Query, edit waiting: List<Visit>, edit hunt: Hunt) {
+  spec cells = query.board.cells()
+  proved require cells.size > 0,
+    is_tree(@nodes, cells),
+    id < @nodes.size,
+    are_among(waiting, @nodes)
+  proved require query.from.abs() <= 1 << 56,
+    hunt.patience >= 0,
+    hunt.places.are_real(cells, query.scrap)
+  claim hunt.places.keep(old hunt.places) and hunt.places.are_real(cells, query.scrap)
+  claim -(1 << 58) <= hunt.patience < old hunt.patience and are_among(waiting, @nodes)
+  claim hunt.patience < 0 or every start in 0..cells.size {
+    if is_awaited(@nodes, old waiting, cells.size, start)
+        or query.fits_on(@nodes[id].entries(), start) {
+      hunt.places.cover(start) or is_awaited(@nodes, waiting, cells.size, start)
+    }
+  }
+
+  node = @nodes[id]
+  hunt.patience -= cost_of_try
+  branches = node.branches else {
+    node.leaf.try_each(query, edit hunt)
+    return
+  }
+
+  probe = query.probe(node.leaf.at)
   (low, high) = branches.fork.groups_for(probe)
   @nodes.prefetch(branches.first + low)
-  for group in low..=high { waiting.push(Visit { node: branches.first + group, from }) }
+  branches.wait_for(low, high, query.from, edit waiting)
+
+  prove every start in 0..cells.size {
+    every entry in branches.entries {
+      if query.fits_at(entry.anchor, start) { is_awaited(@nodes, waiting, cells.size, start) }
+    }
+  } by {
+    if query.fits_at(entry.anchor, start) {
+      group = branches.fork.group_of(entry.window)
+      entry_allows_probe(entry, node.leaf.at, query, probe)
+      probe_finds_group(branches.fork, entry.window, probe)
+      prove has_visit(waiting, branches.first + group, query.from)
+      prove has_anchor(@nodes[branches.first + group].entries(), entry.anchor)
+    }
+  }
+}
+
+// Adds a visit to each group from `low` to `high`, and to group 0.
+fn Branches.wait_for(self, low: Size, high: Int, from: Distance, edit waiting: List<Visit>) {
+  proved require from.abs() <= 1 << 56,
+    high < @fork.group_count(),
+    @first + @fork.group_count() <= 1 << 56
+  claim every visit in old waiting { waiting.has(visit) }
+  claim every visit in waiting {
+    (old waiting).has(visit) or visit.node < @first + @fork.group_count()
+  }
+
+  claim every node in @first + low..@first + high + 1 { has_visit(waiting, node, from) }
+  claim if @has_group_zero { has_visit(waiting, @first, from) }
+
+  for node in @first + low..@first + high + 1 {
+    invariant every visit in old waiting { waiting.has(visit) }
+    invariant every visit in waiting {
+      (old waiting).has(visit) or visit.node < @first + @fork.group_count()
+    }
+
+    invariant every done in @first + low..node { has_visit(waiting, done, from) }
+
+    waiting.push(Visit { node, from })
+  }
 
   // This is searched first, since a scrap that fits in a gap is soonest found there.
-  if branches.has_group_zero { waiting.push(Visit { node: branches.first, from }) }
+  if @has_group_zero { waiting.push(Visit { node: @first, from }) }
 }
 
 // Counts work against a leaf, and divides it once that has paid for it.
 fn Sieve.charge(edit self, id: Size, work: Int, query: Query, clash: Distance) {
-  edit node = @nodes[id]
-  node.due -= work
-  if node.due > 0 { return }
+  spec cells = query.board.cells()
+  proved require cells.size > 0, is_tree(@nodes, cells), id < @nodes.size, work >= 0
+  claim is_tree(@nodes, cells) and has_grown(old @nodes, @nodes) and @step == old @step
 
-  fork = node.leaf.find_fork(query, clash) else {
-    node.due = 5 * cost_of_dividing(node.leaf)
+  if @nodes[id].branches is not none { return }
+
+  spec before = @nodes
+  if work < @nodes[id].due {
+    @nodes[id].due -= work
+  } else if @nodes[id].leaf.find_fork(query, clash) is some(fork) {
+    proof leaf_is_changed(before, @nodes, id, cells)
+    @divide(id, fork, proof_only(cells))
     return
+  } else {
+    @nodes[id].due = 5 * cost_of_dividing(@nodes[id].leaf)
   }
 
-  leaves = node.leaf.divide(fork)
-  node.leaf.entries = []
+  proof leaf_is_changed(before, @nodes, id, cells)
+}
+
+fn Sieve.divide(edit self, id: Size, take fork: Fork, cells: ProofOnly<List<Cell>>) {
+  proved require is_tree(@nodes, cells), id < @nodes.size, @nodes[id].branches is none
+  claim is_tree(@nodes, cells) and has_grown(old @nodes, @nodes) and @step == old @step
+
+  spec before = @nodes
+  leaves = @nodes[id].leaf.divide(fork)
+  has_group_zero = not leaves[0].entries.is_empty()
   @nodes[id].branches = Branches {
     fork,
     first: @nodes.size,
-    has_group_zero: not leaves[0].entries.is_empty(),
+    has_group_zero,
+    entries: proof_only(@nodes[id].leaf.entries),
   }
 
+  @nodes[id].leaf.entries = []
   for leaf in take leaves { @nodes.push(Node(leaf)) }
 }

@@ -76,6 +76,12 @@ internal proof fn goes_round(loop_size: Int, start: Int, done: Int, size: Int) {
   claim around(loop_size, start + done + size) == if at + size == loop_size { 0 } else { at + size }
 }
 
+// Going part of the way round a loop and then on is the same as going all the way.
+internal proof fn goes_on(loop_size: Int, at: Int, further: Int) {
+  require loop_size > 0
+  claim around(loop_size, around(loop_size, at) + further) == around(loop_size, at + further)
+}
+
 internal proof fn full_byte_is_all_ones(bytes: [u8], i: Int) {
   require 0 <= i < bytes.size
   claim (bytes[i] == 0xff) == every at in 8 * i..8 * i + 8 { is_one_in(bytes, at) }

@@ -1,0 +1,72 @@
+// Why going through the offsets a column at a time passes over none where a scrap fits.
+
+part of fences
+
+// As far as it goes, the scrap has the marker and fences of a block that begins at `block_start`.
+spec fn has_frame(layout: Layout, scrap: Bits, block_start: Int) -> Bool {
+  every at in max(block_start, 0)..min(block_start + layout.block_size, scrap.size) {
+    layout.is_slot(at - block_start) or scrap.is_one(at) == (at - block_start >= layout.row_size)
+  }
+}
+
+spec fn has_marker(scrap: Bits, start: Int, end: Int) -> Bool {
+  every at in max(start, 0)..min(end + 1, scrap.size) { scrap.is_one(at) == (at == end) }
+}
+
+proof fn frame_has_marker(layout: Layout, scrap: Bits, block_start: Int) {
+  claim if has_frame(layout, scrap, block_start) {
+    has_marker(scrap, block_start, block_start + layout.row_size)
+  }
+}
+
+// Starting `offset` bits into a block, the scrap would have that block's frame and the next one's.
+internal spec fn could_start(layout: Layout, scrap: Bits, offset: Int) -> Bool {
+  opaque
+
+  claim if result { 0 <= offset < layout.block_size }
+
+  0 <= offset < layout.block_size
+    and has_frame(layout, scrap, layout.block_size - offset)
+    and has_frame(layout, scrap, -offset)
+}
+
+internal proof fn places_could_start(layout: Layout, cells: [Cell], scrap: Bits) {
+  require keeps(marks_alone(layout), cells)
+
+  claim every start in 0..cells.size {
+    if is_place(cells, scrap, start) { could_start(layout, scrap, start % layout.block_size) }
+  } by {
+    if is_place(cells, scrap, start) {
+      place_shows_marks(layout, cells, scrap, start / layout.block_size, start % layout.block_size)
+    }
+  }
+}
+
+proof fn zero_is_on_fence(layout: Layout, scrap: Bits, offset: Int, zero: Int) {
+  require offset >= 0, 0 < zero < scrap.size, not scrap.is_one(zero)
+  require (offset % layout.row_size + zero) % layout.row_size == 0,
+    offset + zero < layout.block_size
+
+  claim not could_start(layout, scrap, offset)
+
+  prove (offset + zero) % layout.row_size == 0
+  prove offset + zero >= layout.row_size
+}
+
+proof fn column_is_kept(row_size: Int, rows: Int, column: Int) {
+  require 0 <= column < row_size, rows >= 0
+  claim (rows * row_size + column) % row_size == column
+}
+
+// The next offset in a column is a whole row on.
+internal proof fn column_has_gaps(row_size: Int, offset: Int) {
+  require row_size > 0, offset >= 0
+
+  claim (offset + row_size) % row_size == offset % row_size
+  claim every other in offset + 1..offset + row_size { other % row_size != offset % row_size }
+}
+
+// Going down each column in turn, from the last, `other` comes before `offset` in `column`.
+internal spec fn is_passed(layout: Layout, other: Int, column: Int, offset: Int) -> Bool {
+  other % layout.row_size > column or (other % layout.row_size == column and other < offset)
+}
