@@ -14,7 +14,7 @@ import ./seeds { SeedIndex }
 import ./slide { find_places_by_sliding, is_mostly_ones }
 
 // A lookup takes about as long as this many tries.
-const tries_per_lookup = 200
+const tries_per_lookup = 64
 
 // Returns the starts at which the scrap agrees with all that the board knows. The index only makes
 // the search faster.

@@ -150,6 +150,8 @@ fn plan_by_rows(layout: Layout, scrap: Bits, base: Size) -> Plan {
     }
   }
 
+  phases.reverse()
+
   // This is about what it would take to try each of those offsets in every block.
   work = (layout.block_count * offset_count).saturating_mul(cost_of_try + scrap.size / 256)
   Plan { step: layout.row_size, base, phases, patience: 1000 + min(work, 1 << 60) }
