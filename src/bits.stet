@@ -228,6 +228,11 @@ internal fn Bits.word_at(self, at: Int) -> u64 {
   head | (next >> 1 >> (63 - at % 64))
 }
 
+internal fn Bits.prefetch(self, at: Int) {
+  @words.prefetch(at / 64)
+  @words.prefetch(at / 64 + 3)
+}
+
 // Sets each bit from `at` on that is set in `word`, which mustn't have a one past the end.
 internal fn Bits.set_word(edit self, at: Int, word: u64) {
   require 0 <= at < @size

@@ -180,3 +180,9 @@ internal fn Board.decide(edit self, at: Int, value: Bool) {
 
   if value { @zeros.clear(at) } else { @ones.clear(at) }
 }
+
+// Asks for the memory that has a few words from `at` on, which may be anywhere.
+internal fn Board.prefetch(self, at: Int) {
+  @zeros.prefetch(at)
+  @ones.prefetch(at)
+}

@@ -5,7 +5,7 @@
 
 part proofs/fences
 
-import ./bits { Bits, first_one, leading_ones }
+import ./bits { Bits, first_one, is_set, leading_ones }
 import ./layout { Layout }
 import ./locate { place_shows_marks }
 import ./rules { Cell, is_place, keeps, marks_alone }
@@ -17,23 +17,48 @@ const few_fences = 16
 fn first_zero(layout: Layout, scrap: Bits, column: Int) -> Int {
   proved require 0 <= column < layout.row_size
   claim result > 0 and (column + result) % layout.row_size == 0 and not scrap.is_one(result)
+  claim has_fences(layout, scrap, column, result)
 
   var at = layout.row_size - column
-  while at < scrap.size and scrap.bit(at) { at += layout.row_size }
+  while at < scrap.size and scrap.bit(at) {
+    invariant at > 0
+      and (column + at) % layout.row_size == 0
+      and has_fences(layout, scrap, column, at)
+
+    proof column_has_gaps(layout.row_size, column + at)
+    at += layout.row_size
+  }
+
   at
 }
 
-// The first offset in this column at which the scrap could start. If it would have a zero on a
-// fence, its block has to end before that.
-internal fn first_offset(layout: Layout, scrap: Bits, column: Int) -> Int {
+// The first offset in this column at which the scrap could start, if any. If it would have a zero
+// on a fence, its block has to end before that, and the zero has to be in the next block's marker.
+internal fn first_offset(layout: Layout, scrap: Bits, column: Int) -> Int? {
   proved require 0 <= column < layout.row_size
-  claim 0 <= result < layout.block_size + layout.row_size and result % layout.row_size == column
-  claim every offset in 0..result {
+  claim if result is some(offset) { offset >= 0 and offset % layout.row_size == column }
+  claim every offset in 0..(result else layout.block_size) {
     if offset % layout.row_size == column { not could_start(layout, scrap, offset) }
   }
 
   zero = first_zero(layout, scrap, column)
   if zero >= scrap.size { return column }
+
+  word = scrap.word_at(zero)
+  end = zero + word.leading_zeros()
+  if word != 0 and not suits_marker(scrap, end - layout.row_size, end) {
+    proof first_one(word)
+    prove every at in zero..end { not scrap.is_one(at) } by { prove not is_set(word, at - zero) }
+    prove every offset in 0..layout.block_size {
+      if offset % layout.row_size == column { not could_start(layout, scrap, offset) }
+    } by {
+      if offset % layout.row_size == column and could_start(layout, scrap, offset) {
+        zero_is_in_marker(layout, scrap, offset, zero, end)
+      }
+    }
+
+    return none
+  }
 
   rows = max(layout.block_size - column - zero, 0).ceil_div(layout.row_size)
   proof column_is_kept(layout.row_size, rows, column)
@@ -45,6 +70,15 @@ internal fn first_offset(layout: Layout, scrap: Bits, column: Int) -> Int {
   }
 
   rows * layout.row_size + column
+}
+
+// The column that a scrap with no marker is likely to start in, if its rows fit in a word.
+internal fn guess_column(layout: Layout, scrap: Bits) -> Size? {
+  var fences = leading_ones(layout.row_size)
+  for at in 1..scrap.size - layout.row_size by layout.row_size { fences &= scrap.word_at(at) }
+
+  if fences == 0 or layout.row_size > 64 { return none }
+  Size.of(layout.row_size - 1 - fences.leading_zeros())
 }
 
 // How many columns have no zero on a fence. This stops counting at `limit`.
@@ -92,7 +126,7 @@ fn suits_block(layout: Layout, scrap: Bits, block_start: Int) -> Bool {
 }
 
 // Whether the scrap has zeros from `start` to `end`, and then a one, as far as it goes.
-fn suits_marker(scrap: Bits, start: Int, end: Int) -> Bool {
+inline fn suits_marker(scrap: Bits, start: Int, end: Int) -> Bool {
   claim if has_marker(scrap, start, end) { result }
 
   (first, last) = (max(start, 0), min(end, scrap.size))

@@ -70,7 +70,7 @@ internal fn Fork.groups_for(self, probe: Probe) -> (Int, Int) {
 }
 
 internal fn Fork.prefetch(self) {
-  for i in 0..min(@keys.size, 48) by 8 { @keys.prefetch(i) }
+  for i in 0..min(@keys.size, 128) by 8 { @keys.prefetch(i) }
 }
 
 // A sample of windows, and a scrap's bits for them.

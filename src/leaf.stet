@@ -42,6 +42,11 @@ internal data Hunt {
   obstacle: Distance = 0,
 }
 
+// Each phase of the scrap's bit `base` puts a bit that's up to a step before it on an anchor.
+internal fn Query.new(board: Board, scrap: Bits, step: Size, base: Size, from: Distance) -> Query {
+  Query { board, scrap, from, least_from: base - step + 1, most_from: base }
+}
+
 fn probe_of(scrap: Bits, first: Int) -> Probe {
   claim is_probe_of(result, scrap, first)
 
@@ -114,6 +119,13 @@ internal fn Leaf.try_each(self, query: Query, edit hunt: Hunt) {
   }
 
   hunt.patience -= @entries.size
+}
+
+// Asks for the part of the board that the query's first try will read.
+internal fn Leaf.prefetch_try(self, query: Query) {
+  Probe { word, mask } = query.probe(@at)
+  entry = @entries.first_items(64).first_where(it => it.window.allows(word, mask)) else return
+  query.board.prefetch(entry.anchor - query.from)
 }
 
 fn Hunt.try_start(edit self, board: Board, scrap: Bits, start: Int) {

@@ -17,6 +17,9 @@ import ./rules {
 import ./scraps { find_places, find_places_by_marks }
 import ./seeds { SeedIndex, index_stays_true }
 
+// The index gets ready for this many scraps at a time.
+const prefetched_scraps = 32
+
 pub fn decode(layout: Layout, pieces: [Bits]) -> Report {
   spec cells = settled(layout, pieces)
   claim result.placements.size == pieces.size
@@ -95,6 +98,8 @@ fn settle(layout: Layout, pieces: [Bits]) -> (Board, List<Placement>) {
       invariant keeps(before, board.cells())
       invariant are_right_so_far(layout, pieces, placements, before, board.cells())
       invariant are_decided_up_to(loose, at, earlier, placements)
+
+      if loose.get(at + 8)?.places is some(:only(start)) { board.prefetch(start) }
 
       spec cells_so_far = board.cells()
       spec so_far = placements
@@ -177,9 +182,24 @@ fn search_again(
   claim every piece in loose { piece.is_current(cells, pieces) }
 
   index.begin_round(layout, loose.size, proof_only(cells))
-  for edit piece in loose {
-    if not is_still_ambiguous(board, pieces[piece.id], piece.places) {
-      piece.places = find_places(layout, board, pieces[piece.id], edit index)
+  is_stale = loose.map(piece => not is_still_ambiguous(board, pieces[piece.id], piece.places))
+  for at in 0..loose.size {
+    invariant index.is_true_of(layout, cells) and have_same_ids(loose, old loose)
+    invariant every i, piece in loose {
+      (i >= at and is_stale[i]) or piece.is_current(cells, pieces)
+    }
+
+    if at % prefetched_scraps == 0 {
+      var ids = List<Int>()
+      for i in at..min(at + prefetched_scraps, loose.size) {
+        if is_stale[i] { ids.push(loose[i].id) }
+      }
+
+      index.prefetch(layout, board, pieces, ids)
+    }
+
+    if is_stale[at] {
+      loose[at].places = find_places(layout, board, pieces[loose[at].id], edit index)
     }
   }
 }

@@ -14,7 +14,7 @@ import ./seeds { SeedIndex }
 import ./slide { find_places_by_sliding, is_mostly_ones }
 
 // A lookup takes about as long as this many tries.
-const tries_per_lookup = 64
+const tries_per_lookup = 32
 
 // Returns the starts at which the scrap agrees with all that the board knows. The index only makes
 // the search faster.
@@ -63,7 +63,7 @@ fn try_offsets(layout: Layout, board: Board, scrap: Bits, edit patience: Patienc
       }
     }
 
-    var offset = first_offset(layout, scrap, column)
+    var offset = first_offset(layout, scrap, column) else continue
     while offset < layout.block_size {
       invariant patience >= 0 and places.are_real(cells, scrap)
       invariant offset >= 0 and offset % layout.row_size == column

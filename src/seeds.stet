@@ -10,11 +10,11 @@ import ./bits { Bits, around }
 import ./board { Board }
 import ./census { Census }
 import ./fences {
-  column_has_gaps, could_start, first_offset, is_passed, open_columns, places_could_start,
-  suits_offset,
+  column_has_gaps, could_start, first_offset, guess_column, is_passed, open_columns,
+  places_could_start, suits_offset,
 }
 import ./layout { Layout }
-import ./leaf { Hunt, Patience, cost_of_try }
+import ./leaf { Hunt, Patience, Query, cost_of_try }
 import ./places { Places }
 import ./rules { Cell, is_place, keeps, marks_alone }
 import ./sieve { Sieve, phase_of, sieve_stays_true }
@@ -82,6 +82,22 @@ internal fn SeedIndex.look_up(edit self, layout: Layout, board: Board, scrap: Bi
   }
 }
 
+// Asks for the memory that looking these scraps up is likely to need.
+internal fn SeedIndex.prefetch(self, layout: Layout, board: Board, pieces: [Bits], ids: [Int]) {
+  proved require every id in ids { 0 <= id < pieces.size }
+
+  sieve = @sieves.get(layout.row_size) else return
+  var queries = List<Query>()
+  for id in ids {
+    if 3 * layout.row_size <= pieces[id].size < long_scrap
+        and guess_column(layout, pieces[id]) is some(column) {
+      queries.push(Query(board, pieces[id], layout.row_size, 0, -column))
+    }
+  }
+
+  sieve.prefetch(queries)
+}
+
 fn SeedIndex.find_rare_word(edit self, board: Board, scrap: Bits) -> Size {
   claim identical(@sieves, old @sieves)
 
@@ -99,10 +115,12 @@ fn SeedIndex.plan(self, layout: Layout, scrap: Bits, rare_word: Size) -> Plan {
   claim result.has_every_phase(layout, scrap)
 
   longest = min(@longest_step, scrap.size / 4)
-  step = if longest >= 256 { 256 } else if longest >= 64 { 64 } else { 16 }
+  step = if longest >= 256 { 256 } else if longest >= 64 { 64 } else { min(layout.row_size, 16) }
   can_slide = is_mostly_ones(scrap)
-  if not can_slide and (layout.row_size <= step or open_columns(layout, scrap, step + 1) <= step) {
-    return plan_by_rows(layout, scrap, max(rare_word - layout.row_size + 1, 0))
+  if scrap.size > step and not can_slide {
+    if layout.row_size <= step or open_columns(layout, scrap, step + 1) <= step {
+      return plan_by_rows(layout, scrap, max(rare_word - layout.row_size + 1, 0))
+    }
   }
 
   phases: List<Size> = List.filled_by(step, phase => phase)
@@ -127,7 +145,7 @@ fn plan_by_rows(layout: Layout, scrap: Bits, base: Size) -> Plan {
       }
     }
 
-    var offset = first_offset(layout, scrap, column)
+    var offset = first_offset(layout, scrap, column) else continue
     while offset < layout.block_size {
       invariant 0 <= offset_count <= layout.block_size
       invariant offset >= 0 and offset % layout.row_size == column

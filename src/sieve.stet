@@ -28,8 +28,8 @@ import ./rules { Cell, is_place, keeps }
 // A leaf that takes no more work than this isn't worth dividing.
 const little_work = 32
 
-// How many lookups take turns, so that each one's memory arrives while the others work.
-const most_turns = 16
+// A scrap with this many phases has enough lookups of its own to fetch their memory together.
+const many_phases = 16
 
 // Windows are never updated. That's sound only while no known bit of the board becomes disputed,
 // since an anchor that's passed over for that bit would be possible again. They also know nothing
@@ -110,8 +110,11 @@ internal fn Sieve.search(
   var waiting = phases.map(phase => Visit { node: 0, from: base - phase })
   proof root_has_every_start(self, layout, cells, base, phases, waiting)
 
-  // A very short scrap has too few bits for some of its phases, so those wait until last.
-  turns = if phases.size >= most_turns and scrap.size >= 3 * @step { most_turns } else { 1 }
+  // A very short scrap is nearly always found twice at its first phase.
+  if phases.size >= many_phases and scrap.size >= 3 * @step {
+    @prefetch(phases.map(phase => Query(board, scrap, @step, base, base - phase)))
+  }
+
   while hunt.patience >= 0 {
     decreases hunt.patience
     invariant @is_true_of(layout, cells) and @step == old @step
@@ -122,10 +125,8 @@ internal fn Sieve.search(
       }
     }
 
-    if waiting.is_empty() { return true }
-
-    Visit { node, from } = @take_turn(edit waiting, turns, proof_only(cells.size))
-    query = Query { board, scrap, from, least_from: base - @step + 1, most_from: base }
+    Visit { node, from } = waiting.pop() else return true
+    query = Query(board, scrap, @step, base, from)
     before = hunt.patience
     @visit(node, query, edit waiting, edit hunt)
 
@@ -140,29 +141,38 @@ internal fn Sieve.search(
   false
 }
 
-// Takes the oldest of the last few visits, and asks for the memory that a later one will need.
-fn Sieve.take_turn(self, edit waiting: List<Visit>, turns: Size, size: ProofOnly<Int>) -> Visit {
-  proved require turns > 0, not waiting.is_empty(), are_among(waiting, @nodes)
-  claim result.node < @nodes.size and are_among(waiting, @nodes)
-  claim every start in 0..size {
-    if is_awaited(@nodes, old waiting, size, start) {
-      result.leads_to(@nodes, size, start) or is_awaited(@nodes, waiting, size, start)
+// A lookup spends most of its time waiting for memory. This follows the likeliest paths of several
+// side by side, so that their waits overlap, and changes nothing.
+internal fn Sieve.prefetch(self, queries: [Query]) {
+  var paths = List.filled_by(queries.size, i => (i, 0))
+  for depth in 0..5 {
+    for (_, id) in paths {
+      if @nodes.get(id) is some(node) { node.prefetch() }
     }
-  }
 
-  next = max(waiting.size - turns, 0)
-  visit = waiting.remove(next)
-  if next < waiting.size {
-    @nodes[waiting[(next + waiting.size - 1) / 2].node].prefetch()
-  }
+    var next = List<(Int, Int)>()
+    next.reserve(2 * paths.size)
+    for (i, id) in paths {
+      query = queries.get(i) else continue
+      node = @nodes.get(id) else continue
+      Branches { fork, first, has_group_zero, .. } = node.branches else {
+        node.leaf.prefetch_try(query)
+        continue
+      }
 
-  prove every other in old waiting { other == visit or waiting.has(other) }
-  visit
+      child = first + fork.groups_for(query.probe(node.leaf.at)).0
+      @nodes.prefetch(child)
+      next.push((i, child))
+      if has_group_zero and depth == 0 { next.push((i, first)) }
+    }
+
+    paths = next
+  }
 }
 
 fn Node.prefetch(self) {
   if @branches is some(branches) { branches.fork.prefetch() }
-  for i in 0..min(@leaf.entries.size, 24) by 2 { @leaf.entries.prefetch(i) }
+  for i in 0..min(@leaf.entries.size, 40) by 2 { @leaf.entries.prefetch(i) }
 }
 
 // Tries a leaf's anchors, or else adds the branches that have to be searched to those waiting.

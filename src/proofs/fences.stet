@@ -53,6 +53,33 @@ proof fn zero_is_on_fence(layout: Layout, scrap: Bits, offset: Int, zero: Int) {
   prove offset + zero >= layout.row_size
 }
 
+// Starting in this column, the scrap has a one on each fence after its first bit and before `end`.
+spec fn has_fences(layout: Layout, scrap: Bits, column: Int, end: Int) -> Bool {
+  every at in 1..end {
+    if (column + at) % layout.row_size == 0 { scrap.is_one(at) }
+  }
+}
+
+// A marker is a whole row, so it can't end before the first zero that's in line with the fences.
+proof fn zero_is_in_marker(layout: Layout, scrap: Bits, offset: Int, zero: Int, end: Int) {
+  spec column = offset % layout.row_size
+  spec seam = layout.block_size - offset
+
+  require could_start(layout, scrap, offset), 0 < zero <= end, scrap.is_one(end)
+  require (column + zero) % layout.row_size == 0, has_fences(layout, scrap, column, zero)
+  require not scrap.is_one(zero), every at in zero..end { not scrap.is_one(at) }
+
+  claim has_marker(scrap, end - layout.row_size, end)
+
+  if zero < seam { zero_is_on_fence(layout, scrap, offset, zero) }
+  frame_has_marker(layout, scrap, seam)
+  in_line = (column + seam).round_up(layout.row_size) - column
+  prove seam <= in_line < seam + layout.row_size and (column + in_line) % layout.row_size == 0
+  prove not scrap.is_one(in_line)
+  prove zero < seam + layout.row_size
+  prove end == seam + layout.row_size
+}
+
 proof fn column_is_kept(row_size: Int, rows: Int, column: Int) {
   require 0 <= column < row_size, rows >= 0
   claim (rows * row_size + column) % row_size == column
