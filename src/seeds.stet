@@ -114,7 +114,7 @@ data Plan { step: Size, base: Size, phases: List<Size>, patience: Patience }
 fn SeedIndex.plan(self, layout: Layout, scrap: Bits, rare_word: Size) -> Plan {
   claim result.has_every_phase(layout, scrap)
 
-  longest = min(@longest_step, scrap.size / 4)
+  longest = min(@longest_step, scrap.size / 2)
   step = if longest >= 256 { 256 } else if longest >= 64 { 64 } else { min(layout.row_size, 16) }
   can_slide = is_mostly_ones(scrap)
   if scrap.size > step and not can_slide {

@@ -48,7 +48,7 @@ data Visit { node: Size, from: Distance } where from.abs() <= 1 << 56
 
 fn Node.new(take leaf: Leaf) -> Node { Node { due: cost_of_dividing(leaf), leaf } }
 
-fn cost_of_dividing(leaf: Leaf) -> Int { 1000 + 6 * leaf.entries.size }
+fn cost_of_dividing(leaf: Leaf) -> Int { 1000 + 2 * leaf.entries.size }
 
 internal fn Sieve.new(layout: Layout, board: Board, step: Size) -> Sieve {
   spec cells = board.cells()
@@ -265,7 +265,7 @@ fn Sieve.charge(edit self, id: Size, work: Int, query: Query, clash: Distance) {
     @divide(id, fork, proof_only(cells))
     return
   } else {
-    @nodes[id].due = 5 * cost_of_dividing(@nodes[id].leaf)
+    @nodes[id].due = 15 * cost_of_dividing(@nodes[id].leaf)
   }
 
   proof leaf_is_changed(before, @nodes, id, cells)
