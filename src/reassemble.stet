@@ -99,6 +99,7 @@ fn settle(layout: Layout, pieces: [Bits]) -> (Board, List<Placement>) {
       invariant are_right_so_far(layout, pieces, placements, before, board.cells())
       invariant are_decided_up_to(loose, at, earlier, placements)
 
+      // Pieces are laid all over the board, so this asks for a later one's part in good time.
       if loose.get(at + 8)?.places is some(:only(start)) { board.prefetch(start) }
 
       spec cells_so_far = board.cells()

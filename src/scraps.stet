@@ -10,10 +10,10 @@ import ./leaf { Patience }
 import ./locate { NumberClue, place_shows_marks, read_number }
 import ./places { Places, Trial }
 import ./rules { Cell, is_place, keeps, marks_alone }
-import ./seeds { SeedIndex }
+import ./seeds { SeedIndex, full_credit }
 import ./slide { find_places_by_sliding, is_mostly_ones }
 
-// A lookup takes about as long as this many tries.
+// A lookup takes about as long as this many tries, so a scrap that needs none earns them back.
 const tries_per_lookup = 32
 
 // Returns the starts at which the scrap agrees with all that the board knows. The index only makes
@@ -29,7 +29,7 @@ internal fn find_places(
   claim index.is_true_of(layout, board.cells())
 
   if index.credit > 0 and try_offsets(layout, board, scrap, edit index.credit) is some(places) {
-    index.credit = min(index.credit + tries_per_lookup, layout.stream_size() / 64)
+    index.credit = min(index.credit + tries_per_lookup, full_credit(layout))
     return places
   }
 
@@ -55,6 +55,8 @@ fn try_offsets(layout: Layout, board: Board, scrap: Bits, edit patience: Patienc
 
   proof places_could_start(layout, cells, scrap)
   var places = Places.nowhere
+
+  // Column 0 comes last, since a short scrap that begins with a zero fails in every row of it.
   for column in reverse 0..layout.row_size {
     invariant patience >= 0 and places.are_real(cells, scrap)
     invariant every start in 0..cells.size {

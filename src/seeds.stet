@@ -38,12 +38,16 @@ internal spec fn SeedIndex.is_true_of(self, layout: Layout, cells: [Cell]) -> Bo
 
 internal spec fn SeedIndex.is_empty(self) -> Bool { @sieves.is_empty() }
 
+// It's quicker to make this many tries than to build a sieve.
+internal fn full_credit(layout: Layout) -> Int { layout.stream_size() / 64 }
+
 internal fn SeedIndex.new(layout: Layout) -> SeedIndex {
   claim result.is_empty()
 
-  SeedIndex { credit: layout.stream_size() / 64 }
+  SeedIndex { credit: full_credit(layout) }
 }
 
+// Drops any sieve that has earned a replacement, which will know what has been laid since.
 internal fn SeedIndex.begin_round(
   edit self,
   layout: Layout,
@@ -61,7 +65,7 @@ internal fn SeedIndex.begin_round(
   }
 }
 
-// Returns none if that's taking longer than another way would.
+// Returns the scrap's places, or none if finding them is taking longer than another way would.
 internal fn SeedIndex.look_up(edit self, layout: Layout, board: Board, scrap: Bits) -> Places? {
   spec cells = board.cells()
   proved require keeps(marks_alone(layout), cells), @is_true_of(layout, cells)
@@ -168,6 +172,7 @@ fn plan_by_rows(layout: Layout, scrap: Bits, base: Size) -> Plan {
     }
   }
 
+  // The last is searched first, and a late phase leaves a short scrap the most bits to go by.
   phases.reverse()
 
   // This is about what it would take to try each of those offsets in every block.

@@ -40,7 +40,7 @@ internal type Sieve { internal readonly step: Size, nodes: List<Node>, life: Pat
 // `due` is the work that's left before the leaf is divided. Its entries then go to the branches.
 data Node { leaf: Leaf, due: Patience, branches: Branches? = none }
 
-// Each of the fork's groups is a node, from `first` on.
+// Each of the fork's groups is a node, from `first` on. `entries` are those that were divided.
 data Branches { fork: Fork, first: Size, has_group_zero: Bool, entries: ProofOnly<List<Entry>> }
 
 // A node that's still to be searched, and which of the scrap's bits goes on its anchors.
@@ -265,6 +265,7 @@ fn Sieve.charge(edit self, id: Size, work: Int, query: Query, clash: Distance) {
     @divide(id, fork, proof_only(cells))
     return
   } else {
+    // Nothing helped, so it's likely that nothing will.
     @nodes[id].due = 15 * cost_of_dividing(@nodes[id].leaf)
   }
 

@@ -1,9 +1,9 @@
 // Finds a scrap's places by sliding it along the stream, a run of equal bits at a time.
 //
-// This is for scraps with long runs of ones. Those look like fences wherever they fall, so nearly
-// every start would have to be tried, and in a message that has such runs too, each try would go a
-// long way before it failed. Here, one bit that clashes with a run rules out all the starts that
-// would put the run on it.
+// This is for scraps that are mostly ones, when the index is no help. They look like fences
+// wherever they fall, so in a message that has long runs of ones too, nearly every start would have
+// to be tried. Here, one bit that clashes with a run rules out all the starts that would put the
+// run on it.
 
 part proofs/slide
 
