@@ -15,10 +15,15 @@ fn decode_in_time(salvage: Salvage) -> Report {
   report
 }
 
+// The full sizes take too much of the limit for a busy machine, so they're in slow/reception.stet.
 fn check_poor_reception() {
-  for (size, promised, snatch) in [(1_000_000, 128, 80), (4_000_000, 256, 150)] {
-    tearing = salvage.Tearing.snatches(15, snatch, snatch)
-    _ = decode_in_time(Salvage { content: :noise, size, promised, tearing })
+  for (size, promised, snatch) in [(500_000, 128, 80), (1_000_000, 256, 150)] {
+    _ = decode_in_time(Salvage {
+      content: :noise,
+      size,
+      promised,
+      tearing: :snatches(15, snatch, snatch),
+    })
   }
 }
 
