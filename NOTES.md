@@ -1,7 +1,9 @@
 # Notes
 
 ## Open questions
-None.
+- **Is it acceptable that millions of short scraps can take over 20 s?** A large spare doubles the
+  stream, so 4 MB in fifteen loops of 150-bit snatches is then eight million pieces, and takes 41 s.
+  The answers are kept, and README.md lists such cases as still slow.
 
 ## Rules that always hold
 The payload is the message and its CRC-32. Spare data isn't payload. These hold with any spare.
@@ -53,10 +55,10 @@ The payload is the message and its CRC-32. Spare data isn't payload. These hold 
   from three clean loops of snatches, from four with 1 bit in 10,000 flipped, from ten, thirty or a
   hundred with 1 in 1,000, and from thirty with 1 in 300. A megabyte survives losing a twentieth of
   its pieces, in under two seconds each way.
-- Scraps take seconds, and not minutes: at most 20, in less than a gigabyte, with any spare. That
-  holds for fifteen loops of up to 4 MB in snatches that are all shorter than promised. For 10 MB, it
-  holds for a second copy in short scraps, however long the promise, for as much again of erased
-  sectors, and for a message that's sparse or has few different bytes.
+- Scraps take seconds, and not minutes: at most 20, in less than a gigabyte, with any spare. That's
+  for fifteen loops of up to 4 MB in snatches that are all shorter than promised. It's also for 10 MB
+  with a second copy in short scraps, however long the promise, or with as much again of erased
+  sectors, or of a message that's sparse or has few different bytes. README.md lists where it's missed.
 - The slow cases and the memory use that README.md lists are accepted limits.
 - Damage can put a piece in the wrong place, as when it hits a block number, and a damaged piece can
   push a good scrap out of its place. Conflicts and the checksum are what catch that.

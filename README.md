@@ -141,15 +141,38 @@ spare of 0.
 | 4,096 | 12% | 3.5% | 3.5% |
 
 With a shortest piece of 256 bits, a megabyte took about 6 ms to encode and 30 ms to decode.
-Scraps take longer: about 2 s for 380,000 of them. [bench/main.stet](bench/main.stet) times several
-kinds of tearing. In these cases, the time for scraps grows faster than the message:
+Scraps take longer, about 4 µs each if they're short and have a few fences, and 20 µs if they have
+none. They're looked up in an index that grows where it's needed, as [src/sieve.stet](src/sieve.stet)
+explains. [bench/main.stet](bench/main.stet) times several kinds of tearing. These are with a spare
+of 0, and random bytes unless it says otherwise:
+
+| Case | Shortest piece | Time to decode |
+|-|-:|-:|
+| 1 MB, as a whole copy and a second in 20-byte scraps | 32,768 | 0.6 s |
+| 10 MB, as a whole copy and a second in 512-byte scraps | 1,048,576 | 3 s |
+| 10 MB, as a whole copy and 19,531 erased sectors | 32,768 | 0.7 s |
+| 10 MB that's nearly all one byte, in 10 loops of snatches | 1,048,576 | 0.7 s |
+| 10 MB that's mostly 0xFF, in 15 loops of snatches | 32,768 | 2.5 s |
+| 10 MB that's nearly all one byte, as a whole copy and one long scrap | 8,388,608 | 0.5 s |
+| 10 MB of bytes that are 0 or 1, as a whole copy and a second in 20-byte scraps | 256 | 4 s |
+
+These cases are still slow. Most have millions of scraps, each of which has to be shown to have no
+second place, and a spare of 100 doubles the stream, and so the scraps. They spend much of their time
+waiting for memory, and at quieter times the same machine was up to a third faster.
 
 | Case | Shortest piece | Time to decode |
 |-|-:|-|
-| Disputes everywhere: 15 loops, with a flipped bit in a fifth of the snatches | 256 | 4 s for 1 MB, 60 s for 4 MB |
-| One torn copy, in which every other piece is a scrap | 65,536 | 3 s for 5 MB, 30 s for 20 MB |
-| 15 loops of a message that's mostly 0xFF | 32,768 | 0.2 s for 1 MB, 16 s for 10 MB |
-| A single long scrap of a message that's nearly all one other byte | 8,388,608 | 0.2 s for 1 MB, 15 s for 10 MB |
+| 1 MB in 15 loops of 80-bit snatches | 128 | 10 s, or 24 s with a spare of 100 |
+| 4 MB in 15 loops of 150-bit snatches | 256 | 16 s, 19 s with a spare of 20, or 41 s and 1.1 GB with 100 |
+| 1 MB in 15 loops of 64-bit snatches, which leave many gaps | 128 | 21 s |
+| 1 MB in 10 loops of 48-bit snatches | 64 | 26 s |
+| 10 MB, as a whole copy and a second in 20-byte scraps | 32,768 | 10 s, or 27 s with a spare of 100 |
+| A whole copy and a second in 3-byte scraps, which nearly fit in many places | 256 | 5 s for 250 KB, 52 s for 1 MB |
+| Disputes everywhere: 15 loops, with a flipped bit in a fifth of the snatches | 256 | 1.4 s for 1 MB, 8 s for 4 MB |
+| One torn copy, in which every other piece is a scrap | 65,536 | 0.5 s for 5 MB, 7 s for 20 MB |
+
+The index takes memory too. The 10 MB of bytes that are 0 or 1 took 0.4 GB in all, or 0.8 GB with a
+spare of 100.
 
 A conflict lists every piece that has its bits, which adds up if you listen for long through static.
 12 MB of snatches of a 100-byte message, with 1% of them damaged, took 1.2 GB to decode. Gaps and
@@ -221,5 +244,8 @@ reports are compared on damaged pieces, with blocks of up to about 6,000 bits.
 `Bits.parse` and printing have tests of their own. One script decodes a megabyte of snatches, and
 another checks that a repetitive megabyte isn't far slower than a random one. A third holds a spare
 of 20 to 19 successes in 20 on seven of the channels above, and to two seconds each way for a
-megabyte. A fourth checks that the time for voting keeps in step with the number of loops. Nothing
-checks memory. The positions that you pass to `Bits` are checked at run time.
+megabyte. A fourth checks that the time for voting keeps in step with the number of loops. A fifth
+holds short snatches, short scraps, erased sectors, sparse images and flags to 20 s, and a sixth holds
+60 drawn mixtures of content, tearing, promise and spare to 10 s for a megabyte.
+[slow/reception.stet](slow/reception.stet) times the largest heaps of short snatches, and is run by
+hand. Nothing checks memory. The positions that you pass to `Bits` are checked at run time.
