@@ -5,7 +5,7 @@
 
 part proofs/fences
 
-import ./bits { Bits, first_one, is_set, leading_ones }
+import ./bits { Bits, first_one, leading_ones }
 import ./layout { Layout }
 import ./locate { place_shows_marks }
 import ./rules { Cell, is_place, keeps, marks_alone }
@@ -20,14 +20,7 @@ fn first_zero(layout: Layout, scrap: Bits, column: Int) -> Int {
   claim has_fences(layout, scrap, column, result)
 
   var at = layout.row_size - column
-  while at < scrap.size and scrap.bit(at) {
-    invariant at > 0
-      and (column + at) % layout.row_size == 0
-      and has_fences(layout, scrap, column, at)
-
-    proof column_has_gaps(layout.row_size, column + at)
-    at += layout.row_size
-  }
+  while at < scrap.size and scrap.bit(at) { at += layout.row_size }
 
   at
 }
@@ -48,7 +41,6 @@ internal fn first_offset(layout: Layout, scrap: Bits, column: Int) -> Int? {
   end = zero + word.leading_zeros()
   if word != 0 and not suits_marker(scrap, end - layout.row_size, end) {
     proof first_one(word)
-    prove every at in zero..end { not scrap.is_one(at) } by { prove not is_set(word, at - zero) }
     prove every offset in 0..layout.block_size {
       if offset % layout.row_size == column { not could_start(layout, scrap, offset) }
     } by {
@@ -61,11 +53,9 @@ internal fn first_offset(layout: Layout, scrap: Bits, column: Int) -> Int? {
   }
 
   rows = max(layout.block_size - column - zero, 0).ceil_div(layout.row_size)
-  proof column_is_kept(layout.row_size, rows, column)
   prove every offset in 0..rows * layout.row_size + column {
     if offset % layout.row_size == column { not could_start(layout, scrap, offset) }
   } by {
-    column_has_gaps(layout.row_size, offset)
     zero_is_on_fence(layout, scrap, offset, zero)
   }
 
@@ -106,7 +96,6 @@ fn suits_block(layout: Layout, scrap: Bits, block_start: Int) -> Bool {
   proved require block_start.abs() <= layout.block_size
   claim if has_frame(layout, scrap, block_start) { result }
 
-  proof frame_has_marker(layout, scrap, block_start)
   if not suits_marker(scrap, block_start, block_start + layout.row_size) { return false }
 
   // A cargo can have ones on the fences of most offsets, so reading them all would be slow. The

@@ -29,9 +29,7 @@ internal fn Fork.new(mask: u64, sample: [Window], probe: Probe) -> Fork {
   proved require sample.size <= most_groups
 
   var keys: List<u64> = [probe.word & mask, probe.word & mask]
-  for i, window in sample {
-    invariant keys.size <= i + 2
-
+  for window in sample {
     if window.known & mask == mask { keys.push(window.ones & mask) }
   }
 

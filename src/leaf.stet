@@ -101,7 +101,6 @@ internal fn Leaf.try_each(self, query: Query, edit hunt: Hunt) {
   probe = query.probe(@at)
   for i, entry in @entries {
     invariant hunt.places.keep(old hunt.places) and hunt.places.are_real(cells, scrap)
-    invariant -cost_of_try <= hunt.patience <= old hunt.patience
     invariant every start in 0..cells.size {
       every done in 0..i {
         if query.fits_at(@entries[done].anchor, start) { hunt.places.cover(start) }
@@ -157,7 +156,6 @@ internal fn Leaf.move(edit self, board: Board, at: Distance) {
 
   @at = at
   for edit entry in @entries { entry = Entry(board, entry.anchor, at) }
-  prove every i in 0..@entries.size { @entries[i].anchor == (old @entries)[i].anchor }
 }
 
 // Finds a fork that would have saved the query work, and moves the windows to suit it. `clash` is
@@ -244,16 +242,7 @@ internal fn Leaf.divide(self, fork: Fork) -> List<Leaf> {
   }
 
   var leaves = sizes.map(size => Leaf.with_room(@at, size))
-  for i, entry in @entries {
-    invariant leaves.size == sizes.size
-    invariant every leaf in leaves {
-      leaf.at == @at and every other in leaf.entries { @entries.has(other) }
-    }
-
-    invariant every done in 0..i { leaves[groups[done]].entries.has(@entries[done]) }
-
-    leaves[groups[i]].entries.push(entry)
-  }
+  for i, entry in @entries { leaves[groups[i]].entries.push(entry) }
 
   leaves
 }

@@ -4,7 +4,7 @@ part proofs/scraps
 
 import ./bits { Bits }
 import ./board { Board }
-import ./fences { column_has_gaps, first_offset, is_passed, places_could_start, suits_offset }
+import ./fences { first_offset, is_passed, places_could_start, suits_offset }
 import ./layout { Layout }
 import ./leaf { Patience }
 import ./locate { NumberClue, place_shows_marks, read_number }
@@ -67,7 +67,6 @@ fn try_offsets(layout: Layout, board: Board, scrap: Bits, edit patience: Patienc
 
     var offset = first_offset(layout, scrap, column) else continue
     while offset < layout.block_size {
-      invariant patience >= 0 and places.are_real(cells, scrap)
       invariant offset >= 0 and offset % layout.row_size == column
       invariant every start in 0..cells.size {
         if is_passed(layout, start % layout.block_size, column, offset)
@@ -78,13 +77,11 @@ fn try_offsets(layout: Layout, board: Board, scrap: Bits, edit patience: Patienc
 
       if suits_offset(layout, scrap, offset) {
         tries = try_blocks(Trial { layout, board, scrap, offset }, edit places)
-        prove tries * min(scrap.size, layout.block_size) <= layout.stream_size()
         patience -= tries + tries * min(scrap.size, layout.block_size) / 1024
         if places is :several(_, _) { return places }
         if patience < 0 { return none }
       }
 
-      proof column_has_gaps(layout.row_size, offset)
       offset += layout.row_size
     }
   }
@@ -134,7 +131,6 @@ fn try_numbered_blocks(trial: Trial, clue: NumberClue, edit places: Places) -> I
   var block = clue.value, tries = 1
   while block < last_block {
     invariant block >= 0 and block & clue.mask == clue.value and places.extend(old places, trial)
-    invariant 1 <= tries <= min(block, last_block) + 1
     invariant every done in 0..min(block, last_block) { places.account_for(trial, done) }
 
     proof counting_skips_nothing(block, clue.mask, clue.value)

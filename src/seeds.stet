@@ -151,7 +151,6 @@ fn plan_by_rows(layout: Layout, scrap: Bits, base: Size) -> Plan {
 
     var offset = first_offset(layout, scrap, column) else continue
     while offset < layout.block_size {
-      invariant 0 <= offset_count <= layout.block_size
       invariant offset >= 0 and offset % layout.row_size == column
       invariant every other in 0..layout.block_size {
         if is_passed(layout, other, column, offset) and could_start(layout, scrap, other) {

@@ -15,7 +15,6 @@ part proofs/sieve
 
 import ./bits { Bits, around, goes_on }
 import ./board { Board }
-import ./fences { column_has_gaps }
 import ./fork { Fork, probe_finds_group }
 import ./layout { Layout }
 import ./leaf {
@@ -57,7 +56,6 @@ internal fn Sieve.new(layout: Layout, board: Board, step: Size) -> Sieve {
 
   var leaf = Leaf.with_room(step - 1, layout.block_count * layout.block_size.ceil_div(step))
   for block in 0..layout.block_count {
-    invariant leaf.at == step - 1 and are_true(leaf.entries, leaf.at, cells)
     invariant has_anchors(leaf.entries, layout, step, block * layout.block_size)
 
     var offset = 0
@@ -75,7 +73,6 @@ internal fn Sieve.new(layout: Layout, board: Board, step: Size) -> Sieve {
       entry = Entry(board, block * layout.block_size + offset, leaf.at)
       leaf.entries.push(entry)
       proof one_more_anchor(before, entry, layout, step, block, offset)
-      proof column_has_gaps(step, offset)
       offset += step
     }
   }
@@ -216,7 +213,6 @@ fn Sieve.visit(self, id: Size, query: Query, edit waiting: List<Visit>, edit hun
       entry_allows_probe(entry, node.leaf.at, query, probe)
       probe_finds_group(branches.fork, entry.window, probe)
       prove has_visit(waiting, branches.first + group, query.from)
-      prove has_anchor(@nodes[branches.first + group].entries(), entry.anchor)
     }
   }
 }
@@ -234,16 +230,7 @@ fn Branches.wait_for(self, low: Size, high: Int, from: Distance, edit waiting: L
   claim every node in @first + low..@first + high + 1 { has_visit(waiting, node, from) }
   claim if @has_group_zero { has_visit(waiting, @first, from) }
 
-  for node in @first + low..@first + high + 1 {
-    invariant every visit in old waiting { waiting.has(visit) }
-    invariant every visit in waiting {
-      (old waiting).has(visit) or visit.node < @first + @fork.group_count()
-    }
-
-    invariant every done in @first + low..node { has_visit(waiting, done, from) }
-
-    waiting.push(Visit { node, from })
-  }
+  for node in @first + low..@first + high + 1 { waiting.push(Visit { node, from }) }
 
   // This is searched first, since a scrap that fits in a gap is soonest found there.
   if @has_group_zero { waiting.push(Visit { node: @first, from }) }
@@ -257,19 +244,15 @@ fn Sieve.charge(edit self, id: Size, work: Int, query: Query, clash: Distance) {
 
   if @nodes[id].branches is not none { return }
 
-  spec before = @nodes
   if work < @nodes[id].due {
     @nodes[id].due -= work
   } else if @nodes[id].leaf.find_fork(query, clash) is some(fork) {
-    proof leaf_is_changed(before, @nodes, id, cells)
     @divide(id, fork, proof_only(cells))
     return
   } else {
     // Nothing helped, so it's likely that nothing will.
     @nodes[id].due = 15 * cost_of_dividing(@nodes[id].leaf)
   }
-
-  proof leaf_is_changed(before, @nodes, id, cells)
 }
 
 fn Sieve.divide(edit self, id: Size, take fork: Fork, cells: ProofOnly<List<Cell>>) {

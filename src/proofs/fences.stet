@@ -13,12 +13,6 @@ spec fn has_marker(scrap: Bits, start: Int, end: Int) -> Bool {
   every at in max(start, 0)..min(end + 1, scrap.size) { scrap.is_one(at) == (at == end) }
 }
 
-proof fn frame_has_marker(layout: Layout, scrap: Bits, block_start: Int) {
-  claim if has_frame(layout, scrap, block_start) {
-    has_marker(scrap, block_start, block_start + layout.row_size)
-  }
-}
-
 // Starting `offset` bits into a block, the scrap would have that block's frame and the next one's.
 internal spec fn could_start(layout: Layout, scrap: Bits, offset: Int) -> Bool {
   opaque
@@ -48,9 +42,6 @@ proof fn zero_is_on_fence(layout: Layout, scrap: Bits, offset: Int, zero: Int) {
     offset + zero < layout.block_size
 
   claim not could_start(layout, scrap, offset)
-
-  prove (offset + zero) % layout.row_size == 0
-  prove offset + zero >= layout.row_size
 }
 
 // Starting in this column, the scrap has a one on each fence after its first bit and before `end`.
@@ -72,17 +63,9 @@ proof fn zero_is_in_marker(layout: Layout, scrap: Bits, offset: Int, zero: Int, 
   claim has_marker(scrap, end - layout.row_size, end)
 
   if zero < seam { zero_is_on_fence(layout, scrap, offset, zero) }
-  frame_has_marker(layout, scrap, seam)
   in_line = (column + seam).round_up(layout.row_size) - column
   prove seam <= in_line < seam + layout.row_size and (column + in_line) % layout.row_size == 0
   prove not scrap.is_one(in_line)
-  prove zero < seam + layout.row_size
-  prove end == seam + layout.row_size
-}
-
-proof fn column_is_kept(row_size: Int, rows: Int, column: Int) {
-  require 0 <= column < row_size, rows >= 0
-  claim (rows * row_size + column) % row_size == column
 }
 
 // The next offset in a column is a whole row on.

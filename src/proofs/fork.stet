@@ -10,11 +10,6 @@ proof fn key_is_in_range(window: Window, probe: Probe, mask: u64) {
   claim probe.word & probe.mask & mask <= key <= (probe.word | ~probe.mask) & mask by bits
 }
 
-proof fn groups_are_in_order(fork: Fork, lesser: u64, greater: u64) {
-  require lesser <= greater
-  claim fork.group_of_key(lesser) <= fork.group_of_key(greater)
-}
-
 internal proof fn probe_finds_group(fork: Fork, window: Window, probe: Probe) {
   spec group = fork.group_of(window)
 
@@ -24,6 +19,4 @@ internal proof fn probe_finds_group(fork: Fork, window: Window, probe: Probe) {
 
   if window.known & fork.mask != fork.mask { return }
   key_is_in_range(window, probe, fork.mask)
-  groups_are_in_order(fork, probe.word & probe.mask & fork.mask, window.ones & fork.mask)
-  groups_are_in_order(fork, window.ones & fork.mask, (probe.word | ~probe.mask) & fork.mask)
 }

@@ -63,7 +63,6 @@ proof fn window_allows_probe(
       is_set(probe.word, place) == is_set(window.ones, place)
     }
   } by {
-    goes_on(cells.size, start + first, place)
     prove if is_set(probe.mask, place) {
       cells[around(cells.size, start + (first + place))].allows(scrap.is_one(first + place))
     }

@@ -26,6 +26,7 @@ proof fn plan_has_every_place(plan: Plan, layout: Layout, cells: [Cell], scrap: 
       plan.phases.has(phase_of(layout, plan.step, start + plan.base))
     }
   } by {
+    // A plan goes by offsets, and a sieve by positions in the loop.
     offset_is_kept(layout, start, plan.base)
   }
 

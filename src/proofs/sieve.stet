@@ -80,14 +80,6 @@ proof fn one_more_anchor(
   require entry.anchor == start + offset, has_anchors(entries, layout, step, start + offset)
 
   claim has_anchors(entries + [entry], layout, step, start + min(offset + step, layout.block_size))
-
-  column_has_gaps(step, offset)
-  prove every anchor in start..start + layout.block_size {
-    anchor % layout.block_size == anchor - start
-  }
-
-  prove keeps_anchors(entries, entries + [entry])
-  prove (entries + [entry])[entries.size] == entry
 }
 
 proof fn step_begins_at_anchor(layout: Layout, step: Int, at: Int) {
@@ -96,8 +88,6 @@ proof fn step_begins_at_anchor(layout: Layout, step: Int, at: Int) {
   require at >= 0, step > 0
 
   claim 0 <= anchor <= at and anchor % layout.block_size % step == 0
-
-  prove anchor % layout.block_size == at % layout.block_size - at % layout.block_size % step
 }
 
 proof fn root_has_every_start(
@@ -119,9 +109,6 @@ proof fn root_has_every_start(
     phase = phase_of(layout, sieve.step, start + base)
     step_begins_at_anchor(layout, sieve.step, around(cells.size, start + base))
     goes_on(cells.size, start + base, -phase)
-    prove every i, visit in waiting {
-      if phases[i] == phase { visit.leads_to(sieve.nodes, cells.size, start) }
-    }
   }
 }
 
@@ -131,15 +118,6 @@ proof fn growth_loses_nothing(earlier: [Node], later: [Node], waiting: [Visit], 
   claim every start in 0..size {
     if is_awaited(earlier, waiting, size, start) { is_awaited(later, waiting, size, start) }
   }
-}
-
-proof fn leaf_is_changed(earlier: [Node], later: [Node], id: Int, cells: [Cell]) {
-  require is_tree(earlier, cells), later.size == earlier.size, 0 <= id < later.size
-  require every other in 0..later.size { other == id or identical(later[other], earlier[other]) }
-  require later[id].branches is none, are_true(later[id].leaf.entries, later[id].leaf.at, cells)
-  require keeps_anchors(earlier[id].entries(), later[id].entries())
-
-  claim is_tree(later, cells) and has_grown(earlier, later)
 }
 
 // A sieve needn't be updated, so long as known bits stay known.
