@@ -119,7 +119,7 @@ fn settle(layout: Layout, pieces: [Bits]) -> (Board, List<Placement>) {
       proof one_more_is_heard(layout, pieces, so_far, placements, id, cells_so_far, board.cells())
     }
 
-    prove every id, piece in pieces { placements[id].is_right(layout, before, piece) }
+    proof round_is_right(layout, pieces, loose, earlier, placements, before, board.cells())
     proof round_is_laid(layout, pieces, placements, before, board.cells())
     proof placements_stay_right(layout, pieces, placements, before, board.cells())
     spec round += 1

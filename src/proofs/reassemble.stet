@@ -101,6 +101,29 @@ proof fn one_more_is_heard(
   }
 }
 
+// When a round ends, each piece that's still ambiguous is a loose one that has several places.
+proof fn round_is_right(
+  layout: Layout,
+  pieces: [Bits],
+  loose: [Loose],
+  earlier: [Placement],
+  placements: [Placement],
+  before: [Cell],
+  cells: [Cell],
+) {
+  require are_waiting(loose, earlier), are_decided_up_to(loose, loose.size, earlier, placements)
+  require are_right_so_far(layout, pieces, placements, before, cells)
+  require every piece in loose { piece.is_current(before, pieces) }
+
+  claim every id, piece in pieces { placements[id].is_right(layout, before, piece) }
+
+  prove every piece in loose {
+    if piece.places is :several(_, _) {
+      Placement.ambiguous.is_right(layout, before, pieces[piece.id])
+    }
+  }
+}
+
 // Laying the pieces as their placements say is one round of the rules.
 proof fn round_is_laid(
   layout: Layout,
