@@ -59,7 +59,7 @@ The payload is the message and its CRC-32. Spare data isn't payload. These hold 
   for fifteen loops of up to 4 MB in snatches that are all shorter than promised. It's also for 10 MB
   with a second copy in short scraps, however long the promise, or with as much again of erased
   sectors, or of a message that's sparse or has few different bytes. README.md lists where it's missed.
-- The slow cases and the memory use that README.md lists are accepted limits.
+- Apart from those misses, the slow cases and the memory use in README.md are accepted limits.
 - Damage can put a piece in the wrong place, as when it hits a block number, and a damaged piece can
   push a good scrap out of its place. Conflicts and the checksum are what catch that.
 - Scraps are fitted in rounds, each against what earlier rounds laid. A disputed bit rules out no
