@@ -61,12 +61,7 @@ test "nor does it when the promised piece is longer than the stream" {
 test "a flipped bit is repaired with the least spare, and is corrupt with none" {
   note = the_note(1)
   at = note.position(:payload(100))
-  gap = Gap {
-    in_message: Span { start: 100, end: 101 },
-    in_stream: Span { start: at, end: at + 1 },
-  }
-
-  outcome = Outcome.repaired(Repaired { message: note.message, repairs: [gap] })
+  outcome = note.back_with([note.gap(100, 101)])
   expect decode(note.layout, [flipped(note.stream, at)])
     == Report { outcome, placements: [:placed(0)], conflicts: [] }
 
@@ -126,24 +121,17 @@ test "a payload that's rebuilt with a wrong checksum isn't called repaired" {
   expect note.decode_without(0, 40) is :incomplete(_)
 }
 
-// The whole stream, with the bits flipped that hold cargo bits `first` to `last`.
-fn Sample.bad_copy(self, first: Int, last: Int) -> Bits {
-  cells = model.cells(@plan)
-  Bits.from_bools(List.filled_by(cells.size, at => {
-    @stream.bit(at) != (cells[at] is :payload(bit) | :spare(bit) and first <= bit <= last)
-  }))
-}
-
-// Message bits `first` to `last`.
-fn Sample.gap(self, first: Int, last: Int) -> Gap {
+// Message bits `start..end`.
+fn Sample.gap(self, start: Int, end: Int) -> Gap {
   Gap {
-    in_message: Span { start: first, end: last + 1 },
-    in_stream: Span { start: @position(:payload(first)), end: @position(:payload(last)) + 1 },
+    in_message: Span { start, end },
+    in_stream: Span { start: @position(:payload(start)), end: @position(:payload(end - 1)) + 1 },
   }
 }
 
-fn Sample.conflict(self, take sides: Sides, first: Int, last: Int) -> Conflict {
-  Conflict { sides, in_stream: @gap(first, last).in_stream, bit_count: last - first + 1 }
+// A conflict in each of message bits `start..end`.
+fn Sample.conflict(self, take sides: Sides, start: Int, end: Int) -> Conflict {
+  Conflict { sides, in_stream: @gap(start, end).in_stream, bit_count: end - start }
 }
 
 fn Sample.back_with(self, take repairs: List<Gap>) -> Outcome {
@@ -153,81 +141,81 @@ fn Sample.back_with(self, take repairs: List<Gap>) -> Outcome {
 test "two good copies outvote a bad one, in any order, and the conflict is still reported" {
   note = the_note(1)
   bad = each(0..3)
-  pieces = List.filled_by(3, id => if id == bad { note.bad_copy(0, 199) } else { note.stream })
+  pieces = List.filled_by(3, id => if id == bad { note.bad_copy(0, 200) } else { note.stream })
   sides: List<Sides> = [([0], [1, 2]), ([0, 2], [1]), ([0, 1], [2])]
   expect decode(note.layout, pieces) == Report {
-    outcome: note.back_with([note.gap(0, 199)]),
+    outcome: note.back_with([note.gap(0, 200)]),
     placements: [:placed(0), :placed(0), :placed(0)],
-    conflicts: [note.conflict(sides[bad], 0, 199)],
+    conflicts: [note.conflict(sides[bad], 0, 200)],
   }
 }
 
 test "a tie, a wrong majority or a spare of 0 leaves the disputed bits as a gap of zeros" {
   (spare, good, bad) = each((1, 1, 1), (1, 2, 2), (1, 1, 2), (0, 2, 1))
   note = the_note(spare)
-  pieces = List.filled(good, note.stream) + List.filled(bad, note.bad_copy(0, 199))
+  pieces = List.filled(good, note.stream) + List.filled(bad, note.bad_copy(0, 200))
   bytes = concat([List.filled(25, u8(0)), note.message[25..]])
   expect decode(note.layout, each(pieces, pieces.reversed())).outcome
-    == :incomplete(Partial { bytes, gaps: [note.gap(0, 199)] })
+    == :incomplete(Partial { bytes, gaps: [note.gap(0, 200)] })
 }
 
 test "three copies repair each other, though none of them is good" {
   note = the_note(1)
-  pieces = [note.bad_copy(0, 87), note.bad_copy(88, 175), note.bad_copy(176, 271)]
+  pieces = [note.bad_copy(0, 88), note.bad_copy(88, 176), note.bad_copy(176, 272)]
   report = decode(note.layout, pieces)
-  expect report.outcome == note.back_with([note.gap(0, 271)])
+  expect report.outcome == note.back_with([note.gap(0, 272)])
   expect report.conflicts == [
-    note.conflict(([0], [1, 2]), 0, 87),
-    note.conflict(([0, 2], [1]), 88, 175),
-    note.conflict(([0, 1], [2]), 176, 271),
+    note.conflict(([0], [1, 2]), 0, 88),
+    note.conflict(([0, 2], [1]), 88, 176),
+    note.conflict(([0, 1], [2]), 176, 272),
   ]
 }
 
 test "a piece has a vote for each time that it passes a bit" {
   note = the_note(1)
   good = note.stream.to_bytes()
-  piece = Bits.from_bytes(concat([good, note.bad_copy(0, 199).to_bytes(), good]))
+  piece = Bits.from_bytes(concat([good, note.bad_copy(0, 200).to_bytes(), good]))
   expect decode(note.layout, [piece]) == Report {
-    outcome: note.back_with([note.gap(0, 199)]),
+    outcome: note.back_with([note.gap(0, 200)]),
     placements: [:placed(0)],
-    conflicts: [note.conflict(([0], [0]), 0, 199)],
+    conflicts: [note.conflict(([0], [0]), 0, 200)],
   }
 }
 
 test "the spare data mends what's still missing after a vote" {
   note = the_note(1)
-  copies = [note.stream, note.stream, note.bad_copy(100, 271)]
+  copies = [note.stream, note.stream, note.bad_copy(100, 272)]
   report = decode(note.layout, copies.map(whole => whole.slice(80, whole.size)))
   expect report.placements == [:placed(80), :placed(80), :placed(80)]
-  expect report.outcome == note.back_with([note.gap(0, 59), note.gap(100, 271)])
+  expect report.outcome == note.back_with([note.gap(0, 60), note.gap(100, 272)])
 }
 
 test "the spare data mends what a vote got wrong, or left tied" {
   note = the_note(1)
-  wrong = note.bad_copy(240, 271)
-  pieces = [note.bad_copy(0, 199), wrong, wrong] + each(List<Bits>(), [note.stream])
+  wrong = note.bad_copy(240, 272)
+  pieces = [note.bad_copy(0, 200), wrong, wrong] + each(List<Bits>(), [note.stream])
   expect decode(note.layout, pieces).outcome
-    == note.back_with([note.gap(0, 199), note.gap(240, 271)])
+    == note.back_with([note.gap(0, 200), note.gap(240, 272)])
 }
 
 test "a vote on the spare data repairs a message that would be corrupt" {
   note = the_note(1)
-  spoiled = note.bad_copy(note.layout.payload_size(), note.layout.cargo_size() - 1)
+  spoiled = note.bad_copy(note.layout.payload_size(), note.layout.cargo_size())
   at = note.position(:payload(100))
   pieces = [spoiled, note.stream, note.stream].map(piece => flipped(piece, at))
   expect decode(note.layout, pieces[..2]).outcome is :corrupt(_)
-  expect decode(note.layout, pieces).outcome == note.back_with([note.gap(100, 100)])
+  expect decode(note.layout, pieces).outcome == note.back_with([note.gap(100, 101)])
 }
 
 // With most of the spare data lost, two wrong bytes of it can look like one in the payload.
 test "a vote that restores the payload is enough, whatever became of the spare data" {
   note = the_note(1)
   spare = List.filled_by(17, bit => note.position(:spare(note.layout.payload_size() + bit)))
-  copies = [note.stream, note.stream, note.bad_copy(0, 199)]
+  copies = [note.stream, note.stream, note.bad_copy(0, 200)]
   for first in spare[..8] {
     for second in spare[8..16] {
       pieces = copies.map(whole => flipped(flipped(whole, first), second).slice(0, spare[16]))
-      expect decode(note.layout, pieces).outcome == note.back_with([note.gap(0, 199)])
+      expect decode(note.layout, pieces).outcome == note.back_with([note.gap(0, 200)])
     }
   }
 }
@@ -236,8 +224,8 @@ test "a wrong majority in one stretch within the spare doesn't cost the message"
   file = Sample(:noise, 200, 256, spare: 50)
   size = 8 * 100
   start = file.position(:payload(0))
-  last = model.cells(file.plan)[start..start + size].count(cell => cell is :payload(_)) - 1
-  bad = file.bad_copy(0, last)
+  end = model.cells(file.plan)[start..start + size].count(cell => cell is :payload(_))
+  bad = file.bad_copy(0, end)
   expect decode(file.layout, [bad, bad]).outcome is :corrupt(_)
-  expect decode(file.layout, [bad, file.stream, bad]).outcome == file.back_with([file.gap(0, last)])
+  expect decode(file.layout, [bad, file.stream, bad]).outcome == file.back_with([file.gap(0, end)])
 }

@@ -193,17 +193,13 @@ test "a rebuilt bit doesn't place a scrap" {
 }
 
 test "nor does a bit that was voted on" {
-  Sample { layout, plan, stream, .. } = Sample(:noise, 215, 256, spare: 1)
+  sample = Sample(:noise, 215, 256, spare: 1)
+  Sample { layout, stream, .. } = sample
   start = layout.block_size + 80
   scrap = stream.slice(start, start + 120)
   expect decode(layout, [scrap, stream]).placements[0] == :fitted(start)
 
-  cells = model.cells(plan)
-  bad = Bits.from_bools(List.filled_by(cells.size, at => {
-    stream.bit(at) != (cells[at] is :payload(_))
-  }))
-
-  report = decode(layout, [scrap, stream, stream, bad])
+  report = decode(layout, [scrap, stream, stream, sample.bad_copy(0, layout.payload_size())])
   expect report.outcome is :repaired(_) and report.placements[0] == :ambiguous
 }
 

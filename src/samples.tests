@@ -70,6 +70,14 @@ pub fn flipped(bits: Bits, at: Int) -> Bits {
   Bits.from_bools(List.filled_by(bits.size, i => bits.bit(i) != (i == at)))
 }
 
+// The whole stream, with the bits flipped that hold cargo bits `start..end`.
+pub fn Sample.bad_copy(self, start: Int, end: Int) -> Bits {
+  cells = model.cells(@plan)
+  Bits.from_bools(List.filled_by(cells.size, at => {
+    @stream.bit(at) != (cells[at] is :payload(bit) | :spare(bit) and start <= bit < end)
+  }))
+}
+
 // Catches snatches of up to `most` bits at random, until there are `total` bits in all.
 pub fn Sample.listen(self, most: Int, total: Int, seed: u32) -> Pile {
   var rng = random.new(seed), pile = Pile {}, heard = 0
