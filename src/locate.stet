@@ -8,7 +8,6 @@ part proofs/locate, proofs/clue
 import ./bits { Bits, around, goes_round }
 import ./layout { Layout, has_bit, position_in_block, slot_is_found }
 import ./rules { Cell, is_place, keeps, marks_alone }
-import ./weave { is_block_marked, is_marked }
 
 // Returns where the piece starts in the stream, provided that it's undamaged. This reads only a few
 // of its marks, so the caller has to check the rest. Returns none if it has no marker.

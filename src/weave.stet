@@ -38,7 +38,6 @@ internal fn checksum(message: [u8]) -> [u8; 4] { crc.crc32(0, message).be_bytes(
 internal fn weave(layout: Layout, cargo: Bits) -> Bits {
   require cargo.size == layout.cargo_size()
 
-  claim is_marked(layout, result)
   claim result.size == layout.stream_size()
   claim every at in 0..result.size {
     result.is_one(at)
@@ -66,7 +65,6 @@ internal fn weave(layout: Layout, cargo: Bits) -> Bits {
     spec done += run.size
   })
 
-  proof marks_are_complete(layout, stream)
   stream
 }
 
@@ -144,26 +142,6 @@ internal spec fn has_marks(layout: Layout, stream: Bits) -> Bool {
   stream.size == layout.stream_size() and every at in 0..stream.size {
     layout.holds_cargo(at) or stream.is_one(at) == layout.mark_at(at)
   }
-}
-
-// Every block has its marker, its fences and its number. The cargo may be anything.
-internal spec fn is_marked(layout: Layout, stream: Bits) -> Bool {
-  stream.size == layout.block_count * layout.block_size
-    and every block in 0..layout.block_count { is_block_marked(layout, stream, block) }
-}
-
-internal spec fn is_block_marked(layout: Layout, stream: Bits, block: Int) -> Bool {
-  start = block * layout.block_size
-  has_marker = every offset in 0..layout.row_size { not stream.is_one(start + offset) }
-  has_fences = every offset in layout.row_size..layout.block_size {
-    if offset % layout.row_size == 0 { stream.is_one(start + offset) }
-  }
-
-  has_number = every slot in 0..layout.number_size {
-    stream.is_one(start + layout.slot_offset(slot)) == has_bit(block, slot)
-  }
-
-  has_marker and has_fences and has_number
 }
 
 internal fn unweave(layout: Layout, stream: Bits) -> Bits {

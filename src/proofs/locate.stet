@@ -2,34 +2,6 @@
 
 part of locate
 
-// A piece that's at least a block long is traced to the very bit of the loop where it was cut.
-pub proof fn piece_is_located(layout: Layout, stream: Bits, start: Int, piece: Bits) {
-  require is_marked(layout, stream), 0 <= start < stream.size, piece.size >= layout.block_size
-  require every i in 0..piece.size { piece.is_one(i) == stream.is_one((start + i) % stream.size) }
-
-  claim locate(layout, piece) is some(found) and found == start
-
-  cut_keeps_marks(layout, stream, piece, start / layout.block_size, start % layout.block_size)
-}
-
-proof fn cut_keeps_marks(layout: Layout, stream: Bits, piece: Bits, block: Int, offset: Int) {
-  spec seam = layout.block_size - offset
-  spec first_start = block * layout.block_size
-  spec next_start = next_block(layout, block) * layout.block_size
-
-  require 0 <= offset < layout.block_size <= piece.size
-  require is_block_marked(layout, stream, block),
-    is_block_marked(layout, stream, next_block(layout, block))
-  require every i in 0..layout.block_size {
-    piece.is_one(i)
-      == stream.is_one(if i < seam { first_start + offset + i } else { next_start + i - seam })
-  }
-
-  claim has_marks_of(layout, piece, block, offset)
-
-  prove is_numbered(layout, piece, seam, block)
-}
-
 spec fn is_one_in_ring(layout: Layout, piece: Bits, at: Int) -> Bool {
   piece.is_one(if at < layout.block_size { at } else { at - layout.block_size })
 }

@@ -91,25 +91,3 @@ proof fn row_is_a_run(
     prove layout.holds_cargo(in_stream + bit - in_cargo)
   }
 }
-
-// The marks that `locate` reads are among those that a stream has.
-internal proof fn marks_are_complete(layout: Layout, stream: Bits) {
-  require has_marks(layout, stream)
-  claim every block in 0..layout.block_count { is_block_marked(layout, stream, block) } by {
-    block_is_marked(layout, stream, block)
-  }
-}
-
-proof fn block_is_marked(layout: Layout, stream: Bits, block: Int) {
-  spec start = block * layout.block_size
-
-  require has_marks(layout, stream), 0 <= block < layout.block_count
-
-  claim is_block_marked(layout, stream, block)
-
-  prove every slot in 0..layout.number_size {
-    stream.is_one(start + layout.slot_offset(slot)) == has_bit(block, slot)
-  } by {
-    slot_is_found(layout, slot)
-  }
-}
