@@ -2,16 +2,17 @@
 
 import random { Rng }
 import torn { Bits, Layout }
+import ./salvage { draw_snatches }
 
 pub type Channel =
   // One copy, cut after each bit with a chance of 1 in 512, with every piece in hand.
   | cut
   // One copy in pieces of 512 bits, of which this percentage is lost.
-  | lossy(Int)
+  | lossy(percentage: Int)
   // Snatches of 256 to 2,048 bits that add up to this many loops.
-  | clean(Int)
-  // The same, with each bit flipped at a chance of 1 in the second number.
-  | noisy(Int, Int)
+  | clean(loops: Int)
+  // The same, with each bit flipped at a chance of 1 in `odds`.
+  | noisy(loops: Int, odds: Int)
 
 pub fn Channel.pieces(self, stream: Bits, edit rng: Rng) -> List<Bits> {
   match self {
@@ -47,14 +48,8 @@ fn all_but_some(stream: Bits, percentage: Int, edit rng: Rng) -> List<Bits> {
 }
 
 fn snatches(stream: Bits, loops: Int, edit rng: Rng) -> List<Bits> {
-  var pieces = List<Bits>(), heard = 0
-  while heard < loops * stream.size {
-    size = rng.between(256, 2048)
-    pieces.push(stream.snatch(rng.below(stream.size), size))
-    heard += size
-  }
-
-  pieces
+  cuts = draw_snatches(stream.size, loops, shortest: 256, longest: 2048, edit rng)
+  cuts.map(cut => stream.snatch(cut.start, cut.size))
 }
 
 fn with_static(piece: Bits, odds: Int, edit rng: Rng) -> Bits {

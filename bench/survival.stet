@@ -7,17 +7,17 @@ const trials = 100
 
 const all_channels: List<Channel> = [
   :cut,
-  :lossy(5),
-  :lossy(25),
-  :clean(2),
-  :clean(3),
-  :noisy(4, 10_000),
-  :noisy(10, 1000),
-  :noisy(30, 1000),
-  :noisy(100, 1000),
-  :noisy(10, 300),
-  :noisy(30, 300),
-  :noisy(30, 100),
+  :lossy(percentage: 5),
+  :lossy(percentage: 25),
+  :clean(loops: 2),
+  :clean(loops: 3),
+  :noisy(loops: 4, odds: 10_000),
+  :noisy(loops: 10, odds: 1000),
+  :noisy(loops: 30, odds: 1000),
+  :noisy(loops: 100, odds: 1000),
+  :noisy(loops: 10, odds: 300),
+  :noisy(loops: 30, odds: 300),
+  :noisy(loops: 30, odds: 100),
 ]
 
 fn main() -> u8 {

@@ -13,7 +13,7 @@ fn main() -> u8 {
       content: :noise,
       size,
       promised,
-      tearing: :snatches(15, snatch, snatch),
+      tearing: :snatches(loops: 15, shortest: snatch, longest: snatch),
       spare,
     }
 

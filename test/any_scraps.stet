@@ -13,18 +13,19 @@ fn draw_content(edit rng: Rng) -> Content {
   match rng.below(4) {
     0 => :noise
     1 => :letters("ACGT")
-    2 => :flags(2 << rng.below(7))
-    else => :padded(fill, 100 << rng.below(11), 1 << rng.below(7))
+    2 => :flags(odds: 2 << rng.below(7))
+    else =>
+      :padded(fill: fill, longest_run: 100 << rng.below(11), longest_record: 1 << rng.below(7))
   }
 }
 
 fn draw_tearing(promised: Int, edit rng: Rng) -> Tearing {
   short = promised * rng.between(50, 95) / 100
   match rng.below(4) {
-    0 => :snatches(rng.between(2, 15), short, short)
-    1 => :snatches(rng.between(2, 15), 0, 2 * promised)
-    2 => :second_copy(min(160 << rng.below(6), short))
-    else => :sectors(rng.choice([u8(0), 0xaa, 0xff]) else panic("there's a choice"))
+    0 => :snatches(loops: rng.between(2, 15), shortest: short, longest: short)
+    1 => :snatches(loops: rng.between(2, 15), shortest: 0, longest: 2 * promised)
+    2 => :second_copy(scrap_size: min(160 << rng.below(6), short))
+    else => :sectors(fill: rng.choice([u8(0), 0xaa, 0xff]) else panic("there's a choice"))
   }
 }
 
@@ -40,10 +41,6 @@ fn main() {
       spare: if rng.below(2) == 0 { 0 } else { rng.between(1, 100) },
     }
 
-    (_, took) = salvage.decode()
-    if took > limit {
-      Log.line("{salvage} took {took}")
-      panic("decoding took too long")
-    }
+    _ = salvage.decode_within(limit)
   }
 }

@@ -6,12 +6,12 @@ import /bench/channels { Channel }
 
 const all_channels: List<Channel> = [
   :cut,
-  :clean(3),
-  :noisy(4, 10_000),
-  :noisy(10, 1000),
-  :noisy(30, 1000),
-  :noisy(100, 1000),
-  :noisy(30, 300),
+  :clean(loops: 3),
+  :noisy(loops: 4, odds: 10_000),
+  :noisy(loops: 10, odds: 1000),
+  :noisy(loops: 30, odds: 1000),
+  :noisy(loops: 100, odds: 1000),
+  :noisy(loops: 30, odds: 300),
 ]
 
 fn check_survival() {
@@ -32,7 +32,7 @@ fn check_speed() {
   stream = torn.encode(layout, message)
   if Clock.monotonic() - began >= 2s { panic("encoding took too long") }
 
-  pieces = Channel.lossy(5).pieces(stream, edit rng)
+  pieces = Channel.lossy(percentage: 5).pieces(stream, edit rng)
   began = Clock.monotonic()
   outcome = torn.decode(layout, pieces).outcome
   if Clock.monotonic() - began >= 2s { panic("decoding took too long") }
