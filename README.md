@@ -142,7 +142,7 @@ spare of 0.
 
 With a shortest piece of 256 bits, a megabyte took about 6 ms to encode and 30 ms to decode.
 Scraps take longer, about 4 µs each if they're short and have a few fences, and 20 µs if they have
-none. They're looked up in an index that grows where it's needed, as [src/sieve.stet](src/sieve.stet)
+none. They're looked up in an index that grows where it's needed, as [src/search/sieve.stet](src/search/sieve.stet)
 explains. [bench/main.stet](bench/main.stet) times several kinds of tearing. These are with a spare
 of 0, and random bytes unless it says otherwise:
 

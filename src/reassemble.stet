@@ -8,14 +8,14 @@ import ./conflicts { Laid, find_conflicts, vote }
 import ./layout { Layout }
 import ./locate { locate, place_is_located }
 import ./outcome { has_dispute, read_outcome, repair_by_vote, stays_faithful }
-import ./places { Places }
 import ./report { Placement, Report, is_all_heard, is_heard }
 import ./rules {
   Cell, after_rounds, is_laid, is_only_place, is_place, keeps, marks_alone, next_round,
   place_agrees, puts, settled, stays_settled,
 }
-import ./scraps { find_places, find_places_by_marks }
-import ./seeds { SeedIndex, index_stays_true }
+import ./search/index { ScrapIndex, index_stays_true }
+import ./search/places { Places }
+import ./search/scraps { find_places, find_places_by_marks }
 
 // The index gets ready for this many scraps at a time.
 const prefetched_scraps = 32
@@ -76,7 +76,7 @@ fn settle(layout: Layout, pieces: [Bits]) -> (Board, List<Placement>) {
 
   // The index isn't used until the first round has been laid. From then on a known bit stays known,
   // as the index needs, since a scrap is only laid where it agrees with every one.
-  var index = SeedIndex(layout)
+  var index = ScrapIndex(layout)
 
   // Each piece that's laid can rule out places for the rest, so this goes in rounds. A round judges
   // all of its pieces before it lays any, so that none has an advantage from coming first.
@@ -171,7 +171,7 @@ fn search_again(
   board: Board,
   pieces: [Bits],
   edit loose: List<Loose>,
-  edit index: SeedIndex,
+  edit index: ScrapIndex,
 ) {
   spec cells = board.cells()
   proved require keeps(marks_alone(layout), cells), index.is_true_of(layout, cells)

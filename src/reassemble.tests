@@ -241,7 +241,7 @@ test "the whole report is the model's when blocks are long" {
   expect decode(sample.layout, pieces) == model.decode(sample.plan, pieces)
 }
 
-// The index is only used where there are more than a few blocks.
+// Blocks are short here, so there are many scraps, and each has many starts to try.
 test "the whole report is the model's when blocks are many" {
   set_time_limit(120s)
   texture = each(Texture.all)

@@ -1,15 +1,15 @@
 // Collects the places where a piece could go.
 
-import ./bits { Bits }
-import ./board { Board }
-import ./layout { Layout }
-import ./rules { Cell, is_place }
+import ../bits { Bits }
+import ../board { Board }
+import ../layout { Layout }
+import ../rules { Cell, is_place }
 
 // A search stops at the second place that it finds.
-internal type Places = nowhere | only(Int) | several(Int, Int)
+pub type Places = nowhere | only(Int) | several(Int, Int)
 
 // These are real places, and unless there are several, the piece has no other.
-internal spec fn Places.are_exact(self, cells: [Cell], piece: Bits) -> Bool {
+pub spec fn Places.are_exact(self, cells: [Cell], piece: Bits) -> Bool {
   @are_real(cells, piece) and every start in 0..cells.size {
     if is_place(cells, piece, start) { @cover(start) }
   }
@@ -24,7 +24,7 @@ internal spec fn Places.are_real(self, cells: [Cell], piece: Bits) -> Bool {
   }
 }
 
-internal spec fn Places.are_two_starts(self, stream_size: Int) -> Bool {
+pub spec fn Places.are_two_starts(self, stream_size: Int) -> Bool {
   self is :several(first, second)
     and first != second
     and 0 <= first < stream_size

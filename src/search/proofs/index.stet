@@ -1,6 +1,6 @@
 // Why the index never hides a place where a scrap fits.
 
-part of seeds
+part of index
 
 spec fn Plan.has_every_phase(self, layout: Layout, scrap: Bits) -> Bool {
   @step > 0 and every offset in 0..layout.block_size {
@@ -34,12 +34,7 @@ proof fn plan_has_every_place(plan: Plan, layout: Layout, cells: [Cell], scrap: 
 }
 
 // The index needn't be updated, so long as known bits stay known.
-internal proof fn index_stays_true(
-  index: SeedIndex,
-  layout: Layout,
-  earlier: [Cell],
-  later: [Cell],
-) {
+pub proof fn index_stays_true(index: ScrapIndex, layout: Layout, earlier: [Cell], later: [Cell]) {
   require index.is_true_of(layout, earlier), keeps(earlier, later)
 
   claim index.is_true_of(layout, later)

@@ -5,10 +5,10 @@
 
 part proofs/fences
 
-import ./bits { Bits, first_one, leading_ones }
-import ./layout { Layout }
-import ./locate { place_shows_marks }
-import ./rules { Cell, is_place, keeps, marks_alone }
+import ../bits { Bits, first_one, leading_ones }
+import ../layout { Layout }
+import ../locate { place_shows_marks }
+import ../rules { Cell, is_place, keeps, marks_alone }
 
 const few_fences = 16
 

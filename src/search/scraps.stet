@@ -1,29 +1,48 @@
-// Finds the places where a scrap could go. A scrap is a piece that's shorter than a block.
+// Finds the places where a scrap could go. This is the way into the search, and a map of it.
+//
+// A piece that's shorter than a block may not show where it was cut. So `settle` asks where it
+// would agree with all that the board knows: nowhere, in just one place, or in several. It asks
+// `find_places_by_marks` before any piece is laid, and `find_places` in each later round.
+//
+// `find_places` has four ways to answer, and takes the first that doesn't give up. Each is proved
+// to be exact, so the choice only changes how long it takes.
+//
+// 1. While the index has credit, try each start that the marks allow. That's quickest for a few
+//    scraps, or for those that soon turn out to fit in two gaps. Each try costs credit, and each
+//    scrap that's answered earns a little back. Once it runs out, this way isn't taken again.
+// 2. Look the scrap up in the index. This gives up after about as much work as the next two take.
+// 3. If the scrap is mostly ones, which look like fences at every start, slide it along the stream.
+// 4. Otherwise try each start that the marks allow after all, with no limit.
+//
+// The other files, from the top down:
+//
+//   places   The answer, which every way collects.
+//   fences   Which offsets in a block the scrap's own bits allow. All but the slide begin here.
+//   slide    The third way.
+//   index    The second way. It plans a lookup, and keeps a sieve for each size of step.
+//   census   Picks the part of a long scrap to look it up by.
+//   sieve    A tree of positions on the board, which grows where lookups are slow.
+//   leaf     The positions at one end of that tree, and how a scrap is tried at each.
+//   fork     How a node of the tree divides its positions by what the board has near them.
 
 part proofs/scraps
 
-import ./bits { Bits }
-import ./board { Board }
+import ../bits { Bits }
+import ../board { Board }
+import ../layout { Layout }
+import ../locate { NumberClue, place_shows_marks, read_number }
+import ../rules { Cell, is_place, keeps, marks_alone }
 import ./fences { first_offset, is_passed, places_could_start, suits_offset }
-import ./layout { Layout }
+import ./index { ScrapIndex, full_credit }
 import ./leaf { Patience }
-import ./locate { NumberClue, place_shows_marks, read_number }
 import ./places { Places, Trial }
-import ./rules { Cell, is_place, keeps, marks_alone }
-import ./seeds { SeedIndex, full_credit }
 import ./slide { find_places_by_sliding, is_mostly_ones }
 
 // A lookup takes about as long as this many tries, so a scrap that needs none earns them back.
 const tries_per_lookup = 32
 
-// Returns the starts at which the scrap agrees with all that the board knows. The index only makes
-// the search faster.
-internal fn find_places(
-  layout: Layout,
-  board: Board,
-  scrap: Bits,
-  edit index: SeedIndex,
-) -> Places {
+// Returns the starts at which the scrap agrees with all that the board knows.
+pub fn find_places(layout: Layout, board: Board, scrap: Bits, edit index: ScrapIndex) -> Places {
   proved require keeps(marks_alone(layout), board.cells()), index.is_true_of(layout, board.cells())
   claim result.are_exact(board.cells(), scrap)
   claim index.is_true_of(layout, board.cells())
@@ -39,7 +58,7 @@ internal fn find_places(
 }
 
 // The same, with only the marks to narrow the search. That's all that a board with no pieces has.
-internal fn find_places_by_marks(layout: Layout, board: Board, scrap: Bits) -> Places {
+pub fn find_places_by_marks(layout: Layout, board: Board, scrap: Bits) -> Places {
   proved require keeps(marks_alone(layout), board.cells())
   claim result.are_exact(board.cells(), scrap)
 

@@ -2,11 +2,11 @@
 
 part proofs/leaf
 
-import ./bits { Bits, around, goes_on, is_set, leading_ones }
-import ./board { Board, Window }
+import ../bits { Bits, around, goes_on, is_set, leading_ones }
+import ../board { Board, Window }
+import ../rules { Cell, is_place }
 import ./fork { Fork, Probe, View, best_mask, most_groups }
 import ./places { Places }
-import ./rules { Cell, is_place }
 
 // Work is counted in looks at a window. A try takes about this many.
 internal const cost_of_try = 8

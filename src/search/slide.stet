@@ -7,10 +7,10 @@
 
 part proofs/slide
 
-import ./bits { Bits, around, is_set, last_one, leading_ones }
-import ./board { Board }
+import ../bits { Bits, around, is_set, last_one, leading_ones }
+import ../board { Board }
+import ../rules { Cell, is_place }
 import ./places { Places }
-import ./rules { Cell, is_place }
 
 // `size` bits of a scrap, from `at` on, that are all `value`.
 data Run { at: Int, size: Int, value: Bool }

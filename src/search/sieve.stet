@@ -13,16 +13,16 @@
 
 part proofs/sieve
 
-import ./bits { Bits, around, goes_on }
-import ./board { Board }
+import ../bits { Bits, around, goes_on }
+import ../board { Board }
+import ../layout { Layout }
+import ../rules { Cell, is_place, keeps }
 import ./fork { Fork, probe_finds_group }
-import ./layout { Layout }
 import ./leaf {
   Distance, Entry, Hunt, Leaf, Patience, Query, are_true, cost_of_try, entry_allows_probe,
   has_anchor, keeps_anchors,
 }
 import ./places { Places }
-import ./rules { Cell, is_place, keeps }
 
 // A leaf that takes no more work than this isn't worth dividing.
 const little_work = 32

@@ -1,5 +1,5 @@
-import ./layout { Layout }
-import ./weave
+import ../layout { Layout }
+import ../weave
 
 test "the rare word of a sparse scrap is the one with its record" {
   var message = List.filled(2_000_000, u8(0))

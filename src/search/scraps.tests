@@ -1,7 +1,7 @@
 import random
+import ../model
+import ../samples { Pile, Recipe, Sample, Texture, flipped }
 import ./leaf { Hunt }
-import ./model
-import ./samples { Pile, Recipe, Sample, Texture, flipped }
 import ./sieve { Sieve }
 
 fn agrees(places: Places, expected: [Int]) -> Bool {
@@ -42,12 +42,12 @@ test "so does a damaged scrap" (recipe: Recipe, start: u16, size: u8, damage: u8
   )
 }
 
-// The sample has some 350 blocks, since a few would just be tried one by one.
+// `find_places` only uses the index once its credit has run out, so this asks it directly too.
 test "the index hides no place, even after gaps have been filled" (texture: Texture, seed: u32) {
   set_time_limit(120s)
   sample = Sample(texture, 1400, 56, seed)
   Sample { layout, plan, stream, .. } = sample
-  var board = Board(layout), known = model.marks(plan), index = SeedIndex(layout)
+  var board = Board(layout), known = model.marks(plan), index = ScrapIndex(layout)
   for round in 0..2 {
     pile = sample.listen(300, (1 + seed % 6) * stream.size, seed ^ u32(round))
     lay_all(pile, edit board, edit known)
@@ -61,7 +61,7 @@ test "the index hides no place, even after gaps have been filled" (texture: Text
 
 test "the index finds a scrap at every start, including across the seam" {
   Sample { layout, stream, .. } = Sample(:noise, 600, 80)
-  var board = Board(layout), index = SeedIndex(layout)
+  var board = Board(layout), index = ScrapIndex(layout)
   board.lay(stream, 0)
   for start in 0..stream.size {
     expect find_places(layout, board, stream.snatch(start, 50), edit index) == :only(start)

@@ -2,8 +2,8 @@
 
 part proofs/fork
 
-import ./bits { leading_ones }
-import ./board { Window }
+import ../bits { leading_ones }
+import ../board { Window }
 
 internal const most_groups = 2048
 

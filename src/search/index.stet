@@ -4,19 +4,19 @@
 // stream. Doing that start by start for every scrap would take quadratic time. So the scrap is
 // looked up in a sieve, once for each phase that it could have.
 
-part proofs/seeds
+part proofs/index
 
-import ./bits { Bits, around }
-import ./board { Board }
+import ../bits { Bits, around }
+import ../board { Board }
+import ../layout { Layout }
+import ../rules { Cell, is_place, keeps, marks_alone }
 import ./census { Census }
 import ./fences {
   column_has_gaps, could_start, first_offset, guess_column, is_passed, open_columns,
   places_could_start, suits_offset,
 }
-import ./layout { Layout }
 import ./leaf { Hunt, Patience, Query, cost_of_try }
 import ./places { Places }
-import ./rules { Cell, is_place, keeps, marks_alone }
 import ./sieve { Sieve, phase_of, sieve_stays_true }
 import ./slide { is_mostly_ones }
 
@@ -25,30 +25,30 @@ const long_scrap = 512
 
 // There's a sieve for each size of step that has been needed. None is until trying starts one by
 // one has used up `credit`, since that's quicker for a few scraps, or for those that fit in a gap.
-internal type SeedIndex {
+pub type ScrapIndex {
   sieves: Map<Int, Sieve> = Map(),
   census: Census? = none,
   longest_step: Int = 0,
   internal credit: Patience,
 }
 
-internal spec fn SeedIndex.is_true_of(self, layout: Layout, cells: [Cell]) -> Bool {
+pub spec fn ScrapIndex.is_true_of(self, layout: Layout, cells: [Cell]) -> Bool {
   every step, sieve in @sieves { sieve.step == step and sieve.is_true_of(layout, cells) }
 }
 
-internal spec fn SeedIndex.is_empty(self) -> Bool { @sieves.is_empty() }
+internal spec fn ScrapIndex.is_empty(self) -> Bool { @sieves.is_empty() }
 
 // It's quicker to make this many tries than to build a sieve.
 internal fn full_credit(layout: Layout) -> Int { layout.stream_size() / 64 }
 
-internal fn SeedIndex.new(layout: Layout) -> SeedIndex {
+pub fn ScrapIndex.new(layout: Layout) -> ScrapIndex {
   claim result.is_empty()
 
-  SeedIndex { credit: full_credit(layout) }
+  ScrapIndex { credit: full_credit(layout) }
 }
 
 // Drops any sieve that has earned a replacement, which will know what has been laid since.
-internal fn SeedIndex.begin_round(
+pub fn ScrapIndex.begin_round(
   edit self,
   layout: Layout,
   scrap_count: Size,
@@ -66,7 +66,7 @@ internal fn SeedIndex.begin_round(
 }
 
 // Returns the scrap's places, or none if finding them is taking longer than another way would.
-internal fn SeedIndex.look_up(edit self, layout: Layout, board: Board, scrap: Bits) -> Places? {
+internal fn ScrapIndex.look_up(edit self, layout: Layout, board: Board, scrap: Bits) -> Places? {
   spec cells = board.cells()
   proved require keeps(marks_alone(layout), cells), @is_true_of(layout, cells)
   claim @is_true_of(layout, cells)
@@ -87,7 +87,7 @@ internal fn SeedIndex.look_up(edit self, layout: Layout, board: Board, scrap: Bi
 }
 
 // Asks for the memory that looking these scraps up is likely to need.
-internal fn SeedIndex.prefetch(self, layout: Layout, board: Board, pieces: [Bits], ids: [Int]) {
+pub fn ScrapIndex.prefetch(self, layout: Layout, board: Board, pieces: [Bits], ids: [Int]) {
   proved require every id in ids { 0 <= id < pieces.size }
 
   sieve = @sieves.get(layout.row_size) else return
@@ -102,7 +102,7 @@ internal fn SeedIndex.prefetch(self, layout: Layout, board: Board, pieces: [Bits
   sieve.prefetch(queries)
 }
 
-fn SeedIndex.find_rare_word(edit self, board: Board, scrap: Bits) -> Size {
+fn ScrapIndex.find_rare_word(edit self, board: Board, scrap: Bits) -> Size {
   claim identical(@sieves, old @sieves)
 
   if scrap.size < long_scrap { return 0 }
@@ -115,7 +115,7 @@ data Plan { step: Size, base: Size, phases: List<Size>, patience: Patience }
 
 // If a step is a row, the scrap's fences usually leave it just one phase. But they say little if
 // it has few of them, or many ones.
-fn SeedIndex.plan(self, layout: Layout, scrap: Bits, rare_word: Size) -> Plan {
+fn ScrapIndex.plan(self, layout: Layout, scrap: Bits, rare_word: Size) -> Plan {
   claim result.has_every_phase(layout, scrap)
 
   longest = min(@longest_step, scrap.size / 2)

@@ -3,8 +3,8 @@
 // Nearly all of a scrap of a sparse message can look like nearly all of the board. It's quickest
 // to look it up by the part that doesn't. This is only advice, so nothing needs it to be right.
 
-import ./bits { Bits }
-import ./board { Board }
+import ../bits { Bits }
+import ../board { Board }
 
 const slot_count = 1 << 16
 
