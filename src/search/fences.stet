@@ -27,7 +27,7 @@ fn first_zero(layout: Layout, scrap: Bits, column: Int) -> Int {
 
 // The first offset in this column at which the scrap could start, if any. If it would have a zero
 // on a fence, its block has to end before that, and the zero has to be in the next block's marker.
-internal fn first_offset(layout: Layout, scrap: Bits, column: Int) -> Int? {
+fn first_offset(layout: Layout, scrap: Bits, column: Int) -> Int? {
   proved require 0 <= column < layout.row_size
   claim if result is some(offset) { offset >= 0 and offset % layout.row_size == column }
   claim every offset in 0..(result else layout.block_size) {
@@ -61,6 +61,53 @@ internal fn first_offset(layout: Layout, scrap: Bits, column: Int) -> Int? {
 
   rows * layout.row_size + column
 }
+
+// Goes through the offsets in a block that `first_offset` leaves a scrap, down each column in turn.
+// Column 0 comes last, since a short scrap that begins with a zero fails in every row of it.
+internal type Walk { internal readonly column: Int, next_offset: Int }
+
+internal fn Walk.new(layout: Layout) -> Walk {
+  claim result.is_valid(layout)
+  claim every offset in 0..layout.block_size { not result.has_passed(layout, offset) }
+
+  Walk { column: layout.row_size, next_offset: layout.block_size }
+}
+
+// Returns the next offset, which is in `column`. Whether it suits the scrap is still to be asked.
+internal inline fn Walk.next(edit self, layout: Layout, scrap: Bits) -> Int? {
+  proved require @is_valid(layout)
+  claim @is_valid(layout)
+  claim if result is some(offset) {
+    0 <= offset < layout.block_size and offset % layout.row_size == @column
+  }
+
+  claim result is none or 0 <= @steps_left(layout) < (old self).steps_left(layout)
+  claim every other in 0..layout.block_size {
+    if could_start(layout, scrap, other) and (result is none or @has_passed(layout, other)) {
+      (old self).has_passed(layout, other) or result == other
+    }
+  }
+
+  while @next_offset >= layout.block_size {
+    invariant @is_valid(layout) and @steps_left(layout) <= (old self).steps_left(layout)
+    invariant every other in 0..layout.block_size {
+      if could_start(layout, scrap, other) and @has_passed(layout, other) {
+        (old self).has_passed(layout, other)
+      }
+    }
+
+    if @column == 0 { return none }
+    @column -= 1
+    @next_offset = first_offset(layout, scrap, @column) else layout.block_size
+  }
+
+  offset = @next_offset
+  proof column_has_gaps(layout.row_size, offset)
+  @next_offset += layout.row_size
+  offset
+}
+
+internal fn Walk.skip_rest_of_column(edit self, layout: Layout) { @next_offset = layout.block_size }
 
 // The column that a scrap with no marker is likely to start in, if its rows fit in a word.
 internal fn guess_column(layout: Layout, scrap: Bits) -> Size? {

@@ -11,10 +11,7 @@ import ../board { Board }
 import ../layout { Layout }
 import ../rules { Cell, is_place, keeps, marks_alone }
 import ./census { Census }
-import ./fences {
-  column_has_gaps, could_start, first_offset, guess_column, is_passed, open_columns,
-  places_could_start, suits_offset,
-}
+import ./fences { Walk, could_start, guess_column, open_columns, places_could_start, suits_offset }
 import ./leaf { Hunt, Patience, Query, cost_of_try }
 import ./places { Places }
 import ./sieve { Sieve, phase_of, sieve_stays_true }
@@ -140,34 +137,28 @@ fn ScrapIndex.plan(self, layout: Layout, scrap: Bits, rare_word: Size) -> Plan {
 fn plan_by_rows(layout: Layout, scrap: Bits, base: Size) -> Plan {
   claim result.has_every_phase(layout, scrap)
 
-  var phases = List<Size>(), offset_count = 0
-  for column in reverse 0..layout.row_size {
-    invariant 0 <= offset_count <= layout.block_size
+  var phases = List<Size>(), offset_count = 0, walk = Walk(layout)
+  while walk.next(layout, scrap) is some(offset) {
+    decreases walk.steps_left(layout)
+    invariant walk.is_valid(layout) and 0 <= offset_count <= layout.block_size
     invariant every other in 0..layout.block_size {
-      if other % layout.row_size >= column and could_start(layout, scrap, other) {
+      if walk.has_passed(layout, other) and could_start(layout, scrap, other) {
         phases.has((other + base) % layout.block_size % layout.row_size)
       }
     }
 
-    var offset = first_offset(layout, scrap, column) else continue
-    while offset < layout.block_size {
-      invariant offset >= 0 and offset % layout.row_size == column
-      invariant every other in 0..layout.block_size {
-        if is_passed(layout, other, column, offset) and could_start(layout, scrap, other) {
-          phases.has((other + base) % layout.block_size % layout.row_size)
-        }
-      }
+    // A column has just one phase, unless the block can end before `base`.
+    phase = if base == 0 {
+      walk.column
+    } else {
+      (offset + base) % layout.block_size % layout.row_size
+    }
 
-      // A column has just one phase, unless the block can end before `base`.
-      phase = if base == 0 { column } else { (offset + base) % layout.block_size % layout.row_size }
-      if phases.last() != phase and suits_offset(layout, scrap, offset) {
-        phases.push(phase)
-        rows = max(layout.block_size - offset - scrap.size, 0) / layout.row_size + 1
-        offset_count = min(offset_count + rows, layout.block_size)
-      }
-
-      proof column_has_gaps(layout.row_size, offset)
-      offset += layout.row_size
+    if phases.last() != phase and suits_offset(layout, scrap, offset) {
+      phases.push(phase)
+      rows = max(layout.block_size - offset - scrap.size, 0) / layout.row_size + 1
+      offset_count = min(offset_count + rows, layout.block_size)
+      if base == 0 { walk.skip_rest_of_column(layout) }
     }
   }
 

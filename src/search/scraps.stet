@@ -32,7 +32,7 @@ import ../board { Board }
 import ../layout { Layout }
 import ../locate { NumberClue, place_shows_marks, read_number }
 import ../rules { Cell, is_place, keeps, marks_alone }
-import ./fences { first_offset, is_passed, places_could_start, suits_offset }
+import ./fences { Walk, places_could_start, suits_offset }
 import ./index { ScrapIndex, full_credit }
 import ./leaf { Patience }
 import ./places { Places, Trial }
@@ -73,36 +73,22 @@ fn try_offsets(layout: Layout, board: Board, scrap: Bits, edit patience: Patienc
   claim if result is some(places) { places.are_exact(cells, scrap) }
 
   proof places_could_start(layout, cells, scrap)
-  var places = Places.nowhere
-
-  // Column 0 comes last, since a short scrap that begins with a zero fails in every row of it.
-  for column in reverse 0..layout.row_size {
-    invariant patience >= 0 and places.are_real(cells, scrap)
+  var places = Places.nowhere, walk = Walk(layout)
+  while walk.next(layout, scrap) is some(offset) {
+    decreases walk.steps_left(layout)
+    invariant walk.is_valid(layout) and patience >= 0 and places.are_real(cells, scrap)
     invariant every start in 0..cells.size {
-      if start % layout.block_size % layout.row_size >= column and is_place(cells, scrap, start) {
+      if walk.has_passed(layout, start % layout.block_size) and is_place(cells, scrap, start) {
         places.cover(start)
       }
     }
 
-    var offset = first_offset(layout, scrap, column) else continue
-    while offset < layout.block_size {
-      invariant offset >= 0 and offset % layout.row_size == column
-      invariant every start in 0..cells.size {
-        if is_passed(layout, start % layout.block_size, column, offset)
-            and is_place(cells, scrap, start) {
-          places.cover(start)
-        }
-      }
+    if not suits_offset(layout, scrap, offset) { continue }
 
-      if suits_offset(layout, scrap, offset) {
-        tries = try_blocks(Trial { layout, board, scrap, offset }, edit places)
-        patience -= tries + tries * min(scrap.size, layout.block_size) / 1024
-        if places is :several(_, _) { return places }
-        if patience < 0 { return none }
-      }
-
-      offset += layout.row_size
-    }
+    tries = try_blocks(Trial { layout, board, scrap, offset }, edit places)
+    patience -= tries + tries * min(scrap.size, layout.block_size) / 1024
+    if places is :several(_, _) { return places }
+    if patience < 0 { return none }
   }
 
   places

@@ -69,14 +69,25 @@ proof fn zero_is_in_marker(layout: Layout, scrap: Bits, offset: Int, zero: Int, 
 }
 
 // The next offset in a column is a whole row on.
-internal proof fn column_has_gaps(row_size: Int, offset: Int) {
+proof fn column_has_gaps(row_size: Int, offset: Int) {
   require row_size > 0, offset >= 0
 
   claim (offset + row_size) % row_size == offset % row_size
   claim every other in offset + 1..offset + row_size { other % row_size != offset % row_size }
 }
 
-// Going down each column in turn, from the last, `other` comes before `offset` in `column`.
-internal spec fn is_passed(layout: Layout, other: Int, column: Int, offset: Int) -> Bool {
-  other % layout.row_size > column or (other % layout.row_size == column and other < offset)
+internal spec fn Walk.is_valid(self, layout: Layout) -> Bool {
+  0 <= @column <= layout.row_size
+    and @next_offset >= 0
+    and (@next_offset >= layout.block_size or @next_offset % layout.row_size == @column)
+}
+
+internal spec fn Walk.has_passed(self, layout: Layout, offset: Int) -> Bool {
+  column = offset % layout.row_size
+  column > @column or (column == @column and offset < @next_offset)
+}
+
+// At least as many as the walk has still to take, which shows that it ends.
+internal spec fn Walk.steps_left(self, layout: Layout) -> Int {
+  @column * layout.block_size + max(layout.block_size - @next_offset, 0)
 }
