@@ -2,7 +2,6 @@
 
 part proofs/fork
 
-import ../bits { leading_ones }
 import ../board { Window }
 
 internal const most_groups = 2048
@@ -69,31 +68,4 @@ internal fn Fork.groups_for(self, probe: Probe) -> (Int, Int) {
 
 internal fn Fork.prefetch(self) {
   for i in 0..min(@keys.size, 128) by 8 { @keys.prefetch(i) }
-}
-
-// A sample of windows, and a scrap's bits for them.
-internal data View { windows: List<Window>, probe: Probe }
-
-// Finds a view, and a stretch of its bits, that would spare the scrap more than `least` windows.
-// A wide stretch is best, but every scrap has to look in group 0, so this tries narrower ones until
-// one spares more than `enough`. The first view is preferred unless another is clearly better.
-internal fn best_mask(views: [View], least: Size, enough: Size) -> (Int, u64)? {
-  claim if result is some((view, _)) { 0 <= view < views.size }
-
-  var best: (Int, u64)? = none, best_score = 3 * least + 2
-  for size in [32, 24, 16, 8, 4, 2, 1] {
-    for i, View { windows, probe } in views {
-      for first in 0..=64 - size by min(size, 4) {
-        mask = leading_ones(size) >> first
-        if mask & probe.mask != mask { continue }
-
-        score = windows.count(window => probe.is_spared(window, mask)) * if i == 0 { 4 } else { 3 }
-        if score > best_score { (best, best_score) = ((i, mask), score) }
-      }
-    }
-
-    if best_score > 3 * enough + 2 { break }
-  }
-
-  best
 }

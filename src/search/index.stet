@@ -12,8 +12,9 @@ import ../layout { Layout }
 import ../rules { Cell, is_place, keeps, marks_alone }
 import ./census { Census }
 import ./fences { Walk, could_start, guess_column, open_columns, places_could_start, suits_offset }
-import ./leaf { Hunt, Patience, Query, cost_of_try }
+import ./hunt { Hunt, Patience, cost_of_try }
 import ./places { Places }
+import ./query { Query }
 import ./sieve { Sieve, phase_of, sieve_stays_true }
 import ./slide { is_mostly_ones }
 

@@ -22,8 +22,11 @@
 //   index    The second way. It plans a lookup, and keeps a sieve for each size of step.
 //   census   Picks the part of a long scrap to look it up by.
 //   sieve    A tree of positions on the board, which grows where lookups are slow.
-//   leaf     The positions at one end of that tree, and how a scrap is tried at each.
+//   query    One lookup in that tree.
+//   hunt     What's carried through all of one scrap's lookups: its places, and its patience.
+//   leaf     The positions at one end of the tree, and how a scrap is tried at each.
 //   fork     How a node of the tree divides its positions by what the board has near them.
+//   choice   Which fork a leaf is given, when it's divided.
 
 part proofs/scraps
 
@@ -33,8 +36,8 @@ import ../layout { Layout }
 import ../locate { NumberClue, place_shows_marks, read_number }
 import ../rules { Cell, is_place, keeps, marks_alone }
 import ./fences { Walk, places_could_start, suits_offset }
+import ./hunt { Patience }
 import ./index { ScrapIndex, full_credit }
-import ./leaf { Patience }
 import ./places { Places, Trial }
 import ./slide { find_places_by_sliding, is_mostly_ones }
 

@@ -17,12 +17,12 @@ import ../bits { Bits, around, goes_on }
 import ../board { Board }
 import ../layout { Layout }
 import ../rules { Cell, is_place, keeps }
+import ./choice { find_fork }
 import ./fork { Fork, probe_finds_group }
-import ./leaf {
-  Distance, Entry, Hunt, Leaf, Patience, Query, are_true, cost_of_try, entry_allows_probe,
-  has_anchor, keeps_anchors,
-}
+import ./hunt { Hunt, Patience, cost_of_try }
+import ./leaf { Entry, Leaf, are_true, entry_allows_probe, fits_on, has_anchor, keeps_anchors }
 import ./places { Places }
+import ./query { Distance, Query }
 
 // A leaf that takes no more work than this isn't worth dividing.
 const little_work = 32
@@ -186,7 +186,7 @@ fn Sieve.visit(self, id: Size, query: Query, edit waiting: List<Visit>, edit hun
   claim -(1 << 58) <= hunt.patience < old hunt.patience and are_among(waiting, @nodes)
   claim hunt.patience < 0 or every start in 0..cells.size {
     if is_awaited(@nodes, old waiting, cells.size, start)
-        or query.fits_on(@nodes[id].entries(), start) {
+        or fits_on(query, @nodes[id].entries(), start) {
       hunt.places.cover(start) or is_awaited(@nodes, waiting, cells.size, start)
     }
   }
@@ -246,7 +246,7 @@ fn Sieve.charge(edit self, id: Size, work: Int, query: Query, clash: Distance) {
 
   if work < @nodes[id].due {
     @nodes[id].due -= work
-  } else if @nodes[id].leaf.find_fork(query, clash) is some(fork) {
+  } else if find_fork(edit @nodes[id].leaf, query, clash) is some(fork) {
     @divide(id, fork, proof_only(cells))
     return
   } else {

@@ -2,16 +2,6 @@
 
 part of leaf
 
-// The probe has nothing but the scrap's bits from `first` on.
-internal spec fn is_probe_of(probe: Probe, scrap: Bits, first: Int) -> Bool {
-  opaque
-  every place in 0..64 {
-    if is_set(probe.mask, place) {
-      0 <= first + place < scrap.size and is_set(probe.word, place) == scrap.is_one(first + place)
-    }
-  }
-}
-
 internal spec fn Entry.is_true_of(self, cells: [Cell], at: Int) -> Bool {
   @window.is_true_of(cells, around(cells.size, @anchor + at))
 }
@@ -31,15 +21,10 @@ internal spec fn keeps_anchors(earlier: [Entry], later: [Entry]) -> Bool {
   }
 }
 
-// `start` is a place, and puts the query's bit on this anchor.
-internal spec fn Query.fits_at(self, anchor: Int, start: Int) -> Bool {
-  is_place(@board.cells(), @scrap, start) and around(@board.cells().size, start + @from) == anchor
-}
-
-// Or on one of these.
-internal spec fn Query.fits_on(self, entries: [Entry], start: Int) -> Bool {
-  is_place(@board.cells(), @scrap, start)
-    and has_anchor(entries, around(@board.cells().size, start + @from))
+// `start` is a place, and puts the query's bit on one of these anchors.
+internal spec fn fits_on(query: Query, entries: [Entry], start: Int) -> Bool {
+  is_place(query.board.cells(), query.scrap, start)
+    and has_anchor(entries, around(query.board.cells().size, start + query.from))
 }
 
 proof fn window_allows_probe(
