@@ -16,9 +16,7 @@ import ./rules {
 import ./search/index { ScrapIndex, index_stays_true }
 import ./search/places { Places }
 import ./search/scraps { find_places, find_places_by_marks }
-
-// The index gets ready for this many scraps at a time.
-const prefetched_scraps = 32
+import ./search/tuning { prefetched_scraps }
 
 pub fn decode(layout: Layout, pieces: [Bits]) -> Report {
   spec cells = settled(layout, pieces)

@@ -5,11 +5,10 @@
 
 import ../bits { Bits }
 import ../board { Board }
+import ./tuning { census_gap, rare_count }
 
+// There's a slot for each value of `slot_of`, which keeps the top 16 bits of a hash.
 const slot_count = 1 << 16
-
-// A word that's in the sample no more often than this is rare enough.
-const rare = 8
 
 internal type Census { counts: List<u16> } where counts.size == slot_count
 
@@ -17,7 +16,7 @@ fn slot_of(word: u64) -> Int { Int((word *% 0x9e37_79b9_7f4a_7c15) >> 48) }
 
 internal fn Census.new(board: Board) -> Census {
   var counts = List.filled(slot_count, u16(0))
-  gap = max(board.ones.size / slot_count / 2, 1024)
+  gap = max(board.ones.size / slot_count / 2, census_gap)
   for at in 0..board.ones.size - gap by gap {
     // Even steps could keep meeting the same part of a row.
     slot = slot_of(board.ones.word_at(at + slot_of(u64(at)) % gap))
@@ -35,7 +34,7 @@ internal fn Census.find_rare_word(self, scrap: Bits) -> Int {
   for at in 0..scrap.size - 32 by 32 {
     count = @counts[slot_of(scrap.word_at(max(min(at, scrap.size - 64), 0)))]
     if count < least { (best, least) = (at, count) }
-    if count <= rare { break }
+    if count <= rare_count { break }
   }
 
   best

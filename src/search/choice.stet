@@ -2,12 +2,17 @@
 
 import ../bits { leading_ones }
 import ../board { Window }
-import ./fork { Fork, Probe, most_groups }
+import ./fork { Fork, Probe }
 import ./leaf { Entry, Leaf, are_true, keeps_anchors }
 import ./query { Distance, Query }
+import ./tuning {
+  ample_eighths, anchors_per_sample, common_bits_eighths, few_groups, group_size,
+  known_bits_eighths, least_sample, lookalike_eighths, most_groups, most_sample, own_bits_eighths,
+  score_if_moved, score_in_place, stretch_stride, stretch_widths,
+}
 
-// How many anchors a fork aims to leave in a group.
-const group_size = 16
+// This is 2^16 over the golden ratio, so its multiples spread well. Any large odd number would do.
+const scatter = 40_503
 
 // How far from its anchor each window should begin, and which of its bits to go by.
 data Choice { at: Distance, mask: u64 }
@@ -27,7 +32,8 @@ internal fn find_fork(edit leaf: Leaf, query: Query, clash: Distance) -> Fork? {
   Choice { mask, .. } = try choice
 
   is_common = mask & query.common_probe(leaf.at).mask == mask
-  group_count = min(leaf.entries.size / group_size + 2, if is_common { most_groups } else { 8 })
+  most = if is_common { most_groups } else { few_groups }
+  group_count = min(leaf.entries.size / group_size + 2, most)
   Fork(mask, sample_of(leaf, group_count).map(entry => entry.window), query.probe(leaf.at))
 }
 
@@ -38,7 +44,7 @@ fn choose_bits(leaf: Leaf, query: Query, clash: Distance) -> Choice? {
   probe = query.common_probe(leaf.at)
   if set_apart_lookalikes(leaf, probe) is some(choice) { return choice }
 
-  sample = sample_of(leaf, min(leaf.entries.size / 32 + 32, 256))
+  sample = sample_of(leaf, min(least_sample + leaf.entries.size / anchors_per_sample, most_sample))
   if go_by_known_bits(leaf, sample, probe) is some(choice) { return choice }
 
   // These windows have gaps, or are all the same, so others may do better.
@@ -53,7 +59,10 @@ fn set_apart_lookalikes(leaf: Leaf, probe: Probe) -> Choice? {
     ((entry.window.ones ^ probe.word) | ~entry.window.known) & probe.mask == 0
   })
 
-  if not (leaf.entries.size / 2 < alike < leaf.entries.size) { return none }
+  if not (eighths_of(leaf.entries.size, lookalike_eighths) < alike < leaf.entries.size) {
+    return none
+  }
+
   Choice { at: leaf.at, mask: probe.mask }
 }
 
@@ -63,14 +72,15 @@ fn go_by_known_bits(leaf: Leaf, sample: [Entry], probe: Probe) -> Choice? {
   for entry in leaf.entries { known &= entry.window.known }
 
   spared = sample.count(entry => probe.is_spared(entry.window, known))
-  if spared <= sample.size / 2 { return none }
+  if spared <= eighths_of(sample.size, known_bits_eighths) { return none }
   Choice { at: leaf.at, mask: known }
 }
 
 // Goes by a stretch that the scrap has at every phase. That helps many lookups, so it needn't spare
 // each very much.
 fn go_by_common_bits(views: [View], sample_size: Size) -> Choice? {
-  best_mask(views, least: sample_size / 8, enough: sample_size / 4)
+  least = eighths_of(sample_size, common_bits_eighths)
+  best_mask(views, least, enough: eighths_of(sample_size, ample_eighths))
 }
 
 // Goes by a stretch that perhaps only this lookup has. That can slow the others, so it has to spare
@@ -78,7 +88,14 @@ fn go_by_common_bits(views: [View], sample_size: Size) -> Choice? {
 fn go_by_own_bits(take views: List<View>, sample_size: Size, query: Query) -> Choice? {
   for edit view in views { view.probe = query.probe(view.at) }
 
-  best_mask(views, least: sample_size * 3 / 4, enough: sample_size * 3 / 4)
+  least = eighths_of(sample_size, own_bits_eighths)
+  best_mask(views, least, enough: least)
+}
+
+fn eighths_of(count: Size, eighths: Int) -> Size {
+  proved require 0 <= eighths <= 8
+
+  count * eighths / 8
 }
 
 // The windows could stay, move on by a whole window or by half of one, or go to the clash.
@@ -87,34 +104,41 @@ fn views_of(leaf: Leaf, sample: [Entry], query: Query, clash: Distance) -> List<
 
   ahead = min(leaf.at, query.scrap.size)
   distances: [Distance; 4] = [leaf.at, ahead + 64, ahead + 32, clash]
-  distances.map(at => View {
-    at,
-    windows: sample.map(entry => Entry(query.board, entry.anchor, at).window),
-    probe: query.common_probe(at),
-  })
+  distances.map(at => View(sample, query, at))
+}
+
+fn View.new(sample: [Entry], query: Query, at: Distance) -> View {
+  proved require query.board.cells().size > 0
+
+  windows = sample.map(entry => Entry(query.board, entry.anchor, at).window)
+  View { at, windows, probe: query.common_probe(at) }
 }
 
 // Finds a view, and a stretch of its bits, that would spare the scrap more than `least` windows.
 // A wide stretch is best, but every scrap has to look in group 0, so this tries narrower ones until
-// one spares more than `enough`. The first view is preferred unless another is clearly better.
+// one spares more than `enough`. The first view is the one that leaves the windows in place.
 fn best_mask(views: [View], least: Size, enough: Size) -> Choice? {
-  var best: Choice? = none, best_score = 3 * least + 2
-  for size in [32, 24, 16, 8, 4, 2, 1] {
+  var best: Choice? = none, best_score = highest_score(least)
+  for size in stretch_widths {
     for i, View { at, windows, probe } in views {
-      for first in 0..=64 - size by min(size, 4) {
+      weight = if i == 0 { score_in_place } else { score_if_moved }
+      for first in 0..=64 - size by min(size, stretch_stride) {
         mask = leading_ones(size) >> first
         if mask & probe.mask != mask { continue }
 
-        score = windows.count(window => probe.is_spared(window, mask)) * if i == 0 { 4 } else { 3 }
+        score = windows.count(window => probe.is_spared(window, mask)) * weight
         if score > best_score { (best, best_score) = (Choice { at, mask }, score) }
       }
     }
 
-    if best_score > 3 * enough + 2 { break }
+    if best_score > highest_score(enough) { break }
   }
 
   best
 }
+
+// The highest score that falls short of moving the windows to spare more than `count` of them.
+fn highest_score(count: Size) -> Int { score_if_moved * (count + 1) - 1 }
 
 // They're spread unevenly, since even steps could keep meeting the same part of a block.
 fn sample_of(leaf: Leaf, most: Size) -> List<Entry> {
@@ -125,5 +149,5 @@ fn sample_of(leaf: Leaf, most: Size) -> List<Entry> {
   if count == 0 { return [] }
 
   gap = leaf.entries.size / count
-  List.filled_by(count, i => leaf.entries[i * gap + i * 40_503 % gap])
+  List.filled_by(count, i => leaf.entries[i * gap + i * scatter % gap])
 }

@@ -9,8 +9,7 @@ import ../bits { Bits, first_one, leading_ones }
 import ../layout { Layout }
 import ../locate { place_shows_marks }
 import ../rules { Cell, is_place, keeps, marks_alone }
-
-const few_fences = 16
+import ./tuning { fences_to_read }
 
 // For a scrap that starts in this column, the first zero after its first bit that would fall on a
 // fence if its block went on for ever. That's past the scrap's end if there's none.
@@ -149,7 +148,7 @@ fn suits_block(layout: Layout, scrap: Bits, block_start: Int) -> Bool {
   // rest of the first block's are left to `first_offset`, and the second block's marker says
   // enough.
   first_fence = block_start + max(-block_start, 1).round_up(layout.row_size)
-  end = min(block_start + layout.block_size, first_fence + few_fences * layout.row_size)
+  end = min(block_start + layout.block_size, first_fence + fences_to_read * layout.row_size)
   for at in first_fence..min(end, scrap.size) by layout.row_size {
     invariant (at - block_start) % layout.row_size == 0
       and at >= block_start + layout.row_size

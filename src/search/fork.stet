@@ -3,8 +3,7 @@
 part proofs/fork
 
 import ../board { Window }
-
-internal const most_groups = 2048
+import ./tuning { most_groups, prefetched_keys }
 
 // The bits of a scrap that would lie under a window. `mask` leaves out what's beyond its ends.
 internal data Probe { word: u64, mask: u64 }
@@ -66,6 +65,7 @@ internal fn Fork.groups_for(self, probe: Probe) -> (Int, Int) {
   (first, if most == least { first } else { @group_of_key(most) })
 }
 
+// Eight keys share a line of the cache.
 internal fn Fork.prefetch(self) {
-  for i in 0..min(@keys.size, 128) by 8 { @keys.prefetch(i) }
+  for i in 0..min(@keys.size, prefetched_keys) by 8 { @keys.prefetch(i) }
 }

@@ -5,17 +5,13 @@ import ../board { Board }
 import ../rules { is_place }
 import ./places { Places }
 import ./query { Distance }
+import ./tuning { Looks, longest_plain_try, looks_per_try }
 
-// Work is counted in looks at a window. A try takes about this many.
-internal const cost_of_try = 8
-
-internal type Patience = Int where -(1 << 61) <= it <= 1 << 61
-
-// A long scrap's next try is likely to fail where the last did, which was at `suspect` in the scrap
-// and at `obstacle` in the stream.
+// `patience` is the work that's left before the search gives up. A long scrap's next try is likely
+// to fail where the last did, which was at `suspect` in the scrap and at `obstacle` in the stream.
 internal data Hunt {
   places: Places = :nowhere,
-  patience: Patience,
+  patience: Looks,
   suspect: Size,
   obstacle: Distance = 0,
 }
@@ -23,19 +19,23 @@ internal data Hunt {
 // Adds `start` if the scrap fits there, and counts the work.
 internal fn Hunt.try_start(edit self, board: Board, scrap: Bits, start: Int) {
   spec cells = board.cells()
-  proved require 0 <= start < cells.size, @patience >= -cost_of_try, @places.are_real(cells, scrap)
+  proved require 0 <= start < cells.size,
+    @patience >= -looks_per_try,
+    @places.are_real(cells, scrap)
   claim @places.keep(old @places) and @places.are_real(cells, scrap)
   claim if is_place(cells, scrap, start) { @places.cover(start) }
   claim -(1 << 56) <= @patience <= old @patience
 
-  @patience -= cost_of_try
-  if scrap.size > 256 {
+  @patience -= looks_per_try
+  if scrap.size > longest_plain_try {
     if board.clashes_at(scrap, start, @suspect) { return }
     if board.clashes_at(scrap, start, @obstacle - start) { return }
   }
 
   if board.find_clash(scrap, start) is some(clash) {
     (@suspect, @obstacle) = (clash, start + clash)
+
+    // It took a look for each word that agreed.
     @patience -= clash / 64
   } else {
     @places.add(start)

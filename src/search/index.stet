@@ -12,14 +12,16 @@ import ../layout { Layout }
 import ../rules { Cell, is_place, keeps, marks_alone }
 import ./census { Census }
 import ./fences { Walk, could_start, guess_column, open_columns, places_could_start, suits_offset }
-import ./hunt { Hunt, Patience, cost_of_try }
+import ./hunt { Hunt }
 import ./places { Places }
 import ./query { Query }
 import ./sieve { Sieve, phase_of, sieve_stays_true }
 import ./slide { is_mostly_ones }
-
-// A shorter scrap is looked up from its start, so that the same forks suit all of its size.
-const long_scrap = 512
+import ./tuning {
+  Looks, Tries, least_patience, least_prefetched_steps, long_scrap, long_step, looks_per_stream_bit,
+  looks_per_try, middle_step, scrap_bits_per_look, short_step, stream_bits_per_credit,
+  stream_bits_per_look,
+}
 
 // There's a sieve for each size of step that has been needed. None is until trying starts one by
 // one has used up `credit`, since that's quicker for a few scraps, or for those that fit in a gap.
@@ -27,7 +29,7 @@ pub type ScrapIndex {
   sieves: Map<Int, Sieve> = Map(),
   census: Census? = none,
   longest_step: Int = 0,
-  internal credit: Patience,
+  internal credit: Tries,
 }
 
 pub spec fn ScrapIndex.is_true_of(self, layout: Layout, cells: [Cell]) -> Bool {
@@ -36,8 +38,7 @@ pub spec fn ScrapIndex.is_true_of(self, layout: Layout, cells: [Cell]) -> Bool {
 
 internal spec fn ScrapIndex.is_empty(self) -> Bool { @sieves.is_empty() }
 
-// It's quicker to make this many tries than to build a sieve.
-internal fn full_credit(layout: Layout) -> Int { layout.stream_size() / 64 }
+internal fn full_credit(layout: Layout) -> Tries { layout.stream_size() / stream_bits_per_credit }
 
 pub fn ScrapIndex.new(layout: Layout) -> ScrapIndex {
   claim result.is_empty()
@@ -91,7 +92,7 @@ pub fn ScrapIndex.prefetch(self, layout: Layout, board: Board, pieces: [Bits], i
   sieve = @sieves.get(layout.row_size) else return
   var queries = List<Query>()
   for id in ids {
-    if 3 * layout.row_size <= pieces[id].size < long_scrap
+    if least_prefetched_steps * layout.row_size <= pieces[id].size < long_scrap
         and guess_column(layout, pieces[id]) is some(column) {
       queries.push(Query(board, pieces[id], layout.row_size, 0, -column))
     }
@@ -109,15 +110,14 @@ fn ScrapIndex.find_rare_word(edit self, board: Board, scrap: Bits) -> Size {
 }
 
 // The phases that the scrap's bit `base` could have, with steps of this size.
-data Plan { step: Size, base: Size, phases: List<Size>, patience: Patience }
+data Plan { step: Size, base: Size, phases: List<Size>, patience: Looks }
 
 // If a step is a row, the scrap's fences usually leave it just one phase. But they say little if
 // it has few of them, or many ones.
 fn ScrapIndex.plan(self, layout: Layout, scrap: Bits, rare_word: Size) -> Plan {
   claim result.has_every_phase(layout, scrap)
 
-  longest = min(@longest_step, scrap.size / 2)
-  step = if longest >= 256 { 256 } else if longest >= 64 { 64 } else { min(layout.row_size, 16) }
+  step = step_up_to(layout, min(@longest_step, scrap.size / 2))
   can_slide = is_mostly_ones(scrap)
   if scrap.size > step and not can_slide {
     if layout.row_size <= step or open_columns(layout, scrap, step + 1) <= step {
@@ -127,12 +127,22 @@ fn ScrapIndex.plan(self, layout: Layout, scrap: Bits, rare_word: Size) -> Plan {
 
   phases: List<Size> = List.filled_by(step, phase => phase)
   prove every phase in 0..step { phases[phase] == phase and phases.has(phase) }
-  Plan {
-    step,
-    base: max(rare_word - step + 1, 0),
-    phases,
-    patience: if can_slide { layout.stream_size() / 32 } else { 32 * layout.stream_size() },
+
+  // This is about what it would take to find the scrap's places without the index.
+  patience = if can_slide {
+    layout.stream_size() / stream_bits_per_look
+  } else {
+    looks_per_stream_bit * layout.stream_size()
   }
+
+  Plan { step, base: max(rare_word - step + 1, 0), phases, patience }
+}
+
+// There are just three sizes, so that scraps can share their sieves.
+fn step_up_to(layout: Layout, longest: Int) -> Size {
+  if longest >= long_step { return long_step }
+  if longest >= middle_step { return middle_step }
+  min(layout.row_size, short_step)
 }
 
 fn plan_by_rows(layout: Layout, scrap: Bits, base: Size) -> Plan {
@@ -167,6 +177,7 @@ fn plan_by_rows(layout: Layout, scrap: Bits, base: Size) -> Plan {
   phases.reverse()
 
   // This is about what it would take to try each of those offsets in every block.
-  work = (layout.block_count * offset_count).saturating_mul(cost_of_try + scrap.size / 256)
-  Plan { step: layout.row_size, base, phases, patience: 1000 + min(work, 1 << 60) }
+  try_cost = looks_per_try + scrap.size / scrap_bits_per_look
+  work = (layout.block_count * offset_count).saturating_mul(try_cost)
+  Plan { step: layout.row_size, base, phases, patience: least_patience + min(work, 1 << 60) }
 }

@@ -6,8 +6,9 @@ import ../bits { Bits, around, goes_on, is_set }
 import ../board { Board, Window }
 import ../rules { Cell, is_place }
 import ./fork { Fork, Probe }
-import ./hunt { Hunt, cost_of_try }
+import ./hunt { Hunt }
 import ./query { Distance, Query, is_probe_of }
+import ./tuning { looks_per_try, scanned_entries }
 
 // Each entry has a copy of the window that begins `at` bits after its anchor, so that going through
 // them reads memory in order.
@@ -33,7 +34,7 @@ internal fn Leaf.with_room(at: Distance, count: Size) -> Leaf {
 internal fn Leaf.try_each(self, query: Query, edit hunt: Hunt) {
   spec cells = query.board.cells()
   proved require cells.size > 0, are_true(@entries, @at, cells)
-  proved require hunt.patience >= -cost_of_try, hunt.places.are_real(cells, query.scrap)
+  proved require hunt.patience >= -looks_per_try, hunt.places.are_real(cells, query.scrap)
   claim hunt.places.keep(old hunt.places) and hunt.places.are_real(cells, query.scrap)
   claim -(1 << 58) <= hunt.patience <= old hunt.patience
   claim hunt.patience < 0 or every start in 0..cells.size {
@@ -66,7 +67,8 @@ internal fn Leaf.try_each(self, query: Query, edit hunt: Hunt) {
 // Asks for the part of the board that the query's first try will read.
 internal fn Leaf.prefetch_try(self, query: Query) {
   Probe { word, mask } = query.probe(@at)
-  entry = @entries.first_items(64).first_where(it => it.window.allows(word, mask)) else return
+  scanned = @entries.first_items(scanned_entries)
+  entry = scanned.first_where(it => it.window.allows(word, mask)) else return
   query.board.prefetch(entry.anchor - query.from)
 }
 

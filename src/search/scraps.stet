@@ -27,6 +27,7 @@
 //   leaf     The positions at one end of the tree, and how a scrap is tried at each.
 //   fork     How a node of the tree divides its positions by what the board has near them.
 //   choice   Which fork a leaf is given, when it's divided.
+//   tuning   The figures that steer all of this, and the units that work is counted in.
 
 part proofs/scraps
 
@@ -36,13 +37,10 @@ import ../layout { Layout }
 import ../locate { NumberClue, place_shows_marks, read_number }
 import ../rules { Cell, is_place, keeps, marks_alone }
 import ./fences { Walk, places_could_start, suits_offset }
-import ./hunt { Patience }
 import ./index { ScrapIndex, full_credit }
 import ./places { Places, Trial }
 import ./slide { find_places_by_sliding, is_mostly_ones }
-
-// A lookup takes about as long as this many tries, so a scrap that needs none earns them back.
-const tries_per_lookup = 32
+import ./tuning { Tries, scrap_bits_per_try, tries_per_lookup }
 
 // Returns the starts at which the scrap agrees with all that the board knows.
 pub fn find_places(layout: Layout, board: Board, scrap: Bits, edit index: ScrapIndex) -> Places {
@@ -65,21 +63,21 @@ pub fn find_places_by_marks(layout: Layout, board: Board, scrap: Bits) -> Places
   proved require keeps(marks_alone(layout), board.cells())
   claim result.are_exact(board.cells(), scrap)
 
-  var patience: Patience = 1 << 60
-  try_offsets(layout, board, scrap, edit patience) else find_places_by_sliding(board, scrap)
+  var no_limit: Tries = 1 << 60
+  try_offsets(layout, board, scrap, edit no_limit) else find_places_by_sliding(board, scrap)
 }
 
-// Tries each start that the marks allow. Returns none if patience runs out.
-fn try_offsets(layout: Layout, board: Board, scrap: Bits, edit patience: Patience) -> Places? {
+// Tries each start that the marks allow. Returns none if that takes more tries than `credit`.
+fn try_offsets(layout: Layout, board: Board, scrap: Bits, edit credit: Tries) -> Places? {
   spec cells = board.cells()
-  proved require keeps(marks_alone(layout), cells), patience >= 0
+  proved require keeps(marks_alone(layout), cells), credit >= 0
   claim if result is some(places) { places.are_exact(cells, scrap) }
 
   proof places_could_start(layout, cells, scrap)
   var places = Places.nowhere, walk = Walk(layout)
   while walk.next(layout, scrap) is some(offset) {
     decreases walk.steps_left(layout)
-    invariant walk.is_valid(layout) and patience >= 0 and places.are_real(cells, scrap)
+    invariant walk.is_valid(layout) and credit >= 0 and places.are_real(cells, scrap)
     invariant every start in 0..cells.size {
       if walk.has_passed(layout, start % layout.block_size) and is_place(cells, scrap, start) {
         places.cover(start)
@@ -89,9 +87,9 @@ fn try_offsets(layout: Layout, board: Board, scrap: Bits, edit patience: Patienc
     if not suits_offset(layout, scrap, offset) { continue }
 
     tries = try_blocks(Trial { layout, board, scrap, offset }, edit places)
-    patience -= tries + tries * min(scrap.size, layout.block_size) / 1024
+    credit -= tries + tries * min(scrap.size, layout.block_size) / scrap_bits_per_try
     if places is :several(_, _) { return places }
-    if patience < 0 { return none }
+    if credit < 0 { return none }
   }
 
   places

@@ -19,25 +19,24 @@ import ../layout { Layout }
 import ../rules { Cell, is_place, keeps }
 import ./choice { find_fork }
 import ./fork { Fork, probe_finds_group }
-import ./hunt { Hunt, Patience, cost_of_try }
+import ./hunt { Hunt }
 import ./leaf { Entry, Leaf, are_true, entry_allows_probe, fits_on, has_anchor, keeps_anchors }
 import ./places { Places }
 import ./query { Distance, Query }
-
-// A leaf that takes no more work than this isn't worth dividing.
-const little_work = 32
-
-// A scrap with this many phases has enough lookups of its own to fetch their memory together.
-const many_phases = 16
+import ./tuning {
+  Looks, least_prefetched_steps, life_per_anchor, little_work, looks_per_divided_anchor,
+  looks_per_division, looks_per_try, many_phases, prefetched_entries, prefetched_levels,
+  retry_delay,
+}
 
 // Windows are never updated. That's sound only while no known bit of the board becomes disputed,
 // since an anchor that's passed over for that bit would be possible again. They also know nothing
 // of what's laid later, which slows a sieve down. So it has a `life`, which is the work that pays
 // for a new one.
-internal type Sieve { internal readonly step: Size, nodes: List<Node>, life: Patience }
+internal type Sieve { internal readonly step: Size, nodes: List<Node>, life: Looks }
 
 // `due` is the work that's left before the leaf is divided. Its entries then go to the branches.
-data Node { leaf: Leaf, due: Patience, branches: Branches? = none }
+data Node { leaf: Leaf, due: Looks, branches: Branches? = none }
 
 // Each of the fork's groups is a node, from `first` on. `entries` are those that were divided.
 data Branches { fork: Fork, first: Size, has_group_zero: Bool, entries: ProofOnly<List<Entry>> }
@@ -47,7 +46,9 @@ data Visit { node: Size, from: Distance } where from.abs() <= 1 << 56
 
 fn Node.new(take leaf: Leaf) -> Node { Node { due: cost_of_dividing(leaf), leaf } }
 
-fn cost_of_dividing(leaf: Leaf) -> Int { 1000 + 2 * leaf.entries.size }
+fn cost_of_dividing(leaf: Leaf) -> Looks {
+  looks_per_division + looks_per_divided_anchor * leaf.entries.size
+}
 
 internal fn Sieve.new(layout: Layout, board: Board, step: Size) -> Sieve {
   spec cells = board.cells()
@@ -77,7 +78,7 @@ internal fn Sieve.new(layout: Layout, board: Board, step: Size) -> Sieve {
     }
   }
 
-  Sieve { step, life: 100 * leaf.entries.size, nodes: [Node(leaf)] }
+  Sieve { step, life: life_per_anchor * leaf.entries.size, nodes: [Node(leaf)] }
 }
 
 internal fn Sieve.is_worn_out(self) -> Bool { @life < 0 }
@@ -107,8 +108,7 @@ internal fn Sieve.search(
   var waiting = phases.map(phase => Visit { node: 0, from: base - phase })
   proof root_has_every_start(self, layout, cells, base, phases, waiting)
 
-  // A very short scrap is nearly always found twice at its first phase.
-  if phases.size >= many_phases and scrap.size >= 3 * @step {
+  if phases.size >= many_phases and scrap.size >= least_prefetched_steps * @step {
     @prefetch(phases.map(phase => Query(board, scrap, @step, base, base - phase)))
   }
 
@@ -130,7 +130,7 @@ internal fn Sieve.search(
     spec nodes = @nodes
     work = before - hunt.patience
     if @life >= 0 { @life -= min(work, 1 << 60) }
-    if work > cost_of_try + little_work { @charge(node, work, query, hunt.suspect - from) }
+    if work > looks_per_try + little_work { @charge(node, work, query, hunt.suspect - from) }
     proof growth_loses_nothing(nodes, @nodes, waiting, cells.size)
     if hunt.places is :several(_, _) { return true }
   }
@@ -142,7 +142,7 @@ internal fn Sieve.search(
 // side by side, so that their waits overlap, and changes nothing.
 internal fn Sieve.prefetch(self, queries: [Query]) {
   var paths = List.filled_by(queries.size, i => (i, 0))
-  for depth in 0..5 {
+  for depth in 0..prefetched_levels {
     for (_, id) in paths {
       if @nodes.get(id) is some(node) { node.prefetch() }
     }
@@ -169,7 +169,9 @@ internal fn Sieve.prefetch(self, queries: [Query]) {
 
 fn Node.prefetch(self) {
   if @branches is some(branches) { branches.fork.prefetch() }
-  for i in 0..min(@leaf.entries.size, 40) by 2 { @leaf.entries.prefetch(i) }
+
+  // At least two entries share a line of the cache.
+  for i in 0..min(@leaf.entries.size, prefetched_entries) by 2 { @leaf.entries.prefetch(i) }
 }
 
 // Tries a leaf's anchors, or else adds the branches that have to be searched to those waiting.
@@ -192,7 +194,7 @@ fn Sieve.visit(self, id: Size, query: Query, edit waiting: List<Visit>, edit hun
   }
 
   node = @nodes[id]
-  hunt.patience -= cost_of_try
+  hunt.patience -= looks_per_try
   branches = node.branches else {
     node.leaf.try_each(query, edit hunt)
     return
@@ -251,7 +253,7 @@ fn Sieve.charge(edit self, id: Size, work: Int, query: Query, clash: Distance) {
     return
   } else {
     // Nothing helped, so it's likely that nothing will.
-    @nodes[id].due = 15 * cost_of_dividing(@nodes[id].leaf)
+    @nodes[id].due = retry_delay * cost_of_dividing(@nodes[id].leaf)
   }
 }
 
