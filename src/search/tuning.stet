@@ -1,5 +1,12 @@
 // The figures that steer the search. None can change an answer, but each can change how long it
 // takes.
+//
+// Take each as an estimate, since none is known to be the best. They were halved and doubled one at
+// a time, as far as their ranges allow, and timed on the heaps of bench/tuning.stet. "Measured"
+// names the heaps whose time changed, as a multiple of what it is now. For the other figures, no
+// time changed by more than about a quarter, and that much can be noise.
+//
+// Those heaps are small. Before you keep a change, also run the scripts in test/ and slow/.
 
 // The first way of searching counts in tries. A try lays a scrap at one start, to see if it fits.
 internal type Tries = Int where -(1 << 61) <= it <= 1 << 61
@@ -14,6 +21,7 @@ internal type Looks = Int where -(1 << 61) <= it <= 1 << 61
 internal const stream_bits_per_credit = 64
 
 // A lookup takes about as long as this many tries, so a scrap that needs none earns them back.
+// Measured: doubled, gappy takes 1.35.
 internal const tries_per_lookup = 32
 
 // A try counts once more for each time that the scrap has this many bits.
@@ -28,6 +36,8 @@ internal const fences_to_read = 16
 internal const long_scrap = 512
 
 // The sizes of step for a scrap whose fences say little. Each size that's used needs a sieve.
+// Measured: with `short_step` halved, mixed takes 1.4 and erased 0.75. Doubled, short takes 1.6.
+// With `middle_step` halved, long takes 0.75 and erased 0.8. Doubled, sectors takes 1.4.
 internal const short_step = 16
 internal const middle_step = 64
 internal const long_step = 256
@@ -45,10 +55,11 @@ internal const scrap_bits_per_look = 256
 // What a lookup by rows may spend, however few starts there are to try.
 internal const least_patience = 1000
 
-// The census has a sample for about this many bits of the stream, or fewer if it would overflow.
+// The census samples a word for this many bits of the stream, or for more in a very long one.
 internal const census_gap = 1024
 
 // A word that's in the census no more often than this is rare enough.
+// Measured: if every word counts as rare, erased takes 6 and sparse 1.6.
 internal const rare_count = 8
 
 // A longer scrap is first compared where its last try failed.
@@ -57,6 +68,7 @@ internal const longest_plain_try = 256
 // Growing a sieve
 
 // A visit that takes no more looks than this, besides its own try, isn't charged to its leaf.
+// Measured: halved, tiny takes 1.35. Doubled, it takes 0.75.
 internal const little_work = 32
 
 // Dividing a leaf takes about this many looks, and this many more for each of its anchors.
@@ -67,6 +79,7 @@ internal const looks_per_divided_anchor = 2
 internal const retry_delay = 15
 
 // A sieve is replaced once it has done this many looks for each of its anchors.
+// Measured: at two to ten times this, gappy takes 1.3.
 internal const life_per_anchor = 100
 
 // Choosing a fork
@@ -110,12 +123,14 @@ internal const score_if_moved = 3
 pub const prefetched_scraps = 32
 
 // A scrap with this many phases has enough lookups of its own to fetch their memory together.
+// Measured: doubled, short takes 1.3.
 internal const many_phases = 16
 
 // Nothing is fetched for a scrap of fewer steps, which is nearly always found twice at once.
 internal const least_prefetched_steps = 3
 
 // How many levels of the tree are fetched, and how much of a leaf's entries and a fork's keys.
+// Measured: with no levels at all, short takes 1.35.
 internal const prefetched_levels = 5
 internal const prefetched_entries = 40
 internal const prefetched_keys = 128
