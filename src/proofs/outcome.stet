@@ -1,4 +1,4 @@
-// How what's known of the cargo's bits carries over to its bytes.
+// How what's known of the cargo's bits carries over to its bytes, and to the outcome.
 
 part of outcome
 
@@ -119,5 +119,25 @@ internal proof fn stays_faithful(layout: Layout, cells: [Cell], voted: [Cell], r
 
   prove every sent: List<u8> {
     if is_true_to(layout, voted, sent) { is_true_to(layout, cells, sent) }
+  }
+}
+
+internal proof fn cells_decide_outcome(
+  layout: Layout,
+  cells: [Cell],
+  voted: [Cell],
+  a: Outcome,
+  b: Outcome,
+) {
+  require cells.size == layout.stream_size(), voted.size == cells.size
+  require a.is_decided_by(layout, cells, voted), b.is_decided_by(layout, cells, voted)
+  claim a == b
+
+  prove every one: Board {
+    every other: Board {
+      if one.cells() == other.cells() { identical(one, other) }
+    }
+  } by {
+    same_cells_same_board(one, other)
   }
 }
