@@ -1,8 +1,9 @@
-import ./conflicts { Conflict, Sides }
+import ./conflicts { Conflict }
 import ./model { Plan }
 import ./reassemble { decode }
 import ./report { Report }
 import ./samples { Recipe, Sample, Spare, flipped }
+import ./sweep { Sides }
 import ./weave
 
 fn the_note(spare: Int) -> Sample {

@@ -5,7 +5,7 @@ part proofs/promises
 import crc
 import /torn { decode, encode }
 import ./bits { Bits, around, is_in_stretch, is_one_in, same_bits_same_byte, same_bits_same_bytes }
-import ./conflicts { Conflict, votes_need_a_voter }
+import ./conflicts { Conflict }
 import ./layout { Layout }
 import ./locate { place_is_located }
 import ./outcome {
@@ -17,6 +17,7 @@ import ./rules {
   Cell, after_rounds, is_laid, is_only_place, is_place, marks_alone, puts, rounds_ignore_order,
   settled, times_put,
 }
+import ./sweep { votes_need_a_voter }
 import ./weave { carries, checksum, has_marks, is_cargo, is_stream_of, payload_of }
 
 // These two say that the call returned, which rules out a panic, and what it returned.

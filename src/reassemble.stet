@@ -4,7 +4,7 @@ part proofs/reassemble
 
 import ./bits { Bits, around }
 import ./board { Board }
-import ./conflicts { Laid, find_conflicts, vote }
+import ./conflicts { find_conflicts, vote }
 import ./layout { Layout }
 import ./locate { locate, place_is_located }
 import ./outcome { has_dispute, read_outcome, repair_by_vote, stays_faithful }
@@ -17,6 +17,7 @@ import ./search/index { ScrapIndex, index_stays_true }
 import ./search/places { Places }
 import ./search/scraps { find_places, find_places_by_marks }
 import ./search/tuning { prefetched_scraps }
+import ./sweep { Laid }
 
 pub fn decode(layout: Layout, pieces: [Bits]) -> Report {
   spec cells = settled(layout, pieces)

@@ -1,10 +1,11 @@
 // What decoding returns, and what it takes for that to be right.
 
 import ./bits { Bits }
-import ./conflicts { Conflict, Laid }
+import ./conflicts { Conflict }
 import ./layout { Layout }
 import ./outcome { Outcome }
 import ./rules { Cell, is_only_place, is_place, marks_alone, puts, settled }
+import ./sweep { Laid }
 
 // `placements` has an item for each piece, in the order that the pieces were given.
 pub data Report { outcome: Outcome, placements: List<Placement>, conflicts: List<Conflict> }

@@ -1,6 +1,6 @@
 // Why the sweep counts each vote once.
 
-part of conflicts
+part of sweep
 
 spec fn count_saying(stretches: [Stretch], pieces: [Bits], at: Int, value: Bool) -> Int {
   opaque

@@ -1,6 +1,6 @@
 // Why the sweep loses track of no piece.
 
-part of conflicts
+part of sweep
 
 spec fn Stretch.is_valid(self, pieces: [Bits]) -> Bool {
   0 <= @piece_id < pieces.size
@@ -28,7 +28,7 @@ spec fn any_says(stretches: [Stretch], pieces: [Bits], id: Int, at: Int, value: 
 }
 
 // From `from` on, the sweep's stretches say just what the pieces do.
-spec fn Sweep.is_ready(self, laid: Laid, from: Int) -> Bool {
+internal spec fn Sweep.is_ready(self, laid: Laid, from: Int) -> Bool {
   (every j in 0..@ahead.size {
     every i in 0..j { @ahead[i].lap.in_loop >= @ahead[j].lap.in_loop }
   })
@@ -114,11 +114,4 @@ proof fn sorting_loses_nothing(
 
   claim say_all(laid, ahead, covering, from)
   claim have_all_votes(laid, ahead, covering, from)
-}
-
-spec fn is_reported(laid: Laid, conflicts: [Conflict], at: Int) -> Bool {
-  opaque
-  any conflict in conflicts {
-    conflict.in_stream.has(at) and laid.divides(at, conflict.sides)
-  }
 }
