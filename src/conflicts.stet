@@ -1,7 +1,6 @@
-// Works out which pieces are behind each disputed bit, and what most of them say.
+// Works out which pieces are behind each disputed bit.
 
 import ./bits { Bits }
-import ./board { Board }
 import ./outcome { Span }
 import ./sweep { Laid, Sides, Sweep }
 
@@ -80,28 +79,4 @@ spec fn is_reported(laid: Laid, conflicts: [Conflict], at: Int) -> Bool {
   any conflict in conflicts {
     conflict.in_stream.has(at) and laid.divides(at, conflict.sides)
   }
-}
-
-// Returns the board with each disputed bit decided by the majority. A tie stays disputed.
-internal fn vote(board: Board, pieces: [Bits], starts: [Int?]) -> Board {
-  spec laid = Laid { size: board.cells().size, pieces, starts }
-  proved require laid.is_valid()
-  claim never panics
-  claim result.cells() == laid.after_vote(board.cells())
-
-  disputed = board.disputed()
-  var voted = board, sweep = Sweep(disputed.size, pieces, starts)
-  var at = disputed.find_or_end(true, 0)
-  while at < disputed.size {
-    invariant 0 <= at <= disputed.size and (at == disputed.size or disputed.is_one(at))
-    invariant every i in 0..disputed.size {
-      voted.cells()[i] == if i < at { laid.after_vote(board.cells())[i] } else { board.cells()[i] }
-    }
-
-    (zeros, ones) = sweep.count_at(at, pieces, proof_only(laid))
-    if ones != zeros { voted.decide(at, ones > zeros) }
-    at = disputed.find_or_end(true, at + 1)
-  }
-
-  voted
 }

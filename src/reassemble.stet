@@ -4,10 +4,10 @@ part proofs/reassemble
 
 import ./bits { Bits, around }
 import ./board { Board }
-import ./conflicts { find_conflicts, vote }
+import ./conflicts { find_conflicts }
 import ./layout { Layout }
 import ./locate { locate, place_is_located }
-import ./outcome { has_dispute, read_outcome, repair_by_vote, stays_faithful }
+import ./outcome { decide_outcome, has_dispute }
 import ./report { Placement, Report, is_all_heard, is_heard }
 import ./rules {
   Cell, after_rounds, is_laid, is_only_place, is_place, keeps, marks_alone, next_round,
@@ -17,7 +17,6 @@ import ./search/index { ScrapIndex, index_stays_true }
 import ./search/places { Places }
 import ./search/scraps { find_places, find_places_by_marks }
 import ./search/tuning { prefetched_scraps }
-import ./sweep { Laid }
 
 pub fn decode(layout: Layout, pieces: [Bits]) -> Report {
   spec cells = settled(layout, pieces)
@@ -37,27 +36,11 @@ pub fn decode(layout: Layout, pieces: [Bits]) -> Report {
   (board, placements) = settle(layout, pieces)
   starts = placements.map(placement => placement.start())
   conflicts = find_conflicts(board.disputed(), pieces, starts)
-
-  // A vote comes last. A byte that's voted wrong takes twice the spare data of a disputed one, so
-  // a wrong majority could otherwise lose a message that the spare is sure to bring back.
-  var outcome = read_outcome(layout, board)
-  spec first = outcome
-  spec voted_cells = Laid { size: cells.size, pieces, starts }.after_vote(cells)
-  prove first.is_made_from(layout, cells)
   prove conflicts.is_empty() == not has_dispute(cells) by {
     if not conflicts.is_empty() { prove conflicts.has(conflicts[0]) }
   }
 
-  prove has_dispute(cells) or voted_cells == cells
-  proof if first is :repaired(repaired) { stays_faithful(layout, cells, voted_cells, repaired) }
-  if outcome is :incomplete(_) | :corrupt(_)
-      and layout.spare_size > 0
-      and not conflicts.is_empty() {
-    voted = vote(board, pieces, starts)
-    if repair_by_vote(layout, board, voted) is some(repaired) { outcome = :repaired(repaired) }
-  }
-
-  prove outcome.follows_vote(layout, cells, voted_cells, first)
+  outcome = decide_outcome(layout, board, pieces, starts, has_conflicts: not conflicts.is_empty())
   Report { outcome, placements, conflicts }
 }
 

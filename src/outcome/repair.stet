@@ -2,6 +2,22 @@
 
 part of outcome
 
+// What a board has of the cargo, without its marks. A value only counts where it's `known`.
+data Heard { values: Bits, known: Bits }
+
+fn Heard.new(layout: Layout, board: Board) -> Heard {
+  proved require board.cells().size == layout.stream_size()
+  claim result.values.size == layout.cargo_size() and result.known.size == layout.cargo_size()
+  claim every bit in 0..layout.cargo_size() {
+    result.known.is_one(bit) == is_known(layout, board.cells(), bit)
+      and (result.known.is_one(bit) and result.values.is_one(bit))
+        == is_known_one(layout, board.cells(), bit)
+  }
+
+  Heard { known: unweave(layout, board.known()), values: unweave(layout, board.ones) }
+}
+
+// Rebuilds the message from the spare data.
 fn repair(layout: Layout, board: Board) -> Repaired? {
   proved require board.cells().size == layout.stream_size(), layout.spare_size > 0
   claim if result is some(repaired) { are_repairs(layout, board.cells(), repaired) }
@@ -12,22 +28,21 @@ fn repair(layout: Layout, board: Board) -> Repaired? {
     }
   }
 
-  known = unweave(layout, board.known())
-  heard = unweave(layout, board.ones)
-  (heard_bytes, known_bytes) = (heard.to_bytes(), known.to_bytes())
-  proof true_bits_make_true_bytes(layout, board.cells(), heard_bytes, known_bytes)
-  repaired_to(layout, heard, known, try checked_payload(layout, heard_bytes, known_bytes))
+  heard = Heard(layout, board)
+  (values, known) = (heard.values.to_bytes(), heard.known.to_bytes())
+  proof true_bits_make_true_bytes(layout, board.cells(), values, known)
+  heard.repaired_to(layout, try checked_payload(layout, values, known))
 }
 
-// `heard` and `known` have a bit for each bit of the cargo.
-fn repaired_to(layout: Layout, heard: Bits, known: Bits, payload: [u8]) -> Repaired {
-  proved require heard.size == layout.cargo_size(),
-    known.size == heard.size,
+// The repairs are the bits of `payload` that weren't known, or were heard otherwise.
+fn Heard.repaired_to(self, layout: Layout, payload: [u8]) -> Repaired {
+  proved require @values.size == layout.cargo_size(),
+    @known.size == @values.size,
     8 * payload.size == layout.payload_size()
 
   size = layout.payload_size()
-  unchanged = heard.slice(0, size).xor(Bits.from_bytes(payload)).inverted()
-  repairs = find_gaps(layout, known.slice(0, size).masked(unchanged))
+  unchanged = @values.slice(0, size).xor(Bits.from_bytes(payload)).inverted()
+  repairs = find_gaps(layout, @known.slice(0, size).masked(unchanged))
   Repaired { message: payload[..layout.message_size], repairs }
 }
 
@@ -61,7 +76,7 @@ fn checked_payload(layout: Layout, heard: [u8], known: [u8]) -> List<u8>? {
 
 // Reads the message off `voted`, which is the board after a vote. The repairs are those that the
 // board itself needs, so they have every disputed bit, whichever way it went.
-internal fn repair_by_vote(layout: Layout, board: Board, voted: Board) -> Repaired? {
+fn repair_by_vote(layout: Layout, board: Board, voted: Board) -> Repaired? {
   proved require board.cells().size == layout.stream_size(),
     voted.cells().size == layout.stream_size()
   claim if result is some(repaired) { are_repairs(layout, board.cells(), repaired) }
@@ -75,7 +90,5 @@ internal fn repair_by_vote(layout: Layout, board: Board, voted: Board) -> Repair
   }
 
   proof true_cells_spell_cargo(layout, voted.cells(), message)
-  known = unweave(layout, board.known())
-  heard = unweave(layout, board.ones)
-  repaired_to(layout, heard, known, concat([message, checksum(message)]))
+  Heard(layout, board).repaired_to(layout, concat([message, checksum(message)]))
 }

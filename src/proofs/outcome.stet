@@ -113,7 +113,7 @@ proof fn true_cells_spell_cargo(layout: Layout, cells: [Cell], message: [u8]) {
 }
 
 // If a vote leaves no bit wrong, then none was wrong before it.
-internal proof fn stays_faithful(layout: Layout, cells: [Cell], voted: [Cell], repaired: Repaired) {
+proof fn stays_faithful(layout: Layout, cells: [Cell], voted: [Cell], repaired: Repaired) {
   require keeps(cells, voted), repaired.is_faithful(layout, cells)
   claim repaired.is_faithful(layout, voted)
 
