@@ -38,7 +38,6 @@ internal fn decide_outcome(
 
   var outcome = read_outcome(layout, board)
   spec first = outcome
-  prove first.is_made_from(layout, cells)
   prove has_dispute(cells) or voted == cells
   proof if first is :repaired(repaired) { stays_faithful(layout, cells, voted, repaired) }
 

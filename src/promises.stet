@@ -60,7 +60,6 @@ pub proof fn long_piece_is_placed(
 
   // A piece of the promised length has a whole block's marks.
   prove layout.block_size <= shortest_piece
-  prove has_marks(layout, stream)
 }
 
 // A piece that was used has `value` at position `at` of the stream.

@@ -167,8 +167,6 @@ fn search_again(
   index.begin_round(layout, loose.size, proof_only(cells))
   is_stale = loose.map(piece => not is_still_ambiguous(board, pieces[piece.id], piece.places))
   for at in 0..loose.size {
-    invariant index.is_true_of(layout, cells) and have_same_ids(loose, old loose)
-
     // Only the stale pieces that are still to come are out of date.
     invariant every i, piece in loose {
       (i >= at and is_stale[i]) or piece.is_current(cells, pieces)

@@ -209,7 +209,6 @@ proof fn syndromes_are_geometric(word: [u8], sent: [u8], syndromes: [u8], wrong:
     one_byte_changes(sent, word, wrong, degree, word.size)
   }
 
-  prove syndromes[0] == error
   prove every degree in 1..syndromes.size {
     syndromes[degree] == product(syndromes[degree - 1], label(wrong))
   } by {

@@ -118,15 +118,6 @@ internal proof fn place_shows_marks(
   place_shows_block(layout, cells, piece, start, block, -offset)
 
   place_shows_block(layout, cells, piece, start, next_block(layout, block), seam)
-
-  prove every slot in 0..layout.number_size {
-    at = seam + layout.slot_offset(slot)
-    (at >= piece.size or piece.is_one(at) == has_bit(next_block(layout, block), slot))
-      and (not (0 <= at - layout.block_size < piece.size)
-        or piece.is_one(at - layout.block_size) == has_bit(block, slot))
-  } by {
-    slot_is_found(layout, slot)
-  }
 }
 
 proof fn place_shows_block(

@@ -54,8 +54,6 @@ fn first_offset(layout: Layout, scrap: Bits, column: Int) -> Int? {
   rows = max(layout.block_size - column - zero, 0).ceil_div(layout.row_size)
   prove every offset in 0..rows * layout.row_size + column {
     if offset % layout.row_size == column { not could_start(layout, scrap, offset) }
-  } by {
-    zero_is_on_fence(layout, scrap, offset, zero)
   }
 
   rows * layout.row_size + column
@@ -101,7 +99,6 @@ internal inline fn Walk.next(edit self, layout: Layout, scrap: Bits) -> Int? {
   }
 
   offset = @next_offset
-  proof column_has_gaps(layout.row_size, offset)
   @next_offset += layout.row_size
   offset
 }

@@ -77,7 +77,6 @@ fn try_offsets(layout: Layout, board: Board, scrap: Bits, edit credit: Tries) ->
   var places = Places.nowhere, walk = Walk(layout)
   while walk.next(layout, scrap) is some(offset) {
     decreases walk.steps_left(layout)
-    invariant walk.is_valid(layout) and credit >= 0 and places.are_real(cells, scrap)
     invariant every start in 0..cells.size {
       if walk.has_passed(layout, start % layout.block_size) and is_place(cells, scrap, start) {
         places.cover(start)

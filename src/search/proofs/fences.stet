@@ -68,14 +68,6 @@ proof fn zero_is_in_marker(layout: Layout, scrap: Bits, offset: Int, zero: Int, 
   prove not scrap.is_one(in_line)
 }
 
-// The next offset in a column is a whole row on.
-proof fn column_has_gaps(row_size: Int, offset: Int) {
-  require row_size > 0, offset >= 0
-
-  claim (offset + row_size) % row_size == offset % row_size
-  claim every other in offset + 1..offset + row_size { other % row_size != offset % row_size }
-}
-
 internal spec fn Walk.is_valid(self, layout: Layout) -> Bool {
   0 <= @column <= layout.row_size
     and @next_offset >= 0

@@ -40,9 +40,11 @@ proof fn clashes_rule_out(
     }
   }
 
-  // Every start up to the last clash under the run would put the run on that clash.
+  // The last clash under the run is its lowest set bit.
   last_one(under_run)
   last = 63 - under_run.trailing_zeros()
+
+  // Every start up to the last clash under the run would put the run on that clash.
   prove every other in start..start + done + last + 1 { not is_place(cells, scrap, other) } by {
     clash_rules_out(cells, scrap, run, ahead + last, other)
   }
