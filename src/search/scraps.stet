@@ -10,7 +10,7 @@
 // 1. While the index has credit, try each start that the marks allow. That's quickest for a few
 //    scraps, or for those that soon turn out to fit in two gaps. Each try costs credit, and each
 //    scrap that's answered earns a little back. Once it runs out, this way isn't taken again.
-// 2. Look the scrap up in the index. This gives up after about as much work as the next two take.
+// 2. Look the scrap up in the index. This gives up after about as much work as the next way takes.
 // 3. If the scrap is mostly ones, which look like fences at every start, slide it along the stream.
 // 4. Otherwise try each start that the marks allow after all, with no limit.
 //
